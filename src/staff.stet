@@ -1,14 +1,20 @@
 // Accounts. Nobody signs up: the administrator adds each person, with one role.
 import json { Json }
-import server/http { Anyone, Created, NoLimit, Request, Response, Staff }
+import server/account { Password }
+import server/http { Anyone, Created, NoLimit, Request, Response, SignedIn, Staff }
 import server/members
 import server/verbs { Verbs }
 import ./state { database, Role }
 
 pub fn add_routes(edit router: http.Router<Text>) {
+  router.write("POST /logout", log_out)
+  router.read("GET /staff", list)
+  router.write("DELETE /staff/:id", disable)
+
   // These hash a password, so they get a longer time limit.
   router.with(members.slow, group => {
     group.write("POST /login", log_in)
+    group.write("PUT /me/password", change_password)
     group.write("POST /staff", add)
   })
 }
@@ -18,8 +24,25 @@ fn log_in(_: Anyone<NoLimit>, request: Request) -> Response {
   members.log_in_by_name(request, database)
 }
 
+fn log_out(caller: SignedIn<Text>, request: Request) -> Response {
+  members.log_out(request, caller, database)
+}
+
+data PasswordChange is Json { password: Password, new_password: Password }
+
+fn change_password(caller: SignedIn<Text>, request: Request, change: PasswordChange) -> Response {
+  members.new_password(
+    request,
+    caller,
+    change.password,
+    change.new_password,
+    database,
+    (_, member) => member.to_response(),
+  )
+}
+
 data NewPerson is Json { name: Text, password: Text, role: Role }
-data Person is Json { id: Text, name: Text, role: Role }
+data Person is Json { id: Text, name: Text, role: Role, disabled: Bool = false }
 
 fn add(admin: Staff<Text>, request: Request, new: NewPerson) -> Response {
   hash = members.hash_password(new.password, database)
@@ -27,5 +50,25 @@ fn add(admin: Staff<Text>, request: Request, new: NewPerson) -> Response {
     member = members.add_account(edit tx, new.name, hash, database)
     state.roles.insert(member.id, new.role)
     Created(Person { id: member.id, name: member.name, role: new.role }).respond()
+  })
+}
+
+data People is Json { staff: List<Person> }
+
+fn list(_: SignedIn<Text>) -> People {
+  state = database.state()
+  staff = database.members().list().items.filter_map(member => {
+    role = try state.roles.get(member.id)
+    Person { id: member.id, name: member.name, role, disabled: member.disabled }
+  })
+
+  People { staff }
+}
+
+// The account stays, since sales and reviews refer to it.
+fn disable(admin: Staff<Text>, request: Request, id: Str) -> Response {
+  database.write(request, admin, (_, tx) => {
+    members.disable(edit tx, id, members.as_staff(admin), database)
+    http.empty(204)
   })
 }
