@@ -1,0 +1,76 @@
+// Discounts, and the lowest price that a set of offers allows.
+import json { Json }
+
+pub type Money = Decimal(2)
+pub type Price = Money where 0 <= it <= 10_000_000
+
+pub type Percent = Decimal(2)
+pub type PercentOff = Percent where 0 < it <= 100
+pub type AmountOff = Money where 0 < it <= 10_000_000
+
+pub type Discount = percent_off(PercentOff) | amount_off(AmountOff)
+pub Discount is Json
+
+// Everyone gets a markdown, but only those who bring a coupon get that.
+pub type Kind = markdown | coupon
+
+// Offers that stack can be used together. One that doesn't is used alone.
+pub data Offer { kind: Kind, discount: Discount, stacks: Bool }
+
+pub type Step = markdown_percent | markdown_amount | coupon_percent | coupon_amount
+
+pub type DiscountOrder = List<Step>
+  where it.size == 4 and Step.all.all(step => it.has(step)), "must have each of the four steps once"
+
+pub const usual_order: DiscountOrder = [
+  :markdown_percent,
+  :markdown_amount,
+  :coupon_percent,
+  :coupon_amount,
+]
+
+table step_of(kind: Kind, discount: Discount) -> Step {
+  :markdown | :percent_off(_) => :markdown_percent
+  :markdown | :amount_off(_)  => :markdown_amount
+  :coupon   | :percent_off(_) => :coupon_percent
+  :coupon   | :amount_off(_)  => :coupon_amount
+}
+
+// A percentage is rounded to the nearest cent, and half a cent goes to the customer.
+fn Discount.apply(self, price: Price) -> Price {
+  match self {
+    :percent_off(percent) =>
+      Money.units(price.units - (price.units * percent.units + 5_000) / 10_000)
+    :amount_off(amount) => if amount < price { price - amount } else { 0 }
+  }
+}
+
+// Rounding makes the order matter even within a step, so there the larger discount goes first.
+fn Offer.turn(self, order: DiscountOrder) -> (Int, Int) {
+  position = order.find(step_of(@kind, @discount)) else panic("an order has every step")
+  size = match @discount {
+    :percent_off(percent) => percent.units
+    :amount_off(amount) => amount.units
+  }
+
+  (position, -size)
+}
+
+pub fn lowest_price(regular: Price, offers: [Offer], order: DiscountOrder) -> Price {
+  lowest_in_sequence(regular, offers.sorted_by(offer => offer.turn(order)))
+}
+
+// Leaving out an offer that stacks never lowers the price, so the only mixes to try are all of
+// those together, and each of the others alone.
+fn lowest_in_sequence(regular: Price, offers: [Offer]) -> Price {
+  var stacked = regular, best_alone = regular
+  for offer in offers {
+    if offer.stacks {
+      stacked = offer.discount.apply(stacked)
+    } else {
+      best_alone = min(best_alone, offer.discount.apply(regular))
+    }
+  }
+
+  min(stacked, best_alone)
+}
