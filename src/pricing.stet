@@ -1,4 +1,6 @@
 // Discounts, and the lowest price that a set of offers allows.
+part pricing_laws
+
 import json { Json }
 
 pub type Money = Decimal(2)
@@ -38,6 +40,8 @@ table step_of(kind: Kind, discount: Discount) -> Step {
 
 // A percentage is rounded to the nearest cent, and half a cent goes to the customer.
 fn Discount.apply(self, price: Price) -> Price {
+  claim result.units == discounted(price.units, self)
+
   match self {
     :percent_off(percent) =>
       Money.units(price.units - (price.units * percent.units + 5_000) / 10_000)
@@ -57,19 +61,50 @@ fn Offer.turn(self, order: DiscountOrder) -> (Int, Int) {
 }
 
 pub fn lowest_price(regular: Price, offers: [Offer], order: DiscountOrder) -> Price {
-  lowest_in_sequence(regular, offers.sorted_by(offer => offer.turn(order)))
+  claim result <= regular
+  claim is_lowest(result.units, regular.units, in_order(offers, order))
+
+  lowest_in_sequence(regular, in_order(offers, order))
+}
+
+fn in_order(offers: [Offer], order: DiscountOrder) -> List<Offer> {
+  claim is_permutation(result, offers)
+  claim every i in 1..result.size { result[i - 1].turn(order) <= result[i].turn(order) }
+
+  offers.sorted_by(offer => offer.turn(order))
 }
 
 // Leaving out an offer that stacks never lowers the price, so the only mixes to try are all of
 // those together, and each of the others alone.
 fn lowest_in_sequence(regular: Price, offers: [Offer]) -> Price {
+  claim result <= regular
+  claim is_lowest(result.units, regular.units, offers)
+
   var stacked = regular, best_alone = regular
-  for offer in offers {
+  for at, offer in offers {
+    invariant stacked.units == paid(regular.units, offers, all_that_stack(offers), at)
+    invariant best_alone == regular or any i in 0..at {
+      best_alone.units == discounted(regular.units, offers[i].discount)
+    }
+
+    invariant every i in 0..at {
+      offers[i].stacks or best_alone.units <= discounted(regular.units, offers[i].discount)
+    }
+
     if offer.stacks {
       stacked = offer.discount.apply(stacked)
     } else {
       best_alone = min(best_alone, offer.discount.apply(regular))
     }
+  }
+
+  prove every used: [Bool] {
+    if is_allowed_mix(offers, used) {
+      min(stacked, best_alone).units <= paid(regular.units, offers, used, offers.size)
+    }
+  } by {
+    stacking_all_is_best(regular.units, offers, used, offers.size)
+    one_alone(regular.units, offers, used, offers.size)
   }
 
   min(stacked, best_alone)

@@ -1,0 +1,75 @@
+// What "the lowest price" means, in cents, and the lemmas that its proof needs.
+part of pricing
+
+spec fn discounted(cents: Int, discount: Discount) -> Int {
+  claim if cents >= 0 { 0 <= result <= cents }
+
+  match discount {
+    :percent_off(percent) => cents - (2 * cents * percent.units + 10_000) / 20_000
+    :amount_off(amount) => max(cents - amount.units, 0)
+  }
+}
+
+// A mix says which of the offers a customer uses. One that doesn't stack has to be the only one.
+spec fn is_allowed_mix(offers: [Offer], used: [Bool]) -> Bool {
+  used.size == offers.size and every i in 0..offers.size {
+    if used[i] and not offers[i].stacks {
+      every j in 0..offers.size { j == i or not used[j] }
+    }
+  }
+}
+
+spec fn all_that_stack(offers: [Offer]) -> [Bool] { offers.map(offer => offer.stacks) }
+
+// What's left to pay after the first `count` offers have each been used or passed over.
+spec fn paid(regular: Int, offers: [Offer], used: [Bool], count: Int) -> Int {
+  claim if regular >= 0 { 0 <= result <= regular }
+
+  if count <= 0 or count > offers.size or count > used.size { return regular }
+  before = paid(regular, offers, used, count - 1)
+  if used[count - 1] { discounted(before, offers[count - 1].discount) } else { before }
+}
+
+// A customer can get this price, and can't get a lower one.
+spec fn is_lowest(cents: Int, regular: Int, offers: [Offer]) -> Bool {
+  can_be_had = cents == paid(regular, offers, all_that_stack(offers), offers.size)
+    or any offer in offers { cents == discounted(regular, offer.discount) }
+
+  can_be_had and every used: [Bool] {
+    if is_allowed_mix(offers, used) { cents <= paid(regular, offers, used, offers.size) }
+  }
+}
+
+// Rounding never lets a dearer price overtake a cheaper one.
+proof fn discount_keeps_order(low: Int, high: Int, discount: Discount) {
+  require 0 <= low <= high
+  claim discounted(low, discount) <= discounted(high, discount)
+}
+
+proof fn stacking_all_is_best(regular: Int, offers: [Offer], used: [Bool], count: Int) {
+  require regular >= 0, 0 <= count <= offers.size, used.size == offers.size
+  claim if every i in 0..count { offers[i].stacks or not used[i] } {
+    paid(regular, offers, all_that_stack(offers), count) <= paid(regular, offers, used, count)
+  }
+
+  if count > 0 {
+    stacking_all_is_best(regular, offers, used, count - 1)
+    best = paid(regular, offers, all_that_stack(offers), count - 1)
+    other = paid(regular, offers, used, count - 1)
+    if best <= other {
+      discount_keeps_order(best, other, offers[count - 1].discount)
+    }
+  }
+}
+
+proof fn one_alone(regular: Int, offers: [Offer], used: [Bool], count: Int) {
+  require 0 <= count <= offers.size, is_allowed_mix(offers, used)
+  claim every i in 0..offers.size {
+    if used[i] and not offers[i].stacks {
+      paid(regular, offers, used, count)
+        == if i < count { discounted(regular, offers[i].discount) } else { regular }
+    }
+  }
+
+  if count > 0 { one_alone(regular, offers, used, count - 1) }
+}
