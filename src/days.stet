@@ -1,0 +1,36 @@
+// Days in the shop's calendar, and values that change from one day on.
+import json { Json }
+import time
+
+// A count of days since 1970, which is read and written as a date.
+pub type Day = distinct i32
+
+pub const last_date: Day = 2_932_896  // 9999-12-31
+
+pub Day is Shown {
+  fn text(self) -> Text { "{time.Date.from_day_number(Int(self))}" }
+}
+
+pub Day is FromText {
+  misfit = "must be a date, such as 2027-11-26"
+  fn read(text: Str) -> Day? { Day((try time.Date.parse(text)).day_number()) }
+}
+
+// It includes both ends.
+pub data Span { from: Day, through: Day } where from <= through, "can't end before it starts"
+pub Span is Json
+
+pub fn Span.has(self, day: Day) -> Bool { @from <= day <= @through }
+
+pub fn Span.size(self) -> Int { Int(@through) - Int(@from) + 1 }
+
+pub fn Span.overlaps(self, other: Span) -> Bool {
+  @from <= other.through and other.from <= @through
+}
+
+// A value that holds from this day until the next one in its list, which is in order of days.
+pub data Dated<T> { from: Day, value: T }
+
+pub fn value_on<T: Copy + Owned>(changes: [Dated<T>], day: Day) -> T? {
+  changes.last_where(change => change.from <= day)?.value
+}
