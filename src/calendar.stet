@@ -32,9 +32,39 @@ pub fn Calendar.prices_on(self, day: Day) -> Prices? {
 
 // Splits these days into periods, so that prices are worked out once for each and not for each day.
 pub fn Calendar.periods(self, days: Span) -> List<Period> {
+  claim are_back_to_back(result, days.from, days.through + 1)
+  claim every period in result {
+    days.from <= period.days.from and period.days.through <= days.through
+  }
+
+  claim every period in result { @has_prices(period.days, period.prices) }
+  claim every day: Day {
+    if days.has(day) {
+      any period in result { period.days.has(day) }
+    }
+  }
+
   var periods = List<Period>(), from = days.from
   while from <= days.through {
+    invariant days.from <= from <= days.through + 1 and are_back_to_back(periods, days.from, from)
+    invariant every period in periods {
+      days.from <= period.days.from and period.days.through < from
+    }
+
+    invariant every period in periods { @has_prices(period.days, period.prices) }
+    invariant every day: Day {
+      if days.from <= day < from {
+        any period in periods { period.days.has(day) }
+      }
+    }
+
     through = @unchanged_through(from, days.through)
+    prove every day: Day {
+      if from <= day <= through { @prices_on(day) == @prices_on(from) }
+    } by {
+      if from <= day <= through { same_prices(self, from, day) }
+    }
+
     periods.push(Period { days: Span { from, through }, prices: @prices_on(from) })
     from = through + 1
   }
@@ -44,6 +74,9 @@ pub fn Calendar.periods(self, days: Span) -> List<Period> {
 
 // Returns the last day, up to `limit`, that has the same regular price, order and offers as `day`.
 fn Calendar.unchanged_through(self, day: Day, limit: Day) -> Day {
+  require day <= limit
+  claim day <= result <= limit and @is_steady(day, result)
+
   var last = limit
   for change in @regular_prices {
     if change.from > day { last = min(last, change.from - 1) }
@@ -59,4 +92,33 @@ fn Calendar.unchanged_through(self, day: Day, limit: Day) -> Day {
   }
 
   last
+}
+
+// The periods begin at `from`, and end the day before `end`, with no gap and no overlap.
+pub spec fn are_back_to_back(periods: [Period], from: Day, end: Day) -> Bool {
+  if periods.size == 0 { return from == end }
+  periods[0].days.from == from
+    and periods[periods.size - 1].days.through + 1 == end
+    and every i in 1..periods.size { periods[i].days.from == periods[i - 1].days.through + 1 }
+}
+
+pub spec fn Calendar.has_prices(self, days: Span, prices: Prices?) -> Bool {
+  every day: Day {
+    if days.from <= day <= days.through { @prices_on(day) == prices }
+  }
+}
+
+spec fn Calendar.is_steady(self, from: Day, through: Day) -> Bool {
+  (every change in @regular_prices { not (from < change.from <= through) })
+    and (every change in @orders { not (from < change.from <= through) })
+    and every run in @runs {
+      not (from < run.days.from <= through) and not (from <= run.days.through < through)
+    }
+}
+
+proof fn same_prices(calendar: Calendar, from: Day, day: Day) {
+  require from <= day, calendar.is_steady(from, day)
+  claim calendar.prices_on(day) == calendar.prices_on(from)
+
+  filter_same(calendar.runs, run => run.days.has(day), run => run.days.has(from))
 }

@@ -1,6 +1,6 @@
 // Checks an advertised former price, as in "was $100", against a product's calendar.
 import json { Json }
-import ./calendar { Calendar, Prices }
+import ./calendar { Calendar, Period, Prices }
 import ./days { Day, Span }
 import ./pricing { Kind, Price }
 
@@ -25,14 +25,38 @@ pub data Claim { former_price: Price, days: Span, kind: Kind, rule: ClaimRule }
 pub data Evidence { days_charged: Int, is_saving: Bool, holds: Bool }
 
 pub fn Claim.examine(self, calendar: Calendar) -> Evidence {
+  claim result.days_charged
+    == @days_at_price(calendar, @days.from - Day(@rule.lookback_days), @days.from)
+  claim result.is_saving == every day: Day {
+    if @days.has(day) { @is_beaten_by(calendar.prices_on(day)) }
+  }
+
+  claim result.holds == (result.is_saving and result.days_charged >= @rule.days_required)
+
   days_charged = @days_charged(calendar)
-  is_saving = calendar.periods(@days).all(period => @is_beaten_by(period.prices))
+  periods = calendar.periods(@days)
+  prove every period in periods {
+    @days.has(period.days.from) and calendar.prices_on(period.days.from) == period.prices
+  }
+
+  is_saving = periods.all(period => @is_beaten_by(period.prices))
   Evidence { days_charged, is_saving, holds: is_saving and days_charged >= @rule.days_required }
 }
 
 fn Claim.days_charged(self, calendar: Calendar) -> Int {
+  claim result == @days_at_price(calendar, @days.from - Day(@rule.lookback_days), @days.from)
+
+  lookback = @rule.lookback(@days.from)
+  periods = calendar.periods(lookback)
   var count = 0
-  for period in calendar.periods(@rule.lookback(@days.from)) {
+  for at, period in periods {
+    invariant count == @days_at_price(
+      calendar,
+      lookback.from,
+      if at == 0 { lookback.from } else { periods[at - 1].days.through + 1 },
+    )
+
+    proof count_period(self, calendar, lookback.from, period, period.days.through + 1)
     if @was_charged(period.prices) { count += period.days.size() }
   }
 
@@ -51,4 +75,26 @@ fn Claim.is_beaten_by(self, on_day: Prices?) -> Bool {
     :markdown => prices.shelf < @former_price
     :coupon => prices.lowest < @former_price
   }
+}
+
+// Counts, one day at a time, from `from` until the day before `end`.
+spec fn Claim.days_at_price(self, calendar: Calendar, from: Day, end: Day) -> Int {
+  decreases Int(end) - Int(from)
+
+  if end <= from { return 0 }
+  counts = calendar.prices_on(end - 1) is some(prices)
+    and prices.shelf == @former_price
+    and (prices.lowest == @former_price or @rule.coupon_days_count)
+  @days_at_price(calendar, from, end - 1) + Int(counts)
+}
+
+proof fn count_period(advertised: Claim, calendar: Calendar, from: Day, period: Period, end: Day) {
+  require from <= period.days.from <= end <= period.days.through + 1
+  require calendar.has_prices(period.days, period.prices)
+  decreases Int(end) - Int(from)
+  claim advertised.days_at_price(calendar, from, end)
+    == advertised.days_at_price(calendar, from, period.days.from)
+      + if advertised.was_charged(period.prices) { Int(end) - Int(period.days.from) } else { 0 }
+
+  if end > period.days.from { count_period(advertised, calendar, from, period, end - 1) }
 }
