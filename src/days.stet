@@ -1,6 +1,8 @@
 // Days in the shop's calendar, and values that change from one day on.
 import json { Json }
+import settings
 import time
+import zone
 
 // A count of days since 1970, which is read and written as a date.
 pub type Day = distinct i32
@@ -14,6 +16,11 @@ pub Day is Shown {
 pub Day is FromText {
   misfit = "must be a date, such as 2027-11-26"
   fn read(text: Str) -> Day? { Day((try time.Date.parse(text)).day_number()) }
+}
+
+// The shop's days begin at midnight in the time zone that main was given.
+pub fn day_at(moment: Moment) -> Day {
+  Day(settings.Given<zone.Zone>.get().to_local(moment).date.day_number())
 }
 
 // It includes both ends.
@@ -30,6 +37,16 @@ pub fn Span.overlaps(self, other: Span) -> Bool {
 
 // A value that holds from this day until the next one in its list, which is in order of days.
 pub data Dated<T> { from: Day, value: T }
+pub Dated<T: Json> is Json
+
+pub fn is_in_order<T>(changes: [Dated<T>]) -> Bool {
+  every i in 1..changes.size { changes[i - 1].from < changes[i].from }
+}
+
+// The changes that have already taken effect.
+pub fn history<T: Copy + Owned>(changes: [Dated<T>], today: Day) -> List<Dated<T>> {
+  changes.filter(change => change.from <= today)
+}
 
 pub fn value_on<T: Copy + Owned>(changes: [Dated<T>], day: Day) -> T? {
   changes.last_where(change => change.from <= day)?.value

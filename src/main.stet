@@ -1,18 +1,22 @@
 // A service that approves a web shop's sales. NOTES.md lists what must always hold.
 
 import cores
+import error
 import settings
 import system
+import tzdata
 import server/auth
 import server/config
 import server/http
 import server/members
 import server/saved_state
+import ./products
 import ./staff
 import ./state { admin_level, database }
 
 fn add_routes(edit router: http.Router<Text>) {
   staff.add_routes(edit router)
+  products.add_routes(edit router)
   router.health("/healthz", () => true)
 }
 
@@ -24,11 +28,17 @@ fn main() {
   system.private_file_modes()  // so that this machine's other users can't read what it saves
   host = settings.host("HOST") else "127.0.0.1"
   port = settings.port("PORT") else 8080
-  http_config = http.Config { max_body: 262_144, staff_role: admin_level, logged_params: ["id"] }
+  shop_zone = tzdata.load(Env.get("SHOP_TIME_ZONE") else "UTC")
+    else fail error.other("SHOP_TIME_ZONE must name a time zone, such as America/New_York")
+  http_config = http.Config {
+    max_body: 262_144,
+    staff_role: admin_level,
+    logged_params: ["id", "sku"],
+  }
 
   // Check the settings first, since opening the data may upgrade it, and that can't be undone.
   http_config.validate(host)
-  with saved_state.Store = database.open() {
+  with settings.Given = settings.give(shop_zone), saved_state.Store = database.open() {
     members.add_admin_from_env("ADMIN_NAME", "ADMIN_PASSWORD", database, admin_level)
     cores.each(config.core_count(port), _ => {
       http.serve(

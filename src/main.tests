@@ -1,9 +1,7 @@
 import server/scenarios { anonymous, kill, start }
-import ./scenes { admin_settings, hire, log_in, new_person }
+import ./scenes { hire, log_in, new_person, with_server }
 
 with scenarios
-
-fn with_server(scene: fn()) { scenarios.run(main, settings: admin_settings, scene) }
 
 test "only the administrator adds staff, and they outlast a crash" {
   with_server(() => {

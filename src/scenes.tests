@@ -1,9 +1,16 @@
 // Helpers for the tests that run the real server on a simulated network, disk and clock. Each scene
 // starts on Monday 2027-03-01, just after 09:00 UTC.
 import json
-import server/scenarios { TestClient, anonymous, as_user }
+import server/scenarios { Reply, TestClient, anonymous, as_user }
+import ./main
 
-pub const admin_settings: [Str; 2] = ["ADMIN_NAME=admin", "ADMIN_PASSWORD=admin password"]
+pub fn with_server_in(time_zone: Str, scene: fn()) {
+  zone_setting = "SHOP_TIME_ZONE={time_zone}"
+  settings: [Str; 3] = ["ADMIN_NAME=admin", "ADMIN_PASSWORD=admin password", zone_setting]
+  scenarios.run(main.main, settings: settings, scene)
+}
+
+pub fn with_server(scene: fn()) { with_server_in("UTC", scene) }
 
 pub fn log_in(name: Str) -> TestClient {
   login = json.object().put("name", name).put("password", "{name} password").finish()
@@ -17,4 +24,35 @@ pub fn new_person(name: Str, role: Str) -> Text {
 pub fn hire(name: Str, role: Str) -> TestClient {
   expect log_in("admin").post("/staff", new_person(name, role)).status() == 201
   log_in(name)
+}
+
+pub data Shop {
+  buyer: TestClient,
+  finance: TestClient,
+  compliance: TestClient,
+  director: TestClient,
+}
+
+pub fn hire_everyone() -> Shop {
+  Shop {
+    buyer: hire("bo", "buyer"),
+    finance: hire("fay", "finance"),
+    compliance: hire("cy", "compliance"),
+    director: hire("dee", "director"),
+  }
+}
+
+// A product that costs the shop 60.00, and has sold for 100.00 since this date.
+pub fn new_product(sku: Str, since: Str = "2026-01-01") -> Text {
+  `{"sku":"SKU","name":"Thing","cost":60,"regular_prices":[{"from":"SINCE","value":100}]}`
+    .replace("SKU", sku)
+    .replace("SINCE", since)
+}
+
+pub fn price_from(date: Str, price: Str) -> Text {
+  `{"regular_prices":[{"from":"DATE","value":PRICE}]}`.replace("DATE", date).replace("PRICE", price)
+}
+
+pub fn is_refused(reply: Reply, status: Int, code: Str) -> Bool {
+  reply.status() == status and reply.text_at("error") == code
 }

@@ -2,29 +2,48 @@
 // is sent.
 import server/saved_state { Tx }
 import server/store
+import ./calendar { Calendar }
+import ./days { Dated, is_in_order }
+import ./pricing { Price }
+import ./rules
 
 // The member role of the administrator, who manages accounts and has no part in sales.
 pub const admin_level = 1
 
 pub type Role = buyer | finance | compliance | director
 
+const code_characters = ascii_set_where(c => c is 'a'..='z' | 'A'..='Z' | '0'..='9' | '-' | '_')
+
+// A name that goes in a path, such as a SKU.
+pub type Code = Text
+  where 1 <= it.size <= 64 and it.bytes.all(c => code_characters.has(c)),
+    "must be 1 to 64 letters, digits, hyphens or underscores"
+
+pub type Name = Text where 1 <= it.char_count() <= 200
+
+pub type RegularPrices = List<Dated<Price>> where is_in_order(it), "must be in order, one to a day"
+
+pub data Product { name: Name, cost: Price, regular_prices: RegularPrices }
+
 pub type State {
-  pub roles: store.Table<Text, Role> = store.Table(),  // by member id
+  pub roles: store.Table<Text, Role> = store.Table(),        // by member id
+  pub products: store.Table<Text, Product> = store.Table(),  // by SKU
 }
 
 pub State is store.Tables
 
-pub const database = saved_state.Database<State>.new()
-
 pub State is saved_state.Stored {
   keeps_members = true
+  fn rules(before: State, after: State, edit tx: Tx) { rules.guard_all(before, after, edit tx) }
+}
 
-  fn rules(before: State, after: State, edit tx: Tx) {
-    // With one role for life, nobody can review a sale that they proposed.
-    roles_are_fixed = after.roles.all_changes(before.roles, (_, old_role, _) => {
-      old_role is none and tx.role == admin_level
-    })
+pub const database = saved_state.Database<State>.new()
 
-    tx.guard_rule("a role is given once, by the administrator", roles_are_fixed)
-  }
+// Products are never removed, so this is for a SKU that was found or stored earlier.
+pub fn State.product(self, sku: Str) -> Product {
+  @products.get(sku) else panic("products are never removed")
+}
+
+pub fn State.calendar(self, sku: Str) -> Calendar {
+  Calendar { regular_prices: @product(sku).regular_prices }
 }

@@ -1,0 +1,28 @@
+// Who may change what. Everyone who is signed in may read everything.
+import error
+import server/saved_state { Tx }
+import ./days { Day, day_at }
+import ./state { Role, State }
+
+pub type Action = keep_catalog | set_prices
+
+// Buyers don't keep the catalog, or they could edit the costs and the history that they're judged
+// by.
+table may(role: Role, action: Action) -> Bool {
+  :finance | :keep_catalog or :set_prices => true
+  _        | _                            => false
+}
+
+// Who is making a change, and when.
+pub data Actor { id: Text, role: Role, now: Moment, today: Day }
+
+// Fails with 403 unless the change is for someone whose role allows this action.
+pub fn permit(state: State, tx: Tx, action: Action) -> Actor {
+  role = state.roles.get(tx.user_id) else fail wrong_role()
+  if not may(role, action) { fail wrong_role() }
+  Actor { id: tx.user_id, role, now: tx.now, today: day_at(tx.now) }
+}
+
+fn wrong_role() -> error.Error {
+  error.forbidden("Your role may not do this.", code: "wrong_role")
+}

@@ -1,0 +1,119 @@
+// The routes for the catalog: products, their costs, their regular prices and their calendars.
+import error
+import json { Json }
+import server/http { Created, Reply, Request, Response, SignedIn }
+import server/verbs { Verbs }
+import ./access
+import ./calendar { Calendar, Period }
+import ./days { Day, Span, history }
+import ./paging { Page, Wanted }
+import ./pricing { Price }
+import ./state { Code, database, Name, Product, RegularPrices, State }
+
+pub fn add_routes(edit router: http.Router<Text>) {
+  router.write("POST /products", add)
+  router.read("GET /products", list)
+  router.read("GET /products/:sku", show)
+  router.read("GET /products/:sku/calendar", show_calendar)
+  router.write("PUT /products/:sku/cost", set_cost)
+  router.write("PUT /products/:sku/prices", set_prices)
+}
+
+data Listing is Json { sku: Code, name: Name, cost: Price, regular_prices: RegularPrices }
+
+fn listing(sku: Str, product: Product) -> Listing {
+  Listing { sku, name: product.name, cost: product.cost, regular_prices: product.regular_prices }
+}
+
+// This is the one time that past prices can be given, so that a shop can bring its history along.
+fn add(caller: SignedIn<Text>, request: Request, new: Listing) -> Response {
+  database.write(request, caller, (state, tx) => {
+    _ = access.permit(state, tx, :keep_catalog)
+    if state.products.has(new.sku) { fail error.conflict("That SKU is in use.", code: "taken") }
+
+    product = Product { name: new.name, cost: new.cost, regular_prices: new.regular_prices }
+    state.products.insert(new.sku, product)
+    Created(new).respond()
+  })
+}
+
+fn list(_: SignedIn<Text>, request: Request, wanted: Wanted) -> Page<Listing> {
+  database.read(request, state => {
+    page = state.products.all()
+      .page(wanted.cursor, wanted.limit, (sku, product) => listing(sku, product))
+    Page { items: page.items, next: page.next }
+  })
+}
+
+fn show(_: SignedIn<Text>, sku: Str) -> Listing {
+  listing(sku, error.found(database.state().products.get(sku)))
+}
+
+data PeriodView is Json {
+  from: Day,
+  through: Day,
+  regular_price: Price,
+  shelf_price: Price,
+  lowest_price: Price,
+  sales: List<Text>,
+}
+
+// Returns none for days before the product's first price.
+fn period_view(calendar: Calendar, period: Period) -> PeriodView? {
+  prices = try period.prices
+  PeriodView {
+    from: period.days.from,
+    through: period.days.through,
+    regular_price: prices.regular,
+    shelf_price: prices.shelf,
+    lowest_price: prices.lowest,
+    sales: calendar.runs_on(period.days.from).map(run => run.sale),
+  }
+}
+
+data WantedDays is http.Query { from: Day, through: Day }
+data CalendarView is Json { periods: List<PeriodView> }
+
+fn show_calendar(
+  _: SignedIn<Text>,
+  request: Request,
+  sku: Str,
+  wanted: WantedDays,
+) -> CalendarView {
+  error.check(wanted.from <= wanted.through, "`through` can't be before `from`.")
+  days = Span { from: wanted.from, through: wanted.through }
+  database.read(request, state => {
+    if not state.products.has(sku) { fail error.not_found() }
+    calendar = state.calendar(sku)
+    CalendarView {
+      periods: calendar.periods(days).filter_map(period => period_view(calendar, period)),
+    }
+  })
+}
+
+data NewCost is Json { cost: Price }
+
+fn set_cost(caller: SignedIn<Text>, request: Request, sku: Str, new: NewCost) -> Response {
+  database.write(request, caller, (state, tx) => {
+    _ = access.permit(state, tx, :keep_catalog)
+    if not state.products.update(sku, product => product.cost = new.cost) { fail error.not_found() }
+    http.empty(204)
+  })
+}
+
+data NewPrices is Json { regular_prices: RegularPrices }
+
+// Replaces all the regular prices that are scheduled after today.
+fn set_prices(caller: SignedIn<Text>, request: Request, sku: Str, new: NewPrices) -> Response {
+  database.write(request, caller, (state, tx) => {
+    actor = access.permit(state, tx, :set_prices)
+    var product = error.found(state.products.get(sku))
+    if new.regular_prices.any(change => change.from <= actor.today) {
+      fail error.conflict("A price can start tomorrow at the earliest.", code: "starts_too_soon")
+    }
+
+    product.regular_prices = history(product.regular_prices, actor.today) + new.regular_prices
+    state.products.put(sku, product)
+    http.empty(204)
+  })
+}

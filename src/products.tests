@@ -1,0 +1,54 @@
+import server/scenarios { day, wait }
+import ./scenes {
+  hire, hire_everyone, is_refused, new_product, price_from, with_server, with_server_in,
+}
+
+with scenarios
+
+test "finance keeps the catalog, and a buyer only reads it" {
+  with_server(() => {
+    shop = hire_everyone()
+    expect is_refused(shop.buyer.post("/products", new_product("coat")), 403, "wrong_role")
+    expect shop.finance.post("/products", new_product("coat")).status() == 201
+    expect is_refused(shop.finance.post("/products", new_product("coat")), 409, "taken")
+    expect shop.finance.post("/products", new_product("a/b")).status() == 400
+
+    expect shop.buyer.put("/products/coat/cost", `{"cost":1}`).status() == 403
+    expect shop.buyer.put("/products/coat/prices", price_from("2027-04-01", "1")).status() == 403
+    expect shop.finance.put("/products/coat/cost", `{"cost":61.555}`).status() == 400
+    expect shop.finance.put("/products/coat/cost", `{"cost":61.5}`).status() == 204
+    expect shop.buyer.get("/products/coat").json_at("cost") == "61.50"
+    expect shop.buyer.get("/products").text_at("items.0.sku") == "coat"
+  })
+}
+
+test "new prices replace the scheduled ones, and leave today and the past alone" {
+  with_server(() => {
+    finance = hire("fay", "finance")
+    _ = finance.post("/products", new_product("coat", since: "2027-02-01"))
+    today = finance.put("/products/coat/prices", price_from("2027-03-01", "90"))
+    expect is_refused(today, 409, "starts_too_soon")
+
+    expect finance.put("/products/coat/prices", price_from("2027-03-02", "90")).status() == 204
+    wait(day)
+    expect finance.put("/products/coat/prices", price_from("2027-03-10", "80")).status() == 204
+    expect finance.put("/products/coat/prices", price_from("2027-03-20", "70")).status() == 204
+
+    calendar = finance.get("/products/coat/calendar?from=2027-01-01&through=9999-12-31")
+    expect calendar.int_at("periods.size") == 3
+    expect calendar.text_at("periods.0.from") == "2027-02-01"
+    expect calendar.json_at("periods.1")
+      == `{"from":"2027-03-02","through":"2027-03-19","regular_price":90.00,`
+        + `"shelf_price":90.00,"lowest_price":90.00,"sales":[]}`
+    expect finance.get("/products/coat/calendar?from=2027-01-02&through=2027-01-01").status() == 400
+  })
+}
+
+test "today is the shop's own" {
+  // It's still February 28 there.
+  with_server_in("Pacific/Honolulu", () => {
+    finance = hire("fay", "finance")
+    _ = finance.post("/products", new_product("coat"))
+    expect finance.put("/products/coat/prices", price_from("2027-03-01", "90")).status() == 204
+  })
+}

@@ -1,0 +1,31 @@
+// What every change to the stored data has to pass, whichever route makes it. Routes refuse a bad
+// request with their own reasons, so these are for the day that one of them has a bug.
+import server/saved_state { Tx }
+import ./days { day_at, history }
+import ./state { admin_level, State }
+
+pub fn guard_all(before: State, after: State, edit tx: Tx) {
+  // A new table won't compile until it's listed here.
+  State { roles, products } = after
+  today = day_at(tx.now)
+
+  // With one role for life, nobody can review a sale that they proposed.
+  roles_are_fixed =
+    roles.all_changes(before.roles, (_, old_role, _) => old_role is none and tx.role == admin_level)
+  tx.guard_rule("a role is given once, by the administrator", roles_are_fixed)
+
+  history_is_fixed = products.all_changes(before.products, (_, old_product, new_product) => {
+    was = old_product else return true
+    new_product is some(now)
+      and history(now.regular_prices, today) == history(was.regular_prices, today)
+  })
+
+  tx.guard_rule("past regular prices are never rewritten", history_is_fixed)
+
+  is_finance = before.roles.get(tx.user_id) == :finance
+  costs_by_finance = products.all_changes(before.products, (_, old_product, new_product) => {
+    is_finance or old_product?.cost == new_product?.cost
+  })
+
+  tx.guard_rule("only finance adds a product or changes its cost", costs_by_finance)
+}
