@@ -1,4 +1,5 @@
 // Days in the shop's calendar, and values that change from one day on.
+import error
 import json { Json }
 import settings
 import time
@@ -46,6 +47,20 @@ pub fn is_in_order<T>(changes: [Dated<T>]) -> Bool {
 // The changes that have already taken effect.
 pub fn history<T: Copy + Owned>(changes: [Dated<T>], today: Day) -> List<Dated<T>> {
   changes.filter(change => change.from <= today)
+}
+
+// Replaces the changes that are scheduled after today. Fails with 409 if a new one is any sooner.
+pub fn rescheduled<T: Copy + Owned>(
+  changes: [Dated<T>],
+  future: [Dated<T>],
+  today: Day,
+) -> List<Dated<T>> {
+  if future.any(change => change.from <= today) { fail starts_too_soon() }
+  history(changes, today) + future
+}
+
+pub fn starts_too_soon() -> error.Error {
+  error.conflict("A change can start tomorrow at the earliest.", code: "starts_too_soon")
 }
 
 pub fn value_on<T: Copy + Owned>(changes: [Dated<T>], day: Day) -> T? {

@@ -10,12 +10,14 @@ import server/config
 import server/http
 import server/members
 import server/saved_state
+import ./policy
 import ./products
 import ./staff
 import ./state { admin_level, database }
 
 fn add_routes(edit router: http.Router<Text>) {
   staff.add_routes(edit router)
+  policy.add_routes(edit router)
   products.add_routes(edit router)
   router.health("/healthz", () => true)
 }

@@ -5,7 +5,7 @@ import server/http { Created, Reply, Request, Response, SignedIn }
 import server/verbs { Verbs }
 import ./access
 import ./calendar { Calendar, Period }
-import ./days { Day, Span, history }
+import ./days { Day, Span, rescheduled }
 import ./paging { Page, Wanted }
 import ./pricing { Price }
 import ./state { Code, database, Name, Product, RegularPrices, State }
@@ -108,11 +108,7 @@ fn set_prices(caller: SignedIn<Text>, request: Request, sku: Str, new: NewPrices
   database.write(request, caller, (state, tx) => {
     actor = access.permit(state, tx, :set_prices)
     var product = error.found(state.products.get(sku))
-    if new.regular_prices.any(change => change.from <= actor.today) {
-      fail error.conflict("A price can start tomorrow at the earliest.", code: "starts_too_soon")
-    }
-
-    product.regular_prices = history(product.regular_prices, actor.today) + new.regular_prices
+    product.regular_prices = rescheduled(product.regular_prices, new.regular_prices, actor.today)
     state.products.put(sku, product)
     http.empty(204)
   })

@@ -6,7 +6,7 @@ import ./state { admin_level, State }
 
 pub fn guard_all(before: State, after: State, edit tx: Tx) {
   // A new table won't compile until it's listed here.
-  State { roles, products } = after
+  State { policy, roles, products } = after
   today = day_at(tx.now)
 
   // With one role for life, nobody can review a sale that they proposed.
@@ -28,4 +28,13 @@ pub fn guard_all(before: State, after: State, edit tx: Tx) {
   })
 
   tx.guard_rule("only finance adds a product or changes its cost", costs_by_finance)
+
+  orders_are_fixed = history(policy.orders, today) == history(before.policy.orders, today)
+  tx.guard_rule("past discount orders are never rewritten", orders_are_fixed)
+
+  is_director = before.roles.get(tx.user_id) == :director
+  tx.guard_rule(
+    "only a director moves a freeze",
+    is_director or policy.freezes == before.policy.freezes,
+  )
 }

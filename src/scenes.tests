@@ -56,3 +56,10 @@ pub fn price_from(date: Str, price: Str) -> Text {
 pub fn is_refused(reply: Reply, status: Int, code: Str) -> Bool {
   reply.status() == status and reply.text_at("error") == code
 }
+
+pub fn coupons_first_from(date: Str) -> Text {
+  steps = `["coupon_amount","coupon_percent","markdown_amount","markdown_percent"]`
+  `{"discount_orders":[{"from":"DATE","value":STEPS}]}`
+    .replace("DATE", date)
+    .replace("STEPS", steps)
+}

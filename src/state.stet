@@ -3,8 +3,9 @@
 import server/saved_state { Tx }
 import server/store
 import ./calendar { Calendar }
-import ./days { Dated, is_in_order }
-import ./pricing { Price }
+import ./days { Dated, Day, Span, is_in_order }
+import ./former_prices { ClaimRule, usual_rule }
+import ./pricing { DiscountOrder, Price }
 import ./rules
 
 // The member role of the administrator, who manages accounts and has no part in sales.
@@ -25,7 +26,20 @@ pub type RegularPrices = List<Dated<Price>> where is_in_order(it), "must be in o
 
 pub data Product { name: Name, cost: Price, regular_prices: RegularPrices }
 
+pub type DiscountOrders = List<Dated<DiscountOrder>>
+  where is_in_order(it), "must be in order, one to a day"
+
+// Discount orders are dated, so that a new one doesn't change what past days' prices were.
+pub data Policy {
+  claim_rule: ClaimRule = usual_rule,
+  orders: DiscountOrders = [],
+  freezes: List<Span> = [],
+}
+
+pub fn Policy.is_frozen(self, today: Day) -> Bool { @freezes.any(freeze => freeze.has(today)) }
+
 pub type State {
+  pub policy: Policy = Policy {},
   pub roles: store.Table<Text, Role> = store.Table(),        // by member id
   pub products: store.Table<Text, Product> = store.Table(),  // by SKU
 }
@@ -45,5 +59,5 @@ pub fn State.product(self, sku: Str) -> Product {
 }
 
 pub fn State.calendar(self, sku: Str) -> Calendar {
-  Calendar { regular_prices: @product(sku).regular_prices }
+  Calendar { regular_prices: @product(sku).regular_prices, orders: @policy.orders }
 }

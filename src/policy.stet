@@ -1,0 +1,66 @@
+// The routes for store policy: the rule for former prices, the discount order and the freezes.
+import json { Json }
+import server/http { Request, Response, SignedIn }
+import server/verbs { Verbs }
+import ./access
+import ./days { Day, Span, day_at, rescheduled, value_on }
+import ./former_prices { ClaimRule }
+import ./pricing { DiscountOrder, usual_order }
+import ./state { database, DiscountOrders }
+
+pub fn add_routes(edit router: http.Router<Text>) {
+  router.read("GET /policy", show)
+  router.write("PUT /policy/former-prices", set_claim_rule)
+  router.write("PUT /policy/discount-orders", set_orders)
+  router.write("PUT /policy/freezes", set_freezes)
+}
+
+data PolicyView is Json {
+  today: Day,
+  former_prices: ClaimRule,
+  discount_order_today: DiscountOrder,
+  discount_orders: DiscountOrders,
+  freezes: List<Span>,
+  is_frozen: Bool,
+}
+
+fn show(_: SignedIn<Text>) -> PolicyView {
+  (policy, today) = (database.state().policy, day_at(Clock.now()))
+  PolicyView {
+    today,
+    former_prices: policy.claim_rule,
+    discount_order_today: value_on(policy.orders, today) else usual_order,
+    discount_orders: policy.orders,
+    freezes: policy.freezes,
+    is_frozen: policy.is_frozen(today),
+  }
+}
+
+fn set_claim_rule(caller: SignedIn<Text>, request: Request, rule: ClaimRule) -> Response {
+  database.write(request, caller, (state, tx) => {
+    _ = access.permit(state, tx, :set_claim_rule)
+    state.policy.claim_rule = rule
+    http.empty(204)
+  })
+}
+
+data NewOrders is Json { discount_orders: DiscountOrders }
+
+// Replaces all the orders that are scheduled after today.
+fn set_orders(caller: SignedIn<Text>, request: Request, new: NewOrders) -> Response {
+  database.write(request, caller, (state, tx) => {
+    actor = access.permit(state, tx, :set_discount_order)
+    state.policy.orders = rescheduled(state.policy.orders, new.discount_orders, actor.today)
+    http.empty(204)
+  })
+}
+
+data NewFreezes is Json { freezes: List<Span> }
+
+fn set_freezes(caller: SignedIn<Text>, request: Request, new: NewFreezes) -> Response {
+  database.write(request, caller, (state, tx) => {
+    _ = access.permit(state, tx, :set_freezes)
+    state.policy.freezes = new.freezes
+    http.empty(204)
+  })
+}
