@@ -4,11 +4,18 @@ import server/saved_state { Tx }
 import ./days { Day, day_at }
 import ./state { Role, State }
 
-pub type Action = keep_catalog | set_prices | set_claim_rule | set_discount_order | set_freezes
+pub type Action =
+  | keep_groups
+  | keep_catalog
+  | set_prices
+  | set_claim_rule
+  | set_discount_order
+  | set_freezes
 
 // Buyers don't keep the catalog, or they could edit the costs and the history that they're judged
 // by.
 table may(role: Role, action: Action) -> Bool {
+  :buyer      | :keep_groups                        => true
   :finance    | :keep_catalog or :set_prices        => true
   :compliance | :set_claim_rule                     => true
   :director   | :set_discount_order or :set_freezes => true

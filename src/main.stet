@@ -10,6 +10,7 @@ import server/config
 import server/http
 import server/members
 import server/saved_state
+import ./groups
 import ./policy
 import ./products
 import ./staff
@@ -19,6 +20,7 @@ fn add_routes(edit router: http.Router<Text>) {
   staff.add_routes(edit router)
   policy.add_routes(edit router)
   products.add_routes(edit router)
+  groups.add_routes(edit router)
   router.health("/healthz", () => true)
 }
 

@@ -6,7 +6,7 @@ import ./state { admin_level, State }
 
 pub fn guard_all(before: State, after: State, edit tx: Tx) {
   // A new table won't compile until it's listed here.
-  State { policy, roles, products } = after
+  State { policy, roles, products, groups: _ } = after
   today = day_at(tx.now)
 
   // With one role for life, nobody can review a sale that they proposed.

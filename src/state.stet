@@ -26,6 +26,10 @@ pub type RegularPrices = List<Dated<Price>> where is_in_order(it), "must be in o
 
 pub data Product { name: Name, cost: Price, regular_prices: RegularPrices }
 
+// A sale is checked in one change, which other writers wait for, so a group can't be huge.
+pub type Skus = List<Code>
+  where 1 <= it.size <= 1_000 and Set.of(it).size == it.size, "must list 1 to 1,000 SKUs, each once"
+
 pub type DiscountOrders = List<Dated<DiscountOrder>>
   where is_in_order(it), "must be in order, one to a day"
 
@@ -42,6 +46,7 @@ pub type State {
   pub policy: Policy = Policy {},
   pub roles: store.Table<Text, Role> = store.Table(),        // by member id
   pub products: store.Table<Text, Product> = store.Table(),  // by SKU
+  pub groups: store.Table<Text, Skus> = store.Table(),       // by name
 }
 
 pub State is store.Tables
