@@ -2,9 +2,12 @@
 import error
 import server/saved_state { Tx }
 import ./days { Day, day_at }
+import ./sale { Stamp }
 import ./state { Role, State }
 
 pub type Action =
+  | propose
+  | manage_sale
   | keep_groups
   | keep_catalog
   | set_prices
@@ -15,21 +18,34 @@ pub type Action =
 // Buyers don't keep the catalog, or they could edit the costs and the history that they're judged
 // by.
 table may(role: Role, action: Action) -> Bool {
-  :buyer      | :keep_groups                        => true
-  :finance    | :keep_catalog or :set_prices        => true
-  :compliance | :set_claim_rule                     => true
-  :director   | :set_discount_order or :set_freezes => true
-  _           | _                                   => false
+  :buyer      | :keep_groups or :propose or :manage_sale => true
+  :finance    | :keep_catalog or :set_prices             => true
+  :compliance | :set_claim_rule                          => true
+  :director   | :set_discount_order or :set_freezes or :manage_sale => true
+  _           | _                                        => false
 }
 
 // Who is making a change, and when.
 pub data Actor { id: Text, role: Role, now: Moment, today: Day }
+
+pub fn Actor.stamp(self) -> Stamp { Stamp { by: @id, at: @now } }
 
 // Fails with 403 unless the change is for someone whose role allows this action.
 pub fn permit(state: State, tx: Tx, action: Action) -> Actor {
   role = state.roles.get(tx.user_id) else fail wrong_role()
   if not may(role, action) { fail wrong_role() }
   Actor { id: tx.user_id, role, now: tx.now, today: day_at(tx.now) }
+}
+
+// A sale is managed by the buyer who proposed it, or by a director.
+pub fn permit_for_sale(state: State, tx: Tx, id: Str) -> Actor {
+  actor = permit(state, tx, :manage_sale)
+  proposer = error.found(state.sales.read(id, sale => sale.proposed.by))
+  if proposer != actor.id and actor.role is not :director {
+    fail error.forbidden("Another buyer proposed that sale.", code: "not_your_sale")
+  }
+
+  actor
 }
 
 fn wrong_role() -> error.Error {

@@ -13,6 +13,7 @@ import server/saved_state
 import ./groups
 import ./policy
 import ./products
+import ./proposals
 import ./staff
 import ./state { admin_level, database }
 
@@ -21,6 +22,7 @@ fn add_routes(edit router: http.Router<Text>) {
   policy.add_routes(edit router)
   products.add_routes(edit router)
   groups.add_routes(edit router)
+  proposals.add_routes(edit router)
   router.health("/healthz", () => true)
 }
 

@@ -6,7 +6,7 @@ import ./state { admin_level, State }
 
 pub fn guard_all(before: State, after: State, edit tx: Tx) {
   // A new table won't compile until it's listed here.
-  State { policy, roles, products, groups: _ } = after
+  State { policy, roles, products, groups: _, sales } = after
   today = day_at(tx.now)
 
   // With one role for life, nobody can review a sale that they proposed.
@@ -37,4 +37,11 @@ pub fn guard_all(before: State, after: State, edit tx: Tx) {
     "only a director moves a freeze",
     is_director or policy.freezes == before.policy.freezes,
   )
+
+  terms_are_fixed = sales.all_changes(before.sales, (_, old_sale, new_sale) => {
+    old_sale is none
+      or (old_sale?.terms == new_sale?.terms and old_sale?.proposed == new_sale?.proposed)
+  })
+
+  tx.guard_rule("a sale's terms never change", terms_are_fixed)
 }

@@ -63,3 +63,44 @@ pub fn coupons_first_from(date: Str) -> Text {
     .replace("DATE", date)
     .replace("STEPS", steps)
 }
+
+// A shop with one product, "coat", which is alone in the group "coats".
+pub fn open_shop(since: Str = "2026-01-01") -> Shop {
+  shop = hire_everyone()
+  expect shop.finance.post("/products", new_product("coat", since)).status() == 201
+  expect shop.buyer.put("/groups/coats", `{"skus":["coat"]}`).status() == 204
+  shop
+}
+
+// `discount` and `former_prices` are JSON.
+pub data Proposal {
+  group: Text = "coats",
+  kind: Text = "markdown",
+  discount: Text = `{"percent_off":20}`,
+  stacks: Bool = true,
+  from: Text = "2027-03-10",
+  through: Text = "2027-03-16",
+  former_prices: Text = "\{}",
+}
+
+pub fn Proposal.body(self) -> Text {
+  json.object()
+    .put("name", "Spring sale")
+    .put("group", @group)
+    .put("kind", @kind)
+    .put("discount", raw(@discount))
+    .put("stacks", @stacks)
+    .put("from", @from)
+    .put("through", @through)
+    .put("former_prices", raw(@former_prices))
+    .finish()
+}
+
+fn raw(text: Str) -> json.RawJson {
+  json.try_decode<json.RawJson>(text) else panic("that isn't JSON")
+}
+
+pub fn Shop.send(self, proposal: Proposal) -> Reply { @buyer.post("/sales", proposal.body()) }
+
+// Returns the new sale's path.
+pub fn Shop.propose(self, proposal: Proposal) -> Text { "/sales/{@send(proposal).text_at("id")}" }

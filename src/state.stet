@@ -1,5 +1,6 @@
 // The stored data. Rows are kept in memory, and each change is synced to disk before its response
 // is sent.
+import error
 import server/saved_state { Tx }
 import server/store
 import ./calendar { Calendar }
@@ -7,6 +8,7 @@ import ./days { Dated, Day, Span, is_in_order }
 import ./former_prices { ClaimRule, usual_rule }
 import ./pricing { DiscountOrder, Price }
 import ./rules
+import ./sale { Sale }
 
 // The member role of the administrator, who manages accounts and has no part in sales.
 pub const admin_level = 1
@@ -42,11 +44,18 @@ pub data Policy {
 
 pub fn Policy.is_frozen(self, today: Day) -> Bool { @freezes.any(freeze => freeze.has(today)) }
 
+pub data SaleIndexes { status: store.Index<Text> }
+
+pub SaleIndexes is store.Indexes<Text, Sale> {
+  fn add_keys(edit self, _id: Text, sale: Sale) { @status.add(sale.status().name) }
+}
+
 pub type State {
   pub policy: Policy = Policy {},
   pub roles: store.Table<Text, Role> = store.Table(),        // by member id
   pub products: store.Table<Text, Product> = store.Table(),  // by SKU
   pub groups: store.Table<Text, Skus> = store.Table(),       // by name
+  pub sales: store.Table<Text, Sale, store.InMemory, SaleIndexes> = store.Table(),
 }
 
 pub State is store.Tables
@@ -61,6 +70,16 @@ pub const database = saved_state.Database<State>.new()
 // Products are never removed, so this is for a SKU that was found or stored earlier.
 pub fn State.product(self, sku: Str) -> Product {
   @products.get(sku) else panic("products are never removed")
+}
+
+// Fails with 404 or 409 unless there's such a sale, and it's still waiting for a decision.
+pub fn State.pending_sale(self, id: Str) -> Sale {
+  sale = error.found(@sales.get(id))
+  if sale.stage is not :pending {
+    fail error.conflict("The sale is already {sale.status()}.", code: "not_pending")
+  }
+
+  sale
 }
 
 pub fn State.calendar(self, sku: Str) -> Calendar {
