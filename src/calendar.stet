@@ -17,11 +17,15 @@ pub data Prices { regular: Price, shelf: Price, lowest: Price }
 // Days in a row on which nothing changes. It has no prices if the product isn't being sold yet.
 pub data Period { days: Span, prices: Prices? }
 
+pub fn order_on(orders: [Dated<DiscountOrder>], day: Day) -> DiscountOrder {
+  value_on(orders, day) else usual_order
+}
+
 pub fn Calendar.runs_on(self, day: Day) -> List<Run> { @runs.filter(run => run.days.has(day)) }
 
 pub fn Calendar.prices_on(self, day: Day) -> Prices? {
   regular = try value_on(@regular_prices, day)
-  order = value_on(@orders, day) else usual_order
+  order = order_on(@orders, day)
   offers = @runs_on(day).map(run => run.offer)
   Prices {
     regular,
@@ -70,6 +74,19 @@ pub fn Calendar.periods(self, days: Span) -> List<Period> {
   }
 
   periods
+}
+
+// Returns the first of these days on which the lowest price is at its lowest, and that price. It's
+// none if any of them has no price.
+pub fn Calendar.cheapest_day(self, days: Span) -> (Day, Price)? {
+  var cheapest: (Day, Price)? = none
+  for period in @periods(days) {
+    lowest = (try period.prices).lowest
+    if cheapest is some((_, price)) and price <= lowest { continue }
+    cheapest = (period.days.from, lowest)
+  }
+
+  cheapest
 }
 
 // Returns the last day, up to `limit`, that has the same regular price, order and offers as `day`.

@@ -28,6 +28,8 @@ pub fn day_at(moment: Moment) -> Day {
 pub data Span { from: Day, through: Day } where from <= through, "can't end before it starts"
 pub Span is Json
 
+pub fn days_after(today: Day) -> Span { Span { from: today + 1, through: last_date } }
+
 pub fn Span.has(self, day: Day) -> Bool { @from <= day <= @through }
 
 pub fn Span.size(self) -> Int { Int(@through) - Int(@from) + 1 }

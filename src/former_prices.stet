@@ -21,6 +21,11 @@ pub fn ClaimRule.lookback(self, first_day: Day) -> Span {
 // What a sale says of one product: on these days, it's cheaper than it was.
 pub data Claim { former_price: Price, days: Span, kind: Kind, rule: ClaimRule }
 
+// The part of a calendar that `examine` reads.
+pub fn Claim.days_examined(self) -> Span {
+  Span { from: @rule.lookback(@days.from).from, through: @days.through }
+}
+
 // `is_saving` says that the sale's price is below the former price on every one of its days.
 pub data Evidence { days_charged: Int, is_saving: Bool, holds: Bool }
 

@@ -10,6 +10,7 @@ import server/config
 import server/http
 import server/members
 import server/saved_state
+import ./approvals
 import ./groups
 import ./policy
 import ./products
@@ -23,6 +24,7 @@ fn add_routes(edit router: http.Router<Text>) {
   products.add_routes(edit router)
   groups.add_routes(edit router)
   proposals.add_routes(edit router)
+  approvals.add_routes(edit router)
   router.health("/healthz", () => true)
 }
 

@@ -1,11 +1,13 @@
 // The routes for store policy: the rule for former prices, the discount order and the freezes.
+import error
 import json { Json }
 import server/http { Request, Response, SignedIn }
 import server/verbs { Verbs }
 import ./access
-import ./days { Day, Span, day_at, rescheduled, value_on }
+import ./calendar { order_on }
+import ./days { Day, Span, day_at, rescheduled }
 import ./former_prices { ClaimRule }
-import ./pricing { DiscountOrder, usual_order }
+import ./pricing { DiscountOrder }
 import ./state { database, DiscountOrders }
 
 pub fn add_routes(edit router: http.Router<Text>) {
@@ -29,7 +31,7 @@ fn show(_: SignedIn<Text>) -> PolicyView {
   PolicyView {
     today,
     former_prices: policy.claim_rule,
-    discount_order_today: value_on(policy.orders, today) else usual_order,
+    discount_order_today: order_on(policy.orders, today),
     discount_orders: policy.orders,
     freezes: policy.freezes,
     is_frozen: policy.is_frozen(today),
@@ -50,7 +52,15 @@ data NewOrders is Json { discount_orders: DiscountOrders }
 fn set_orders(caller: SignedIn<Text>, request: Request, new: NewOrders) -> Response {
   database.write(request, caller, (state, tx) => {
     actor = access.permit(state, tx, :set_discount_order)
-    state.policy.orders = rescheduled(state.policy.orders, new.discount_orders, actor.today)
+    orders = rescheduled(state.policy.orders, new.discount_orders, actor.today)
+    if state.is_order_in_use(orders, actor.today) {
+      fail error.conflict(
+        "An approved sale stacks on a day whose order would change.",
+        code: "order_in_use",
+      )
+    }
+
+    state.policy.orders = orders
     http.empty(204)
   })
 }

@@ -5,7 +5,7 @@ import server/http { Created, Reply, Request, Response, SignedIn }
 import server/verbs { Verbs }
 import ./access
 import ./calendar { Calendar, Period }
-import ./days { Day, Span, rescheduled }
+import ./days { Day, Span, days_after, rescheduled }
 import ./paging { Page, Wanted }
 import ./pricing { Price }
 import ./state { Code, database, Name, Product, RegularPrices, State }
@@ -84,7 +84,7 @@ fn show_calendar(
   days = Span { from: wanted.from, through: wanted.through }
   database.read(request, state => {
     if not state.products.has(sku) { fail error.not_found() }
-    calendar = state.calendar(sku)
+    calendar = state.calendar(sku, days)
     CalendarView {
       periods: calendar.periods(days).filter_map(period => period_view(calendar, period)),
     }
@@ -110,6 +110,15 @@ fn set_prices(caller: SignedIn<Text>, request: Request, sku: Str, new: NewPrices
     var product = error.found(state.products.get(sku))
     product.regular_prices = rescheduled(product.regular_prices, new.regular_prices, actor.today)
     state.products.put(sku, product)
+
+    calendar = state.calendar(sku, days_after(actor.today))
+    if calendar.runs.any(run => calendar.prices_on(run.days.from) is none) {
+      fail error.conflict(
+        "An approved sale would start before the first price.",
+        code: "no_regular_price",
+      )
+    }
+
     http.empty(204)
   })
 }

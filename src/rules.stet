@@ -32,6 +32,10 @@ pub fn guard_all(before: State, after: State, edit tx: Tx) {
   orders_are_fixed = history(policy.orders, today) == history(before.policy.orders, today)
   tx.guard_rule("past discount orders are never rewritten", orders_are_fixed)
 
+  keeps_order =
+    policy.orders == before.policy.orders or not before.is_order_in_use(policy.orders, today)
+  tx.guard_rule("a sale that stacks keeps the order that it was approved under", keeps_order)
+
   is_director = before.roles.get(tx.user_id) == :director
   tx.guard_rule(
     "only a director moves a freeze",

@@ -1,6 +1,7 @@
 // A sale, from its proposal on.
 import json { Json }
 import ./days { Span }
+import ./former_prices { Claim, ClaimRule }
 import ./pricing { Offer, Price }
 import ./state { Code, Name, Skus }
 
@@ -23,16 +24,39 @@ pub fn Terms.covers(self, skus: [Text]) -> Bool {
 // Who did something, by member id, and when.
 pub data Stamp is Json { by: Text, at: Moment }
 
-pub type Stage = pending | withdrawn(Stamp)
+// `rule` is the policy on former prices at the time, which the sale's claims go on being held to.
+pub data Approval { stamp: Stamp, rule: ClaimRule }
+
+pub type Stage = pending | approved(Approval) | withdrawn(Stamp)
 
 pub data Sale { terms: Terms, proposed: Stamp, stage: Stage = :pending }
 
 // A stage as clients see it.
-pub type Status = pending | withdrawn
+pub type Status = pending | approved | withdrawn
 
 pub fn Sale.status(self) -> Status {
   match @stage {
     :pending => :pending
+    :approved(_) => :approved
     :withdrawn(_) => :withdrawn
+  }
+}
+
+pub fn Sale.approval(self) -> Approval? {
+  if @stage is :approved(approval) { approval } else { none }
+}
+
+// Returns the days on which the sale is on its products' calendars, if there are any.
+pub fn Sale.running_days(self) -> Span? {
+  if @stage is :approved(_) { @terms.days } else { none }
+}
+
+// Returns the claim that the sale has been approved to make about this product, if there is one.
+pub fn Sale.claim_for(self, sku: Str) -> Claim? {
+  Claim {
+    former_price: try @terms.former_prices.get(sku),
+    days: try @running_days(),
+    kind: @terms.offer.kind,
+    rule: (try @approval()).rule,
   }
 }

@@ -17,6 +17,7 @@ pub data SaleView is Json {
   through: Day,
   former_prices: Map<Text, Price>,
   proposed: Stamp,
+  approved: Stamp?,
   withdrawn: Stamp?,
 }
 
@@ -35,6 +36,7 @@ pub fn SaleView.new(id: Str, sale: Sale) -> SaleView {
     through: terms.days.through,
     former_prices: terms.former_prices,
     proposed: sale.proposed,
+    approved: sale.approval()?.stamp,
     withdrawn: if sale.stage is :withdrawn(stamp) { stamp } else { none },
   }
 }

@@ -104,3 +104,16 @@ pub fn Shop.send(self, proposal: Proposal) -> Reply { @buyer.post("/sales", prop
 
 // Returns the new sale's path.
 pub fn Shop.propose(self, proposal: Proposal) -> Text { "/sales/{@send(proposal).text_at("id")}" }
+
+pub fn Shop.approve(self, sale: Str) -> Reply { @buyer.post("{sale}/approve", "\{}") }
+
+// Proposes a sale and has it approved, and returns its path.
+pub fn Shop.run(self, proposal: Proposal) -> Text {
+  sale = @propose(proposal)
+  expect @approve(sale).status() == 200
+  sale
+}
+
+pub fn Shop.lowest_on(self, date: Str) -> Text {
+  @buyer.get("/products/coat/calendar?from={date}&through={date}").json_at("periods.0.lowest_price")
+}

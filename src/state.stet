@@ -3,7 +3,7 @@
 import error
 import server/saved_state { Tx }
 import server/store
-import ./calendar { Calendar }
+import ./calendar { Calendar, Run, order_on }
 import ./days { Dated, Day, Span, is_in_order }
 import ./former_prices { ClaimRule, usual_rule }
 import ./pricing { DiscountOrder, Price }
@@ -44,10 +44,21 @@ pub data Policy {
 
 pub fn Policy.is_frozen(self, today: Day) -> Bool { @freezes.any(freeze => freeze.has(today)) }
 
-pub data SaleIndexes { status: store.Index<Text> }
+// Only sales that run are in `product` and `stacking`. They're under their last days, so that a
+// walk can skip those that are over.
+pub data SaleIndexes {
+  status: store.Index<Text>,
+  product: store.Index<(Text, Int)>,
+  stacking: store.Index<Int>,
+}
 
 pub SaleIndexes is store.Indexes<Text, Sale> {
-  fn add_keys(edit self, _id: Text, sale: Sale) { @status.add(sale.status().name) }
+  fn add_keys(edit self, _id: Text, sale: Sale) {
+    @status.add(sale.status().name)
+    days = sale.running_days() else return
+    for sku in sale.terms.skus { @product.add((sku, Int(days.through))) }
+    if sale.terms.offer.stacks { @stacking.add(Int(days.through)) }
+  }
 }
 
 pub type State {
@@ -82,6 +93,33 @@ pub fn State.pending_sale(self, id: Str) -> Sale {
   sale
 }
 
-pub fn State.calendar(self, sku: Str) -> Calendar {
-  Calendar { regular_prices: @product(sku).regular_prices, orders: @policy.orders }
+pub fn State.sale(self, id: Str) -> Sale { @sales.get(id) else panic("sales are never removed") }
+
+// Returns a calendar that's only good for these days, since it leaves out other days' sales.
+pub fn State.calendar(self, sku: Str, days: Span) -> Calendar {
+  var runs = List<Run>()
+  for row in @sales.all_by(it => it.product).under(sku).from((sku, Int(days.from))) {
+    sale = row.value()
+    running = sale.running_days() else panic("only sales that run are in this index")
+    if running.overlaps(days) {
+      runs.push(Run { sale: row.key(), days: running, offer: sale.terms.offer })
+    }
+  }
+
+  Calendar { regular_prices: @product(sku).regular_prices, orders: @policy.orders, runs }
+}
+
+// Whether these orders would change the one on any day of an approved sale that stacks.
+pub fn State.is_order_in_use(self, orders: DiscountOrders, today: Day) -> Bool {
+  changed_days = (orders + @policy.orders)
+    .map(change => change.from)
+    .filter(day => order_on(orders, day) != order_on(@policy.orders, day))
+
+  for row in @sales.all_by(it => it.stacking).after(Int(today)) {
+    days = row.value().running_days() else panic("only sales that run are in this index")
+    if order_on(orders, days.from) != order_on(@policy.orders, days.from) { return true }
+    if changed_days.any(day => days.has(day)) { return true }
+  }
+
+  false
 }

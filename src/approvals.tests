@@ -1,0 +1,94 @@
+import server/scenarios { day, wait }
+import ./scenes { Proposal, coupons_first_from, is_refused, open_shop, price_from, with_server }
+
+with scenarios
+
+const ten_off = Proposal {
+  kind: "coupon",
+  discount: `{"amount_off":10}`,
+  from: "2027-03-16",
+  through: "2027-03-20",
+}
+
+test "a sale is on the calendar once it's approved, and stacks with others" {
+  with_server(() => {
+    shop = open_shop()
+    (markdown, coupon) = (shop.propose(Proposal {}), shop.propose(ten_off))
+    expect shop.lowest_on("2027-03-16") == "100.00"
+    expect shop.finance.post("{markdown}/approve", "\{}").status() == 403
+    expect shop.approve(markdown).text_at("status") == "approved"
+    expect is_refused(shop.approve(markdown), 409, "not_pending")
+
+    found = shop.buyer.get("{coupon}/check")
+    expect found.json_at("obstacles") == "[]" and found.int_at("products.0.lowest.sales.size") == 2
+    expect found.json_at("products.0.lowest.price") == "70.00"
+    expect found.text_at("products.0.lowest.on") == "2027-03-16"
+    expect shop.lowest_on("2027-03-16") == "80.00"
+
+    expect shop.approve(coupon).status() == 200
+    lowest = ["09", "10", "16", "17", "21"].map(date => shop.lowest_on("2027-03-{date}"))
+    expect lowest == ["100.00", "80.00", "70.00", "90.00", "100.00"]
+  })
+}
+
+test "a sale can't be approved once its first day has come" {
+  with_server(() => {
+    shop = open_shop()
+    sale = shop.propose(Proposal { from: "2027-03-02" })
+    wait(day)
+    expect is_refused(shop.approve(sale), 409, "starts_too_soon")
+  })
+}
+
+test "a sale's products have to have a price, then and afterward" {
+  with_server(() => {
+    shop = open_shop(since: "2027-03-11")
+    expect is_refused(shop.approve(shop.propose(Proposal {})), 409, "no_regular_price")
+
+    _ = shop.run(Proposal { from: "2027-03-11" })
+    later_launch = shop.finance.put("/products/coat/prices", price_from("2027-03-12", "100"))
+    expect is_refused(later_launch, 409, "no_regular_price")
+  })
+}
+
+test "a former price is refused if it's a day short" {
+  with_server(() => {
+    shop = open_shop(since: "2027-02-11")
+    refused = shop.approve(shop.propose(Proposal { former_prices: `{"coat":100}` }))
+    expect is_refused(refused, 409, "unsupported_claim")
+    expect refused.int_at("check.products.0.savings_claim.days_charged") == 27
+  })
+}
+
+test "a price at cost needs no review, and a cent below does" {
+  with_server(() => {
+    shop = open_shop()
+    refused = shop.approve(shop.propose(Proposal { discount: `{"amount_off":40.01}` }))
+    expect is_refused(refused, 409, "needs_finance")
+    expect refused.json_at("check.below_cost") == `{"coat":59.99}`
+    _ = shop.run(Proposal { discount: `{"amount_off":40}` })
+  })
+}
+
+test "the discount order can't change under an approved sale that stacks" {
+  with_server(() => {
+    (shop, path) = (open_shop(), "/policy/discount-orders")
+    _ = shop.run(Proposal {})
+    expect is_refused(
+      shop.director.put(path, coupons_first_from("2027-03-02")),
+      409,
+      "order_in_use",
+    )
+    expect is_refused(
+      shop.director.put(path, coupons_first_from("2027-03-16")),
+      409,
+      "order_in_use",
+    )
+    expect shop.director.put(path, coupons_first_from("2027-03-17")).status() == 204
+
+    _ = shop.run(ten_off)
+    _ = shop.run(Proposal { from: "2027-03-17", through: "2027-03-17" })
+    expect shop.lowest_on("2027-03-16") == "70.00" and shop.lowest_on("2027-03-17") == "72.00"
+    expect is_refused(shop.director.put(path, `{"discount_orders":[]}`), 409, "order_in_use")
+  })
+}

@@ -1,0 +1,104 @@
+// What a sale would do if it were approved today, and what stands in its way.
+import json { Json }
+import ./calendar { Calendar }
+import ./days { Day, Span }
+import ./pricing { Price }
+import ./sale { Sale }
+import ./state { State }
+
+pub table Obstacle  | message: Str {
+  starts_too_soon   | "A sale has to be approved before its first day."
+  no_regular_price  | "A product has no regular price on one of the sale's days."
+  unsupported_claim | "A former price wasn't charged for long enough, or the sale doesn't beat it."
+  needs_compliance  | "The compliance officer hasn't accepted the savings claims."
+  needs_finance     | "A price is below cost, and finance hasn't accepted one that low."
+}
+
+// The cheapest that a product gets during a sale, the first day that it does, and the sales then.
+pub data Lowest is Json { price: Price, on: Day, sales: List<Text> }
+
+pub data ClaimCheck is Json {
+  former_price: Price,
+  days_charged: Int,
+  days_required: Int,
+  is_saving: Bool,
+  holds: Bool,
+}
+
+// `lowest` is none if the product isn't being sold by the sale's first day.
+pub data ProductCheck is Json {
+  sku: Text,
+  cost: Price,
+  lowest: Lowest?,
+  savings_claim: ClaimCheck?,
+}
+
+// `below_cost` has the lowest price of each product that goes below its cost.
+pub data Assessment is Json {
+  obstacles: List<Obstacle>,
+  below_cost: Map<Text, Price>,
+  products: List<ProductCheck>,
+}
+
+// `after` is the State with the sale approved.
+pub fn assess(after: State, id: Str, today: Day) -> Assessment {
+  sale = after.sale(id)
+  products = check_products(after, sale)
+  below_cost = prices_below_cost(products)
+  obstacles = Obstacle.all.filter(obstacle => match obstacle {
+    :starts_too_soon => sale.terms.days.from <= today
+    :no_regular_price => products.any(product => product.lowest is none)
+    :unsupported_claim => products.any(product => product.savings_claim?.holds == false)
+    :needs_compliance => not sale.terms.former_prices.is_empty()
+    :needs_finance => not below_cost.is_empty()
+  })
+
+  Assessment { obstacles, below_cost, products }
+}
+
+// Nothing stands in the way of a sale that's already approved, so this just has today's figures.
+pub fn reassess(state: State, sale: Sale) -> Assessment {
+  products = check_products(state, sale)
+  Assessment { obstacles: [], below_cost: prices_below_cost(products), products }
+}
+
+fn check_products(state: State, sale: Sale) -> List<ProductCheck> {
+  days = sale.running_days() else return []
+  sale.terms.skus.map(sku => {
+    advertised = sale.claim_for(sku)
+    calendar = state.calendar(sku, advertised?.days_examined() else days)
+    savings_claim = advertised.map(it => {
+      evidence = it.examine(calendar)
+      ClaimCheck {
+        former_price: it.former_price,
+        days_charged: evidence.days_charged,
+        days_required: it.rule.days_required,
+        is_saving: evidence.is_saving,
+        holds: evidence.holds,
+      }
+    })
+
+    ProductCheck {
+      sku,
+      cost: state.product(sku).cost,
+      lowest: lowest_during(calendar, days),
+      savings_claim,
+    }
+  })
+}
+
+fn lowest_during(calendar: Calendar, days: Span) -> Lowest? {
+  (on, price) = try calendar.cheapest_day(days)
+  Lowest { price, on, sales: calendar.runs_on(on).map(run => run.sale) }
+}
+
+fn prices_below_cost(products: [ProductCheck]) -> Map<Text, Price> {
+  var prices = Map<Text, Price>()
+  for product in products {
+    if product.lowest is some(lowest) and lowest.price < product.cost {
+      prices[product.sku] = lowest.price
+    }
+  }
+
+  prices
+}
