@@ -8,6 +8,8 @@ import ./state { Role, State }
 pub type Action =
   | propose
   | manage_sale
+  | review_prices
+  | review_claims
   | keep_groups
   | keep_catalog
   | set_prices
@@ -19,8 +21,8 @@ pub type Action =
 // by.
 table may(role: Role, action: Action) -> Bool {
   :buyer      | :keep_groups or :propose or :manage_sale => true
-  :finance    | :keep_catalog or :set_prices             => true
-  :compliance | :set_claim_rule                          => true
+  :finance    | :keep_catalog or :set_prices or :review_prices => true
+  :compliance | :set_claim_rule or :review_claims        => true
   :director   | :set_discount_order or :set_freezes or :manage_sale => true
   _           | _                                        => false
 }

@@ -49,8 +49,8 @@ pub fn assess(after: State, id: Str, today: Day) -> Assessment {
     :starts_too_soon => sale.terms.days.from <= today
     :no_regular_price => products.any(product => product.lowest is none)
     :unsupported_claim => products.any(product => product.savings_claim?.holds == false)
-    :needs_compliance => not sale.terms.former_prices.is_empty()
-    :needs_finance => not below_cost.is_empty()
+    :needs_compliance => sale.needs_compliance()
+    :needs_finance => below_cost.any((sku, price) => not sale.finance_accepts(sku, price))
   })
 
   Assessment { obstacles, below_cost, products }

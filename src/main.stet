@@ -15,6 +15,7 @@ import ./groups
 import ./policy
 import ./products
 import ./proposals
+import ./reviews
 import ./staff
 import ./state { admin_level, database }
 
@@ -24,6 +25,7 @@ fn add_routes(edit router: http.Router<Text>) {
   products.add_routes(edit router)
   groups.add_routes(edit router)
   proposals.add_routes(edit router)
+  reviews.add_routes(edit router)
   approvals.add_routes(edit router)
   router.health("/healthz", () => true)
 }

@@ -2,6 +2,7 @@
 // request with their own reasons, so these are for the day that one of them has a bug.
 import server/saved_state { Tx }
 import ./days { day_at, history }
+import ./sale { Sale }
 import ./state { admin_level, State }
 
 pub fn guard_all(before: State, after: State, edit tx: Tx) {
@@ -48,4 +49,29 @@ pub fn guard_all(before: State, after: State, edit tx: Tx) {
   })
 
   tx.guard_rule("a sale's terms never change", terms_are_fixed)
+
+  is_compliance = before.roles.get(tx.user_id) == :compliance
+  reviews_by_role = sales.all_changes(before.sales, (_, was, now) => {
+    keeps_finance =
+      was?.finance_review == now?.finance_review and (was is none or was?.floors == now?.floors)
+    (is_finance or keeps_finance)
+      and (is_compliance or was?.compliance_review == now?.compliance_review)
+  })
+
+  tx.guard_rule("each review is written by its own reviewer", reviews_by_role)
+
+  was_reviewed = sales.all_changes(before.sales, (_, was, now) => {
+    sale = now else return true
+    was?.approval() is not none or sale.stage is not :approved(_) or has_reviews(after, sale)
+  })
+
+  tx.guard_rule("a sale is approved only with the reviews that it needs", was_reviewed)
+}
+
+fn has_reviews(after: State, sale: Sale) -> Bool {
+  days = sale.terms.days
+  not sale.needs_compliance() and sale.terms.skus.all(sku => {
+    (_, lowest) = after.calendar(sku, days).cheapest_day(days) else return false
+    lowest >= after.product(sku).cost or sale.finance_accepts(sku, lowest)
+  })
 }

@@ -24,20 +24,33 @@ pub fn Terms.covers(self, skus: [Text]) -> Bool {
 // Who did something, by member id, and when.
 pub data Stamp is Json { by: Text, at: Moment }
 
+pub type Verdict = accept | reject
+pub type Note = Text where it.char_count() <= 2_000
+pub data Review is Json { stamp: Stamp, verdict: Verdict, note: Note }
+
 // `rule` is the policy on former prices at the time, which the sale's claims go on being held to.
 pub data Approval { stamp: Stamp, rule: ClaimRule }
 
-pub type Stage = pending | approved(Approval) | withdrawn(Stamp)
+pub type Stage = pending | approved(Approval) | rejected | withdrawn(Stamp)
 
-pub data Sale { terms: Terms, proposed: Stamp, stage: Stage = :pending }
+// `floors` has the lowest price that finance accepts for a product, by SKU.
+pub data Sale {
+  terms: Terms,
+  proposed: Stamp,
+  stage: Stage = :pending,
+  finance_review: Review? = none,
+  floors: Map<Text, Price> = Map(),
+  compliance_review: Review? = none,
+}
 
 // A stage as clients see it.
-pub type Status = pending | approved | withdrawn
+pub type Status = pending | approved | rejected | withdrawn
 
 pub fn Sale.status(self) -> Status {
   match @stage {
     :pending => :pending
     :approved(_) => :approved
+    :rejected => :rejected
     :withdrawn(_) => :withdrawn
   }
 }
@@ -59,4 +72,12 @@ pub fn Sale.claim_for(self, sku: Str) -> Claim? {
     kind: @terms.offer.kind,
     rule: (try @approval()).rule,
   }
+}
+
+pub fn Sale.finance_accepts(self, sku: Str, price: Price) -> Bool {
+  @finance_review?.verdict == :accept and @floors.get(sku) is some(floor) and floor <= price
+}
+
+pub fn Sale.needs_compliance(self) -> Bool {
+  not @terms.former_prices.is_empty() and @compliance_review?.verdict != :accept
 }

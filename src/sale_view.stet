@@ -2,7 +2,7 @@
 import json { Json }
 import ./days { Day }
 import ./pricing { Discount, Kind, Price }
-import ./sale { Sale, Stamp, Status }
+import ./sale { Review, Sale, Stamp, Status }
 
 pub data SaleView is Json {
   id: Text,
@@ -17,6 +17,9 @@ pub data SaleView is Json {
   through: Day,
   former_prices: Map<Text, Price>,
   proposed: Stamp,
+  finance_review: Review?,
+  floors: Map<Text, Price>,
+  compliance_review: Review?,
   approved: Stamp?,
   withdrawn: Stamp?,
 }
@@ -36,6 +39,9 @@ pub fn SaleView.new(id: Str, sale: Sale) -> SaleView {
     through: terms.days.through,
     former_prices: terms.former_prices,
     proposed: sale.proposed,
+    finance_review: sale.finance_review,
+    floors: sale.floors,
+    compliance_review: sale.compliance_review,
     approved: sale.approval()?.stamp,
     withdrawn: if sale.stage is :withdrawn(stamp) { stamp } else { none },
   }

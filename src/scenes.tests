@@ -107,9 +107,12 @@ pub fn Shop.propose(self, proposal: Proposal) -> Text { "/sales/{@send(proposal)
 
 pub fn Shop.approve(self, sale: Str) -> Reply { @buyer.post("{sale}/approve", "\{}") }
 
-// Proposes a sale and has it approved, and returns its path.
+pub const accept = `{"verdict":"accept"}`
+
+// Proposes a sale and has it approved, with any claims accepted, and returns its path.
 pub fn Shop.run(self, proposal: Proposal) -> Text {
   sale = @propose(proposal)
+  expect @compliance.post("{sale}/compliance-review", accept).status() == 200
   expect @approve(sale).status() == 200
   sale
 }
