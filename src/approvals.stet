@@ -4,8 +4,9 @@ import json { Json }
 import server/http { Request, Response, SignedIn }
 import server/verbs { Verbs }
 import ./access
-import ./assessment { Assessment, Obstacle, assess, reassess }
+import ./assessment { Assessment, assess, reassess }
 import ./days { day_at }
+import ./obstacles { Obstacle }
 import ./sale { Approval, Stamp }
 import ./sale_view { SaleView }
 import ./state { database, State }
@@ -33,7 +34,7 @@ fn show_check(caller: SignedIn<Text>, request: Request, id: Str) -> Assessment {
 
     // allow(lost-edit): A check is a dry run.
     enact(edit after, id, stamp)
-    assess(after, id, today)
+    assess(state, after, id, today)
   })
 }
 
@@ -44,8 +45,9 @@ data NotApproved is Json { error: Obstacle, message: Text, check: Assessment }
 fn approve(caller: SignedIn<Text>, request: Request, id: Str) -> Response {
   database.write(request, caller, (state, tx) => {
     actor = access.permit_for_sale(state, tx, id)
+    before = copy state
     enact(edit state, id, actor.stamp())
-    found = assess(state, id, actor.today)
+    found = assess(before, state, id, actor.today)
     if found.obstacles.first() is some(first) {
       return http.json(409, json.encode(NotApproved {
         error: first,

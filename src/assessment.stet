@@ -2,17 +2,11 @@
 import json { Json }
 import ./calendar { Calendar }
 import ./days { Day, Span }
+import ./impact { BrokenClaim }
+import ./obstacles { Obstacle }
 import ./pricing { Price }
 import ./sale { Sale }
 import ./state { State }
-
-pub table Obstacle  | message: Str {
-  starts_too_soon   | "A sale has to be approved before its first day."
-  no_regular_price  | "A product has no regular price on one of the sale's days."
-  unsupported_claim | "A former price wasn't charged for long enough, or the sale doesn't beat it."
-  needs_compliance  | "The compliance officer hasn't accepted the savings claims."
-  needs_finance     | "A price is below cost, and finance hasn't accepted one that low."
-}
 
 // The cheapest that a product gets during a sale, the first day that it does, and the sales then.
 pub data Lowest is Json { price: Price, on: Day, sales: List<Text> }
@@ -37,23 +31,26 @@ pub data ProductCheck is Json {
 pub data Assessment is Json {
   obstacles: List<Obstacle>,
   below_cost: Map<Text, Price>,
+  broken_claims: List<BrokenClaim> = [],  // those of other sales
   products: List<ProductCheck>,
 }
 
 // `after` is the State with the sale approved.
-pub fn assess(after: State, id: Str, today: Day) -> Assessment {
+pub fn assess(before: State, after: State, id: Str, today: Day) -> Assessment {
   sale = after.sale(id)
   products = check_products(after, sale)
   below_cost = prices_below_cost(products)
+  broken_claims = impact.broken_claims(before, after, today).filter(broken => broken.sale != id)
   obstacles = Obstacle.all.filter(obstacle => match obstacle {
     :starts_too_soon => sale.terms.days.from <= today
     :no_regular_price => products.any(product => product.lowest is none)
     :unsupported_claim => products.any(product => product.savings_claim?.holds == false)
+    :breaks_approved_claim => not broken_claims.is_empty()
     :needs_compliance => sale.needs_compliance()
     :needs_finance => below_cost.any((sku, price) => not sale.finance_accepts(sku, price))
   })
 
-  Assessment { obstacles, below_cost, products }
+  Assessment { obstacles, below_cost, broken_claims, products }
 }
 
 // Nothing stands in the way of a sale that's already approved, so this just has today's figures.

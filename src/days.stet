@@ -38,6 +38,16 @@ pub fn Span.overlaps(self, other: Span) -> Bool {
   @from <= other.through and other.from <= @through
 }
 
+pub fn Span.within(self, other: Span) -> Span? {
+  if not @overlaps(other) { return none }
+  Span { from: max(@from, other.from), through: min(@through, other.through) }
+}
+
+// Returns the shortest span that has both.
+pub fn Span.joined(self, other: Span) -> Span {
+  Span { from: min(@from, other.from), through: max(@through, other.through) }
+}
+
 // A value that holds from this day until the next one in its list, which is in order of days.
 pub data Dated<T> { from: Day, value: T }
 pub Dated<T: Json> is Json

@@ -6,6 +6,7 @@ import server/verbs { Verbs }
 import ./access
 import ./calendar { Calendar, Period }
 import ./days { Day, Span, days_after, rescheduled }
+import ./obstacles
 import ./paging { Page, Wanted }
 import ./pricing { Price }
 import ./state { Code, database, Name, Product, RegularPrices, State }
@@ -109,6 +110,7 @@ fn set_prices(caller: SignedIn<Text>, request: Request, sku: Str, new: NewPrices
     actor = access.permit(state, tx, :set_prices)
     var product = error.found(state.products.get(sku))
     product.regular_prices = rescheduled(product.regular_prices, new.regular_prices, actor.today)
+    before = copy state
     state.products.put(sku, product)
 
     calendar = state.calendar(sku, days_after(actor.today))
@@ -119,6 +121,6 @@ fn set_prices(caller: SignedIn<Text>, request: Request, sku: Str, new: NewPrices
       )
     }
 
-    http.empty(204)
+    obstacles.refusal(before, state, actor.today) else http.empty(204)
   })
 }

@@ -2,6 +2,7 @@
 // request with their own reasons, so these are for the day that one of them has a bug.
 import server/saved_state { Tx }
 import ./days { day_at, history }
+import ./impact
 import ./sale { Sale }
 import ./state { admin_level, State }
 
@@ -66,6 +67,9 @@ pub fn guard_all(before: State, after: State, edit tx: Tx) {
   })
 
   tx.guard_rule("a sale is approved only with the reviews that it needs", was_reviewed)
+
+  claims_hold = impact.broken_claims(before, after, today).is_empty()
+  tx.guard_rule("every approved claim holds", claims_hold)
 }
 
 fn has_reviews(after: State, sale: Sale) -> Bool {

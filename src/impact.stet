@@ -1,0 +1,60 @@
+// What a change does to approved sales. It goes by the State before and after, so it covers a new
+// sale, a cancellation and a new regular price alike.
+import json { Json }
+import ./days { Day, Span, days_after }
+import ./pricing { Price }
+import ./state { State }
+
+pub data BrokenClaim is Json {
+  sale: Text,
+  sku: Text,
+  former_price: Price,
+  days_charged: Int,
+  days_required: Int,
+  is_saving: Bool,
+}
+
+// Returns the approved claims that the change bears on, and that don't hold after it.
+pub fn broken_claims(before: State, after: State, today: Day) -> List<BrokenClaim> {
+  var broken = List<BrokenClaim>()
+  for sku, days in changed_days(before, after, today) {
+    for row in after.sales.all_by(it => it.product).under(sku).from((sku, Int(days.from))) {
+      advertised = row.value().claim_for(sku) else continue
+      if not advertised.days_examined().overlaps(days) { continue }
+
+      evidence = advertised.examine(after.calendar(sku, advertised.days_examined()))
+      if evidence.holds { continue }
+      broken.push(BrokenClaim {
+        sale: row.key(),
+        sku,
+        former_price: advertised.former_price,
+        days_charged: evidence.days_charged,
+        days_required: advertised.rule.days_required,
+        is_saving: evidence.is_saving,
+      })
+    }
+  }
+
+  broken
+}
+
+// Returns, by SKU, a span that has every day whose prices may differ. It can leave out today and
+// the past, and the discount order, because other rules keep those from changing under a sale.
+fn changed_days(before: State, after: State, today: Day) -> Map<Text, Span> {
+  future = days_after(today)
+  var changed = Map<Text, Span>()
+  _ = after.products.all_changes(before.products, (sku, was, now) => {
+    if was?.regular_prices != now?.regular_prices { changed[sku] = future }
+    true
+  })
+
+  _ = after.sales.all_changes(before.sales, (_, was, now) => {
+    sale = now else return true
+    if was?.running_days() == sale.running_days() { return true }
+    days = sale.terms.days.within(future) else return true
+    for sku in sale.terms.skus { changed[sku] = days.joined(changed.get(sku) else days) }
+    true
+  })
+
+  changed
+}
