@@ -1,24 +1,42 @@
-// The routes that check a sale and approve it. The service decides: a buyer only asks.
+// The routes that check a sale, approve it and cancel it. The service decides: a buyer only asks.
 import error
 import json { Json }
 import server/http { Request, Response, SignedIn }
 import server/verbs { Verbs }
 import ./access
 import ./assessment { Assessment, assess, reassess }
-import ./days { day_at }
+import ./days { Day, day_at }
 import ./obstacles { Obstacle }
-import ./sale { Approval, Stamp }
+import ./sale { Approval, Stamp, Stop }
 import ./sale_view { SaleView }
 import ./state { database, State }
 
 pub fn add_routes(edit router: http.Router<Text>) {
   router.read("GET /sales/:id/check", show_check)
   router.write("POST /sales/:id/approve", approve)
+  router.write("POST /sales/:id/cancel", cancel)
 }
 
-// Puts a pending sale on its products' calendars, with no checks.
-fn enact(edit state: State, id: Str, stamp: Stamp) {
+// Puts a pending sale on its products' calendars, and takes off any that it replaces. It's for the
+// caller to assess the result.
+fn enact(edit state: State, id: Str, stamp: Stamp, today: Day) {
   var sale = state.pending_sale(id)
+  if sale.terms.replaces is some(replaced_id) {
+    state.check_replaceable(replaced_id, today)
+    var replaced = state.sale(replaced_id)
+
+    // One that has begun goes on until its replacement begins. Any other never runs.
+    has_begun = replaced.terms.days.from <= today
+    last_day = if has_begun { max(today, sale.terms.days.from - 1) } else { today }
+    replaced.stop(Stop {
+      stamp,
+      last_day: min(last_day, replaced.terms.days.through),
+      replaced_by: id,
+    })
+
+    state.sales.put(replaced_id, replaced)
+  }
+
   sale.stage = :approved(Approval { stamp, rule: state.policy.claim_rule })
   state.sales.put(id, sale)
 }
@@ -33,7 +51,7 @@ fn show_check(caller: SignedIn<Text>, request: Request, id: Str) -> Assessment {
     var after = copy state
 
     // allow(lost-edit): A check is a dry run.
-    enact(edit after, id, stamp)
+    enact(edit after, id, stamp, today)
     assess(state, after, id, today)
   })
 }
@@ -46,7 +64,7 @@ fn approve(caller: SignedIn<Text>, request: Request, id: Str) -> Response {
   database.write(request, caller, (state, tx) => {
     actor = access.permit_for_sale(state, tx, id)
     before = copy state
-    enact(edit state, id, actor.stamp())
+    enact(edit state, id, actor.stamp(), actor.today)
     found = assess(before, state, id, actor.today)
     if found.obstacles.first() is some(first) {
       return http.json(409, json.encode(NotApproved {
@@ -57,5 +75,24 @@ fn approve(caller: SignedIn<Text>, request: Request, id: Str) -> Response {
     }
 
     http.json_of(200, SaleView(id, state.sale(id)))
+  })
+}
+
+// A sale that has begun still has today, since customers have already had its prices.
+fn cancel(caller: SignedIn<Text>, request: Request, id: Str) -> Response {
+  database.write(request, caller, (state, tx) => {
+    actor = access.permit_for_sale(state, tx, id)
+    var sale = state.sale(id)
+    if not sale.runs_after(actor.today) {
+      fail error.conflict(
+        "That isn't an approved sale with days to come.",
+        code: "nothing_to_cancel",
+      )
+    }
+
+    before = copy state
+    sale.stop(Stop { stamp: actor.stamp(), last_day: actor.today })
+    state.sales.put(id, sale)
+    obstacles.refusal(before, state, actor.today) else http.json_of(200, SaleView(id, sale))
   })
 }

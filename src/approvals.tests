@@ -1,5 +1,7 @@
 import server/scenarios { day, wait }
-import ./scenes { Proposal, coupons_first_from, is_refused, open_shop, price_from, with_server }
+import ./scenes {
+  Proposal, coupons_first_from, hire, is_refused, open_shop, price_from, with_server,
+}
 
 with scenarios
 
@@ -90,5 +92,51 @@ test "the discount order can't change under an approved sale that stacks" {
     _ = shop.run(Proposal { from: "2027-03-17", through: "2027-03-17" })
     expect shop.lowest_on("2027-03-16") == "70.00" and shop.lowest_on("2027-03-17") == "72.00"
     expect is_refused(shop.director.put(path, `{"discount_orders":[]}`), 409, "order_in_use")
+  })
+}
+
+test "a canceled sale keeps the days that it has had, and no others" {
+  with_server(() => {
+    shop = open_shop()
+    (begun, coming) = (shop.run(Proposal { from: "2027-03-02" }), shop.run(ten_off))
+    expect is_refused(shop.cancel(shop.propose(Proposal {})), 409, "nothing_to_cancel")
+    wait(2 * day)
+    expect is_refused(hire("al", "buyer").post("{begun}/cancel", "\{}"), 403, "not_your_sale")
+    expect shop.cancel(begun).text_at("stopped.last_day") == "2027-03-03"
+    expect shop.cancel(coming).text_at("status") == "canceled"
+    expect is_refused(shop.cancel(begun), 409, "nothing_to_cancel")
+
+    lowest = ["02", "03", "04", "16"].map(date => shop.lowest_on("2027-03-{date}"))
+    expect lowest == ["80.00", "80.00", "100.00", "100.00"]
+  })
+}
+
+test "a replacement takes over from a sale that has begun, and doesn't stack with it" {
+  with_server(() => {
+    shop = open_shop()
+    first = shop.run(Proposal { from: "2027-03-02" })
+    wait(day)
+    deeper = Proposal { discount: `{"percent_off":30}`, replaces: first }
+    expect is_refused(hire("al", "buyer").post("/sales", deeper.body()), 403, "not_your_sale")
+
+    (second, rival) = (shop.propose(deeper), shop.propose(deeper))
+    expect shop.lowest_on("2027-03-10") == "80.00"
+    expect shop.approve(second).status() == 200
+    expect shop.lowest_on("2027-03-09") == "80.00" and shop.lowest_on("2027-03-10") == "70.00"
+    expect shop.buyer.get(first).text_at("status") == "replaced"
+    expect is_refused(shop.approve(rival), 409, "nothing_to_replace")
+  })
+}
+
+test "a sale that's replaced before it begins never runs, unless its replacement is refused" {
+  with_server(() => {
+    shop = open_shop()
+    first = shop.run(Proposal {})
+    too_deep = shop.propose(Proposal { discount: `{"percent_off":90}`, replaces: first })
+    expect is_refused(shop.approve(too_deep), 409, "needs_finance")
+    expect shop.lowest_on("2027-03-10") == "80.00"
+
+    _ = shop.run(Proposal { from: "2027-03-12", replaces: first })
+    expect shop.lowest_on("2027-03-10") == "100.00" and shop.lowest_on("2027-03-12") == "80.00"
   })
 }

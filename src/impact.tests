@@ -49,3 +49,17 @@ test "a claim is held to the rule that it was approved under" {
     expect shop.buyer.get("{later}/check").int_at("products.0.savings_claim.days_required") == 28
   })
 }
+
+test "a markdown can't be canceled while a later claim relies on its price" {
+  with_server(() => {
+    shop = open_shop()
+    earlier = shop.run(Proposal { from: "2027-03-02", through: "2027-03-31" })
+    later =
+      shop.run(Proposal { ..april, discount: `{"percent_off":30}`, former_prices: `{"coat":80}` })
+    expect is_refused(shop.cancel(earlier), 409, "breaks_approved_claim")
+
+    shorter = Proposal { from: "2027-03-05", through: "2027-03-31", replaces: earlier }
+    expect is_refused(shop.approve(shop.propose(shorter)), 409, "breaks_approved_claim")
+    expect shop.cancel(later).status() == 200 and shop.cancel(earlier).status() == 200
+  })
+}

@@ -27,6 +27,7 @@ data Proposal is Json {
   from: Day,
   through: Day,
   former_prices: Map<Text, Price> = Map(),
+  replaces: Text? = none,
 }
 
 fn Proposal.terms(self, state: State) -> Terms {
@@ -40,6 +41,7 @@ fn Proposal.terms(self, state: State) -> Terms {
     offer: Offer { kind: @kind, discount: @discount, stacks: @stacks },
     days: Span { from: @from, through: @through },
     former_prices: @former_prices,
+    replaces: @replaces,
   }
 
   error.check(
@@ -55,6 +57,10 @@ fn propose(caller: SignedIn<Text>, request: Request, proposal: Proposal) -> Resp
     actor = access.permit(state, tx, :propose)
     terms = proposal.terms(state)
     if terms.days.from <= actor.today { fail starts_too_soon() }
+    if terms.replaces is some(replaced) {
+      _ = access.permit_for_sale(state, tx, replaced)
+      state.check_replaceable(replaced, actor.today)
+    }
 
     (id, sale) = (tx.new_id(), Sale { terms, proposed: actor.stamp() })
     state.sales.insert(id, sale)

@@ -1,9 +1,9 @@
 // What every change to the stored data has to pass, whichever route makes it. Routes refuse a bad
 // request with their own reasons, so these are for the day that one of them has a bug.
 import server/saved_state { Tx }
-import ./days { day_at, history }
+import ./days { Day, day_at, history }
 import ./impact
-import ./sale { Sale }
+import ./sale { Approval, Sale }
 import ./state { admin_level, State }
 
 pub fn guard_all(before: State, after: State, edit tx: Tx) {
@@ -51,6 +51,13 @@ pub fn guard_all(before: State, after: State, edit tx: Tx) {
 
   tx.guard_rule("a sale's terms never change", terms_are_fixed)
 
+  moves_forward = sales.all_changes(before.sales, (_, was, now) => {
+    sale = now else return false
+    if was is some(earlier) { is_next_stage(earlier, sale, today) } else { sale.stage is :pending }
+  })
+
+  tx.guard_rule("a decision is final, and a sale's past days are never rewritten", moves_forward)
+
   is_compliance = before.roles.get(tx.user_id) == :compliance
   reviews_by_role = sales.all_changes(before.sales, (_, was, now) => {
     keeps_finance =
@@ -70,6 +77,20 @@ pub fn guard_all(before: State, after: State, edit tx: Tx) {
 
   claims_hold = impact.broken_claims(before, after, today).is_empty()
   tx.guard_rule("every approved claim holds", claims_hold)
+}
+
+fn is_next_stage(was: Sale, now: Sale, today: Day) -> Bool {
+  match was.stage {
+    :pending => now.stage is not :approved(_) or now.terms.days.from > today
+    :approved(approval) => {
+      stop = now.approval()?.stop else return false
+      is_only_stopped = now == Sale { ..was, stage: :approved(Approval { ..approval, stop }) }
+      is_only_stopped
+        and was.runs_after(today)
+        and today <= stop.last_day <= (approval.stop?.last_day else stop.last_day)
+    }
+    :rejected | :withdrawn(_) => false
+  }
 }
 
 fn has_reviews(after: State, sale: Sale) -> Bool {

@@ -1,6 +1,6 @@
 // A sale, from its proposal on.
 import json { Json }
-import ./days { Span }
+import ./days { Day, Span }
 import ./former_prices { Claim, ClaimRule }
 import ./pricing { Offer, Price }
 import ./state { Code, Name, Skus }
@@ -14,6 +14,7 @@ pub data Terms {
   offer: Offer,
   days: Span,
   former_prices: Map<Text, Price>,
+  replaces: Text? = none,  // the approved sale that this amends
 }
 
 pub fn Terms.covers(self, skus: [Text]) -> Bool {
@@ -28,8 +29,11 @@ pub type Verdict = accept | reject
 pub type Note = Text where it.char_count() <= 2_000
 pub data Review is Json { stamp: Stamp, verdict: Verdict, note: Note }
 
+// A cancellation or a replacement. If `last_day` is before the sale's first, it never runs.
+pub data Stop is Json { stamp: Stamp, last_day: Day, replaced_by: Text? = none }
+
 // `rule` is the policy on former prices at the time, which the sale's claims go on being held to.
-pub data Approval { stamp: Stamp, rule: ClaimRule }
+pub data Approval { stamp: Stamp, rule: ClaimRule, stop: Stop? = none }
 
 pub type Stage = pending | approved(Approval) | rejected | withdrawn(Stamp)
 
@@ -44,12 +48,15 @@ pub data Sale {
 }
 
 // A stage as clients see it.
-pub type Status = pending | approved | rejected | withdrawn
+pub type Status = pending | approved | canceled | replaced | rejected | withdrawn
 
 pub fn Sale.status(self) -> Status {
   match @stage {
     :pending => :pending
-    :approved(_) => :approved
+    :approved(approval) => match approval.stop {
+      none => :approved
+      some(stop) => if stop.replaced_by is none { :canceled } else { :replaced }
+    }
     :rejected => :rejected
     :withdrawn(_) => :withdrawn
   }
@@ -61,7 +68,22 @@ pub fn Sale.approval(self) -> Approval? {
 
 // Returns the days on which the sale is on its products' calendars, if there are any.
 pub fn Sale.running_days(self) -> Span? {
-  if @stage is :approved(_) { @terms.days } else { none }
+  stop = (try @approval()).stop else return @terms.days
+  if stop.last_day < @terms.days.from { return none }
+  Span { from: @terms.days.from, through: min(@terms.days.through, stop.last_day) }
+}
+
+pub fn Sale.runs_after(self, today: Day) -> Bool {
+  @running_days() is some(days) and days.through > today
+}
+
+pub fn Sale.can_be_replaced(self, today: Day) -> Bool {
+  @status() is :approved and @runs_after(today)
+}
+
+pub fn Sale.stop(edit self, take stop: Stop) {
+  approval = @approval() else panic("only an approved sale is stopped")
+  @stage = :approved(Approval { ..approval, stop })
 }
 
 // Returns the claim that the sale has been approved to make about this product, if there is one.

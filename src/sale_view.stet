@@ -2,7 +2,7 @@
 import json { Json }
 import ./days { Day }
 import ./pricing { Discount, Kind, Price }
-import ./sale { Review, Sale, Stamp, Status }
+import ./sale { Review, Sale, Stamp, Status, Stop }
 
 pub data SaleView is Json {
   id: Text,
@@ -16,11 +16,13 @@ pub data SaleView is Json {
   from: Day,
   through: Day,
   former_prices: Map<Text, Price>,
+  replaces: Text?,
   proposed: Stamp,
   finance_review: Review?,
   floors: Map<Text, Price>,
   compliance_review: Review?,
   approved: Stamp?,
+  stopped: Stop?,
   withdrawn: Stamp?,
 }
 
@@ -38,11 +40,13 @@ pub fn SaleView.new(id: Str, sale: Sale) -> SaleView {
     from: terms.days.from,
     through: terms.days.through,
     former_prices: terms.former_prices,
+    replaces: terms.replaces,
     proposed: sale.proposed,
     finance_review: sale.finance_review,
     floors: sale.floors,
     compliance_review: sale.compliance_review,
     approved: sale.approval()?.stamp,
+    stopped: sale.approval()?.stop,
     withdrawn: if sale.stage is :withdrawn(stamp) { stamp } else { none },
   }
 }

@@ -81,6 +81,7 @@ pub data Proposal {
   from: Text = "2027-03-10",
   through: Text = "2027-03-16",
   former_prices: Text = "\{}",
+  replaces: Text? = none,  // a sale's path
 }
 
 pub fn Proposal.body(self) -> Text {
@@ -93,6 +94,7 @@ pub fn Proposal.body(self) -> Text {
     .put("from", @from)
     .put("through", @through)
     .put("former_prices", raw(@former_prices))
+    .put("replaces", @replaces.map(path => Text(path.trim_prefix("/sales/"))))
     .finish()
 }
 
@@ -106,6 +108,8 @@ pub fn Shop.send(self, proposal: Proposal) -> Reply { @buyer.post("/sales", prop
 pub fn Shop.propose(self, proposal: Proposal) -> Text { "/sales/{@send(proposal).text_at("id")}" }
 
 pub fn Shop.approve(self, sale: Str) -> Reply { @buyer.post("{sale}/approve", "\{}") }
+
+pub fn Shop.cancel(self, sale: Str) -> Reply { @buyer.post("{sale}/cancel", "\{}") }
 
 pub const accept = `{"verdict":"accept"}`
 

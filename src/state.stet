@@ -93,6 +93,15 @@ pub fn State.pending_sale(self, id: Str) -> Sale {
   sale
 }
 
+pub fn State.check_replaceable(self, id: Str, today: Day) {
+  if not @sale(id).can_be_replaced(today) {
+    fail error.conflict(
+      "The sale to replace isn't an approved one with days to come.",
+      code: "nothing_to_replace",
+    )
+  }
+}
+
 pub fn State.sale(self, id: Str) -> Sale { @sales.get(id) else panic("sales are never removed") }
 
 // Returns a calendar that's only good for these days, since it leaves out other days' sales.
