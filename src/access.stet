@@ -3,7 +3,7 @@ import error
 import server/saved_state { Tx }
 import ./days { Day, day_at }
 import ./sale { Stamp }
-import ./state { Role, State }
+import ./state { Reason, Role, State }
 
 pub type Action =
   | propose
@@ -23,14 +23,28 @@ table may(role: Role, action: Action) -> Bool {
   :buyer      | :keep_groups or :propose or :manage_sale => true
   :finance    | :keep_catalog or :set_prices or :review_prices => true
   :compliance | :set_claim_rule or :review_claims        => true
-  :director   | :set_discount_order or :set_freezes or :manage_sale => true
+  :director   | :set_discount_order or :set_freezes or :set_prices or :manage_sale => true
   _           | _                                        => false
 }
 
-// Who is making a change, and when.
-pub data Actor { id: Text, role: Role, now: Moment, today: Day }
+// Who is making a change, and when. `override` is a director's reason for acting despite a freeze.
+pub data Actor { id: Text, role: Role, now: Moment, today: Day, override: Reason? = none }
 
 pub fn Actor.stamp(self) -> Stamp { Stamp { by: @id, at: @now } }
+
+// Fails with 403 if anyone but a director has given a reason.
+pub fn Actor.overriding(self, reason: Reason?) -> Actor {
+  if reason is not none and @role is not :director { fail wrong_role() }
+  Actor { ..self, override: reason }
+}
+
+// Regular prices are finance's, but a director can set them as an override during a freeze.
+pub fn permit_setting_prices(state: State, tx: Tx, reason: Reason?) -> Actor {
+  actor = permit(state, tx, :set_prices).overriding(reason)
+  is_override = reason is not none and state.policy.is_frozen(actor.today)
+  if actor.role is :director and not is_override { fail wrong_role() }
+  actor
+}
 
 // Fails with 403 unless the change is for someone whose role allows this action.
 pub fn permit(state: State, tx: Tx, action: Action) -> Actor {

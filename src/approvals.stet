@@ -7,9 +7,10 @@ import ./access
 import ./assessment { Assessment, assess, reassess }
 import ./days { Day, day_at }
 import ./obstacles { Obstacle }
+import ./overrides
 import ./sale { Approval, Stamp, Stop }
 import ./sale_view { SaleView }
-import ./state { database, State }
+import ./state { database, Reason, State }
 
 pub fn add_routes(edit router: http.Router<Text>) {
   router.read("GET /sales/:id/check", show_check)
@@ -56,16 +57,17 @@ fn show_check(caller: SignedIn<Text>, request: Request, id: Str) -> Assessment {
   })
 }
 
+data Decision is Json { override: Reason? = none }
 data NotApproved is Json { error: Obstacle, message: Text, check: Assessment }
 
 // Everything is checked here, whatever an earlier check or review found, since other sales may have
 // been approved meanwhile. A 409 discards the edits.
-fn approve(caller: SignedIn<Text>, request: Request, id: Str) -> Response {
+fn approve(caller: SignedIn<Text>, request: Request, id: Str, sent: Decision) -> Response {
   database.write(request, caller, (state, tx) => {
-    actor = access.permit_for_sale(state, tx, id)
+    actor = access.permit_for_sale(state, tx, id).overriding(sent.override)
     before = copy state
     enact(edit state, id, actor.stamp(), actor.today)
-    found = assess(before, state, id, actor.today)
+    found = assess(before, state, id, actor.today, has_override: actor.override is not none)
     if found.obstacles.first() is some(first) {
       return http.json(409, json.encode(NotApproved {
         error: first,
@@ -74,14 +76,15 @@ fn approve(caller: SignedIn<Text>, request: Request, id: Str) -> Response {
       }))
     }
 
+    overrides.record(edit state, edit tx, actor, :approve(id), found.frozen_sales)
     http.json_of(200, SaleView(id, state.sale(id)))
   })
 }
 
 // A sale that has begun still has today, since customers have already had its prices.
-fn cancel(caller: SignedIn<Text>, request: Request, id: Str) -> Response {
+fn cancel(caller: SignedIn<Text>, request: Request, id: Str, sent: Decision) -> Response {
   database.write(request, caller, (state, tx) => {
-    actor = access.permit_for_sale(state, tx, id)
+    actor = access.permit_for_sale(state, tx, id).overriding(sent.override)
     var sale = state.sale(id)
     if not sale.runs_after(actor.today) {
       fail error.conflict(
@@ -93,6 +96,7 @@ fn cancel(caller: SignedIn<Text>, request: Request, id: Str) -> Response {
     before = copy state
     sale.stop(Stop { stamp: actor.stamp(), last_day: actor.today })
     state.sales.put(id, sale)
-    obstacles.refusal(before, state, actor.today) else http.json_of(200, SaleView(id, sale))
+    done = http.json_of(200, SaleView(id, sale))
+    obstacles.unless_harmful(before, edit state, edit tx, actor, :cancel(id), done)
   })
 }

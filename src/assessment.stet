@@ -32,15 +32,23 @@ pub data Assessment is Json {
   obstacles: List<Obstacle>,
   below_cost: Map<Text, Price>,
   broken_claims: List<BrokenClaim> = [],  // those of other sales
+  frozen_sales: List<Text> = [],          // the approved sales that it would alter during a freeze
   products: List<ProductCheck>,
 }
 
 // `after` is the State with the sale approved.
-pub fn assess(before: State, after: State, id: Str, today: Day) -> Assessment {
+pub fn assess(
+  before: State,
+  after: State,
+  id: Str,
+  today: Day,
+  has_override: Bool = false,
+) -> Assessment {
   sale = after.sale(id)
   products = check_products(after, sale)
   below_cost = prices_below_cost(products)
   broken_claims = impact.broken_claims(before, after, today).filter(broken => broken.sale != id)
+  frozen_sales = impact.frozen_sales(before, after, today)
   obstacles = Obstacle.all.filter(obstacle => match obstacle {
     :starts_too_soon => sale.terms.days.from <= today
     :no_regular_price => products.any(product => product.lowest is none)
@@ -48,9 +56,10 @@ pub fn assess(before: State, after: State, id: Str, today: Day) -> Assessment {
     :breaks_approved_claim => not broken_claims.is_empty()
     :needs_compliance => sale.needs_compliance()
     :needs_finance => below_cost.any((sku, price) => not sale.finance_accepts(sku, price))
+    :needs_override => not frozen_sales.is_empty() and not has_override
   })
 
-  Assessment { obstacles, below_cost, broken_claims, products }
+  Assessment { obstacles, below_cost, broken_claims, frozen_sales, products }
 }
 
 // Nothing stands in the way of a sale that's already approved, so this just has today's figures.

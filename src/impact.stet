@@ -1,6 +1,7 @@
 // What a change does to approved sales. It goes by the State before and after, so it covers a new
 // sale, a cancellation and a new regular price alike.
 import json { Json }
+import ./calendar { Calendar, Prices }
 import ./days { Day, Span, days_after }
 import ./pricing { Price }
 import ./state { State }
@@ -38,13 +39,61 @@ pub fn broken_claims(before: State, after: State, today: Day) -> List<BrokenClai
   broken
 }
 
+// Returns the approved sales that the change alters during a freeze. One is altered if it's
+// stopped, or if a price of one of its products moves on one of its days.
+pub fn frozen_sales(before: State, after: State, today: Day) -> List<Text> {
+  if not before.policy.is_frozen(today) { return [] }
+
+  var altered = Set<Text>()
+  _ = after.sales.all_changes(before.sales, (id, was, _) => {
+    if was?.approval() is not none { _ = altered.add(id) }
+    true
+  })
+
+  for sku, days in changed_days(before, after, today) {
+    calendar = before.calendar(sku, days)
+    for move in price_moves(calendar, after.calendar(sku, days), days) {
+      for run in calendar.runs_on(move.on) { _ = altered.add(run.sale) }
+    }
+  }
+
+  altered.keys()
+}
+
+// Whether the change lowers the product's lowest price on some day, and leaves it below cost.
+pub fn deepens_loss(before: State, after: State, sku: Str, today: Day) -> Bool {
+  (days, cost) = (days_after(today), after.product(sku).cost)
+  price_moves(before.calendar(sku, days), after.calendar(sku, days), days).any(move => {
+    move.now is some(now) and now.lowest < min(cost, move.was?.lowest else cost)
+  })
+}
+
+data PriceMove { on: Day, was: Prices?, now: Prices? }
+
+// Returns the first day of each stretch in which the two calendars' prices differ.
+fn price_moves(before: Calendar, after: Calendar, days: Span) -> List<PriceMove> {
+  var moves = List<PriceMove>()
+  for period in after.periods(days) {
+    for earlier in before.periods(period.days) {
+      if earlier.prices != period.prices {
+        moves.push(PriceMove { on: earlier.days.from, was: earlier.prices, now: period.prices })
+      }
+    }
+  }
+
+  moves
+}
+
 // Returns, by SKU, a span that has every day whose prices may differ. It can leave out today and
 // the past, and the discount order, because other rules keep those from changing under a sale.
 fn changed_days(before: State, after: State, today: Day) -> Map<Text, Span> {
   future = days_after(today)
   var changed = Map<Text, Span>()
   _ = after.products.all_changes(before.products, (sku, was, now) => {
-    if was?.regular_prices != now?.regular_prices { changed[sku] = future }
+    if was is some(product) and product.regular_prices != now?.regular_prices {
+      changed[sku] = future
+    }
+
     true
   })
 

@@ -12,6 +12,7 @@ import server/members
 import server/saved_state
 import ./approvals
 import ./groups
+import ./overrides
 import ./policy
 import ./products
 import ./proposals
@@ -27,6 +28,7 @@ fn add_routes(edit router: http.Router<Text>) {
   proposals.add_routes(edit router)
   reviews.add_routes(edit router)
   approvals.add_routes(edit router)
+  overrides.add_routes(edit router)
   router.health("/healthz", () => true)
 }
 

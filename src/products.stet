@@ -6,10 +6,11 @@ import server/verbs { Verbs }
 import ./access
 import ./calendar { Calendar, Period }
 import ./days { Day, Span, days_after, rescheduled }
-import ./obstacles
+import ./impact
+import ./obstacles { Obstacle }
 import ./paging { Page, Wanted }
 import ./pricing { Price }
-import ./state { Code, database, Name, Product, RegularPrices, State }
+import ./state { Code, database, Name, Product, Reason, RegularPrices, State }
 
 pub fn add_routes(edit router: http.Router<Text>) {
   router.write("POST /products", add)
@@ -102,12 +103,12 @@ fn set_cost(caller: SignedIn<Text>, request: Request, sku: Str, new: NewCost) ->
   })
 }
 
-data NewPrices is Json { regular_prices: RegularPrices }
+data NewPrices is Json { regular_prices: RegularPrices, override: Reason? = none }
 
 // Replaces all the regular prices that are scheduled after today.
 fn set_prices(caller: SignedIn<Text>, request: Request, sku: Str, new: NewPrices) -> Response {
   database.write(request, caller, (state, tx) => {
-    actor = access.permit(state, tx, :set_prices)
+    actor = access.permit_setting_prices(state, tx, new.override)
     var product = error.found(state.products.get(sku))
     product.regular_prices = rescheduled(product.regular_prices, new.regular_prices, actor.today)
     before = copy state
@@ -115,12 +116,13 @@ fn set_prices(caller: SignedIn<Text>, request: Request, sku: Str, new: NewPrices
 
     calendar = state.calendar(sku, days_after(actor.today))
     if calendar.runs.any(run => calendar.prices_on(run.days.from) is none) {
-      fail error.conflict(
-        "An approved sale would start before the first price.",
-        code: "no_regular_price",
-      )
+      return Obstacle.no_regular_price.refuse()
     }
 
-    obstacles.refusal(before, state, actor.today) else http.empty(204)
+    if actor.role is not :finance and impact.deepens_loss(before, state, sku, actor.today) {
+      return Obstacle.needs_finance.refuse()
+    }
+
+    obstacles.unless_harmful(before, edit state, edit tx, actor, :set_prices(sku), http.empty(204))
   })
 }

@@ -8,7 +8,7 @@ import ./state { admin_level, State }
 
 pub fn guard_all(before: State, after: State, edit tx: Tx) {
   // A new table won't compile until it's listed here.
-  State { policy, roles, products, groups: _, sales } = after
+  State { policy, roles, products, groups: _, sales, overrides } = after
   today = day_at(tx.now)
 
   // With one role for life, nobody can review a sale that they proposed.
@@ -77,6 +77,20 @@ pub fn guard_all(before: State, after: State, edit tx: Tx) {
 
   claims_hold = impact.broken_claims(before, after, today).is_empty()
   tx.guard_rule("every approved claim holds", claims_hold)
+
+  losses_by_finance = is_finance or products.all_changes(before.products, (sku, was, now) => {
+    was is none or now is none or not impact.deepens_loss(before, after, sku, today)
+  })
+
+  tx.guard_rule("only finance cuts a regular price to make a loss", losses_by_finance)
+
+  is_overridden = is_director and overrides.size() > before.overrides.size()
+  keeps_freeze = is_overridden or impact.frozen_sales(before, after, today).is_empty()
+  tx.guard_rule("in a freeze, only a director's override alters an approved sale", keeps_freeze)
+  tx.guard_rule(
+    "an override is kept for good",
+    overrides.all_old_rows(before.overrides, _ => false),
+  )
 }
 
 fn is_next_stage(was: Sale, now: Sale, today: Day) -> Bool {

@@ -1,6 +1,8 @@
 // The stored data. Rows are kept in memory, and each change is synced to disk before its response
 // is sent.
 import error
+import json { Json }
+import unicode
 import server/saved_state { Tx }
 import server/store
 import ./calendar { Calendar, Run, order_on }
@@ -8,7 +10,7 @@ import ./days { Dated, Day, Span, is_in_order }
 import ./former_prices { ClaimRule, usual_rule }
 import ./pricing { DiscountOrder, Price }
 import ./rules
-import ./sale { Sale }
+import ./sale { Sale, Stamp }
 
 // The member role of the administrator, who manages accounts and has no part in sales.
 pub const admin_level = 1
@@ -44,6 +46,16 @@ pub data Policy {
 
 pub fn Policy.is_frozen(self, today: Day) -> Bool { @freezes.any(freeze => freeze.has(today)) }
 
+pub type Reason = Text
+  where not unicode.trim(it).is_empty() and it.char_count() <= 2_000,
+    "must be a reason of up to 2,000 characters"
+
+// What an override was for, with the sale's id or the product's SKU.
+pub type Subject = approve(Text) | cancel(Text) | set_prices(Text)
+pub Subject is Json
+
+pub data Override { stamp: Stamp, reason: Reason, subject: Subject, altered_sales: List<Text> }
+
 // Only sales that run are in `product` and `stacking`. They're under their last days, so that a
 // walk can skip those that are over.
 pub data SaleIndexes {
@@ -67,6 +79,7 @@ pub type State {
   pub products: store.Table<Text, Product> = store.Table(),  // by SKU
   pub groups: store.Table<Text, Skus> = store.Table(),       // by name
   pub sales: store.Table<Text, Sale, store.InMemory, SaleIndexes> = store.Table(),
+  pub overrides: store.Table<Text, Override> = store.Table(),
 }
 
 pub State is store.Tables

@@ -1,0 +1,51 @@
+// A director's overrides of the holiday freeze, and the route that lists them.
+import json { Json }
+import server/http { Request, SignedIn }
+import server/saved_state { Tx }
+import server/verbs { Verbs }
+import ./access { Actor }
+import ./paging { Page, Wanted }
+import ./sale { Stamp }
+import ./state { database, Override, Reason, State, Subject }
+
+pub fn add_routes(edit router: http.Router<Text>) { router.read("GET /overrides", list) }
+
+// An override that wasn't needed isn't kept.
+pub fn record(
+  edit state: State,
+  edit tx: Tx,
+  actor: Actor,
+  subject: Subject,
+  frozen_sales: [Text],
+) {
+  if frozen_sales.is_empty() { return }
+  reason = actor.override else panic("a change to a frozen sale is refused without an override")
+  state.overrides.insert(tx.new_id(), Override {
+    stamp: actor.stamp(),
+    reason,
+    subject,
+    altered_sales: frozen_sales,
+  })
+}
+
+data OverrideView is Json {
+  stamp: Stamp,
+  reason: Reason,
+  subject: Subject,
+  altered_sales: List<Text>,
+}
+
+fn list(_: SignedIn<Text>, request: Request, wanted: Wanted) -> Page<OverrideView> {
+  database.read(request, state => {
+    page = state.overrides.all().page(wanted.cursor, wanted.limit, (_, row) => {
+      OverrideView {
+        stamp: row.stamp,
+        reason: row.reason,
+        subject: row.subject,
+        altered_sales: row.altered_sales,
+      }
+    })
+
+    Page { items: page.items, next: page.next }
+  })
+}

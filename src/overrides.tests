@@ -1,0 +1,105 @@
+import server/scenarios { day, wait }
+import ./scenes { Proposal, Shop, is_refused, open_shop, price_from, with_server }
+
+with scenarios
+
+const override = `{"override":"The supplier recalled it"}`
+
+// Returns a shop that's frozen today and tomorrow, and the path of its approved sale.
+fn frozen_shop(proposal: Proposal = Proposal {}) -> (Shop, Text) {
+  shop = open_shop()
+  sale = shop.run(proposal)
+  freezes = `{"freezes":[{"from":"2027-03-01","through":"2027-03-02"}]}`
+  expect shop.director.put("/policy/freezes", freezes).status() == 204
+  (shop, sale)
+}
+
+fn overriding(prices: Str) -> Text { prices.replace(`]}`, `],"override":"A misprint"}`) }
+
+test "in the freeze, canceling takes a director and a reason, which is kept" {
+  with_server(() => {
+    (shop, sale) = frozen_shop()
+    expect is_refused(shop.cancel(sale), 409, "needs_override")
+    expect is_refused(shop.buyer.post("{sale}/cancel", override), 403, "wrong_role")
+    expect is_refused(shop.director.post("{sale}/cancel", "\{}"), 409, "needs_override")
+    expect shop.director.post("{sale}/cancel", `{"override":" "}`).status() == 400
+    expect shop.director.post("{sale}/cancel", override).text_at("status") == "canceled"
+
+    kept = shop.compliance.get("/overrides")
+    expect kept.int_at("items.size") == 1 and sale.ends_with(kept.text_at("items.0.subject.cancel"))
+    expect kept.text_at("items.0.reason") == "The supplier recalled it"
+  })
+}
+
+test "the freeze lasts through its last day" {
+  with_server(() => {
+    (shop, sale) = frozen_shop()
+    wait(day)
+    expect shop.cancel(sale).status() == 409
+    wait(day)
+    expect shop.cancel(sale).status() == 200
+  })
+}
+
+test "in the freeze, neither a replacement nor a second sale gets around the override" {
+  with_server(() => {
+    (shop, sale) = frozen_shop()
+    coupon = Proposal { kind: "coupon", discount: `{"amount_off":1}`, from: "2027-03-16" }
+    for proposal in [coupon, Proposal { replaces: sale }] {
+      second = shop.propose(proposal)
+      expect sale.ends_with(shop.buyer.get("{second}/check").text_at("frozen_sales.0"))
+      expect is_refused(shop.approve(second), 409, "needs_override")
+      expect shop.director.post("{second}/approve", override).status() == 200
+    }
+
+    expect shop.buyer.get("/overrides").int_at("items.size") == 2
+  })
+}
+
+test "in the freeze, what leaves approved sales' prices alone needs no override" {
+  with_server(() => {
+    (shop, _) = frozen_shop()
+    expect shop.finance.put("/products/coat/prices", price_from("2027-03-17", "90")).status() == 204
+    _ = shop.run(Proposal { from: "2027-03-17", through: "2027-03-20" })
+    _ = shop.run(Proposal { discount: `{"percent_off":5}`, stacks: false })
+    expect shop.buyer.get("/overrides").int_at("items.size") == 0
+  })
+}
+
+test "in the freeze, only a director moves the regular price under a sale, and not below cost" {
+  with_server(() => {
+    (shop, _) = frozen_shop()
+    (path, cut) = ("/products/coat/prices", price_from("2027-03-16", "75"))
+    expect is_refused(shop.finance.put(path, cut), 409, "needs_override")
+    expect shop.finance.put(path, overriding(cut)).status() == 403
+    expect shop.director.put(path, cut).status() == 403
+    too_deep = overriding(price_from("2027-03-16", "74.99"))
+    expect is_refused(shop.director.put(path, too_deep), 409, "needs_finance")
+    expect shop.director.put(path, overriding(cut)).status() == 204
+    expect shop.lowest_on("2027-03-16") == "60.00"
+
+    wait(2 * day)
+    expect shop.director.put(path, overriding(cut)).status() == 403
+  })
+}
+
+test "an override lifts the freeze and nothing else" {
+  with_server(() => {
+    (shop, _) = frozen_shop(Proposal {
+      from: "2027-06-01",
+      through: "2027-06-07",
+      former_prices: `{"coat":100}`,
+    })
+
+    long = shop.propose(Proposal { through: "2027-06-01" })
+    expect is_refused(shop.director.post("{long}/approve", override), 409, "breaks_approved_claim")
+    deep = shop.propose(Proposal {
+      from: "2027-06-01",
+      through: "2027-06-01",
+      discount: `{"percent_off":50}`,
+    })
+
+    expect is_refused(shop.director.post("{deep}/approve", override), 409, "needs_finance")
+    expect shop.buyer.get("/overrides").int_at("items.size") == 0
+  })
+}
