@@ -35,7 +35,7 @@ test "a regular price can't take away a claim's days, or its saving" {
 
     too_high = shop.finance.put(path, price_from("2027-04-07", "125"))
     expect too_high.json_at("broken_claims.0.is_saving") == "false"
-    expect shop.finance.put(path, price_from("2027-03-30", "99")).status() == 204
+    expect shop.finance.put(path, price_from("2027-03-30", "99")).status() == 200
   })
 }
 

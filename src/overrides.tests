@@ -59,7 +59,7 @@ test "in the freeze, neither a replacement nor a second sale gets around the ove
 test "in the freeze, what leaves approved sales' prices alone needs no override" {
   with_server(() => {
     (shop, _) = frozen_shop()
-    expect shop.finance.put("/products/coat/prices", price_from("2027-03-17", "90")).status() == 204
+    expect shop.finance.put("/products/coat/prices", price_from("2027-03-17", "90")).status() == 200
     _ = shop.run(Proposal { from: "2027-03-17", through: "2027-03-20" })
     _ = shop.run(Proposal { discount: `{"percent_off":5}`, stacks: false })
     expect shop.buyer.get("/overrides").int_at("items.size") == 0
@@ -75,7 +75,7 @@ test "in the freeze, only a director moves the regular price under a sale, and n
     expect shop.director.put(path, cut).status() == 403
     too_deep = overriding(price_from("2027-03-16", "74.99"))
     expect is_refused(shop.director.put(path, too_deep), 409, "needs_finance")
-    expect shop.director.put(path, overriding(cut)).status() == 204
+    expect shop.director.put(path, overriding(cut)).status() == 200
     expect shop.lowest_on("2027-03-16") == "60.00"
 
     wait(2 * day)

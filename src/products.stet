@@ -4,8 +4,8 @@ import json { Json }
 import server/http { Created, Reply, Request, Response, SignedIn }
 import server/verbs { Verbs }
 import ./access
-import ./calendar { Calendar, Period }
-import ./days { Day, Span, days_after, rescheduled }
+import ./calendar { Calendar }
+import ./days { Day, Span, days_after, last_date, rescheduled }
 import ./impact
 import ./obstacles { Obstacle }
 import ./paging { Page, Wanted }
@@ -60,17 +60,19 @@ data PeriodView is Json {
   sales: List<Text>,
 }
 
-// Returns none for days before the product's first price.
-fn period_view(calendar: Calendar, period: Period) -> PeriodView? {
-  prices = try period.prices
-  PeriodView {
-    from: period.days.from,
-    through: period.days.through,
-    regular_price: prices.regular,
-    shelf_price: prices.shelf,
-    lowest_price: prices.lowest,
-    sales: calendar.runs_on(period.days.from).map(run => run.sale),
-  }
+// Days before the product's first price are left out.
+fn period_views(calendar: Calendar, days: Span) -> List<PeriodView> {
+  calendar.periods(days).filter_map(period => {
+    prices = try period.prices
+    PeriodView {
+      from: period.days.from,
+      through: period.days.through,
+      regular_price: prices.regular,
+      shelf_price: prices.shelf,
+      lowest_price: prices.lowest,
+      sales: calendar.runs_on(period.days.from).map(run => run.sale),
+    }
+  })
 }
 
 data WantedDays is http.Query { from: Day, through: Day }
@@ -86,20 +88,28 @@ fn show_calendar(
   days = Span { from: wanted.from, through: wanted.through }
   database.read(request, state => {
     if not state.products.has(sku) { fail error.not_found() }
-    calendar = state.calendar(sku, days)
-    CalendarView {
-      periods: calendar.periods(days).filter_map(period => period_view(calendar, period)),
-    }
+    CalendarView { periods: period_views(state.calendar(sku, days), days) }
   })
+}
+
+data Losses is Json { below_cost: List<PeriodView> }
+
+// A new cost or regular price can put an approved sale below cost. That isn't refused, since it's
+// finance's own decision, but the reply shows it.
+fn reply_with_losses(state: State, sku: Str, today: Day) -> Response {
+  (days, cost) = (Span { from: today, through: last_date }, state.product(sku).cost)
+  below_cost =
+    period_views(state.calendar(sku, days), days).filter(period => period.lowest_price < cost)
+  http.json_of(200, Losses { below_cost })
 }
 
 data NewCost is Json { cost: Price }
 
 fn set_cost(caller: SignedIn<Text>, request: Request, sku: Str, new: NewCost) -> Response {
   database.write(request, caller, (state, tx) => {
-    _ = access.permit(state, tx, :keep_catalog)
+    actor = access.permit(state, tx, :keep_catalog)
     if not state.products.update(sku, product => product.cost = new.cost) { fail error.not_found() }
-    http.empty(204)
+    reply_with_losses(state, sku, actor.today)
   })
 }
 
@@ -123,6 +133,7 @@ fn set_prices(caller: SignedIn<Text>, request: Request, sku: Str, new: NewPrices
       return Obstacle.needs_finance.refuse()
     }
 
-    obstacles.unless_harmful(before, edit state, edit tx, actor, :set_prices(sku), http.empty(204))
+    done = reply_with_losses(state, sku, actor.today)
+    obstacles.unless_harmful(before, edit state, edit tx, actor, :set_prices(sku), done)
   })
 }
