@@ -7,14 +7,51 @@ import ./sale { Approval, Sale }
 import ./state { admin_level, State }
 
 pub fn guard_all(before: State, after: State, edit tx: Tx) {
-  // A new table won't compile until it's listed here.
-  State { policy, roles, products, groups: _, sales, overrides } = after
+  // A new table won't compile until it's listed here. Give it a rule below, if it needs one.
+  State { policy: _, roles: _, products: _, groups: _, sales: _, overrides: _ } = after
   today = day_at(tx.now)
+  guard_roles(before, after, edit tx)
+  guard_record(before, after, edit tx, today)
+
+  // These take it for granted that no row is gone and that the past hasn't changed.
+  if tx.broken_rule is none { guard_prices(before, after, edit tx, today) }
+}
+
+fn guard_roles(before: State, after: State, edit tx: Tx) {
+  State { policy, roles, products, sales, .. } = after
 
   // With one role for life, nobody can review a sale that they proposed.
   roles_are_fixed =
     roles.all_changes(before.roles, (_, old_role, _) => old_role is none and tx.role == admin_level)
   tx.guard_rule("a role is given once, by the administrator", roles_are_fixed)
+
+  is_finance = before.roles.get(tx.user_id) == :finance
+  costs_by_finance = products.all_changes(before.products, (_, old_product, new_product) => {
+    is_finance or old_product?.cost == new_product?.cost
+  })
+
+  tx.guard_rule("only finance adds a product or changes its cost", costs_by_finance)
+
+  is_director = before.roles.get(tx.user_id) == :director
+  tx.guard_rule(
+    "only a director moves a freeze",
+    is_director or policy.freezes == before.policy.freezes,
+  )
+
+  is_compliance = before.roles.get(tx.user_id) == :compliance
+  reviews_by_role = sales.all_changes(before.sales, (_, was, now) => {
+    keeps_finance =
+      was?.finance_review == now?.finance_review and (was is none or was?.floors == now?.floors)
+    (is_finance or keeps_finance)
+      and (is_compliance or was?.compliance_review == now?.compliance_review)
+  })
+
+  tx.guard_rule("each review is written by its own reviewer", reviews_by_role)
+}
+
+// What has happened or been decided stays as it is.
+fn guard_record(before: State, after: State, edit tx: Tx, today: Day) {
+  State { policy, products, sales, overrides, .. } = after
 
   history_is_fixed = products.all_changes(before.products, (_, old_product, new_product) => {
     was = old_product else return true
@@ -24,25 +61,12 @@ pub fn guard_all(before: State, after: State, edit tx: Tx) {
 
   tx.guard_rule("past regular prices are never rewritten", history_is_fixed)
 
-  is_finance = before.roles.get(tx.user_id) == :finance
-  costs_by_finance = products.all_changes(before.products, (_, old_product, new_product) => {
-    is_finance or old_product?.cost == new_product?.cost
-  })
-
-  tx.guard_rule("only finance adds a product or changes its cost", costs_by_finance)
-
   orders_are_fixed = history(policy.orders, today) == history(before.policy.orders, today)
   tx.guard_rule("past discount orders are never rewritten", orders_are_fixed)
 
   keeps_order =
     policy.orders == before.policy.orders or not before.is_order_in_use(policy.orders, today)
   tx.guard_rule("a sale that stacks keeps the order that it was approved under", keeps_order)
-
-  is_director = before.roles.get(tx.user_id) == :director
-  tx.guard_rule(
-    "only a director moves a freeze",
-    is_director or policy.freezes == before.policy.freezes,
-  )
 
   terms_are_fixed = sales.all_changes(before.sales, (_, old_sale, new_sale) => {
     old_sale is none
@@ -58,15 +82,15 @@ pub fn guard_all(before: State, after: State, edit tx: Tx) {
 
   tx.guard_rule("a decision is final, and a sale's past days are never rewritten", moves_forward)
 
-  is_compliance = before.roles.get(tx.user_id) == :compliance
-  reviews_by_role = sales.all_changes(before.sales, (_, was, now) => {
-    keeps_finance =
-      was?.finance_review == now?.finance_review and (was is none or was?.floors == now?.floors)
-    (is_finance or keeps_finance)
-      and (is_compliance or was?.compliance_review == now?.compliance_review)
-  })
+  tx.guard_rule(
+    "an override is kept for good",
+    overrides.all_old_rows(before.overrides, _ => false),
+  )
+}
 
-  tx.guard_rule("each review is written by its own reviewer", reviews_by_role)
+fn guard_prices(before: State, after: State, edit tx: Tx, today: Day) {
+  State { products, sales, overrides, .. } = after
+  role = before.roles.get(tx.user_id)
 
   was_reviewed = sales.all_changes(before.sales, (_, was, now) => {
     sale = now else return true
@@ -78,19 +102,15 @@ pub fn guard_all(before: State, after: State, edit tx: Tx) {
   claims_hold = impact.broken_claims(before, after, today).is_empty()
   tx.guard_rule("every approved claim holds", claims_hold)
 
-  losses_by_finance = is_finance or products.all_changes(before.products, (sku, was, now) => {
+  losses_by_finance = role == :finance or products.all_changes(before.products, (sku, was, now) => {
     was is none or now is none or not impact.deepens_loss(before, after, sku, today)
   })
 
   tx.guard_rule("only finance cuts a regular price to make a loss", losses_by_finance)
 
-  is_overridden = is_director and overrides.size() > before.overrides.size()
+  is_overridden = role == :director and overrides.size() > before.overrides.size()
   keeps_freeze = is_overridden or impact.frozen_sales(before, after, today).is_empty()
   tx.guard_rule("in a freeze, only a director's override alters an approved sale", keeps_freeze)
-  tx.guard_rule(
-    "an override is kept for good",
-    overrides.all_old_rows(before.overrides, _ => false),
-  )
 }
 
 fn is_next_stage(was: Sale, now: Sale, today: Day) -> Bool {

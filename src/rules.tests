@@ -1,0 +1,197 @@
+// These tests break each rule on purpose. The routes never do, so nothing else would notice if a
+// rule were weakened or removed.
+import settings
+import zone
+import ./days { Dated, Span }
+import ./pricing { Offer, Percent, Price, usual_order }
+import ./sale { Review, Stamp, Stop, Terms }
+import ./state { Override, Product, Role }
+import ./former_prices
+
+const stamp = Stamp { by: "someone", at: Moment.epoch() }
+const accepted = Review { stamp, verdict: :accept, note: "" }
+
+// Today is day 0. A coat costs 60, and has been 100 since day -18. The sale "running" began today,
+// and "claiming" says that the coat was 100, with no day to spare. Each person is named for a role.
+fn shop() -> State {
+  var state = State {}
+  for role in Role.all { state.roles.put(role.name, role) }
+  state.products.put("coat", Product {
+    name: "Coat",
+    cost: 60,
+    regular_prices: [Dated { from: -18, value: 100 }],
+  })
+
+  for (id, days) in [
+    ("running", Span { from: 0, through: 2 }),
+    ("claiming", Span { from: 13, through: 14 }),
+  ] {
+    state.sales.put(id, proposal(days, 20, is_claiming: id == "claiming"))
+    approve(edit state, id)
+  }
+
+  state
+}
+
+fn proposal(days: Span, dollars_off: Int, is_claiming: Bool = false) -> Sale {
+  offer = Offer { kind: :markdown, discount: :amount_off(pricing.Money(dollars_off)), stacks: true }
+  var terms = Terms {
+    name: "Sale",
+    group: "coats",
+    skus: ["coat"],
+    offer,
+    days,
+    former_prices: Map(),
+  }
+
+  if is_claiming { terms.former_prices["coat"] = 100 }
+  Sale { terms, proposed: stamp }
+}
+
+fn edit_sale(edit state: State, id: Str, change: fn(edit Sale)) {
+  expect state.sales.update(id, sale => change(edit sale))
+}
+
+fn approve(edit state: State, id: Str) {
+  edit_sale(edit state, id, sale => sale.stage =
+    :approved(Approval { stamp, rule: former_prices.usual_rule }))
+}
+
+fn stop(edit state: State, last_day: Day) {
+  edit_sale(edit state, "running", sale => sale.stop(Stop { stamp, last_day }))
+}
+
+fn add_price(edit state: State, from: Day, value: Price) {
+  expect state.products.update(
+    "coat",
+    coat => coat.regular_prices = coat.regular_prices + [Dated { from, value }],
+  )
+}
+
+// Returns the name of the first rule that the edit breaks, or "".
+fn broken_by(user_id: Str, before: State, make_edit: fn(edit State)) -> Text {
+  var after = copy before, tx = saved_state.fake_tx(user_id, Moment.epoch())
+  make_edit(edit after)
+  with settings.Given = settings.give(zone.Zone.new_utc()) {
+    saved_state.run_rules(before, after, edit tx)
+  }
+
+  tx.broken_rule.map(failure => "{failure.text()}") else ""
+}
+
+fn broken_by_approving(take sale: Sale) -> Text {
+  var before = shop()
+  before.sales.put("new", sale)
+  broken_by("buyer", before, state => approve(edit state, "new"))
+}
+
+test "a sale needs its reviews" {
+  days = Span { from: 20, through: 21 }
+  below_cost = proposal(days, 41)
+  floors: Map<Text, Price> = Map.of_pairs([("coat", 59)])
+  expect broken_by_approving(proposal(days, 40)) == ""
+  expect broken_by_approving(below_cost).contains("reviews")
+  expect broken_by_approving(Sale { ..below_cost, finance_review: accepted }).contains("reviews")
+  expect broken_by_approving(Sale { ..below_cost, finance_review: accepted, floors }) == ""
+
+  claiming = proposal(days, 1, is_claiming: true)
+  expect broken_by_approving(claiming).contains("reviews")
+  expect broken_by_approving(Sale { ..claiming, compliance_review: accepted }) == ""
+}
+
+test "every approved claim holds" {
+  too_soon = proposal(Span { from: 12, through: 12 }, 1)
+  expect broken_by_approving(too_soon).contains("claim holds")
+  expect broken_by("finance", shop(), state => add_price(edit state, 12, 99))
+    .contains("claim holds")
+  expect broken_by("finance", shop(), state => add_price(edit state, 13, 99)) == ""
+
+  var unsupported = proposal(Span { from: 20, through: 21 }, 1, is_claiming: true)
+  unsupported.terms.former_prices["coat"] = 120
+  expect broken_by_approving(Sale { ..unsupported, compliance_review: accepted })
+    .contains("claim holds")
+}
+
+test "the past is never rewritten" {
+  expect broken_by("finance", shop(), state => add_price(edit state, 0, 99))
+    .contains("past regular")
+  expect broken_by("finance", shop(), state => state.products.remove("coat"))
+    .contains("past regular")
+  expect broken_by("buyer", shop(), state => stop(edit state, -1)).contains("past days")
+  expect broken_by("buyer", shop(), state => stop(edit state, 0)) == ""
+  expect broken_by_approving(proposal(Span { from: 0, through: 0 }, 1)).contains("past days")
+  expect broken_by("director", shop(), state => state.policy.orders = [
+    Dated { from: 0, value: usual_order },
+  ]).contains("past discount")
+}
+
+test "a sale keeps its terms, its approval and its discount order" {
+  longer = Span { from: 0, through: 3 }
+  expect broken_by(
+    "director",
+    shop(),
+    state => edit_sale(edit state, "running", sale => sale.terms.days = longer),
+  ).contains("terms")
+  expect broken_by(
+    "director",
+    shop(),
+    state => edit_sale(edit state, "running", sale => sale.stage = :pending),
+  ).contains("final")
+  expect broken_by("director", shop(), state => state.policy.orders = [
+    Dated { from: 14, value: usual_order.reversed() },
+  ]).contains("keeps the order")
+}
+
+test "a freeze takes a director and an override" {
+  var frozen = shop()
+  frozen.policy.freezes = [Span { from: 0, through: 0 }]
+  override = Override {
+    stamp,
+    reason: "Recall",
+    subject: :cancel("running"),
+    altered_sales: ["running"],
+  }
+
+  for user in ["buyer", "director"] {
+    expect broken_by(user, frozen, state => stop(edit state, 0)).contains("in a freeze")
+    with_override = broken_by(user, frozen, state => {
+      stop(edit state, 0)
+      state.overrides.put("1", override)
+    })
+
+    expect with_override.is_empty() == (user == "director")
+  }
+
+  expect broken_by("finance", frozen, state => add_price(edit state, 14, 99))
+    .contains("in a freeze")
+  expect broken_by("buyer", frozen, state => state.policy.freezes = []).contains("moves a freeze")
+  frozen.overrides.put("1", override)
+  expect broken_by("director", frozen, state => state.overrides.remove("1")).contains("for good")
+}
+
+test "nobody does another role's work" {
+  var before = shop()
+  before.sales.put("new", proposal(Span { from: 20, through: 21 }, 1))
+  expect broken_by("buyer", before, state => state.roles.put("buyer", :finance)).contains("role")
+  expect broken_by(
+    "buyer",
+    before,
+    state => _ = state.products.update("coat", coat => coat.cost = 1),
+  ).contains("cost")
+  expect broken_by("director", before, state => add_price(edit state, 20, 59)).contains("loss")
+  expect broken_by(
+    "compliance",
+    before,
+    state => edit_sale(edit state, "new", sale => sale.finance_review = accepted),
+  ).contains("reviewer")
+  expect broken_by(
+    "buyer",
+    before,
+    state => edit_sale(edit state, "new", sale => sale.floors["coat"] = 1),
+  ).contains("reviewer")
+  expect broken_by(
+    "finance",
+    before,
+    state => edit_sale(edit state, "new", sale => sale.compliance_review = accepted),
+  ).contains("reviewer")
+}
