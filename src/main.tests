@@ -1,5 +1,11 @@
+import tasks
+import server/access_test { Customer }
+import server/request_search
 import server/scenarios { anonymous, kill, start }
-import ./scenes { hire, log_in, new_person, with_server }
+import ./scenes {
+  Proposal, Shop, coupons_first_from, hire, log_in, new_person, new_product, open_shop, price_from,
+  with_server,
+}
 
 with scenarios
 
@@ -35,4 +41,122 @@ test "a new password replaces the one that the administrator chose" {
     expect anonymous().post("/login", `{"name":"bo","password":"bo password"}`).status() == 401
     expect anonymous().post("/login", `{"name":"bo","password":"only bo knows"}`).status() == 200
   })
+}
+
+test "of two sales that can't both run, just one is approved, however their requests interleave" {
+  with_server(() => {
+    // Each leaves the April claim its 28 days, but together they don't.
+    shop = open_shop(since: "2027-03-02")
+    _ = shop.run(Proposal {
+      from: "2027-04-01",
+      through: "2027-04-07",
+      former_prices: `{"coat":100}`,
+    })
+
+    sales = [
+      shop.propose(Proposal { from: "2027-03-10", through: "2027-03-11" }),
+      shop.propose(Proposal { from: "2027-03-20", through: "2027-03-21" }),
+    ]
+
+    statuses = simulate(only: [], () => tasks.map_index(2, i => shop.approve(sales[i]).status()))
+    expect statuses.sorted() == [200, 409]
+  })
+}
+
+test "whatever fails, a replacement happens whole or not at all, and a retry is safe" {
+  with_server(() => {
+    shop = open_shop()
+    first = shop.run(Proposal {})
+    second = shop.propose(Proposal { discount: `{"percent_off":30}`, replaces: first })
+    buyer = shop.buyer.with_header("idempotency-key", "once")
+    reply = simulate(() => buyer.post("{second}/approve", "\{}"))
+
+    is_saved = buyer.get(second).text_at("status") == "approved"
+    if reply.end is :status(200) { expect is_saved }
+    expect shop.lowest_on("2027-03-10") == if is_saved { "70.00" } else { "80.00" }
+
+    expect buyer.post("{second}/approve", "\{}").status() == 200
+    expect shop.lowest_on("2027-03-10") == "70.00"
+  })
+}
+
+// Everyone works for one shop, so a "customer" here is just a team with a product of its own. This
+// sends each route a request that works, for the next two tests to vary.
+fn set_up_team(name: Str) -> Customer {
+  shop = Shop {
+    buyer: hire("{name}-buyer", "buyer"),
+    finance: hire("{name}-finance", "finance"),
+    compliance: hire("{name}-compliance", "compliance"),
+    director: hire("{name}-director", "director"),
+  }
+
+  _ = shop.finance.post("/products", new_product(name, since: "2027-02-08"))
+  _ = shop.finance.put("/products/{name}/cost", `{"cost":70}`)
+  _ = shop.finance.put("/products/{name}/prices", price_from("2027-04-01", "90"))
+  _ = shop.buyer.put("/groups/{name}", "\{\"skus\":[\"{name}\"]}")
+  _ = shop.director.put("/policy/discount-orders", coupons_first_from("2027-05-01"))
+  _ = shop.compliance.put(
+    "/policy/former-prices",
+    `{"days_required":28,"lookback_days":60,"coupon_days_count":false}`,
+  )
+
+  claiming = shop.run(Proposal { group: name, former_prices: "\{\"{name}\":100}" })
+  coupon = shop.propose(Proposal { group: name, kind: "coupon" })
+  _ = shop.finance.post(
+    "{coupon}/finance-review",
+    "\{\"verdict\":\"accept\",\"floors\":\{\"{name}\":64}}",
+  )
+  expect shop.approve(coupon).status() == 200
+  _ = shop.propose(Proposal {
+    group: name,
+    discount: `{"amount_off":5}`,
+    stacks: false,
+    replaces: claiming,
+  })
+
+  _ = shop.buyer.post("{shop.propose(Proposal { group: name })}/withdraw", "")
+
+  _ = shop.director.put(
+    "/policy/freezes",
+    `{"freezes":[{"from":"2027-03-01","through":"2027-03-02"}]}`,
+  )
+  misprint = `{"regular_prices":[{"from":"2027-03-16","value":101}],"override":"A misprint"}`
+  expect shop.director.put("/products/{name}/prices", misprint).status() == 200
+  expect shop.director.post("{coupon}/cancel", `{"override":"A misprint"}`).status() == 200
+  _ = shop.director.put(
+    "/policy/freezes",
+    `{"freezes":[{"from":"2027-03-03","through":"2027-03-12"}]}`,
+  )
+  _ = shop.buyer.get("/products/{name}/calendar?from=2027-03-01&through=2027-04-01")
+
+  writes = "POST PUT DELETE /* except /login /logout /me/password"
+  admin = log_in("admin")
+  Customer {
+    people: [shop.director, shop.buyer, shop.finance, shop.compliance],
+    staff: [admin],
+    refused: [
+      (
+        shop.buyer,
+        "{writes} /groups/:name /sales /sales/:id/approve /sales/:id/withdraw /sales/:id/cancel",
+      ),
+      (shop.finance, "{writes} /products/* /sales/:id/finance-review"),
+      (shop.compliance, "{writes} /policy/former-prices /sales/:id/compliance-review"),
+      (
+        shop.director,
+        "POST PUT DELETE /staff/* /sales/:id/finance-review /sales/:id/compliance-review",
+      ),
+      (admin, "{writes} /staff/*"),
+    ],
+  }
+}
+
+test "each role is kept to its own routes, and a guest to none" {
+  set_time_limit(5m)
+  access_test.run(with_server, set_up_team, [:shared("/*")])
+}
+
+// This sends thousands of generated requests, and fails if one breaks a rule, panics or gets a 500.
+test "no sequence of requests breaks a rule" (seed: request_search.Seed) {
+  set_time_limit(5m)
+  request_search.run(with_server, seed, set_up_team)
 }
