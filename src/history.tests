@@ -1,15 +1,13 @@
 // Runs generated histories through the server, beside a model that keeps every day's prices by
 // brute force. They have to agree on each decision and on the whole calendar.
 import json { Json }
+import random
 import time
 import server/scenarios { day, wait }
 import ./model
 import ./pricing { Discount, Kind, Offer, usual_order }
 import ./scenes { Proposal, Shop, accept, open_shop, price_from, with_server }
 
-// Days count from the scene's first. These ranges are small, so that sales overlap and claims are
-// tight.
-type Few = Int where 0 <= it <= 4
 type Depth = tenth | fifth | twenty_dollars
 type Was = nothing | was_100 | was_80
 
@@ -17,14 +15,36 @@ data Wish {
   kind: Kind,
   depth: Depth,
   stacks: Bool,
-  lead: Few,
-  length: Few,
+  lead: Int,
+  length: Int,
   was: Was,
-  replaces: Few?,
+  replaces: Int?,
 }
 
-type Move = sell(Wish) | cancel(Few) | reprice(Few, Few) | next_day | toggle_freeze
+type Move = sell(Wish) | cancel(Int) | reprice(Int, Int) | next_day | toggle_freeze
 
+// Moves are drawn by weight, since evenly drawn ones seldom put a claim within reach of a later
+// change. The ranges are small, so that sales overlap and claims are tight.
+fn draw_move(edit rng: random.Rng, sale_count: Int) -> Move {
+  recent_sale = sale_count - 1 - rng.below(3)
+  match rng.below(20) {
+    0..=10 => :sell(Wish {
+      kind: Kind.all[rng.below(2)],
+      depth: Depth.all[rng.below(3)],
+      stacks: rng.below(3) > 0,
+      lead: rng.below(9),
+      length: rng.below(4),
+      was: Was.all[rng.below(3)],
+      replaces: if rng.below(3) == 0 { recent_sale } else { none },
+    })
+    11 | 12 => :cancel(recent_sale)
+    13 | 14 => :reprice(rng.below(9), rng.below(5))
+    15 => :toggle_freeze
+    else => :next_day
+  }
+}
+
+const move_count = 30
 const cost = 6_000
 const days_required = 3
 const lookback_days = 4
@@ -38,7 +58,8 @@ data Booked {
   is_stopped: Bool = false,
 }
 
-// `regular` has a price in cents for each day from 0. Earlier days were all 100.00.
+// Days count from the scene's first. `regular` has a price in cents for each day from 0. Earlier
+// days were all 100.00.
 data Books { regular: List<Int>, sales: List<Booked> = [], today: Int = 0, is_frozen: Bool = false }
 
 // Returns the regular, shelf and lowest prices.
@@ -202,7 +223,7 @@ fn shown_calendar(shop: Shop, day_count: Int) -> List<(Int, Int, Int)> {
   }))
 }
 
-test "the server and a day-by-day model agree on every decision and price" (moves: [Move; 24])
+test "the server and a day-by-day model agree on every decision and price" (seed: u64)
     with scenarios {
   set_time_limit(5m)
   with_server(() => {
@@ -210,8 +231,10 @@ test "the server and a day-by-day model agree on every decision and price" (move
     rule = `{"days_required":3,"lookback_days":4,"coupon_days_count":false}`
     expect shop.compliance.put("/policy/former-prices", rule).status() == 204
 
-    var books = Books { regular: List.filled(moves.size + 10, 10_000) }
-    for move in moves { books.make(shop, move) }
+    var books = Books { regular: List.filled(move_count + 15, 10_000) }
+    var rng = random.new(seed)
+    for _ in 0..move_count { books.make(shop, draw_move(edit rng, books.sales.size)) }
+
     day_count = books.regular.size
     expect shown_calendar(shop, day_count) == List.filled_by(day_count, at => books.on(at))
   })
