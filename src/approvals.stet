@@ -13,9 +13,12 @@ import ./sale_view { SaleView }
 import ./state { database, Reason, State }
 
 pub fn add_routes(edit router: http.Router<Text>) {
-  router.read("GET /sales/:id/check", show_check)
-  router.write("POST /sales/:id/approve", approve)
-  router.write("POST /sales/:id/cancel", cancel)
+  // These work out the calendar of every product in a sale.
+  router.with(http.Options { cpu: 10s }, group => {
+    group.read("GET /sales/:id/check", show_check)
+    group.write("POST /sales/:id/approve", approve)
+    group.write("POST /sales/:id/cancel", cancel)
+  })
 }
 
 // Puts a pending sale on its products' calendars, and takes off any that it replaces. It's for the

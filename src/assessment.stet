@@ -7,6 +7,7 @@ import ./obstacles { Obstacle }
 import ./pricing { Price }
 import ./sale { Sale }
 import ./state { State }
+import ./timeline { Timeline }
 
 // The cheapest that a product gets during a sale, the first day that it does, and the sales then.
 pub data Lowest is Json { price: Price, on: Day, sales: List<Text> }
@@ -74,7 +75,7 @@ fn check_products(state: State, sale: Sale) -> List<ProductCheck> {
     advertised = sale.claim_for(sku)
     calendar = state.calendar(sku, advertised?.days_examined() else days)
     savings_claim = advertised.map(it => {
-      evidence = it.examine(calendar)
+      evidence = it.examine(Timeline(copy calendar, it.days_examined()))
       ClaimCheck {
         former_price: it.former_price,
         days_charged: evidence.days_charged,

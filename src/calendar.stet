@@ -36,31 +36,11 @@ pub fn Calendar.prices_on(self, day: Day) -> Prices? {
 
 // Splits these days into periods, so that prices are worked out once for each and not for each day.
 pub fn Calendar.periods(self, days: Span) -> List<Period> {
-  claim are_back_to_back(result, days.from, days.through + 1)
-  claim every period in result {
-    days.from <= period.days.from and period.days.through <= days.through
-  }
-
-  claim every period in result { @has_prices(period.days, period.prices) }
-  claim every day: Day {
-    if days.has(day) {
-      any period in result { period.days.has(day) }
-    }
-  }
+  claim @is_split_into(result, days.from, days.through + 1)
 
   var periods = List<Period>(), from = days.from
   while from <= days.through {
-    invariant days.from <= from <= days.through + 1 and are_back_to_back(periods, days.from, from)
-    invariant every period in periods {
-      days.from <= period.days.from and period.days.through < from
-    }
-
-    invariant every period in periods { @has_prices(period.days, period.prices) }
-    invariant every day: Day {
-      if days.from <= day < from {
-        any period in periods { period.days.has(day) }
-      }
-    }
+    invariant days.from <= from <= days.through + 1 and @is_split_into(periods, days.from, from)
 
     through = @unchanged_through(from, days.through)
     prove every day: Day {
@@ -69,7 +49,9 @@ pub fn Calendar.periods(self, days: Span) -> List<Period> {
       if from <= day <= through { same_prices(self, from, day) }
     }
 
-    periods.push(Period { days: Span { from, through }, prices: @prices_on(from) })
+    period = Period { days: Span { from, through }, prices: @prices_on(from) }
+    proof one_more_period(self, periods, days.from, period)
+    periods.push(period)
     from = through + 1
   }
 
@@ -111,8 +93,26 @@ fn Calendar.unchanged_through(self, day: Day, limit: Day) -> Day {
   last
 }
 
-// The periods begin at `from`, and end the day before `end`, with no gap and no overlap.
-pub spec fn are_back_to_back(periods: [Period], from: Day, end: Day) -> Bool {
+// The periods have each day from `from` until the day before `end`, once, and with its prices.
+pub spec fn Calendar.is_split_into(self, periods: [Period], from: Day, end: Day) -> Bool {
+  from <= end
+    and are_back_to_back(periods, from, end)
+    and (every period in periods { from <= period.days.from and period.days.through < end })
+    and (every period in periods { @has_prices(period.days, period.prices) })
+    and every day: Day {
+      if from <= day < end {
+        any period in periods { period.days.has(day) }
+      }
+    }
+}
+
+pub proof fn one_more_period(calendar: Calendar, periods: [Period], from: Day, next: Period) {
+  require calendar.is_split_into(periods, from, next.days.from)
+  require calendar.has_prices(next.days, next.prices)
+  claim calendar.is_split_into(periods + [next], from, next.days.through + 1)
+}
+
+spec fn are_back_to_back(periods: [Period], from: Day, end: Day) -> Bool {
   if periods.size == 0 { return from == end }
   periods[0].days.from == from
     and periods[periods.size - 1].days.through + 1 == end

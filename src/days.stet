@@ -25,7 +25,9 @@ pub fn day_at(moment: Moment) -> Day {
 }
 
 // It includes both ends.
-pub data Span { from: Day, through: Day } where from <= through, "can't end before it starts"
+pub data Span { from: Day, through: Day }
+  where from <= through <= last_date, "can't end before it starts"
+
 pub Span is Json
 
 pub fn days_after(today: Day) -> Span { Span { from: today + 1, through: last_date } }
@@ -77,4 +79,10 @@ pub fn starts_too_soon() -> error.Error {
 
 pub fn value_on<T: Copy + Owned>(changes: [Dated<T>], day: Day) -> T? {
   changes.last_where(change => change.from <= day)?.value
+}
+
+// Returns the changes that decide the value on one of these days.
+pub fn in_force<T: Copy + Owned>(changes: [Dated<T>], days: Span) -> List<Dated<T>> {
+  first = changes.find_last_where(change => change.from <= days.from) else 0
+  changes[first..].filter(change => change.from <= days.through)
 }

@@ -3,6 +3,7 @@ import json { Json }
 import ./calendar { Calendar, Period, Prices }
 import ./days { Day, Span }
 import ./pricing { Kind, Price }
+import ./timeline { Timeline }
 
 pub type DayCount = Int where 1 <= it <= 366
 
@@ -29,39 +30,40 @@ pub fn Claim.days_examined(self) -> Span {
 // `is_saving` says that the sale's price is below the former price on every one of its days.
 pub data Evidence { days_charged: Int, is_saving: Bool, holds: Bool }
 
-pub fn Claim.examine(self, calendar: Calendar) -> Evidence {
+pub fn Claim.examine(self, timeline: Timeline) -> Evidence {
   claim result.days_charged
-    == @days_at_price(calendar, @days.from - Day(@rule.lookback_days), @days.from)
+    == @days_at_price(timeline.calendar, @days.from - Day(@rule.lookback_days), @days.from)
   claim result.is_saving == every day: Day {
-    if @days.has(day) { @is_beaten_by(calendar.prices_on(day)) }
+    if @days.has(day) { @is_beaten_by(timeline.calendar.prices_on(day)) }
   }
 
   claim result.holds == (result.is_saving and result.days_charged >= @rule.days_required)
 
-  days_charged = @days_charged(calendar)
-  periods = calendar.periods(@days)
+  days_charged = @days_charged(timeline)
+  periods = timeline.periods_in(@days)
   prove every period in periods {
-    @days.has(period.days.from) and calendar.prices_on(period.days.from) == period.prices
+    @days.has(period.days.from) and timeline.calendar.prices_on(period.days.from) == period.prices
   }
 
   is_saving = periods.all(period => @is_beaten_by(period.prices))
   Evidence { days_charged, is_saving, holds: is_saving and days_charged >= @rule.days_required }
 }
 
-fn Claim.days_charged(self, calendar: Calendar) -> Int {
-  claim result == @days_at_price(calendar, @days.from - Day(@rule.lookback_days), @days.from)
+fn Claim.days_charged(self, timeline: Timeline) -> Int {
+  claim result
+    == @days_at_price(timeline.calendar, @days.from - Day(@rule.lookback_days), @days.from)
 
   lookback = @rule.lookback(@days.from)
-  periods = calendar.periods(lookback)
+  periods = timeline.periods_in(lookback)
   var count = 0
   for at, period in periods {
     invariant count == @days_at_price(
-      calendar,
+      timeline.calendar,
       lookback.from,
       if at == 0 { lookback.from } else { periods[at - 1].days.through + 1 },
     )
 
-    proof count_period(self, calendar, lookback.from, period, period.days.through + 1)
+    proof count_period(self, timeline.calendar, lookback.from, period, period.days.through + 1)
     if @was_charged(period.prices) { count += period.days.size() }
   }
 

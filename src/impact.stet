@@ -3,8 +3,10 @@
 import json { Json }
 import ./calendar { Calendar, Prices }
 import ./days { Day, Span, days_after }
+import ./former_prices { Claim }
 import ./pricing { Price }
 import ./state { State }
+import ./timeline { Timeline }
 
 pub data BrokenClaim is Json {
   sale: Text,
@@ -19,14 +21,16 @@ pub data BrokenClaim is Json {
 pub fn broken_claims(before: State, after: State, today: Day) -> List<BrokenClaim> {
   var broken = List<BrokenClaim>()
   for sku, days in changed_days(before, after, today) {
-    for row in after.sales.all_by(it => it.product).under(sku).from((sku, Int(days.from))) {
-      advertised = row.value().claim_for(sku) else continue
-      if not advertised.days_examined().overlaps(days) { continue }
+    claims = claims_touching(after, sku, days)
+    var examined = (claims.first() else continue).1.days_examined()
+    for (_, advertised) in claims { examined = examined.joined(advertised.days_examined()) }
 
-      evidence = advertised.examine(after.calendar(sku, advertised.days_examined()))
+    timeline = Timeline(after.calendar(sku, examined), examined)
+    for (sale, advertised) in claims {
+      evidence = advertised.examine(timeline)
       if evidence.holds { continue }
       broken.push(BrokenClaim {
-        sale: row.key(),
+        sale,
         sku,
         former_price: advertised.former_price,
         days_charged: evidence.days_charged,
@@ -37,6 +41,17 @@ pub fn broken_claims(before: State, after: State, today: Day) -> List<BrokenClai
   }
 
   broken
+}
+
+// Returns each approved claim about this product that depends on one of these days, with its sale.
+fn claims_touching(state: State, sku: Str, days: Span) -> List<(Text, Claim)> {
+  var claims = List<(Text, Claim)>()
+  for row in state.sales.all_by(it => it.product).under(sku).from((sku, Int(days.from))) {
+    advertised = row.read(sale => sale.claim_for(sku)) else continue
+    if advertised.days_examined().overlaps(days) { claims.push((row.key(), advertised)) }
+  }
+
+  claims
 }
 
 // Returns the approved sales that the change alters during a freeze. One is altered if it's

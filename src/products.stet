@@ -5,7 +5,7 @@ import server/http { Created, Reply, Request, Response, SignedIn }
 import server/verbs { Verbs }
 import ./access
 import ./calendar { Calendar }
-import ./days { Day, Span, days_after, last_date, rescheduled }
+import ./days { Day, Span, days_after, last_date, rescheduled, value_on }
 import ./impact
 import ./obstacles { Obstacle }
 import ./paging { Page, Wanted }
@@ -125,7 +125,7 @@ fn set_prices(caller: SignedIn<Text>, request: Request, sku: Str, new: NewPrices
     state.products.put(sku, product)
 
     calendar = state.calendar(sku, days_after(actor.today))
-    if calendar.runs.any(run => calendar.prices_on(run.days.from) is none) {
+    if calendar.runs.any(run => value_on(product.regular_prices, run.days.from) is none) {
       return Obstacle.no_regular_price.refuse()
     }
 

@@ -6,7 +6,7 @@ import unicode
 import server/saved_state { Tx }
 import server/store
 import ./calendar { Calendar, Run, order_on }
-import ./days { Dated, Day, Span, is_in_order }
+import ./days { Dated, Day, Span, in_force, is_in_order }
 import ./former_prices { ClaimRule, usual_rule }
 import ./pricing { DiscountOrder, Price }
 import ./rules
@@ -117,18 +117,19 @@ pub fn State.check_replaceable(self, id: Str, today: Day) {
 
 pub fn State.sale(self, id: Str) -> Sale { @sales.get(id) else panic("sales are never removed") }
 
-// Returns a calendar that's only good for these days, since it leaves out other days' sales.
+// Returns a calendar that's only good for these days, since it leaves out other days' prices and
+// sales.
 pub fn State.calendar(self, sku: Str, days: Span) -> Calendar {
   var runs = List<Run>()
   for row in @sales.all_by(it => it.product).under(sku).from((sku, Int(days.from))) {
-    sale = row.value()
-    running = sale.running_days() else panic("only sales that run are in this index")
-    if running.overlaps(days) {
-      runs.push(Run { sale: row.key(), days: running, offer: sale.terms.offer })
-    }
+    // `row.value()` would copy the sale's whole group, once for each product in it.
+    (running_days, offer) = row.read(sale => (sale.running_days(), sale.terms.offer))
+    running = running_days else panic("only sales that run are in this index")
+    if running.overlaps(days) { runs.push(Run { sale: row.key(), days: running, offer }) }
   }
 
-  Calendar { regular_prices: @product(sku).regular_prices, orders: @policy.orders, runs }
+  regular_prices = in_force(@product(sku).regular_prices, days)
+  Calendar { regular_prices, orders: @policy.orders, runs }
 }
 
 // Whether these orders would change the one on any day of an approved sale that stacks.
@@ -138,7 +139,7 @@ pub fn State.is_order_in_use(self, orders: DiscountOrders, today: Day) -> Bool {
     .filter(day => order_on(orders, day) != order_on(@policy.orders, day))
 
   for row in @sales.all_by(it => it.stacking).after(Int(today)) {
-    days = row.value().running_days() else panic("only sales that run are in this index")
+    days = row.read(sale => sale.running_days()) else panic("only sales that run are in this index")
     if order_on(orders, days.from) != order_on(@policy.orders, days.from) { return true }
     if changed_days.any(day => days.has(day)) { return true }
   }

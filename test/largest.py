@@ -1,0 +1,111 @@
+#!/usr/bin/env python3
+"""Runs the largest group through the built server, with a year of weekly sales, and then kills it."""
+import datetime
+import json
+import os
+import subprocess
+import time
+import urllib.error
+import urllib.request
+
+GROUP_SIZE = 1000
+WEEKS = 52
+URL = os.environ["URL"]
+slowest = {}
+
+
+def start():
+    settings = dict(os.environ, ADMIN_NAME="admin", ADMIN_PASSWORD="admin password")
+    server = subprocess.Popen(
+        [os.environ["PROGRAM"]], env=settings, stdout=subprocess.PIPE, stderr=subprocess.DEVNULL
+    )
+    assert server.stdout.readline(), "the server didn't start"
+    return server
+
+
+def call(token, method, path, body=None, expect=200):
+    headers = {"content-type": "application/json"}
+    if token:
+        headers["authorization"] = f"Bearer {token}"
+    data = None if body is None else json.dumps(body).encode()
+    began = time.monotonic()
+    try:
+        reply = urllib.request.urlopen(urllib.request.Request(URL + path, data, headers, method=method))
+    except urllib.error.HTTPError as refusal:
+        reply = refusal
+    text = reply.read()
+    route = " ".join([method] + path.split("?")[0].split("/")[1::2])
+    slowest[route] = max(slowest.get(route, 0), time.monotonic() - began)
+    assert reply.status == expect, (method, path, reply.status, text[:300])
+    return json.loads(text) if text else None
+
+
+def log_in(name):
+    return call(None, "POST", "/login", {"name": name, "password": f"{name} password"})["token"]
+
+
+def exercise():
+    admin = log_in("admin")
+    roles = ["buyer", "finance", "compliance", "director"]
+    for role in roles:
+        call(admin, "POST", "/staff", {"name": role, "password": f"{role} password", "role": role}, 201)
+    buyer, finance, compliance, director = map(log_in, roles)
+    today = datetime.date.fromisoformat(call(buyer, "GET", "/policy")["today"])
+
+    def day(offset):
+        return str(today + datetime.timedelta(days=offset))
+
+    # Each product has the longest SKU, and had a new price every week for two years.
+    skus = [f"{number:064}" for number in range(GROUP_SIZE)]
+    history = [{"from": day(-7 * week), "value": 100 + week} for week in range(117, 13, -1)]
+    history.append({"from": day(-91), "value": 100})
+    for sku in skus:
+        product = {"sku": sku, "name": "Coat", "cost": 75, "regular_prices": history}
+        call(finance, "POST", "/products", product, 201)
+    call(buyer, "PUT", "/groups/all", {"skus": skus}, 204)
+
+    def propose(first, last, **terms):
+        proposal = {"name": "Sale", "group": "all", "stacks": True, "from": day(first), "through": day(last)}
+        return "/sales/" + call(buyer, "POST", "/sales", proposal | terms, 201)["id"]
+
+    rule = {"days_required": 28, "lookback_days": 90, "coupon_days_count": True}
+    call(compliance, "PUT", "/policy/former-prices", rule, 204)
+    claims = {sku: 100 for sku in skus}
+    for first in range(7, 7 * WEEKS + 1, 7):
+        sale = propose(first, first + 1, kind="markdown", discount={"percent_off": 20}, former_prices=claims)
+        call(compliance, "POST", sale + "/compliance-review", {"verdict": "accept"})
+        call(buyer, "POST", sale + "/approve", {})
+
+    # This coupon bears on every one of those claims, and takes every product below cost.
+    call(director, "PUT", "/policy/freezes", {"freezes": [{"from": day(0), "through": day(9)}]}, 204)
+    coupon = propose(2, 400, kind="coupon", discount={"amount_off": 10})
+    check = call(finance, "GET", coupon + "/check")
+    assert check["obstacles"] == ["needs_finance", "needs_override"], check["obstacles"]
+    assert check["below_cost"] == {sku: 70 for sku in skus} and len(check["frozen_sales"]) == WEEKS
+    call(finance, "POST", coupon + "/finance-review", {"verdict": "accept", "floors": check["below_cost"]})
+    call(director, "POST", coupon + "/approve", {"override": "Clearing stock"})
+    call(director, "POST", sale + "/cancel", {"override": "A misprint"})
+
+    # This markdown would break nearly all of them.
+    refused = call(buyer, "POST", propose(2, 400, kind="markdown", discount={"percent_off": 1}) + "/approve", {}, 409)
+    assert refused["error"] == "breaks_approved_claim"
+    call(buyer, "GET", "/sales?limit=200")
+    call(buyer, "GET", "/products?limit=200")
+    return buyer, f"/products/{skus[-1]}/calendar?from={day(-1000)}&through={day(1000)}"
+
+
+server = start()
+try:
+    token, calendar_path = exercise()
+    calendar = call(token, "GET", calendar_path)
+    assert min(period["lowest_price"] for period in calendar["periods"]) == 70
+
+    server.kill()
+    server.wait()
+    server = start()
+    assert call(token, "GET", calendar_path) == calendar, "the calendar changed in a restart"
+finally:
+    server.kill()
+    server.wait()
+    for route, seconds in slowest.items():
+        print(f"{seconds * 1000:6.0f} ms  {route}")
