@@ -61,8 +61,29 @@ pub fn Calendar.periods(self, days: Span) -> List<Period> {
 // Returns the first of these days on which the lowest price is at its lowest, and that price. It's
 // none if any of them has no price.
 pub fn Calendar.cheapest_day(self, days: Span) -> (Day, Price)? {
+  claim if result is some((on, price)) { days.has(on) and @prices_on(on)?.lowest == price }
+  claim if result is some((_, price)) {
+    every day: Day {
+      if days.has(day) { @prices_on(day) is some(prices) and price <= prices.lowest }
+    }
+  }
+
+  claim if result is none {
+    any day: Day { days.has(day) and @prices_on(day) is none }
+  }
+
+  periods = @periods(days)
   var cheapest: (Day, Price)? = none
-  for period in @periods(days) {
+  for at, period in periods {
+    invariant if cheapest is some((on, price)) {
+      days.has(on)
+        and @prices_on(on)?.lowest == price
+        and every i in 0..at { periods[i].prices is some(prices) and price <= prices.lowest }
+    } else {
+      at == 0
+    }
+
+    prove days.has(period.days.from) and @prices_on(period.days.from) == period.prices
     lowest = (try period.prices).lowest
     if cheapest is some((_, price)) and price <= lowest { continue }
     cheapest = (period.days.from, lowest)

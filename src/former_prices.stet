@@ -39,6 +39,14 @@ pub fn Claim.examine(self, timeline: Timeline) -> Evidence {
 
   claim result.holds == (result.is_saving and result.days_charged >= @rule.days_required)
 
+  // Nobody is promised a saving on a day when they can't get one.
+  claim every day: Day {
+    if result.holds and @days.from <= day <= @days.through {
+      timeline.calendar.prices_on(day) is some(prices)
+        and min(prices.shelf, prices.lowest) < @former_price
+    }
+  }
+
   days_charged = @days_charged(timeline)
   periods = timeline.periods_in(@days)
   prove every period in periods {
