@@ -16,9 +16,13 @@ pub fn add_routes(edit router: http.Router<Text>) {
   router.write("POST /products", add)
   router.read("GET /products", list)
   router.read("GET /products/:sku", show)
-  router.read("GET /products/:sku/calendar", show_calendar)
-  router.write("PUT /products/:sku/cost", set_cost)
-  router.write("PUT /products/:sku/prices", set_prices)
+
+  // These work out a whole calendar, which may have thousands of prices.
+  router.with(http.Options { cpu: 10s }, group => {
+    group.read("GET /products/:sku/calendar", show_calendar)
+    group.write("PUT /products/:sku/cost", set_cost)
+    group.write("PUT /products/:sku/prices", set_prices)
+  })
 }
 
 data Listing is Json { sku: Code, name: Name, cost: Price, regular_prices: RegularPrices }

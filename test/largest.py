@@ -89,6 +89,14 @@ def exercise():
     # This markdown would break nearly all of them.
     refused = call(buyer, "POST", propose(2, 400, kind="markdown", discount={"percent_off": 1}) + "/approve", {}, 409)
     assert refused["error"] == "breaks_approved_claim"
+
+    # This is about as many prices as a request can hold.
+    schedule = [{"from": day(401 + at), "value": 90 + at % 2} for at in range(6900)]
+    path = f"/products/{skus[0]}/prices"
+    call(finance, "PUT", path, {"regular_prices": schedule})
+    schedule[0] = {"from": day(400), "value": 101}
+    call(director, "PUT", path, {"regular_prices": schedule, "override": "A misprint"})
+    call(buyer, "GET", f"/products/{skus[0]}/calendar?from=0001-01-01&through=9999-12-31")
     call(buyer, "GET", "/sales?limit=200")
     call(buyer, "GET", "/products?limit=200")
     return buyer, f"/products/{skus[-1]}/calendar?from={day(-1000)}&through={day(1000)}"
