@@ -17,3 +17,21 @@ SPEC.md doesn't settle these. Each line says what the service does until the own
 4. No sale is approved below cost without finance's consent to that price, or with a savings claim that compliance hasn't accepted.
 5. During the holiday freeze, an approved sale is altered only by a director, whose reason is kept.
 6. The prices of today and of earlier days are never rewritten.
+
+## Other rules
+- Every change to prices starts tomorrow at the earliest. A canceled sale still has today.
+- Offers that stack can all be used together. One that doesn't is used alone.
+- Each percentage is rounded to the nearest cent as it's applied, with half a cent going to the customer. Within a step of the discount order, the larger discount goes first. An amount comes off each item, and stops at zero.
+- The price that's charged on a day is the shelf price: the regular price after markdowns. So a marked-down price can be a former price, and a coupon's can't.
+- Days that are still to come count toward a claim, as they're planned. They're then protected.
+- A claim also needs a price below the former one on every day of its sale, without coupons if it's a markdown.
+- A claim is held to the rule that was in force when it was approved. A stricter rule doesn't reach back.
+- A pending sale has no effect on prices, and reserves nothing. It keeps the products that its group had when it was proposed.
+- A sale's terms can't be edited. A replacement needs its own reviews. If the old sale has begun, it runs until the new one begins, and otherwise it never runs. Canceling a replacement doesn't bring the old sale back.
+- Finance reviews a sale if any day's lowest price, with all other approved offers, is below cost. A price equal to cost needs no review.
+- Finance's own change of a cost or a regular price may put an approved sale below cost. The reply lists those days. A director's may not lower a price to below cost.
+- Either reviewer can reject any pending sale, for good. A review still stands after its reviewer has left.
+- The discount order can't be changed for a day on which an approved sale stacks.
+- A freeze applies while today is in it, to every approved sale, whatever the sale's dates. An override lifts the freeze and no other check. A director can also end a freeze, which needs no reason.
+- Past prices can be given only when a product is added, and are taken on trust.
+- A person's role never changes. The administrator has none, but can make an account in any role, and so has to be trusted.

@@ -1,3 +1,77 @@
 # Sale Price Approval
 
-An HTTP service that approves a web shop's sales. SPEC.md says what it's for.
+An HTTP service that approves a web shop's sales. A buyer proposes a markdown or a coupon for a group of products. The service builds each product's price calendar, checks any advertised former price against it, and finds the lowest price that overlapping offers allow. It approves the sale once nothing stands in the way. NOTES.md has the finer rules, and the questions that are open.
+
+## Running it
+
+    stet build
+    ADMIN_NAME=admin ADMIN_PASSWORD='a long password' tmp/main
+
+It listens on `HOST` and `PORT` (127.0.0.1:8080), and keeps its data in the folder `DATA` (data). Days begin at midnight in `SHOP_TIME_ZONE`, such as America/New_York (UTC by default).
+
+This takes a sale from its proposal to its approval:
+
+```sh
+call() { curl -s -X "$2" "127.0.0.1:8080$3" -H "Authorization: Bearer $1" ${4:+--json "$4"}; echo; }
+field() { python3 -c "import json, sys; print(json.load(sys.stdin)['$1'])"; }
+log_in() { curl -s 127.0.0.1:8080/login --json '{"name":"'$1'","password":"a long password"}' | field token; }
+
+admin=$(log_in admin)
+for role in buyer finance compliance; do
+  call $admin POST /staff '{"name":"'$role'","password":"a long password","role":"'$role'"}'
+done
+buyer=$(log_in buyer) finance=$(log_in finance) compliance=$(log_in compliance)
+
+call $finance POST /products '{"sku":"coat","name":"Wool coat","cost":60,
+  "regular_prices":[{"from":"2026-01-01","value":99.99}]}'
+call $buyer PUT /groups/coats '{"skus":["coat"]}'
+id=$(call $buyer POST /sales '{"name":"Half price","group":"coats","kind":"markdown",
+  "discount":{"percent_off":50},"from":"2030-11-29","through":"2030-12-02",
+  "former_prices":{"coat":99.99}}' | field id)
+
+call $buyer GET /sales/$id/check    # "obstacles":["needs_compliance","needs_finance"]
+call $finance POST /sales/$id/finance-review '{"verdict":"accept","floors":{"coat":49.99}}'
+call $compliance POST /sales/$id/compliance-review '{"verdict":"accept"}'
+call $buyer POST /sales/$id/approve '{}'
+call $buyer GET '/products/coat/calendar?from=2030-11-01&through=2030-12-31'
+```
+
+## Routes
+Everyone who's signed in may read everything. A `?` marks an optional field. Dates include both ends, and money has two decimal places.
+
+| Route | Who | Body |
+|-|-|-|
+| `POST /login`, `POST /logout` | anyone | `name`, `password`, to log in |
+| `PUT /me/password` | anyone | `password`, `new_password` |
+| `POST /staff` | administrator | `name`, `password`, `role`: buyer, finance, compliance or director |
+| `DELETE /staff/:id` | administrator | |
+| `POST /products` | finance | `sku`, `name`, `cost`, `regular_prices`: a list of `{from, value}`, with its history |
+| `PUT /products/:sku/cost` | finance | `cost` |
+| `PUT /products/:sku/prices` | finance, or a director's override | `regular_prices`, which replace all those after today, `override?` |
+| `PUT /groups/:name` | buyer | `skus`, up to 1,000 |
+| `POST /sales` | buyer | `name`, `group`, `kind`: markdown or coupon, `discount`: `{percent_off}` or `{amount_off}`, `from`, `through`, `stacks?`, `former_prices?` by SKU, `replaces?`: the id of an approved sale to amend |
+| `POST /sales/:id/finance-review` | finance | `verdict`: accept or reject, `note?`, `floors?`: the lowest price accepted, by SKU. The check's `below_cost` can be sent as it is |
+| `POST /sales/:id/compliance-review` | compliance | `verdict`, `note?` |
+| `POST /sales/:id/approve`, `/cancel` | its buyer, or a director | `override?`: a director's reason, in a freeze |
+| `POST /sales/:id/withdraw` | its buyer, or a director | |
+| `PUT /policy/former-prices` | compliance | `days_required`, `lookback_days`, `coupon_days_count` |
+| `PUT /policy/discount-orders` | director | `discount_orders`: a list of `{from, value}`, which replace all those after today. A value has markdown_percent, markdown_amount, coupon_percent and coupon_amount, in any order |
+| `PUT /policy/freezes` | director | `freezes`: a list of `{from, through}` |
+
+The reads are `/staff`, `/policy`, `/products`, `/products/:sku`, `/products/:sku/calendar?from=&through=`, `/groups`, `/groups/:name`, `/sales?status=`, `/sales/:id`, `/sales/:id/check`, `/overrides` and `/healthz`. The lists of products, groups, sales and overrides take `limit`, and the last page's `next` as `cursor`. A write can be retried safely with an `Idempotency-Key` header.
+
+A sale's check shows each product's lowest price and its days at the former price, and lists the `obstacles`: `starts_too_soon`, `no_regular_price`, `unsupported_claim`, `breaks_approved_claim`, `needs_compliance`, `needs_finance` and `needs_override`. An approval that's refused gets 409, with the first of those as its `error`, and the whole check.
+
+## What's proved, and what isn't
+Proved:
+- Given a regular price and a day's offers, the lowest price is exact to the cent, a customer can get it, and no allowed mix of those offers comes to less. It's never negative or above the regular price. That the offers are ranked as the shop's discount order says is only tested.
+- Given a product's calendar, the days at a former price are what a day-by-day count finds. A claim passes only with the required number of them, and with a price below the former one on every day of the sale.
+- Given a product's calendar, no day of a sale is cheaper than the lowest price that's shown to finance.
+
+Checked on every write, which is refused if it breaks one, and tested:
+- An approved claim holds when it's approved, and after any later sale, cancellation or price.
+- A sale is approved only with the reviews that it needs.
+- In a freeze, an approved sale is altered only by a director's recorded override.
+- Past prices, sales' terms and decisions aren't rewritten.
+
+Only tested: building a calendar from the stored sales, picking out a day's offers, and finding which sales a change bears on. The checks on every write rely on those too, so generated histories compare the server with a brute-force model. Also tested are each role's routes, simultaneous approvals, crashes, and a sale of 1,000 products on top of a year of weekly sales.
