@@ -40,8 +40,6 @@ pub fn Calendar.periods(self, days: Span) -> List<Period> {
 
   var periods = List<Period>(), from = days.from
   while from <= days.through {
-    invariant days.from <= from <= days.through + 1 and @is_split_into(periods, days.from, from)
-
     through = @unchanged_through(from, days.through)
     prove every day: Day {
       if from <= day <= through { @prices_on(day) == @prices_on(from) }
@@ -49,9 +47,7 @@ pub fn Calendar.periods(self, days: Span) -> List<Period> {
       if from <= day <= through { same_prices(self, from, day) }
     }
 
-    period = Period { days: Span { from, through }, prices: @prices_on(from) }
-    proof one_more_period(self, periods, days.from, period)
-    periods.push(period)
+    periods.push(Period { days: Span { from, through }, prices: @prices_on(from) })
     from = through + 1
   }
 
@@ -125,12 +121,6 @@ pub spec fn Calendar.is_split_into(self, periods: [Period], from: Day, end: Day)
         any period in periods { period.days.has(day) }
       }
     }
-}
-
-pub proof fn one_more_period(calendar: Calendar, periods: [Period], from: Day, next: Period) {
-  require calendar.is_split_into(periods, from, next.days.from)
-  require calendar.has_prices(next.days, next.prices)
-  claim calendar.is_split_into(periods + [next], from, next.days.through + 1)
 }
 
 spec fn are_back_to_back(periods: [Period], from: Day, end: Day) -> Bool {

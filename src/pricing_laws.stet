@@ -40,7 +40,8 @@ spec fn is_lowest(cents: Int, regular: Int, offers: [Offer]) -> Bool {
   }
 }
 
-// Rounding never lets a dearer price overtake a cheaper one.
+// Rounding never lets a dearer price overtake a cheaper one. The prover can do without this
+// lemma, but it's the reason why using every offer that stacks is best.
 proof fn discount_keeps_order(low: Int, high: Int, discount: Discount) {
   require 0 <= low <= high
   claim discounted(low, discount) <= discounted(high, discount)

@@ -1,5 +1,5 @@
 // A stretch of a calendar whose periods have been worked out, so that many claims can share them.
-import ./calendar { Calendar, Period, one_more_period }
+import ./calendar { Calendar, Period }
 import ./days { Span }
 
 pub type Timeline {
@@ -32,11 +32,6 @@ pub fn Timeline.periods_in(self, days: Span) -> List<Period> {
     invariant @calendar.is_split_into(found, days.from, end)
 
     common = period.days.within(days) else continue
-    proof one_more_period(@calendar, found, days.from, Period {
-      days: common,
-      prices: period.prices,
-    })
-
     found.push(Period { days: common, prices: period.prices })
     spec end = common.through + 1
   }
