@@ -38,7 +38,17 @@ fn guard_roles(before: State, after: State, edit tx: Tx) {
     is_director or policy.freezes == before.policy.freezes,
   )
 
+  tx.guard_rule(
+    "only a director states the discount order",
+    is_director or policy.orders == before.policy.orders,
+  )
+
   is_compliance = before.roles.get(tx.user_id) == :compliance
+  tx.guard_rule(
+    "only compliance changes the rule for former prices",
+    is_compliance or policy.claim_rule == before.policy.claim_rule,
+  )
+
   reviews_by_role = sales.all_changes(before.sales, (_, was, now) => {
     keeps_finance =
       was?.finance_review == now?.finance_review and (was is none or was?.floors == now?.floors)
@@ -81,6 +91,21 @@ fn guard_record(before: State, after: State, edit tx: Tx, today: Day) {
   })
 
   tx.guard_rule("a decision is final, and a sale's past days are never rewritten", moves_forward)
+
+  keeps_claim_rule = sales.all_changes(before.sales, (_, was, now) => {
+    approval = now?.approval() else return true
+    approval.rule == (was?.approval()?.rule else before.policy.claim_rule)
+  })
+
+  tx.guard_rule("an approval keeps the rule for former prices that was in force", keeps_claim_rule)
+
+  // Claims are found through a sale's products, so one about any other would never be examined.
+  claims_are_covered = sales.all_changes(before.sales, (_, was, now) => {
+    sale = now else return true
+    was is not none or sale.terms.covers(sale.terms.former_prices.keys())
+  })
+
+  tx.guard_rule("a sale advertises only its own products' former prices", claims_are_covered)
 
   tx.guard_rule(
     "an override is kept for good",

@@ -6,7 +6,7 @@ import ./days { Dated, Span }
 import ./pricing { Offer, Percent, Price, usual_order }
 import ./sale { Review, Stamp, Stop, Terms }
 import ./state { Override, Product, Role }
-import ./former_prices
+import ./former_prices { ClaimRule, usual_rule }
 
 const stamp = Stamp { by: "someone", at: Moment.epoch() }
 const accepted = Review { stamp, verdict: :accept, note: "" }
@@ -52,9 +52,8 @@ fn edit_sale(edit state: State, id: Str, change: fn(edit Sale)) {
   expect state.sales.update(id, sale => change(edit sale))
 }
 
-fn approve(edit state: State, id: Str) {
-  edit_sale(edit state, id, sale => sale.stage =
-    :approved(Approval { stamp, rule: former_prices.usual_rule }))
+fn approve(edit state: State, id: Str, rule: ClaimRule = usual_rule) {
+  edit_sale(edit state, id, sale => sale.stage = :approved(Approval { stamp, rule }))
 }
 
 fn stop(edit state: State, last_day: Day) {
@@ -194,4 +193,43 @@ test "nobody does another role's work" {
     before,
     state => edit_sale(edit state, "new", sale => sale.compliance_review = accepted),
   ).contains("reviewer")
+}
+
+const lenient = ClaimRule { ..usual_rule, days_required: 1 }
+
+test "each part of the policy is changed by its own role" {
+  for role in Role.all {
+    new_rule = broken_by(role.name, shop(), state => state.policy.claim_rule = lenient)
+    expect if role is :compliance { new_rule == "" } else { new_rule.contains("only compliance") }
+
+    new_order = broken_by(role.name, shop(), state => state.policy.orders = [
+      Dated { from: 15, value: usual_order.reversed() },
+    ])
+
+    expect if role is :director { new_order == "" } else { new_order.contains("states the") }
+  }
+}
+
+test "an approval takes the rule for former prices that's in force, and keeps it" {
+  var before = shop()
+  before.sales.put("new", proposal(Span { from: 20, through: 21 }, 1))
+  before.policy.claim_rule = lenient
+  expect broken_by("buyer", before, state => approve(edit state, "new")).contains("in force")
+  expect broken_by("buyer", before, state => approve(edit state, "new", lenient)) == ""
+  expect broken_by("buyer", before, state => stop(edit state, 0)) == ""
+  expect broken_by("buyer", before, state => approve(edit state, "claiming", lenient))
+    .contains("final")
+
+  // Nor can the rule be changed to suit an approval, in the same write.
+  expect broken_by("compliance", before, state => {
+    state.policy.claim_rule = usual_rule
+    approve(edit state, "new")
+  }).contains("in force")
+}
+
+test "a former price has to be for one of the sale's products" {
+  var sale = proposal(Span { from: 20, through: 21 }, 1, is_claiming: true)
+  expect broken_by("buyer", shop(), state => state.sales.put("new", sale)) == ""
+  sale.terms.former_prices["hat"] = 500
+  expect broken_by("buyer", shop(), state => state.sales.put("new", sale)).contains("own products")
 }
