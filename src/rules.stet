@@ -3,7 +3,7 @@
 import server/saved_state { Tx }
 import ./days { Day, day_at, history }
 import ./impact
-import ./sale { Approval, Sale }
+import ./sale { Approval, Sale, Stamp }
 import ./state { admin_level, State }
 
 pub fn guard_all(before: State, after: State, edit tx: Tx) {
@@ -133,9 +133,21 @@ fn guard_prices(before: State, after: State, edit tx: Tx, today: Day) {
 
   tx.guard_rule("only finance cuts a regular price to make a loss", losses_by_finance)
 
-  is_overridden = role == :director and overrides.size() > before.overrides.size()
-  keeps_freeze = is_overridden or impact.frozen_sales(before, after, today).is_empty()
+  frozen = impact.frozen_sales(before, after, today)
+  overrides_are_true = overrides.all_changes(before.overrides, (_, _, new_override) => {
+    override = new_override else return true
+    role == :director
+      and override.stamp == Stamp { by: tx.user_id, at: tx.now }
+      and Set.of(override.altered_sales) == Set.of(frozen)
+  })
+
+  keeps_freeze =
+    frozen.is_empty() or (role == :director and overrides.size() > before.overrides.size())
   tx.guard_rule("in a freeze, only a director's override alters an approved sale", keeps_freeze)
+  tx.guard_rule(
+    "an override names its director, and just the sales that it alters",
+    overrides_are_true,
+  )
 }
 
 fn is_next_stage(was: Sale, now: Sale, today: Day) -> Bool {

@@ -4,7 +4,7 @@ import settings
 import zone
 import ./days { Dated, Span }
 import ./pricing { Offer, Percent, Price, usual_order }
-import ./sale { Review, Stamp, Stop, Terms }
+import ./sale { Review, Stop, Terms }
 import ./state { Override, Product, Role }
 import ./former_prices { ClaimRule, usual_rule }
 
@@ -141,21 +141,28 @@ test "a sale keeps its terms, its approval and its discount order" {
   ]).contains("keeps the order")
 }
 
-test "a freeze takes a director and an override" {
+fn frozen_shop() -> State {
   var frozen = shop()
   frozen.policy.freezes = [Span { from: 0, through: 0 }]
-  override = Override {
-    stamp,
+  frozen
+}
+
+fn override_by(user_id: Str, altered_sales: [Text]) -> Override {
+  Override {
+    stamp: Stamp { ..stamp, by: user_id },
     reason: "Recall",
     subject: :cancel("running"),
-    altered_sales: ["running"],
+    altered_sales,
   }
+}
 
+test "a freeze takes a director and an override" {
+  var frozen = frozen_shop()
   for user in ["buyer", "director"] {
     expect broken_by(user, frozen, state => stop(edit state, 0)).contains("in a freeze")
     with_override = broken_by(user, frozen, state => {
       stop(edit state, 0)
-      state.overrides.put("1", override)
+      state.overrides.put("1", override_by(user, ["running"]))
     })
 
     expect with_override.is_empty() == (user == "director")
@@ -164,8 +171,38 @@ test "a freeze takes a director and an override" {
   expect broken_by("finance", frozen, state => add_price(edit state, 14, 99))
     .contains("in a freeze")
   expect broken_by("buyer", frozen, state => state.policy.freezes = []).contains("moves a freeze")
-  frozen.overrides.put("1", override)
+  frozen.overrides.put("1", override_by("director", ["running"]))
   expect broken_by("director", frozen, state => state.overrides.remove("1")).contains("for good")
+}
+
+// The new price is under both of the shop's sales, and leaves the claim its days.
+fn broken_by_repricing(override: Override) -> Text {
+  broken_by("director", frozen_shop(), state => {
+    add_price(edit state, 2, 99)
+    add_price(edit state, 3, 100)
+    add_price(edit state, 14, 99)
+    state.overrides.put("1", override)
+  })
+}
+
+test "an override has to say who made it, when, and just which sales it alters" {
+  honest = override_by("director", ["claiming", "running"])
+  expect broken_by_repricing(honest) == ""
+  for untrue in [
+    override_by("director", []),
+    override_by("director", ["running"]),
+    override_by("director", ["claiming", "running", "another"]),
+    override_by("finance", ["claiming", "running"]),
+    Override { ..honest, stamp: Stamp { by: "director", at: Moment.epoch() - 1h } },
+  ] {
+    expect broken_by_repricing(untrue).contains("an override names")
+  }
+}
+
+test "an earlier override doesn't cover a new change" {
+  var frozen = frozen_shop()
+  frozen.overrides.put("1", override_by("director", ["running"]))
+  expect broken_by("director", frozen, state => stop(edit state, 0)).contains("in a freeze")
 }
 
 test "nobody does another role's work" {
