@@ -1,0 +1,109 @@
+// A model of the shop that keeps every day's prices, and judges a change by looking at all of them.
+// Money is in cents, and days count from the scene's first.
+import json { Json }
+import ./model
+import ./pricing { Offer, usual_order }
+
+const days_required = 3
+const lookback_days = 4
+
+// `regular` has a price for each day from 0. Earlier days were all 100.00.
+pub data Ware { cost: Int, regular: List<Int> }
+
+// An approved sale. `formers` has the prices that it advertises, by SKU.
+pub data Booked {
+  id: Text,
+  skus: List<Text>,
+  offer: Offer,
+  first: Int,
+  last: Int,
+  formers: Map<Text, Int>,
+  is_stopped: Bool = false,
+}
+
+pub data Books {
+  wares: Map<Text, Ware>,
+  sales: List<Booked> = [],
+  today: Int = 0,
+  is_frozen: Bool = false,
+}
+
+// Returns the regular, shelf and lowest prices.
+pub fn Books.on(self, sku: Str, at: Int) -> (Int, Int, Int) {
+  regular = if at < 0 { 10_000 } else { @wares[sku].regular[at] }
+  offers = @sales
+    .filter(sale => sale.skus.has(sku) and sale.first <= at <= sale.last)
+    .map(sale => sale.offer)
+  markdowns = offers.filter(offer => offer.kind is :markdown)
+  (
+    regular,
+    model.lowest_cents(regular, markdowns, usual_order),
+    model.lowest_cents(regular, offers, usual_order),
+  )
+}
+
+pub data Untruth is Json {
+  sale: Text,
+  sku: Text,
+  days_charged: Int,
+  days_required: Int,
+  is_saving: Bool,
+}
+
+pub Untruth is Ordered
+
+// Returns every claim that doesn't hold, however old its sale is.
+pub fn Books.untruths(self) -> List<Untruth> {
+  var found = List<Untruth>()
+  for sale in @sales {
+    if sale.last < sale.first { continue }
+    for sku, former in sale.formers {
+      var is_saving = true, days_charged = 0
+      for at in sale.first..=sale.last {
+        (_, shelf, lowest) = @on(sku, at)
+        if (if sale.offer.kind is :markdown { shelf } else { lowest }) >= former {
+          is_saving = false
+        }
+      }
+
+      for at in (sale.first - lookback_days)..sale.first {
+        (_, shelf, lowest) = @on(sku, at)
+        if shelf == former and lowest == former { days_charged += 1 }
+      }
+
+      if not is_saving or days_charged < days_required {
+        found.push(Untruth { sale: sale.id, sku, days_charged, days_required, is_saving })
+      }
+    }
+  }
+
+  found.sorted()
+}
+
+// Returns the sales that can't go from these books to the next without an override.
+pub fn Books.frozen_sales(self, next: Books) -> List<Text> {
+  var ids = List<Text>()
+  for i, sale in @sales {
+    var is_altered = next.sales[i] != sale
+    for at in sale.first..=sale.last {
+      if sale.skus.any(sku => next.on(sku, at) != @on(sku, at)) { is_altered = true }
+    }
+
+    if @is_frozen and is_altered { ids.push(sale.id) }
+  }
+
+  ids.sorted()
+}
+
+// Returns the lowest price of each product that goes below its cost during the sale.
+pub fn Books.below_cost(self, sale: Booked) -> Map<Text, Int> {
+  var prices = Map<Text, Int>()
+  for sku in sale.skus {
+    for at in sale.first..=sale.last {
+      (_, _, lowest) = @on(sku, at)
+      if lowest < (prices.get(sku) else @wares[sku].cost) { prices[sku] = lowest }
+    }
+  }
+
+  prices
+}
