@@ -2,10 +2,9 @@
 // Money is in cents, and days count from the scene's first.
 import json { Json }
 import ./model
-import ./pricing { Offer, usual_order }
+import ./pricing { Offer, Step }
 
-const days_required = 3
-const lookback_days = 4
+pub data Rule is Json { days_required: Int, lookback_days: Int, coupon_days_count: Bool }
 
 // `regular` has a price for each day from 0. Earlier days were all 100.00.
 pub data Ware { cost: Int, regular: List<Int> }
@@ -18,11 +17,15 @@ pub data Booked {
   first: Int,
   last: Int,
   formers: Map<Text, Int>,
+  rule: Rule,
   is_stopped: Bool = false,
 }
 
+// `orders` has a discount order for each day from 0.
 pub data Books {
   wares: Map<Text, Ware>,
+  orders: List<List<Step>>,
+  rule: Rule,
   sales: List<Booked> = [],
   today: Int = 0,
   is_frozen: Bool = false,
@@ -30,15 +33,16 @@ pub data Books {
 
 // Returns the regular, shelf and lowest prices.
 pub fn Books.on(self, sku: Str, at: Int) -> (Int, Int, Int) {
-  regular = if at < 0 { 10_000 } else { @wares[sku].regular[at] }
+  if at < 0 { return (10_000, 10_000, 10_000) }
+  regular = @wares[sku].regular[at]
   offers = @sales
     .filter(sale => sale.skus.has(sku) and sale.first <= at <= sale.last)
     .map(sale => sale.offer)
   markdowns = offers.filter(offer => offer.kind is :markdown)
   (
     regular,
-    model.lowest_cents(regular, markdowns, usual_order),
-    model.lowest_cents(regular, offers, usual_order),
+    model.lowest_cents(regular, markdowns, @orders[at]),
+    model.lowest_cents(regular, offers, @orders[at]),
   )
 }
 
@@ -57,6 +61,7 @@ pub fn Books.untruths(self) -> List<Untruth> {
   var found = List<Untruth>()
   for sale in @sales {
     if sale.last < sale.first { continue }
+    Rule { days_required, lookback_days, coupon_days_count } = sale.rule
     for sku, former in sale.formers {
       var is_saving = true, days_charged = 0
       for at in sale.first..=sale.last {
@@ -68,7 +73,7 @@ pub fn Books.untruths(self) -> List<Untruth> {
 
       for at in (sale.first - lookback_days)..sale.first {
         (_, shelf, lowest) = @on(sku, at)
-        if shelf == former and lowest == former { days_charged += 1 }
+        if shelf == former and (lowest == former or coupon_days_count) { days_charged += 1 }
       }
 
       if not is_saving or days_charged < days_required {
@@ -106,4 +111,24 @@ pub fn Books.below_cost(self, sale: Booked) -> Map<Text, Int> {
   }
 
   prices
+}
+
+// Whether some day's lowest price falls, and ends up below cost.
+pub fn Books.loses_more(self, next: Books, sku: Str) -> Bool {
+  for at in 0..@orders.size {
+    (was, now) = (@on(sku, at).2, next.on(sku, at).2)
+    if now < was and now < @wares[sku].cost { return true }
+  }
+
+  false
+}
+
+pub fn Books.reorders_a_sale(self, next: Books) -> Bool {
+  for sale in @sales {
+    for at in sale.first..=sale.last {
+      if sale.offer.stacks and next.orders[at] != @orders[at] { return true }
+    }
+  }
+
+  false
 }

@@ -3,10 +3,10 @@
 import json { Json }
 import random
 import time
-import server/scenarios { Reply, day, wait }
-import ./books { Booked, Books, Untruth, Ware }
-import ./pricing { Discount, Kind, Money, Offer }
-import ./scenes { Proposal, Shop, accept, new_product, open_shop, price_from, with_server }
+import server/scenarios { Reply, day, kill, start, wait }
+import ./books { Booked, Books, Rule, Untruth, Ware }
+import ./pricing { Discount, Kind, Money, Offer, Step, usual_order }
+import ./scenes { Proposal, Shop, accept, is_refused, new_product, open_shop, with_server }
 
 type Group = coats | hats | both
 
@@ -16,13 +16,7 @@ table skus_in(group: Group) -> List<Text> {
   :both  => ["hat", "coat"]
 }
 
-const discounts: List<Discount> = [
-  :percent_off(10),
-  :percent_off(20),
-  :percent_off(35),
-  :amount_off(20),
-  :amount_off(30),
-]
+const discounts: List<Discount> = [:percent_off(10), :percent_off(20), :amount_off(20)]
 
 // `was` has former prices in cents, by SKU.
 data Wish {
@@ -38,22 +32,37 @@ data Wish {
 
 data Repricing { sku: Text, lead: Int, dollars: Int }
 
-type Move = sell(Wish) | cancel(Int) | reprice(Repricing) | next_day | toggle_freeze
+// The usual person is the buyer for a sale, and finance for a price.
+type Asker = usual_person | director | overriding_director
 
+type Move =
+  | sell(Wish, Asker)
+  | cancel(Int, Asker)
+  | reprice(Repricing, Asker)
+  | set_cost(sku: Text, dollars: Int)
+  | set_order(lead: Int, order: List<Step>)
+  | set_rule(Rule)
+  | toggle_freeze
+  | next_day
+
+// A sequel follows the latest sale with a deeper cut, and advertises that sale's price. That's how
+// a claim comes to rely on another sale.
 fn draw_wish(edit rng: random.Rng, books: Books, recent_sale: Int) -> Wish {
   group = Group.all[rng.below(3)]
-  lead = if rng.below(2) == 0 and books.sales.last() is some(latest) {
-    (latest.last - books.today).clamp(0, 8)  // It follows on from that sale.
+  is_sequel = rng.below(3) == 0 and not books.sales.is_empty()
+  lead = if is_sequel {
+    (books.sales[books.sales.size - 1].last - books.today).clamp(0, 8)
   } else {
     rng.below(9)
   }
 
   var was = Map<Text, Int>()
   for sku in skus_in(group) {
-    // Advertising the day before's price is how a claim comes to rely on another sale.
     (_, day_before, _) = books.on(sku, books.today + lead)
-    if rng.below(2) > 0 {
-      was[sku] = [day_before, day_before, day_before, 10_000, 8_000][rng.below(5)]
+    if is_sequel {
+      was[sku] = day_before
+    } else if rng.below(2) > 0 {
+      was[sku] = [day_before, 10_000, 10_000, 8_000][rng.below(4)]
     }
   }
 
@@ -61,7 +70,7 @@ fn draw_wish(edit rng: random.Rng, books: Books, recent_sale: Int) -> Wish {
     group,
     offer: Offer {
       kind: Kind.all[rng.below(2)],
-      discount: discounts[rng.below(discounts.size)],
+      discount: if is_sequel { :percent_off(35) } else { discounts[rng.below(discounts.size)] },
       stacks: rng.below(3) > 0,
     },
     lead,
@@ -73,25 +82,39 @@ fn draw_wish(edit rng: random.Rng, books: Books, recent_sale: Int) -> Wish {
   }
 }
 
+fn draw_order(edit rng: random.Rng) -> List<Step> {
+  var order: List<Step> = Step.all.map(step => step)
+  rng.shuffle(edit order)
+  order
+}
+
 // Moves are drawn by weight, since evenly drawn ones seldom put a claim within reach of a later
 // change. The ranges are small, so that sales overlap and claims are tight.
 fn draw_move(edit rng: random.Rng, books: Books) -> Move {
   recent_sale = books.sales.size - 1 - rng.below(3)
   sku = skus_in(:both)[rng.below(2)]
-  match rng.below(20) {
-    0..=10 => :sell(draw_wish(edit rng, books, recent_sale))
-    11 | 12 => :cancel(recent_sale)
-    13 | 14 => :reprice(Repricing {
-      sku,
-      lead: rng.below(9),
-      dollars: [100, 80, 125, 101, 70][rng.below(5)],
-    })
-    15 => :toggle_freeze
+  asker = Asker.all[[0, 0, 0, 1, 2, 2][rng.below(6)]]
+  match rng.below(28) {
+    0..=12 => :sell(draw_wish(edit rng, books, recent_sale), asker)
+    13..=15 => :cancel(recent_sale, asker)
+    16..=19 => {
+      dollars = [100, 80, 125, 101, 70][rng.below(5)]
+      :reprice(Repricing { sku, lead: rng.below(9), dollars }, asker)
+    }
+    20 => if rng.below(3) == 0 {
+      :set_cost(sku, 55 + 5 * rng.below(4))
+    } else {
+      lookback_days = 1 + rng.below(5)
+      days_required = max(lookback_days - rng.below(2), 1)
+      :set_rule(Rule { days_required, lookback_days, coupon_days_count: rng.below(2) == 0 })
+    }
+    21 => :set_order(rng.below(12), draw_order(edit rng))
+    22 | 23 => :toggle_freeze
     else => :next_day
   }
 }
 
-const move_count = 60
+const move_count = 80
 const day_count = move_count + 15
 
 fn date(at: Int) -> Text {
@@ -121,31 +144,70 @@ fn reasons_in(text: Str) -> Reasons {
   given
 }
 
+data Overridden is Json { reason: Text, subject: Map<Text, Text>, altered_sales: List<Text> }
+
 // `outcomes` has each way that an action has ended so far, such as "cancel needs_override".
-data History { shop: Shop, books: Books, outcomes: Set<Text> = Set() }
+data History {
+  shop: Shop,
+  books: Books,
+  overrides: List<Overridden> = [],
+  outcomes: Set<Text> = Set(),
+}
+
+// Each override has its own reason.
+fn History.reason(self) -> Text { "Misprint {@overrides.size}" }
+
+fn History.override_from(self, asker: Asker) -> Text? {
+  if asker is :overriding_director { @reason() } else { none }
+}
+
+fn History.decide(self, asker: Asker, action: Str, id: Str) -> Reply {
+  client = if asker is :usual_person { @shop.buyer } else { @shop.director }
+  client.post("/sales/{id}/{action}", json.object().put("override", @override_from(asker)).finish())
+}
 
 // Expects the server to have decided as the model does, and makes the change if it's allowed.
-fn History.settle(edit self, action: Str, take next: Books, reasons: Reasons, reply: Reply) {
-  _ = @outcomes.add("{action} {reasons.obstacles.first() else "done"}")
+// `subject` is a sale's id or a SKU.
+fn History.settle(
+  edit self,
+  action: Str,
+  subject: Str,
+  take next: Books,
+  reasons: Reasons,
+  reply: Reply,
+) {
   if reasons.obstacles.first() is some(first) {
-    expect reply.status() == 409 and reply.text_at("error") == first
+    _ = @outcomes.add("{action} {first}")
+    expect is_refused(reply, if first == "wrong_role" { 403 } else { 409 }, first)
     if action == "approve" {
       expect reasons_in(reply.json_at("check")) == reasons
     } else {
       expect reasons_in(reply.body) == Reasons { ..reasons, obstacles: [] }
     }
-  } else {
-    expect reply.status() == 200
-    @books = next
+
+    return
+  }
+
+  expect reply.status() == if action == "set_order" { 204 } else { 200 }
+  @books = next
+  _ = @outcomes.add(
+    "{action} {if reasons.frozen_sales.is_empty() { "done" } else { "overridden" }}"
+  )
+  if not reasons.frozen_sales.is_empty() {
+    @overrides.push(Overridden {
+      reason: @reason(),
+      subject: Map.of_pairs([(Text(action), Text(subject))]),
+      altered_sales: reasons.frozen_sales,
+    })
   }
 }
 
 // What a cancellation or a new price is refused for.
-fn History.harm_in(self, next: Books) -> Reasons {
+fn History.harm_in(self, next: Books, asker: Asker) -> Reasons {
   (broken_claims, frozen_sales) = (next.untruths(), @books.frozen_sales(next))
   obstacles = those_met([
     ("breaks_approved_claim", not broken_claims.is_empty()),
-    ("needs_override", not frozen_sales.is_empty()),
+    ("needs_override", not frozen_sales.is_empty() and asker is not :overriding_director),
   ])
 
   Reasons { obstacles, broken_claims, frozen_sales }
@@ -177,7 +239,7 @@ fn History.propose(self, wish: Wish, first: Int, replaces: Text?) -> Text {
   id
 }
 
-fn History.sell(edit self, wish: Wish) {
+fn History.sell(edit self, wish: Wish, asker: Asker) {
   today = @books.today
   first = today + 1 + wish.lead
   var next = copy @books, replaces: Text? = none
@@ -197,6 +259,7 @@ fn History.sell(edit self, wish: Wish) {
     first,
     last: first + wish.length,
     formers: wish.was,
+    rule: @books.rule,
   }
 
   next.sales.push(sale)
@@ -208,30 +271,34 @@ fn History.sell(edit self, wish: Wish) {
     ("breaks_approved_claim", not broken_claims.is_empty()),
     ("needs_compliance", not wish.was.is_empty() and not wish.asks_compliance),
     ("needs_finance", losses.any((_, cents) => cents < 5_000 or not wish.asks_finance)),
-    ("needs_override", not frozen_sales.is_empty()),
+    ("needs_override", not frozen_sales.is_empty() and asker is not :overriding_director),
   ])
 
   reasons = Reasons { obstacles, broken_claims, frozen_sales, below_cost: in_money(losses) }
-  expect reasons_in(@shop.buyer.get("/sales/{sale.id}/check").body) == reasons
-  @settle("approve", next, reasons, @shop.approve("/sales/{sale.id}"))
+  if asker is not :overriding_director {
+    expect reasons_in(@shop.buyer.get("/sales/{sale.id}/check").body) == reasons
+  }
+
+  @settle("approve", sale.id, next, reasons, @decide(asker, "approve", sale.id))
 }
 
-fn History.cancel(edit self, i: Int) {
+fn History.cancel(edit self, i: Int, asker: Asker) {
+  sale = @books.sales.get(i) else return
   var next = copy @books
-  edit sale = next.sales.get(i) else return
-  (reply, has_days_left) = (@shop.cancel("/sales/{sale.id}"), sale.last > @books.today)
-  sale.last = @books.today
-  sale.is_stopped = true
-  reasons = if has_days_left {
-    @harm_in(next)
+  next.sales[i] = Booked { ..sale, last: @books.today, is_stopped: true }
+  reasons = if sale.last > @books.today {
+    @harm_in(next, asker)
   } else {
     Reasons { obstacles: ["nothing_to_cancel"] }
   }
 
-  @settle("cancel", next, reasons, reply)
+  @settle("cancel", sale.id, next, reasons, @decide(asker, "cancel", sale.id))
 }
 
-fn History.reprice(edit self, change: Repricing) {
+data Change<T> { from: Text, value: T }
+Change<T: Json> is Json
+
+fn History.reprice(edit self, change: Repricing, asker: Asker) {
   (sku, today) = (change.sku, @books.today)
   first = today + 1 + change.lead
   var next = copy @books
@@ -240,15 +307,56 @@ fn History.reprice(edit self, change: Repricing) {
     regular[at] = if at < first { regular[today] } else { change.dollars * 100 }
   }
 
-  reply = @shop.finance.put("/products/{sku}/prices", price_from(date(first), "{change.dollars}"))
-  @settle("reprice", next, @harm_in(next), reply)
+  reasons = if asker is :director or (asker is :overriding_director and not @books.is_frozen) {
+    Reasons { obstacles: ["wrong_role"] }
+  } else if asker is :overriding_director and @books.loses_more(next, sku) {
+    Reasons { obstacles: ["needs_finance"] }
+  } else {
+    @harm_in(next, asker)
+  }
+
+  client = if asker is :usual_person { @shop.finance } else { @shop.director }
+  body = json.object()
+    .put("regular_prices", [Change { from: date(first), value: change.dollars }])
+    .put("override", @override_from(asker))
+  @settle("set_prices", sku, next, reasons, client.put("/products/{sku}/prices", body.finish()))
+}
+
+fn History.set_order(edit self, lead: Int, order: [Step]) {
+  today = @books.today
+  first = today + 1 + lead
+  var next = copy @books
+  for at in (today + 1)..day_count {
+    next.orders[at] = if at < first { copy @books.orders[today] } else { copy order }
+  }
+
+  reasons = Reasons { obstacles: those_met([("order_in_use", @books.reorders_a_sale(next))]) }
+  body = json.object().put("discount_orders", [
+    Change { from: date(first), value: order.map(step => Text(step.name)) },
+  ])
+  @settle(
+    "set_order",
+    "",
+    next,
+    reasons,
+    @shop.director.put("/policy/discount-orders", body.finish()),
+  )
 }
 
 fn History.make(edit self, move: Move) {
   match move {
-    :sell(wish) => @sell(wish)
-    :cancel(i) => @cancel(i)
-    :reprice(change) => @reprice(change)
+    :sell(wish, asker) => @sell(wish, asker)
+    :cancel(i, asker) => @cancel(i, asker)
+    :reprice(change, asker) => @reprice(change, asker)
+    :set_cost(sku, dollars) => {
+      expect @shop.finance.put("/products/{sku}/cost", "\{\"cost\":{dollars}}").status() == 200
+      @books.wares[sku].cost = dollars * 100
+    }
+    :set_order(lead, order) => @set_order(lead, order)
+    :set_rule(rule) => {
+      expect @shop.compliance.put("/policy/former-prices", json.encode(rule)).status() == 204
+      @books.rule = rule
+    }
     :next_day => {
       wait(day)
       @books.today += 1
@@ -291,17 +399,34 @@ fn start_history() -> History {
     expect shop.buyer.put("/groups/{group}", members).status() == 204
   }
 
-  rule = `{"days_required":3,"lookback_days":4,"coupon_days_count":false}`
-  expect shop.compliance.put("/policy/former-prices", rule).status() == 204
-
   ware = Ware { cost: 6_000, regular: List.filled(day_count, 10_000) }
-  History { shop, books: Books { wares: Map.of(skus_in(:both), sku => (copy sku, copy ware)) } }
+  rule = Rule { days_required: 3, lookback_days: 4, coupon_days_count: false }
+  var history = History {
+    shop,
+    books: Books {
+      wares: Map.of(skus_in(:both), sku => (copy sku, copy ware)),
+      orders: List.filled(day_count, usual_order),
+      rule,
+    },
+  }
+
+  history.make(:set_rule(rule))
+  history
 }
 
 // Returns the outcomes that the history reached.
 fn play(seed: u64) -> Set<Text> {
   var history = start_history(), rng = random.new(seed)
+  history.set_order(rng.below(9), draw_order(edit rng))  // Once sales stack, that's seldom allowed.
   for _ in 0..move_count { history.make(draw_move(edit rng, history.books)) }
+
+  kill()
+  start([])
+  var kept = json.try_decode<List<Overridden>>(
+    history.shop.buyer.get("/overrides?limit=200").json_at("items")
+  ) else panic("those aren't overrides")
+  for edit override in kept { override.altered_sales.sort() }
+  expect kept == history.overrides
 
   for sku in skus_in(:both) {
     expect shown_calendar(history.shop, sku)
@@ -323,19 +448,13 @@ test "the histories reach each outcome" with scenarios {
   var reached = Set<Text>()
   for seed in 0..12 { with_server(() => reached.add_all(play(u64(seed)))) }
 
-  expect reached.keys().sorted() == [
-    "approve breaks_approved_claim",
-    "approve done",
-    "approve needs_compliance",
-    "approve needs_finance",
-    "approve needs_override",
-    "approve unsupported_claim",
-    "cancel breaks_approved_claim",
-    "cancel done",
-    "cancel needs_override",
-    "cancel nothing_to_cancel",
-    "reprice breaks_approved_claim",
-    "reprice done",
-    "reprice needs_override",
-  ]
+  usual = "done overridden breaks_approved_claim needs_override"
+  for (action, outcomes) in [
+    ("approve", "{usual} unsupported_claim needs_compliance needs_finance"),
+    ("cancel", "{usual} nothing_to_cancel"),
+    ("set_prices", "{usual} needs_finance wrong_role"),
+    ("set_order", Text("done order_in_use")),
+  ] {
+    for outcome in outcomes.words() { expect reached.has("{action} {outcome}") }
+  }
 }
