@@ -1,6 +1,6 @@
 // One product's price calendar: what it costs on each day, given its regular prices and its offers.
 import ./days { Dated, Day, Span, value_on }
-import ./pricing { DiscountOrder, Offer, Price, lowest_price, usual_order }
+import ./pricing { DiscountOrder, Offer, Price, is_lowest_price, lowest_price, usual_order }
 
 // The days on which a sale makes its offer.
 pub data Run { sale: Text, days: Span, offer: Offer }
@@ -24,6 +24,16 @@ pub fn order_on(orders: [Dated<DiscountOrder>], day: Day) -> DiscountOrder {
 pub fn Calendar.runs_on(self, day: Day) -> List<Run> { @runs.filter(run => run.days.has(day)) }
 
 pub fn Calendar.prices_on(self, day: Day) -> Prices? {
+  spec on_offer =
+    @runs.filter(run => run.days.from <= day <= run.days.through).map(run => run.offer)
+  spec without_coupons = on_offer.filter(offer => offer.kind is not :coupon)
+  spec stated_order = value_on(@orders, day) else usual_order
+  claim result?.regular == value_on(@regular_prices, day)
+  claim if result is some(prices) {
+    is_lowest_price(prices.lowest, prices.regular, on_offer, stated_order)
+      and is_lowest_price(prices.shelf, prices.regular, without_coupons, stated_order)
+  }
+
   regular = try value_on(@regular_prices, day)
   order = order_on(@orders, day)
   offers = @runs_on(day).map(run => run.offer)

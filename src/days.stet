@@ -78,6 +78,13 @@ pub fn starts_too_soon() -> error.Error {
 }
 
 pub fn value_on<T: Copy + Owned>(changes: [Dated<T>], day: Day) -> T? {
+  claim (result is none) == every change in changes { day < change.from }
+  claim every i in 0..changes.size {
+    if changes[i].from <= day and every j in (i + 1)..changes.size { day < changes[j].from } {
+      identical(result, some(changes[i].value))
+    }
+  }
+
   changes.last_where(change => change.from <= day)?.value
 }
 

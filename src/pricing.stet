@@ -63,6 +63,7 @@ fn Offer.turn(self, order: DiscountOrder) -> (Int, Int) {
 pub fn lowest_price(regular: Price, offers: [Offer], order: DiscountOrder) -> Price {
   claim result <= regular
   claim is_lowest(result.units, regular.units, in_order(offers, order))
+  claim is_lowest_price(result, regular, offers, order)
 
   lowest_in_sequence(regular, in_order(offers, order))
 }
@@ -70,6 +71,7 @@ pub fn lowest_price(regular: Price, offers: [Offer], order: DiscountOrder) -> Pr
 fn in_order(offers: [Offer], order: DiscountOrder) -> List<Offer> {
   claim is_permutation(result, offers)
   claim every i in 1..result.size { result[i - 1].turn(order) <= result[i].turn(order) }
+  claim is_ranked(result, order)
 
   offers.sorted_by(offer => offer.turn(order))
 }

@@ -40,6 +40,41 @@ spec fn is_lowest(cents: Int, regular: Int, offers: [Offer]) -> Bool {
   }
 }
 
+// The same, with the offers applied as the shop's order says.
+pub spec fn is_lowest_price(price: Price, regular: Price, offers: [Offer], order: [Step]) -> Bool {
+  any ranked: List<Offer> {
+    is_permutation(ranked, offers)
+      and is_ranked(ranked, order)
+      and is_lowest(price.units, regular.units, ranked)
+  }
+}
+
+spec fn is_ranked(offers: [Offer], order: [Step]) -> Bool {
+  every i in 1..offers.size { may_precede(offers[i - 1], offers[i], order) }
+}
+
+// An earlier step goes first, and within a step the larger discount does.
+spec fn may_precede(first: Offer, second: Offer, order: [Step]) -> Bool {
+  every i in 0..order.size {
+    every j in 0..order.size {
+      if size_in_step(first, order[i]) is some(a) and size_in_step(second, order[j]) is some(b) {
+        i < j or (i == j and a >= b)
+      }
+    }
+  }
+}
+
+// It's none if the offer belongs to another step. This mustn't call `step_of`, which it checks.
+spec fn size_in_step(offer: Offer, step: Step) -> Int? {
+  is_for_coupons = step is :coupon_percent | :coupon_amount
+  is_for_percents = step is :markdown_percent | :coupon_percent
+  if is_for_coupons != (offer.kind is :coupon) { return none }
+  match offer.discount {
+    :percent_off(percent) => if is_for_percents { percent.units } else { none }
+    :amount_off(amount) => if is_for_percents { none } else { amount.units }
+  }
+}
+
 // Rounding never lets a dearer price overtake a cheaper one. The prover can do without this
 // lemma, but it's the reason why using every offer that stacks is best.
 proof fn discount_keeps_order(low: Int, high: Int, discount: Discount) {
