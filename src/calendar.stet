@@ -34,9 +34,15 @@ pub fn Calendar.prices_on(self, day: Day) -> Prices? {
       and is_lowest_price(prices.shelf, prices.regular, without_coupons, stated_order)
   }
 
-  regular = try value_on(@regular_prices, day)
-  order = order_on(@orders, day)
-  offers = @runs_on(day).map(run => run.offer)
+  prices_with(
+    value_on(@regular_prices, day),
+    @runs_on(day).map(run => run.offer),
+    order_on(@orders, day),
+  )
+}
+
+pub fn prices_with(regular_price: Price?, offers: [Offer], order: DiscountOrder) -> Prices? {
+  regular = try regular_price
   Prices {
     regular,
     shelf: lowest_price(regular, offers.filter(offer => offer.kind is :markdown), order),
@@ -159,4 +165,27 @@ proof fn same_prices(calendar: Calendar, from: Day, day: Day) {
   claim calendar.prices_on(day) == calendar.prices_on(from)
 
   filter_same(calendar.runs, run => run.days.has(day), run => run.days.has(from))
+}
+
+pub proof fn same_offers_same_prices(
+  regular: Price?,
+  a: List<Offer>,
+  b: List<Offer>,
+  order_a: DiscountOrder,
+  order_b: DiscountOrder,
+) {
+  require is_permutation(a, b), order_a == order_b or pricing.none_stack(b)
+  claim prices_with(regular, a, order_a) == prices_with(regular, b, order_b)
+
+  if regular is some(price) {
+    markdowns_a = a.filter(offer => offer.kind is :markdown)
+    markdowns_b = b.filter(offer => offer.kind is :markdown)
+    permutation_filter(a, b, offer => offer.kind is :markdown)
+    pricing.listing_is_ignored(price, a, b, order_a)
+    pricing.listing_is_ignored(price, markdowns_a, markdowns_b, order_a)
+    if order_a != order_b {
+      pricing.order_needs_stacking(price, b, order_a, order_b)
+      pricing.order_needs_stacking(price, markdowns_b, order_a, order_b)
+    }
+  }
 }

@@ -60,6 +60,10 @@ pub fn is_in_order<T>(changes: [Dated<T>]) -> Bool {
 
 // The changes that have already taken effect.
 pub fn history<T: Copy + Owned>(changes: [Dated<T>], today: Day) -> List<Dated<T>> {
+  claim every day: Day {
+    if day <= today { identical(value_on(result, day), value_on(changes, day)) }
+  }
+
   changes.filter(change => change.from <= today)
 }
 
@@ -90,6 +94,10 @@ pub fn value_on<T: Copy + Owned>(changes: [Dated<T>], day: Day) -> T? {
 
 // Returns the changes that decide the value on one of these days.
 pub fn in_force<T: Copy + Owned>(changes: [Dated<T>], days: Span) -> List<Dated<T>> {
+  claim every day: Day {
+    if days.has(day) { identical(value_on(result, day), value_on(changes, day)) }
+  }
+
   first = changes.find_last_where(change => change.from <= days.from) else 0
   changes[first..].filter(change => change.from <= days.through)
 }

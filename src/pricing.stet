@@ -50,20 +50,22 @@ fn Discount.apply(self, price: Price) -> Price {
 }
 
 // Rounding makes the order matter even within a step, so there the larger discount goes first.
-fn Offer.turn(self, order: DiscountOrder) -> (Int, Int) {
+// Only equal offers tie, so the ranking doesn't depend on how they were listed.
+fn Offer.turn(self, order: DiscountOrder) -> (Int, Int, Bool) {
   position = order.find(step_of(@kind, @discount)) else panic("an order has every step")
   size = match @discount {
     :percent_off(percent) => percent.units
     :amount_off(amount) => amount.units
   }
 
-  (position, -size)
+  (position, -size, @stacks)
 }
 
 pub fn lowest_price(regular: Price, offers: [Offer], order: DiscountOrder) -> Price {
   claim result <= regular
   claim is_lowest(result.units, regular.units, in_order(offers, order))
   claim is_lowest_price(result, regular, offers, order)
+  claim if none_stack(offers) { is_best_alone(result.units, regular.units, offers) }
 
   lowest_in_sequence(regular, in_order(offers, order))
 }
@@ -81,10 +83,12 @@ fn in_order(offers: [Offer], order: DiscountOrder) -> List<Offer> {
 fn lowest_in_sequence(regular: Price, offers: [Offer]) -> Price {
   claim result <= regular
   claim is_lowest(result.units, regular.units, offers)
+  claim if none_stack(offers) { is_best_alone(result.units, regular.units, offers) }
 
   var stacked = regular, best_alone = regular
   for at, offer in offers {
     invariant stacked.units == paid(regular.units, offers, all_that_stack(offers), at)
+    invariant if none_stack(offers) { stacked == regular }
     invariant best_alone == regular or any i in 0..at {
       best_alone.units == discounted(regular.units, offers[i].discount)
     }

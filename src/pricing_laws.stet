@@ -109,3 +109,39 @@ proof fn one_alone(regular: Int, offers: [Offer], used: [Bool], count: Int) {
 
   if count > 0 { one_alone(regular, offers, used, count - 1) }
 }
+
+pub proof fn listing_is_ignored(
+  regular: Price,
+  a: List<Offer>,
+  b: List<Offer>,
+  order: DiscountOrder,
+) {
+  require is_permutation(a, b)
+  claim lowest_price(regular, a, order) == lowest_price(regular, b, order)
+
+  permutation_sorted(
+    in_order(a, order),
+    in_order(b, order),
+    (x, y) => x.turn(order) < y.turn(order),
+  )
+}
+
+pub spec fn none_stack(offers: [Offer]) -> Bool {
+  every offer in offers { not offer.stacks }
+}
+
+spec fn is_best_alone(cents: Int, regular: Int, offers: [Offer]) -> Bool {
+  (cents == regular or any offer in offers { cents == discounted(regular, offer.discount) })
+    and every offer in offers { cents <= discounted(regular, offer.discount) }
+}
+
+// This is why the order may change under a sale that doesn't stack.
+pub proof fn order_needs_stacking(
+  regular: Price,
+  offers: List<Offer>,
+  a: DiscountOrder,
+  b: DiscountOrder,
+) {
+  require none_stack(offers)
+  claim lowest_price(regular, offers, a) == lowest_price(regular, offers, b)
+}
