@@ -140,3 +140,19 @@ test "a sale that's replaced before it begins never runs, unless its replacement
     expect shop.lowest_on("2027-03-10") == "100.00" and shop.lowest_on("2027-03-12") == "80.00"
   })
 }
+
+test "a sale is found on each of its days, however far off its end is" {
+  with_server(() => {
+    shop = open_shop()
+
+    // The store's index has a new season from 2027-12-18.
+    ends = ["9999-12-31", "2031-01-01", "2027-12-18", "2027-12-17", "2027-03-16"]
+    sales = ends.map(through => shop.run(Proposal { discount: `{"amount_off":1}`, through }))
+    expect ends.map(date => shop.lowest_on(date)) == ["99.00", "98.00", "97.00", "96.00", "95.00"]
+
+    first_day = shop.buyer.get("/products/coat/calendar?from=2027-03-10&through=2027-03-10")
+    for at, sale in sales.reversed() {
+      expect sale.ends_with(first_day.text_at("periods.0.sales.{at}"))
+    }
+  })
+}

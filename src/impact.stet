@@ -46,11 +46,12 @@ pub fn broken_claims(before: State, after: State, today: Day) -> List<BrokenClai
 // Returns each approved claim about this product that depends on one of these days, with its sale.
 fn claims_touching(state: State, sku: Str, days: Span) -> List<(Text, Claim)> {
   var claims = List<(Text, Claim)>()
-  for row in state.sales.all_by(it => it.product).under(sku).from((sku, Int(days.from))) {
-    advertised = row.read(sale => sale.claim_for(sku)) else continue
-    if advertised.days_examined().overlaps(days) { claims.push((row.key(), advertised)) }
+  for id in state.sales_of(sku, days.from) {
+    some(some(advertised)) = state.sales.read(id, sale => sale.claim_for(sku)) else continue
+    if advertised.days_examined().overlaps(days) { claims.push((id, advertised)) }
   }
 
+  claims.sort_by_int(entry => Int(entry.1.days.through))
   claims
 }
 

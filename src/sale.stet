@@ -22,6 +22,10 @@ pub fn Terms.covers(self, skus: [Text]) -> Bool {
   skus.all(sku => own.has(sku))
 }
 
+pub spec fn Terms.has_product(self, sku: Str) -> Bool {
+  any own in @skus { own[..] == sku }
+}
+
 // Who did something, by member id, and when.
 pub data Stamp is Json { by: Text, at: Moment }
 
@@ -102,4 +106,21 @@ pub fn Sale.finance_accepts(self, sku: Str, price: Price) -> Bool {
 
 pub fn Sale.needs_compliance(self) -> Bool {
   not @terms.former_prices.is_empty() and @compliance_review?.verdict != :accept
+}
+
+// Whether customers get the sale's offer on this product on this day. It's for claims, and mustn't
+// call `running_days`, which it checks.
+pub spec fn Sale.is_on(self, sku: Str, day: Day) -> Bool {
+  :approved(approval) = @stage else return false
+  @terms.has_product(sku)
+    and @terms.days.from <= day <= @terms.days.through
+    and if approval.stop is some(stop) { day <= stop.last_day }
+}
+
+pub spec fn Sale.ends_on(self, day: Int) -> Bool {
+  @running_days() is some(days) and Int(days.through) == day
+}
+
+pub spec fn Sale.reaches(self, sku: Str, day: Day) -> Bool {
+  @terms.has_product(sku) and @running_days() is some(days) and day <= days.through
 }

@@ -1,14 +1,16 @@
 // The stored data. Rows are kept in memory, and each change is synced to disk before its response
 // is sent.
+part state_laws
+
 import error
 import json { Json }
 import unicode
 import server/saved_state { Tx }
 import server/store
-import ./calendar { Calendar, Run, order_on }
-import ./days { Dated, Day, Span, in_force, is_in_order }
+import ./calendar { Calendar, Prices, Run, order_on, prices_with, same_offers_same_prices }
+import ./days { Dated, Day, Span, in_force, is_in_order, last_date, value_on }
 import ./former_prices { ClaimRule, usual_rule }
-import ./pricing { DiscountOrder, Price }
+import ./pricing { DiscountOrder, Offer, Price }
 import ./rules
 import ./sale { Sale, Stamp }
 
@@ -56,19 +58,54 @@ pub Subject is Json
 
 pub data Override { stamp: Stamp, reason: Reason, subject: Subject, altered_sales: List<Text> }
 
-// Only sales that run are in `product` and `stacking`. They're under their last days, so that a
-// walk can skip those that are over.
+// A product's sales are looked up a season at a time, since a proof knows which rows have a key of
+// that index, but not which are in a range of it. Any length would give the same prices.
+const season_length = 365
+
+fn season_of(day: Day) -> Int { Int(day) / season_length }
+
+fn last_season(sale: Sale) -> Int? { season_of((try sale.running_days()).through) }
+
+// Apart from `status`, these have only the sales that run. They're under their last season, or in
+// `stacking` their last day, so that those that are long over can be skipped.
 pub data SaleIndexes {
   status: store.Index<Text>,
+  season: store.Index<Int>,
   product: store.Index<(Text, Int)>,
   stacking: store.Index<Int>,
 }
 
 pub SaleIndexes is store.Indexes<Text, Sale> {
   fn add_keys(edit self, _id: Text, sale: Sale) {
+    claim every key: (Text, Int) {
+      @product.has(key)
+        == ((old @product).has(key)
+          or (sale.terms.has_product(key.0) and last_season(sale) == key.1))
+    }
+
+    claim every key: Int {
+      @stacking.has(key)
+        == ((old @stacking).has(key) or (sale.terms.offer.stacks and sale.ends_on(key)))
+    }
+
+    claim every key: Int {
+      @season.has(key) == ((old @season).has(key) or last_season(sale) == key)
+    }
+
     @status.add(sale.status().name)
     days = sale.running_days() else return
-    for sku in sale.terms.skus { @product.add((sku, Int(days.through))) }
+    for at, sku in sale.terms.skus {
+      invariant every key: (Text, Int) {
+        @product.has(key)
+          == ((old @product).has(key)
+            or (key.1 == season_of(days.through)
+              and any i in 0..at { sale.terms.skus[i][..] == key.0 }))
+      }
+
+      @product.add((sku, season_of(days.through)))
+    }
+
+    @season.add(season_of(days.through))
     if sale.terms.offer.stacks { @stacking.add(Int(days.through)) }
   }
 }
@@ -117,17 +154,112 @@ pub fn State.check_replaceable(self, id: Str, today: Day) {
 
 pub fn State.sale(self, id: Str) -> Sale { @sales.get(id) else panic("sales are never removed") }
 
+// Returns the sales of this product that run on this day or a later one, and some that ended
+// earlier in its season.
+pub fn State.sales_of(self, sku: Str, from: Day) -> List<Text> {
+  claim result.all_distinct(id => id)
+  claim every id in result { @sales.row(id) is some(sale) and sale.terms.has_product(sku) }
+  claim every id: Text {
+    if @sales.row(id) is some(sale) and sale.reaches(sku, from) { result.has(id) }
+  }
+
+  var ids = List<Text>(), next = season_of(from)
+  while @first_season_from(next) is some(season) {
+    invariant next >= season_of(from) and ids.all_distinct(id => id)
+    invariant every id: Text {
+      ids.has(id)
+        == (@sales.row(id) is some(sale)
+          and sale.terms.has_product(sku)
+          and last_season(sale) is some(last)
+          and season_of(from) <= last < next)
+    }
+
+    ids.append(@sales_ending_in(sku, season))
+    next = season + 1
+  }
+
+  ids
+}
+
+fn State.sales_ending_in(self, sku: Str, season: Int) -> List<Text> {
+  claim result.all_distinct(id => id)
+  claim every id: Text {
+    result.has(id)
+      == (@sales.row(id) is some(sale)
+        and sale.terms.has_product(sku)
+        and last_season(sale) == season)
+  }
+
+  @sales.all_with_key(it => it.product, (sku, season)).keys()
+}
+
+// Returns the first season, from this one on, in which any sale ends.
+fn State.first_season_from(self, from: Int) -> Int? {
+  claim if result is some(season) { from <= season }
+  claim every id: Text {
+    if @sales.row(id) is some(sale) and last_season(sale) is some(last) and from <= last {
+      result is some(season) and season <= last
+    }
+  }
+
+  first = @sales.all_by(it => it.season).from(from).first()?.walk_key()
+
+  // A proof doesn't know that the first row is the earliest, so this makes sure.
+  end = first else max(from, season_of(last_date) + 1)
+  if end < from or not @sales_ending_between(from, end).is_empty() {
+    panic("an index is walked in order")
+  }
+
+  first
+}
+
+fn State.sales_ending_between(self, from: Int, end: Int) -> List<Text> {
+  claim every id: Text {
+    if @sales.row(id) is some(sale) and last_season(sale) is some(last) and from <= last < end {
+      result.has(id)
+    }
+  }
+
+  @sales.all_by(it => it.season).from(from).before(end).keys()
+}
+
+// They come in the order that they end.
+fn State.runs_during(self, sku: Str, days: Span) -> List<Run> {
+  claim every day: Day {
+    if days.has(day) { @has_runs(sku, day, result) }
+  }
+
+  var runs = List<Run>()
+  ids = @sales_of(sku, days.from)
+  for at, id in ids {
+    invariant runs.all_distinct(run => run.sale)
+    invariant every run in runs { ids[..at].has(run.sale) and @is_run_of(run, sku) }
+    invariant every i in 0..at {
+      if @sales.row(ids[i])?.running_days() is some(running) and running.overlaps(days) {
+        any run in runs { run.sale == ids[i] }
+      }
+    }
+
+    // `get` would copy the sale's whole group, once for each product in it.
+    some((some(running), offer)) = @sales.read(id, sale => (sale.running_days(), sale.terms.offer))
+      else panic("only sales that run are in this index")
+    if running.overlaps(days) { runs.push(Run { sale: id, days: running, offer }) }
+  }
+
+  runs.sort_by_int(run => Int(run.days.through))
+  runs
+}
+
 // Returns a calendar that's only good for these days, since it leaves out other days' prices and
 // sales.
 pub fn State.calendar(self, sku: Str, days: Span) -> Calendar {
-  var runs = List<Run>()
-  for row in @sales.all_by(it => it.product).under(sku).from((sku, Int(days.from))) {
-    // `row.value()` would copy the sale's whole group, once for each product in it.
-    (running_days, offer) = row.read(sale => (sale.running_days(), sale.terms.offer))
-    running = running_days else panic("only sales that run are in this index")
-    if running.overlaps(days) { runs.push(Run { sale: row.key(), days: running, offer }) }
+  claim every day: Day {
+    if days.has(day) { result.prices_on(day) == @prices_on(sku, day) }
+  } by {
+    calendar_is_right(self, sku, result, day)
   }
 
+  runs = @runs_during(sku, days)
   regular_prices = in_force(@product(sku).regular_prices, days)
   Calendar { regular_prices, orders: @policy.orders, runs }
 }

@@ -1,0 +1,85 @@
+// What the stored rows say that a product costs, found by looking at every sale, with no index.
+part of state
+
+pub spec fn State.prices_on(self, sku: Str, day: Day) -> Prices? {
+  offers = @offers_on(sku, day).map(entry => entry.1)
+  if offers.size > 1 << 48 { return none }  // No list that code can hold is that long.
+  prices_with(@regular_price_on(sku, day), offers, order_on(@policy.orders, day))
+}
+
+pub spec fn State.regular_price_on(self, sku: Str, day: Day) -> Price? {
+  value_on((try @products.row(sku)).regular_prices, day)
+}
+
+// Each offer comes with its sale's id.
+spec fn State.offers_on(self, sku: Str, day: Day) -> [(Text, Offer)] {
+  claim result.all_distinct(entry => entry.0)
+  claim every entry in result { @offer_of(entry.0, sku, day) == entry.1 }
+  claim every id: Text {
+    if @offer_of(id, sku, day) is some(offer) { result.has((id, offer)) }
+  }
+
+  @sales.entries()
+    .filter(entry => entry.1.is_on(sku, day))
+    .map(entry => (entry.0, entry.1.terms.offer))
+}
+
+pub spec fn State.offer_of(self, id: Str, sku: Str, day: Day) -> Offer? {
+  if @sales.row(id) is some(sale) and sale.is_on(sku, day) { sale.terms.offer } else { none }
+}
+
+pub spec fn State.is_run_of(self, run: Run, sku: Str) -> Bool {
+  @sales.row(run.sale) is some(sale)
+    and sale.terms.has_product(sku)
+    and sale.running_days() == run.days
+    and sale.terms.offer == run.offer
+}
+
+// The runs are real, none comes twice, and none of this day's is missing.
+pub spec fn State.has_runs(self, sku: Str, day: Day, runs: [Run]) -> Bool {
+  runs.all_distinct(run => run.sale)
+    and (every run in runs { @is_run_of(run, sku) })
+    and every id: Text {
+      if @offer_of(id, sku, day) is not none {
+        any run in runs { run.sale == id }
+      }
+    }
+}
+
+proof fn calendar_is_right(state: State, sku: Str, calendar: Calendar, day: Day) {
+  require state.has_runs(sku, day, calendar.runs), calendar.orders == state.policy.orders
+  require value_on(calendar.regular_prices, day) == state.regular_price_on(sku, day)
+  claim calendar.prices_on(day) == state.prices_on(sku, day)
+
+  listed = calendar.runs_on(day).map(run => (run.sale, run.offer))
+  stored = state.offers_on(sku, day)
+  same_offers(listed, stored)
+  prove listed.map(entry => entry.1) == calendar.runs_on(day).map(run => run.offer)
+  order = order_on(calendar.orders, day)
+  same_offers_same_prices(
+    state.regular_price_on(sku, day),
+    listed.map(entry => entry.1),
+    stored.map(entry => entry.1),
+    order,
+    order,
+  )
+}
+
+proof fn same_offers(a: [(Text, Offer)], b: [(Text, Offer)]) {
+  require a.all_distinct(entry => entry.0), b.all_distinct(entry => entry.0)
+  require every entry in a { b.has(entry) }, every entry in b { a.has(entry) }
+  claim a.size == b.size and is_permutation(a.map(entry => entry.1), b.map(entry => entry.1))
+
+  prove every entry in a + b { a.count_of(entry) == b.count_of(entry) } by {
+    counted_once(a, entry)
+    counted_once(b, entry)
+  }
+
+  permutation_size(a, b)
+  permutation_map(a, b, entry => entry.1)
+}
+
+proof fn counted_once(entries: [(Text, Offer)], wanted: (Text, Offer)) {
+  require entries.all_distinct(entry => entry.0)
+  claim entries.count_of(wanted) == Int(entries.has(wanted))
+}
