@@ -59,12 +59,21 @@ pub fn is_in_order<T>(changes: [Dated<T>]) -> Bool {
 }
 
 // The changes that have already taken effect.
-pub fn history<T: Copy + Owned>(changes: [Dated<T>], today: Day) -> List<Dated<T>> {
+fn history<T: Copy + Owned>(changes: [Dated<T>], today: Day) -> List<Dated<T>> {
   claim every day: Day {
     if day <= today { identical(value_on(result, day), value_on(changes, day)) }
   }
 
   changes.filter(change => change.from <= today)
+}
+
+pub fn has_same_past<T: Copy + Owned + Equal>(a: [Dated<T>], b: [Dated<T>], today: Day) -> Bool {
+  claim every day: Day {
+    if result and day <= today { value_on(a, day) == value_on(b, day) }
+  }
+
+  (every i in 0..a.size { a[i].from > today or (i < b.size and b[i] == a[i]) })
+    and every i in 0..b.size { b[i].from > today or (i < a.size and a[i] == b[i]) }
 }
 
 // Replaces the changes that are scheduled after today. Fails with 409 if a new one is any sooner.

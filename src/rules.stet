@@ -1,10 +1,12 @@
 // What every change to the stored data has to pass, whichever route makes it. Routes refuse a bad
 // request with their own reasons, so these are for the day that one of them has a bug.
 import server/saved_state { Tx }
-import ./days { Day, day_at, history }
+import ./days { Day, day_at, has_same_past }
+import ./calendar { order_on }
 import ./impact
+import ./promises
 import ./sale { Approval, Sale, Stamp }
-import ./state { admin_level, State }
+import ./state { admin_level, is_one_write, same_day, State }
 
 pub fn guard_all(before: State, after: State, edit tx: Tx) {
   // A new table won't compile until it's listed here. Give it a rule below, if it needs one.
@@ -61,17 +63,16 @@ fn guard_roles(before: State, after: State, edit tx: Tx) {
 
 // What has happened or been decided stays as it is.
 fn guard_record(before: State, after: State, edit tx: Tx, today: Day) {
-  State { policy, products, sales, overrides, .. } = after
+  claim if tx.broken_rule is none and is_one_write(before, after) {
+    promises.keeps_record(before, after, today)
+  }
 
-  history_is_fixed = products.all_changes(before.products, (_, old_product, new_product) => {
-    was = old_product else return true
-    new_product is some(now)
-      and history(now.regular_prices, today) == history(was.regular_prices, today)
-  })
+  State { policy, sales, overrides, .. } = after
 
+  history_is_fixed = keeps_past_prices(before, after, today)
   tx.guard_rule("past regular prices are never rewritten", history_is_fixed)
 
-  orders_are_fixed = history(policy.orders, today) == history(before.policy.orders, today)
+  orders_are_fixed = has_same_past(policy.orders, before.policy.orders, today)
   tx.guard_rule("past discount orders are never rewritten", orders_are_fixed)
 
   keeps_order =
@@ -111,6 +112,42 @@ fn guard_record(before: State, after: State, edit tx: Tx, today: Day) {
     "an override is kept for good",
     overrides.all_old_rows(before.overrides, _ => false),
   )
+
+  spec has_passed = tx.broken_rule is none and is_one_write(before, after)
+  prove if has_passed {
+    every id: Text { promises.keeps_sale(before, after, id, today) }
+  }
+
+  prove every day: Day {
+    if has_passed and day <= today {
+      order_on(after.policy.orders, day) == order_on(before.policy.orders, day)
+    }
+  }
+
+  prove if has_passed { promises.keeps_orders(before, after) }
+  prove every sku: Text {
+    every day: Day {
+      if has_passed and day <= today and before.products.row(sku) is not none {
+        after.regular_price_on(sku, day) == before.regular_price_on(sku, day)
+      }
+    }
+  }
+
+  prove every sku: Text {
+    every day: Day {
+      if has_passed and day <= today and before.products.row(sku) is not none {
+        after.prices_on(sku, day) == before.prices_on(sku, day)
+      }
+    }
+  } by {
+    prove every id: Text {
+      before.offer_of(id, sku, day) == after.offer_of(id, sku, day)
+    } by {
+      prove promises.keeps_sale(before, after, id, today)
+    }
+
+    same_day(before, after, sku, day)
+  }
 }
 
 fn guard_prices(before: State, after: State, edit tx: Tx, today: Day) {
@@ -150,9 +187,40 @@ fn guard_prices(before: State, after: State, edit tx: Tx, today: Day) {
   )
 }
 
+fn keeps_past_prices(before: State, after: State, today: Day) -> Bool {
+  claim every sku: Text {
+    every day: Day {
+      if result
+          and is_one_write(before, after)
+          and day <= today
+          and before.products.row(sku) is not none {
+        after.regular_price_on(sku, day) == before.regular_price_on(sku, day)
+      }
+    }
+  }
+
+  is_kept = after.products.all_changes(before.products, (_, old_product, new_product) => {
+    was = old_product else return true
+    new_product is some(now) and has_same_past(now.regular_prices, was.regular_prices, today)
+  })
+
+  prove every sku: Text {
+    if is_kept and is_one_write(before, after) and before.products.row(sku) is some(was) {
+      after.products.row(sku) is some(now)
+        and (now.regular_prices == was.regular_prices
+          or has_same_past(now.regular_prices, was.regular_prices, today))
+    }
+  }
+
+  is_kept
+}
+
 fn is_next_stage(was: Sale, now: Sale, today: Day) -> Bool {
   match was.stage {
-    :pending => now.stage is not :approved(_) or now.terms.days.from > today
+    :pending => {
+      approval = now.approval() else return true
+      approval.stop is none and now.terms.days.from > today
+    }
     :approved(approval) => {
       stop = now.approval()?.stop else return false
       is_only_stopped = now == Sale { ..was, stage: :approved(Approval { ..approval, stop }) }

@@ -270,3 +270,12 @@ test "a former price has to be for one of the sale's products" {
   sale.terms.former_prices["hat"] = 500
   expect broken_by("buyer", shop(), state => state.sales.put("new", sale)).contains("own products")
 }
+
+test "a sale isn't approved and stopped in one write" {
+  var before = shop()
+  before.sales.put("new", proposal(Span { from: 20, through: 21 }, 1))
+  expect broken_by("buyer", before, state => {
+    approve(edit state, "new")
+    edit_sale(edit state, "new", sale => sale.stop(Stop { stamp, last_day: 20 }))
+  }).contains("final")
+}

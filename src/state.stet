@@ -266,15 +266,48 @@ pub fn State.calendar(self, sku: Str, days: Span) -> Calendar {
 
 // Whether these orders would change the one on any day of an approved sale that stacks.
 pub fn State.is_order_in_use(self, orders: DiscountOrders, today: Day) -> Bool {
+  claim result or every id: Text { @keeps_order_of(id, orders, today) }
+
   changed_days = (orders + @policy.orders)
     .map(change => change.from)
     .filter(day => order_on(orders, day) != order_on(@policy.orders, day))
 
-  for row in @sales.all_by(it => it.stacking).after(Int(today)) {
-    days = row.read(sale => sale.running_days()) else panic("only sales that run are in this index")
+  ids = @stacking_sales(today)
+  for at, id in ids {
+    invariant every i in 0..at { @keeps_order_of(ids[i], orders, today) }
+
+    some(some(days)) = @sales.read(id, sale => sale.running_days())
+      else panic("only sales that run are in this index")
     if order_on(orders, days.from) != order_on(@policy.orders, days.from) { return true }
     if changed_days.any(day => days.has(day)) { return true }
+    prove every day: Day {
+      if days.has(day) { order_on(orders, day) == order_on(@policy.orders, day) }
+    } by {
+      orders_agree(orders, @policy.orders, days, day)
+    }
   }
 
   false
+}
+
+fn State.stacking_sales(self, today: Day) -> List<Text> {
+  claim every id: Text {
+    if @sales.row(id) is some(sale)
+        and sale.terms.offer.stacks
+        and sale.running_days() is some(days)
+        and days.through > today {
+      result.has(id)
+    }
+  }
+
+  ids = @sales.all_by(it => it.stacking).after(Int(today)).keys()
+  prove every id: Text {
+    if @sales.row(id) is some(sale)
+        and sale.terms.offer.stacks
+        and sale.running_days() is some(days) {
+      @sales.rows_with(it => it.stacking, Int(days.through)).has(id)
+    }
+  }
+
+  ids
 }

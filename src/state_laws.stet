@@ -83,3 +83,55 @@ proof fn counted_once(entries: [(Text, Offer)], wanted: (Text, Offer)) {
   require entries.all_distinct(entry => entry.0)
   claim entries.count_of(wanted) == Int(entries.has(wanted))
 }
+
+// If this sale stacks and has days to come, then each of its days has the same order in `orders`.
+pub spec fn State.keeps_order_of(self, id: Text, orders: DiscountOrders, today: Day) -> Bool {
+  if @sales.row(id) is some(sale)
+      and sale.terms.offer.stacks
+      and sale.running_days() is some(days)
+      and days.through > today {
+    every day: Day {
+      if days.has(day) { order_on(orders, day) == order_on(@policy.orders, day) }
+    }
+  }
+}
+
+// Two schedules can only come to differ on a day when one of them changes.
+proof fn orders_agree(a: DiscountOrders, b: DiscountOrders, days: Span, day: Day) {
+  require days.has(day), order_on(a, days.from) == order_on(b, days.from)
+  require every change in a + b {
+    if days.has(change.from) { order_on(a, change.from) == order_on(b, change.from) }
+  }
+
+  decreases Int(day) - Int(days.from)
+  claim order_on(a, day) == order_on(b, day)
+
+  if day > days.from { orders_agree(a, b, days, day - 1) }
+}
+
+// These are all that a day's prices depend on.
+pub proof fn same_day(a: State, b: State, sku: Text, day: Day) {
+  require a.regular_price_on(sku, day) == b.regular_price_on(sku, day)
+  require every id: Text { a.offer_of(id, sku, day) == b.offer_of(id, sku, day) }
+  require order_on(a.policy.orders, day) == order_on(b.policy.orders, day)
+    or every id: Text { a.offer_of(id, sku, day)?.stacks != true }
+  claim a.prices_on(sku, day) == b.prices_on(sku, day)
+
+  same_offers(a.offers_on(sku, day), b.offers_on(sku, day))
+  if a.offers_on(sku, day).size <= 1 << 48 {
+    same_offers_same_prices(
+      a.regular_price_on(sku, day),
+      a.offers_on(sku, day).map(entry => entry.1),
+      b.offers_on(sku, day).map(entry => entry.1),
+      order_on(a.policy.orders, day),
+      order_on(b.policy.orders, day),
+    )
+  }
+}
+
+// Whether both are states of one write, which is what `all_changes` can compare.
+pub spec fn is_one_write(before: State, after: State) -> Bool {
+  after.products.has_same_origin(before.products)
+    and after.sales.has_same_origin(before.sales)
+    and after.overrides.has_same_origin(before.overrides)
+}
