@@ -27,6 +27,14 @@ pub fn Claim.days_examined(self) -> Span {
   Span { from: @rule.lookback(@days.from).from, through: @days.through }
 }
 
+pub spec fn Claim.depends_on(self, days: Span) -> Bool {
+  Int(@days.from) - @rule.lookback_days <= Int(days.through) and days.from <= @days.through
+}
+
+pub spec fn Claim.is_within(self, days: Span) -> Bool {
+  Int(days.from) <= Int(@days.from) - @rule.lookback_days and @days.through <= days.through
+}
+
 // `is_saving` says that the sale's price is below the former price on every one of its days.
 pub data Evidence { days_charged: Int, is_saving: Bool, holds: Bool }
 
@@ -84,7 +92,7 @@ fn Claim.was_charged(self, on_day: Prices?) -> Bool {
 }
 
 // A markdown's saving has to be there without any coupon.
-fn Claim.is_beaten_by(self, on_day: Prices?) -> Bool {
+pub fn Claim.is_beaten_by(self, on_day: Prices?) -> Bool {
   prices = on_day else return false
   match @kind {
     :markdown => prices.shelf < @former_price
@@ -93,7 +101,7 @@ fn Claim.is_beaten_by(self, on_day: Prices?) -> Bool {
 }
 
 // Counts, one day at a time, from `from` until the day before `end`.
-spec fn Claim.days_at_price(self, calendar: Calendar, from: Day, end: Day) -> Int {
+pub spec fn Claim.days_at_price(self, calendar: Calendar, from: Day, end: Day) -> Int {
   decreases Int(end) - Int(from)
 
   if end <= from { return 0 }

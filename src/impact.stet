@@ -1,11 +1,16 @@
 // What a change does to approved sales. It goes by the State before and after, so it covers a new
 // sale, a cancellation and a new regular price alike.
+part impact_laws
+
 import json { Json }
+import server/store
 import ./calendar { Calendar, Prices }
-import ./days { Day, Span, days_after }
+import ./days { Day, Span, days_after, last_date }
 import ./former_prices { Claim }
 import ./pricing { Price }
-import ./state { State }
+import ./promises { is_honest, keeps_record }
+import ./sale { Terms }
+import ./state { is_one_write, same_day, State }
 import ./timeline { Timeline }
 
 pub data BrokenClaim is Json {
@@ -19,25 +24,69 @@ pub data BrokenClaim is Json {
 
 // Returns the approved claims that the change bears on, and that don't hold after it.
 pub fn broken_claims(before: State, after: State, today: Day) -> List<BrokenClaim> {
-  var broken = List<BrokenClaim>()
-  for sku, days in changed_days(before, after, today) {
-    claims = claims_touching(after, sku, days)
-    var examined = (claims.first() else continue).1.days_examined()
-    for (_, advertised) in claims { examined = examined.joined(advertised.days_examined()) }
+  claim if result.is_empty() and is_orderly(before, after, today) {
+    promises.keeps_claims(before, after)
+  }
 
-    timeline = Timeline(after.calendar(sku, examined), examined)
-    for (sale, advertised) in claims {
-      evidence = advertised.examine(timeline)
-      if evidence.holds { continue }
-      broken.push(BrokenClaim {
-        sale,
-        sku,
-        former_price: advertised.former_price,
-        days_charged: evidence.days_charged,
-        days_required: advertised.rule.days_required,
-        is_saving: evidence.is_saving,
-      })
+  // Nothing is refused for a claim that's true.
+  claim every entry in result { not is_honest(after, entry.sale, entry.sku) }
+
+  var broken = List<BrokenClaim>()
+  changed = changed_days(before, after, today)
+  for sku, days in changed {
+    invariant every entry in broken { not is_honest(after, entry.sale, entry.sku) }
+    invariant every done: Text {
+      if broken.is_empty() and not _rest.has(done) and changed.get(done) is some(span) {
+        supports_all(after, done, span)
+      }
     }
+
+    broken.append(broken_during(after, sku, days))
+  }
+
+  prove every id: Text {
+    every sku: Text {
+      if broken.is_empty() and is_orderly(before, after, today) and is_honest(before, id, sku) {
+        is_honest(after, id, sku)
+      }
+    }
+  } by {
+    claim_survives(before, after, today, id, sku, changed.get(sku))
+  }
+
+  broken
+}
+
+fn broken_during(state: State, sku: Text, days: Span) -> List<BrokenClaim> {
+  claim if result.is_empty() { supports_all(state, sku, days) }
+  claim every entry in result { not is_honest(state, entry.sale, entry.sku) }
+
+  claims = claims_touching(state, sku, days)
+  var examined = (claims.first() else return []).1.days_examined()
+  for (_, advertised) in claims { examined = examined.joined(advertised.days_examined()) }
+  prove every entry in claims { entry.1.is_within(examined) }
+
+  timeline = Timeline(state.calendar(sku, examined), examined)
+  var broken = List<BrokenClaim>()
+  for at, (sale, advertised) in claims {
+    invariant every entry in broken { not is_honest(state, entry.sale, entry.sku) }
+    invariant if broken.is_empty() {
+      every i in 0..at { supports(state, sku, claims[i].1) }
+    }
+
+    evidence = advertised.examine(timeline)
+    proof calendar_decides(state, sku, advertised, timeline.calendar, examined)
+    prove evidence.holds == supports(state, sku, advertised)
+    proof honest_means_supported(state, sale, sku)
+    if evidence.holds { continue }
+    broken.push(BrokenClaim {
+      sale,
+      sku,
+      former_price: advertised.former_price,
+      days_charged: evidence.days_charged,
+      days_required: advertised.rule.days_required,
+      is_saving: evidence.is_saving,
+    })
   }
 
   broken
@@ -45,8 +94,23 @@ pub fn broken_claims(before: State, after: State, today: Day) -> List<BrokenClai
 
 // Returns each approved claim about this product that depends on one of these days, with its sale.
 fn claims_touching(state: State, sku: Str, days: Span) -> List<(Text, Claim)> {
+  claim every entry in result { claim_of(state, entry.0, sku) == entry.1 }
+  claim every id: Text {
+    if claim_of(state, id, sku) is some(advertised) and advertised.depends_on(days) {
+      result.has((id, advertised))
+    }
+  }
+
   var claims = List<(Text, Claim)>()
-  for id in state.sales_of(sku, days.from) {
+  ids = state.sales_of(sku, days.from)
+  for at, id in ids {
+    invariant every entry in claims { claim_of(state, entry.0, sku) == entry.1 }
+    invariant every i in 0..at {
+      if claim_of(state, ids[i], sku) is some(earlier) and earlier.depends_on(days) {
+        claims.has((ids[i], earlier))
+      }
+    }
+
     some(some(advertised)) = state.sales.read(id, sale => sale.claim_for(sku)) else continue
     if advertised.days_examined().overlaps(days) { claims.push((id, advertised)) }
   }
@@ -103,23 +167,94 @@ fn price_moves(before: Calendar, after: Calendar, days: Span) -> List<PriceMove>
 // Returns, by SKU, a span that has every day whose prices may differ. It can leave out today and
 // the past, and the discount order, because other rules keep those from changing under a sale.
 fn changed_days(before: State, after: State, today: Day) -> Map<Text, Span> {
+  claim every sku: Text {
+    every day: Day {
+      if is_orderly(before, after, today) and not covers(result.get(sku), day) {
+        is_untouched(before, after, sku, day)
+      }
+    }
+  } by {
+    untouched_day(before, after, today, sku, day)
+  }
+
   future = days_after(today)
   var changed = Map<Text, Span>()
-  _ = after.products.all_changes(before.products, (sku, was, now) => {
-    if was is some(product) and product.regular_prices != now?.regular_prices {
-      changed[sku] = future
+  skus = changed_keys(before.products, after.products)
+  for at, sku in skus {
+    invariant every i in 0..at {
+      keeps_prices(before, after, skus[i]) or changed.get(skus[i]) == future
     }
 
-    true
-  })
+    was = before.products.get(sku) else continue
+    if was.regular_prices != after.products.get(sku)?.regular_prices { changed[sku] = future }
+  }
 
-  _ = after.sales.all_changes(before.sales, (_, was, now) => {
-    sale = now else return true
-    if was?.running_days() == sale.running_days() { return true }
-    days = sale.terms.days.within(future) else return true
-    for sku in sale.terms.skus { changed[sku] = days.joined(changed.get(sku) else days) }
-    true
-  })
+  ids = changed_keys(before.sales, after.sales)
+  for at, id in ids {
+    invariant every sku: Text {
+      every day: Day {
+        if is_orderly(before, after, today)
+            and future.has(day)
+            and not covers(changed.get(sku), day) {
+          keeps_prices(before, after, sku) and every i in 0..at {
+            before.offer_of(ids[i], sku, day) == after.offer_of(ids[i], sku, day)
+          }
+        }
+      }
+    }
+
+    prove if is_orderly(before, after, today) { promises.keeps_sale(before, after, id, today) }
+    sale = after.sales.get(id) else continue
+    if before.sales.get(id)?.running_days() == sale.running_days() { continue }
+    widen(edit changed, sale.terms, sale.terms.days.within(future) else continue)
+  }
 
   changed
+}
+
+// Adds these days to the span of each of the sale's products.
+fn widen(edit spans: Map<Text, Span>, terms: Terms, days: Span) {
+  claim every sku: Text {
+    every day: Day {
+      if covers((old spans).get(sku), day) or (terms.has_product(sku) and days.has(day)) {
+        covers(spans.get(sku), day)
+      }
+    }
+  }
+
+  for at, sku in terms.skus {
+    invariant every other: Text {
+      every day: Day {
+        if covers((old spans).get(other), day)
+            or (days.has(day) and any i in 0..at { terms.skus[i][..] == other }) {
+          covers(spans.get(other), day)
+        }
+      }
+    }
+
+    spans[sku] = days.joined(spans.get(sku) else days)
+  }
+}
+
+// Returns the key of each row that the write added, edited or removed.
+inline fn changed_keys<V: Copy + Owned + Equal, By: store.Indexes<Text, V>>(
+  before: store.Table<Text, V, store.InMemory, By>,
+  after: store.Table<Text, V, store.InMemory, By>,
+) -> List<Text> {
+  claim every key: Text {
+    if after.has_same_origin(before) and not result.has(key) { after.row(key) == before.row(key) }
+  }
+
+  var keys = Set<Text>()
+  _ = after.all_changes(before, (key, _, _) => {
+    _ = keys.add(key)
+    true
+  })
+
+  // A proof knows what `all_changes` returns, but not which calls it makes.
+  if not after.all_changes(before, (key, _, _) => keys.has(key)) {
+    panic("all_changes visits every change")
+  }
+
+  keys.keys()
 }

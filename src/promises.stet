@@ -3,7 +3,66 @@
 // which passes its checks keeps them.
 import ./calendar { order_on }
 import ./days { Day }
+import ./former_prices { ClaimRule }
+import ./pricing { Kind, Price }
 import ./state { State }
+
+// Rules 1 and 2. A sale that isn't approved claims nothing, so this covers its approval too.
+pub spec fn keeps_claims(before: State, after: State) -> Bool {
+  every id: Text {
+    every sku: Text {
+      if is_honest(before, id, sku) { is_honest(after, id, sku) }
+    }
+  }
+}
+
+// If the sale advertises a former price for this product, then that was charged for long enough
+// before it began, and it's cheaper than that on each of its days.
+pub spec fn is_honest(state: State, id: Text, sku: Text) -> Bool {
+  sale = state.sales.row(id) else return true
+  :approved(approval) = sale.stage else return true
+  former = sale.terms.former_prices.get(sku) else return true
+  first_day = sale.terms.days.from
+  if not sale.is_on(sku, first_day) { return true }  // It was stopped before it began.
+
+  was_charged_enough(state, sku, former, approval.rule, first_day) and every day: Day {
+    if sale.is_on(sku, day) { is_cheaper(state, sku, day, sale.terms.offer.kind, former) }
+  }
+}
+
+pub spec fn is_cheaper(state: State, sku: Text, day: Day, kind: Kind, former: Price) -> Bool {
+  state.prices_on(sku, day) is some(prices)
+    and (if kind is :coupon { prices.lowest } else { prices.shelf }) < former
+}
+
+pub spec fn was_charged_enough(
+  state: State,
+  sku: Text,
+  price: Price,
+  rule: ClaimRule,
+  first_day: Day,
+) -> Bool {
+  i32.of(Int(first_day) - rule.lookback_days) is some(from)
+    and days_charged(state, sku, price, rule, Day(from), first_day) >= rule.days_required
+}
+
+// Counts, one day at a time, from `from` until the day before `end`.
+pub spec fn days_charged(
+  state: State,
+  sku: Text,
+  price: Price,
+  rule: ClaimRule,
+  from: Day,
+  end: Day,
+) -> Int {
+  decreases Int(end) - Int(from)
+
+  if end <= from { return 0 }
+  counts = state.prices_on(sku, end - 1) is some(prices)
+    and prices.shelf == price
+    and (prices.lowest == price or rule.coupon_days_count)
+  days_charged(state, sku, price, rule, from, end - 1) + Int(counts)
+}
 
 // Rule 6. A new product may bring its history along.
 pub spec fn keeps_past(before: State, after: State, today: Day) -> Bool {

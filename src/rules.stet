@@ -1,22 +1,29 @@
 // What every change to the stored data has to pass, whichever route makes it. Routes refuse a bad
 // request with their own reasons, so these are for the day that one of them has a bug.
 import server/saved_state { Tx }
-import ./days { Day, day_at, has_same_past }
+import ./days { Day, has_same_past }
 import ./calendar { order_on }
 import ./impact
 import ./promises
 import ./sale { Approval, Sale, Stamp }
 import ./state { admin_level, is_one_write, same_day, State }
 
-pub fn guard_all(before: State, after: State, edit tx: Tx) {
+pub fn guard_all(before: State, after: State, edit tx: Tx, today: Day) {
+  claim if passes(before, after, tx) { promises.keeps_claims(before, after) }
+  claim if passes(before, after, tx) { promises.keeps_record(before, after, today) }
+
   // A new table won't compile until it's listed here. Give it a rule below, if it needs one.
   State { policy: _, roles: _, products: _, groups: _, sales: _, overrides: _ } = after
-  today = day_at(tx.now)
   guard_roles(before, after, edit tx)
   guard_record(before, after, edit tx, today)
 
   // These take it for granted that no row is gone and that the past hasn't changed.
   if tx.broken_rule is none { guard_prices(before, after, edit tx, today) }
+}
+
+// The store saves a write only if it has broken no rule.
+pub spec fn passes(before: State, after: State, tx: Tx) -> Bool {
+  tx.broken_rule is none and is_one_write(before, after)
 }
 
 fn guard_roles(before: State, after: State, edit tx: Tx) {
@@ -63,9 +70,7 @@ fn guard_roles(before: State, after: State, edit tx: Tx) {
 
 // What has happened or been decided stays as it is.
 fn guard_record(before: State, after: State, edit tx: Tx, today: Day) {
-  claim if tx.broken_rule is none and is_one_write(before, after) {
-    promises.keeps_record(before, after, today)
-  }
+  claim if passes(before, after, tx) { promises.keeps_record(before, after, today) }
 
   State { policy, sales, overrides, .. } = after
 
@@ -113,7 +118,7 @@ fn guard_record(before: State, after: State, edit tx: Tx, today: Day) {
     overrides.all_old_rows(before.overrides, _ => false),
   )
 
-  spec has_passed = tx.broken_rule is none and is_one_write(before, after)
+  spec has_passed = passes(before, after, tx)
   prove if has_passed {
     every id: Text { promises.keeps_sale(before, after, id, today) }
   }
@@ -151,6 +156,10 @@ fn guard_record(before: State, after: State, edit tx: Tx, today: Day) {
 }
 
 fn guard_prices(before: State, after: State, edit tx: Tx, today: Day) {
+  claim if tx.broken_rule is none and impact.is_orderly(before, after, today) {
+    promises.keeps_claims(before, after)
+  }
+
   State { products, sales, overrides, .. } = after
   role = before.roles.get(tx.user_id)
 

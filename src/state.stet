@@ -8,7 +8,7 @@ import unicode
 import server/saved_state { Tx }
 import server/store
 import ./calendar { Calendar, Prices, Run, order_on, prices_with, same_offers_same_prices }
-import ./days { Dated, Day, Span, in_force, is_in_order, last_date, value_on }
+import ./days { Dated, Day, Span, day_at, in_force, is_in_order, last_date, value_on }
 import ./former_prices { ClaimRule, usual_rule }
 import ./pricing { DiscountOrder, Offer, Price }
 import ./rules
@@ -123,7 +123,14 @@ pub State is store.Tables
 
 pub State is saved_state.Stored {
   keeps_members = true
-  fn rules(before: State, after: State, edit tx: Tx) { rules.guard_all(before, after, edit tx) }
+  fn rules(before: State, after: State, edit tx: Tx) {
+    rules.guard_all(before, after, edit tx, day_at(tx.now))
+
+    // The claims on `guard_all` depend on this.
+    if not tx.skips_proof {
+      proved require is_one_write(before, after)
+    }
+  }
 }
 
 pub const database = saved_state.Database<State>.new()
