@@ -4,7 +4,7 @@ part impact_laws
 
 import json { Json }
 import server/store
-import ./calendar { Calendar, Prices }
+import ./calendar { Calendar, Period, Prices }
 import ./days { Day, Span, days_after, last_date }
 import ./former_prices { Claim }
 import ./pricing { Price }
@@ -122,22 +122,86 @@ fn claims_touching(state: State, sku: Str, days: Span) -> List<(Text, Claim)> {
 // Returns the approved sales that the change alters during a freeze. One is altered if it's
 // stopped, or if a price of one of its products moves on one of its days.
 pub fn frozen_sales(before: State, after: State, today: Day) -> List<Text> {
-  if not before.policy.is_frozen(today) { return [] }
-
-  var altered = Set<Text>()
-  _ = after.sales.all_changes(before.sales, (id, was, _) => {
-    if was?.approval() is not none { _ = altered.add(id) }
-    true
-  })
-
-  for sku, days in changed_days(before, after, today) {
-    calendar = before.calendar(sku, days)
-    for move in price_moves(calendar, after.calendar(sku, days), days) {
-      for run in calendar.runs_on(move.on) { _ = altered.add(run.sale) }
+  claim every id: Text {
+    if is_orderly(before, after, today)
+        and promises.is_frozen(before, today)
+        and promises.alters(before, after, id) {
+      result.has(id)
     }
   }
 
+  if not before.policy.is_frozen(today) { return [] }
+
+  var altered = Set<Text>()
+  ids = changed_keys(before.sales, after.sales)
+  for at, id in ids {
+    invariant every i in 0..at {
+      altered.has(ids[i]) or before.sales.row(ids[i])?.approval() is none
+    }
+
+    if before.sales.get(id)?.approval() is not none { _ = altered.add(id) }
+  }
+
+  changed = changed_days(before, after, today)
+  spec edited = altered
+  for sku, days in changed {
+    invariant every id: Text {
+      if edited.has(id) { altered.has(id) }
+    }
+
+    invariant every done: Text {
+      every id: Text {
+        if not _rest.has(done)
+            and changed.get(done) is some(span)
+            and moves_during(before, after, id, done, span) {
+          altered.has(id)
+        }
+      }
+    }
+
+    altered.extend(repriced_sales(before, after, sku, days))
+  }
+
+  prove every id: Text {
+    every sku: Text {
+      every day: Day {
+        if is_orderly(before, after, today) and promises.reprices(before, after, id, sku, day) {
+          altered.has(id)
+        }
+      }
+    }
+  } by {
+    prove not is_untouched(before, after, sku, day) and day <= last_date
+    prove changed.get(sku) is some(span)
+      and span.has(day)
+      and moves_during(before, after, id, sku, span)
+  }
+
   altered.keys()
+}
+
+// Returns the sales that have one of these days, on which a price of this product moves.
+fn repriced_sales(before: State, after: State, sku: Text, days: Span) -> List<Text> {
+  claim every id: Text {
+    if moves_during(before, after, id, sku, days) { result.has(id) }
+  }
+
+  calendar = before.calendar(sku, days)
+  moves = price_moves(calendar, after.calendar(sku, days), days)
+  ids = calendar.runs
+    .filter(run => moves.any(move => move.days.overlaps(run.days)))
+    .map(run => run.sale)
+  prove every id: Text {
+    every day: Day {
+      if days.has(day) and promises.reprices(before, after, id, sku, day) { ids.has(id) }
+    }
+  } by {
+    prove before.has_runs(sku, day, calendar.runs)
+    prove any move in moves { move.days.has(day) }
+    prove any run in calendar.runs { run.sale == id and run.days.has(day) }
+  }
+
+  ids
 }
 
 // Whether the change lowers the product's lowest price on some day, and leaves it below cost.
@@ -148,20 +212,46 @@ pub fn deepens_loss(before: State, after: State, sku: Str, today: Day) -> Bool {
   })
 }
 
-data PriceMove { on: Day, was: Prices?, now: Prices? }
+data PriceMove { days: Span, was: Prices?, now: Prices? }
 
-// Returns the first day of each stretch in which the two calendars' prices differ.
+// Returns each stretch of days in which the two calendars' prices differ.
 fn price_moves(before: Calendar, after: Calendar, days: Span) -> List<PriceMove> {
+  claim every day: Day {
+    if days.has(day) { has_move(result, before, after, day) }
+  }
+
   var moves = List<PriceMove>()
-  for period in after.periods(days) {
-    for earlier in before.periods(period.days) {
-      if earlier.prices != period.prices {
-        moves.push(PriceMove { on: earlier.days.from, was: earlier.prices, now: period.prices })
+  periods = after.periods(days)
+  for at, period in periods {
+    invariant every i in 0..at {
+      every day: Day {
+        if periods[i].days.has(day) { has_move(moves, before, after, day) }
+      }
+    }
+
+    found = moves_into(before, period)
+    prove every day: Day {
+      if period.days.has(day) { has_move(found, before, after, day) }
+    }
+
+    moves.append(found)
+  }
+
+  moves
+}
+
+fn moves_into(before: Calendar, period: Period) -> List<PriceMove> {
+  claim every day: Day {
+    if period.days.has(day) and before.prices_on(day) != period.prices {
+      any move in result {
+        move.days.has(day) and move.was == before.prices_on(day) and move.now == period.prices
       }
     }
   }
 
-  moves
+  before.periods(period.days)
+    .filter(earlier => earlier.prices != period.prices)
+    .map(earlier => PriceMove { days: earlier.days, was: earlier.prices, now: period.prices })
 }
 
 // Returns, by SKU, a span that has every day whose prices may differ. It can leave out today and
@@ -237,7 +327,7 @@ fn widen(edit spans: Map<Text, Span>, terms: Terms, days: Span) {
 }
 
 // Returns the key of each row that the write added, edited or removed.
-inline fn changed_keys<V: Copy + Owned + Equal, By: store.Indexes<Text, V>>(
+pub inline fn changed_keys<V: Copy + Owned + Equal, By: store.Indexes<Text, V>>(
   before: store.Table<Text, V, store.InMemory, By>,
   after: store.Table<Text, V, store.InMemory, By>,
 ) -> List<Text> {

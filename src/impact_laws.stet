@@ -188,3 +188,15 @@ proof fn claim_survives(
 
   same_count(before, after, sku, advertised, from, first_day)
 }
+
+spec fn moves_during(before: State, after: State, id: Text, sku: Text, days: Span) -> Bool {
+  any day: Day {
+    days.has(day) and promises.reprices(before, after, id, sku, day)
+  }
+}
+
+spec fn has_move(moves: [PriceMove], before: Calendar, after: Calendar, day: Day) -> Bool {
+  before.prices_on(day) == after.prices_on(day) or any move in moves {
+    move.days.has(day) and move.was == before.prices_on(day) and move.now == after.prices_on(day)
+  }
+}

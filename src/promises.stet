@@ -64,6 +64,44 @@ pub spec fn days_charged(
   days_charged(state, sku, price, rule, from, end - 1) + Int(counts)
 }
 
+// Rule 5. `user_id` is whoever makes the write.
+pub spec fn keeps_freeze(before: State, after: State, today: Day, user_id: Text) -> Bool {
+  every id: Text {
+    if is_frozen(before, today) and alters(before, after, id) {
+      before.roles.row(user_id) == :director and any key: Text {
+        before.overrides.row(key) is none
+          and after.overrides.row(key) is some(override)
+          and override.stamp.by == user_id
+          and override.altered_sales.has(id)
+      }
+    }
+  }
+}
+
+pub spec fn is_frozen(state: State, today: Day) -> Bool {
+  any freeze in state.policy.freezes { freeze.from <= today <= freeze.through }
+}
+
+pub spec fn alters(before: State, after: State, id: Text) -> Bool {
+  was = before.sales.row(id) else return false
+  was.stage is :approved(_)
+    and (after.sales.row(id) != was or any sku: Text {
+      any day: Day { reprices(before, after, id, sku, day) }
+    })
+}
+
+pub spec fn reprices(before: State, after: State, id: Text, sku: Text, day: Day) -> Bool {
+  before.offer_of(id, sku, day) is not none
+    and before.products.row(sku) is not none
+    and after.prices_on(sku, day) != before.prices_on(sku, day)
+}
+
+pub spec fn keeps_overrides(before: State, after: State) -> Bool {
+  every key: Text {
+    before.overrides.row(key) is none or after.overrides.row(key) == before.overrides.row(key)
+  }
+}
+
 // Rule 6. A new product may bring its history along.
 pub spec fn keeps_past(before: State, after: State, today: Day) -> Bool {
   every sku: Text {
@@ -109,5 +147,6 @@ pub spec fn keeps_sale(before: State, after: State, id: Text, today: Day) -> Boo
 pub spec fn keeps_record(before: State, after: State, today: Day) -> Bool {
   keeps_past(before, after, today)
     and keeps_orders(before, after)
+    and keeps_overrides(before, after)
     and every id: Text { keeps_sale(before, after, id, today) }
 }

@@ -10,6 +10,7 @@ import ./state { admin_level, is_one_write, same_day, State }
 
 pub fn guard_all(before: State, after: State, edit tx: Tx, today: Day) {
   claim if passes(before, after, tx) { promises.keeps_claims(before, after) }
+  claim if passes(before, after, tx) { promises.keeps_freeze(before, after, today, tx.user_id) }
   claim if passes(before, after, tx) { promises.keeps_record(before, after, today) }
 
   // A new table won't compile until it's listed here. Give it a rule below, if it needs one.
@@ -18,7 +19,10 @@ pub fn guard_all(before: State, after: State, edit tx: Tx, today: Day) {
   guard_record(before, after, edit tx, today)
 
   // These take it for granted that no row is gone and that the past hasn't changed.
-  if tx.broken_rule is none { guard_prices(before, after, edit tx, today) }
+  if tx.broken_rule is none {
+    guard_prices(before, after, edit tx, today)
+    guard_freeze(before, after, edit tx, today)
+  }
 }
 
 // The store saves a write only if it has broken no rule.
@@ -160,7 +164,7 @@ fn guard_prices(before: State, after: State, edit tx: Tx, today: Day) {
     promises.keeps_claims(before, after)
   }
 
-  State { products, sales, overrides, .. } = after
+  State { products, sales, .. } = after
   role = before.roles.get(tx.user_id)
 
   was_reviewed = sales.all_changes(before.sales, (_, was, now) => {
@@ -178,22 +182,48 @@ fn guard_prices(before: State, after: State, edit tx: Tx, today: Day) {
   })
 
   tx.guard_rule("only finance cuts a regular price to make a loss", losses_by_finance)
+}
 
+fn guard_freeze(before: State, after: State, edit tx: Tx, today: Day) {
+  claim if tx.broken_rule is none and impact.is_orderly(before, after, today) {
+    promises.keeps_freeze(before, after, today, tx.user_id)
+  }
+
+  is_director = before.roles.get(tx.user_id) == :director
   frozen = impact.frozen_sales(before, after, today)
-  overrides_are_true = overrides.all_changes(before.overrides, (_, _, new_override) => {
-    override = new_override else return true
-    role == :director
-      and override.stamp == Stamp { by: tx.user_id, at: tx.now }
-      and Set.of(override.altered_sales) == Set.of(frozen)
+  new_keys = impact.changed_keys(before.overrides, after.overrides)
+  stamp = Stamp { by: tx.user_id, at: tx.now }
+  overrides_are_true = new_keys.all(key => {
+    override = after.overrides.get(key) else return false
+    is_director
+      and not before.overrides.has(key)
+      and override.stamp == stamp
+      and has_same_sales(override.altered_sales, frozen)
   })
 
-  keeps_freeze =
-    frozen.is_empty() or (role == :director and overrides.size() > before.overrides.size())
+  keeps_freeze = frozen.is_empty() or (is_director and not new_keys.is_empty())
+  prove every id in frozen {
+    if keeps_freeze and overrides_are_true {
+      before.overrides.row(new_keys[0]) is none
+        and after.overrides.row(new_keys[0]) is some(override)
+        and override.stamp == stamp
+        and override.altered_sales.has(id)
+    }
+  }
+
   tx.guard_rule("in a freeze, only a director's override alters an approved sale", keeps_freeze)
   tx.guard_rule(
     "an override names its director, and just the sales that it alters",
     overrides_are_true,
   )
+}
+
+fn has_same_sales(a: [Text], b: [Text]) -> Bool {
+  claim if result {
+    every id in b { a.has(id) }
+  }
+
+  a.sorted() == b.sorted()
 }
 
 fn keeps_past_prices(before: State, after: State, today: Day) -> Bool {

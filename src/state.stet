@@ -266,6 +266,10 @@ pub fn State.calendar(self, sku: Str, days: Span) -> Calendar {
     calendar_is_right(self, sku, result, day)
   }
 
+  claim every day: Day {
+    if days.has(day) { @has_runs(sku, day, result.runs) }
+  }
+
   runs = @runs_during(sku, days)
   regular_prices = in_force(@product(sku).regular_prices, days)
   Calendar { regular_prices, orders: @policy.orders, runs }
