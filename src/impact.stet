@@ -206,6 +206,8 @@ fn repriced_sales(before: State, after: State, sku: Text, days: Span) -> List<Te
 
 // Whether the change lowers the product's lowest price on some day, and leaves it below cost.
 pub fn deepens_loss(before: State, after: State, sku: Str, today: Day) -> Bool {
+  claim result or promises.adds_no_loss(before, after, sku, today)
+
   (days, cost) = (days_after(today), after.product(sku).cost)
   price_moves(before.calendar(sku, days), after.calendar(sku, days), days).any(move => {
     move.now is some(now) and now.lowest < min(cost, move.was?.lowest else cost)

@@ -2,9 +2,10 @@
 // share nothing with the code that works out what a write bears on. rules.stet proves that a write
 // which passes its checks keeps them.
 import ./calendar { order_on }
-import ./days { Day }
+import ./days { Day, last_date }
 import ./former_prices { ClaimRule }
 import ./pricing { Kind, Price }
+import ./sale { Sale }
 import ./state { State }
 
 // Rules 1 and 2. A sale that isn't approved claims nothing, so this covers its approval too.
@@ -62,6 +63,58 @@ pub spec fn days_charged(
     and prices.shelf == price
     and (prices.lowest == price or rule.coupon_days_count)
   days_charged(state, sku, price, rule, from, end - 1) + Int(counts)
+}
+
+// Rule 4.
+pub spec fn keeps_reviews(before: State, after: State) -> Bool {
+  every id: Text {
+    if before.sales.row(id)?.approval() is none
+        and after.sales.row(id) is some(sale)
+        and sale.stage is :approved(_) {
+      is_reviewed(after, sale)
+    }
+  }
+}
+
+pub spec fn is_reviewed(state: State, sale: Sale) -> Bool {
+  (sale.terms.former_prices.size == 0 or sale.compliance_review?.verdict == :accept)
+    and every sku: Text {
+      every day: Day {
+        if sale.is_on(sku, day) { has_consent(state, sale, sku, day) }
+      }
+    }
+}
+
+pub spec fn has_consent(state: State, sale: Sale, sku: Text, day: Day) -> Bool {
+  prices = state.prices_on(sku, day) else return false
+  product = state.products.row(sku) else return false
+  prices.lowest >= product.cost
+    or (sale.finance_review?.verdict == :accept
+      and sale.floors.get(sku) is some(floor)
+      and prices.lowest >= floor)
+}
+
+// No day's lowest price falls to below cost.
+pub spec fn adds_no_loss(before: State, after: State, sku: Text, today: Day) -> Bool {
+  every day: Day {
+    if today < day <= last_date
+        and after.products.row(sku) is some(product)
+        and after.prices_on(sku, day) is some(now)
+        and now.lowest < product.cost {
+      before.prices_on(sku, day) is some(was) and was.lowest <= now.lowest
+    }
+  }
+}
+
+// A cut in a regular price would otherwise be a way around rule 4.
+pub spec fn keeps_margins(before: State, after: State, today: Day, user_id: Text) -> Bool {
+  before.roles.row(user_id) == :finance or every sku: Text {
+    if before.products.row(sku) is some(was)
+        and after.products.row(sku) is some(now)
+        and now != was {
+      adds_no_loss(before, after, sku, today)
+    }
+  }
 }
 
 // Rule 5. `user_id` is whoever makes the write.

@@ -10,6 +10,8 @@ import ./state { admin_level, is_one_write, same_day, State }
 
 pub fn guard_all(before: State, after: State, edit tx: Tx, today: Day) {
   claim if passes(before, after, tx) { promises.keeps_claims(before, after) }
+  claim if passes(before, after, tx) { promises.keeps_reviews(before, after) }
+  claim if passes(before, after, tx) { promises.keeps_margins(before, after, today, tx.user_id) }
   claim if passes(before, after, tx) { promises.keeps_freeze(before, after, today, tx.user_id) }
   claim if passes(before, after, tx) { promises.keeps_record(before, after, today) }
 
@@ -162,24 +164,33 @@ fn guard_record(before: State, after: State, edit tx: Tx, today: Day) {
 fn guard_prices(before: State, after: State, edit tx: Tx, today: Day) {
   claim if tx.broken_rule is none and impact.is_orderly(before, after, today) {
     promises.keeps_claims(before, after)
+      and promises.keeps_reviews(before, after)
+      and promises.keeps_margins(before, after, today, tx.user_id)
   }
 
-  State { products, sales, .. } = after
   role = before.roles.get(tx.user_id)
 
-  was_reviewed = sales.all_changes(before.sales, (_, was, now) => {
-    sale = now else return true
-    was?.approval() is not none or sale.stage is not :approved(_) or has_reviews(after, sale)
+  was_reviewed = impact.changed_keys(before.sales, after.sales).all(id => {
+    sale = after.sale(id)
+    before.sales.get(id)?.approval() is not none
+      or sale.stage is not :approved(_)
+      or has_reviews(after, sale)
   })
 
+  prove if was_reviewed and is_one_write(before, after) { promises.keeps_reviews(before, after) }
   tx.guard_rule("a sale is approved only with the reviews that it needs", was_reviewed)
 
   claims_hold = impact.broken_claims(before, after, today).is_empty()
   tx.guard_rule("every approved claim holds", claims_hold)
 
-  losses_by_finance = role == :finance or products.all_changes(before.products, (sku, was, now) => {
-    was is none or now is none or not impact.deepens_loss(before, after, sku, today)
-  })
+  losses_by_finance = role == :finance
+    or impact.changed_keys(before.products, after.products).all(sku => {
+      not before.products.has(sku) or not impact.deepens_loss(before, after, sku, today)
+    })
+
+  prove if losses_by_finance and is_one_write(before, after) {
+    promises.keeps_margins(before, after, today, tx.user_id)
+  }
 
   tx.guard_rule("only finance cuts a regular price to make a loss", losses_by_finance)
 }
@@ -272,9 +283,17 @@ fn is_next_stage(was: Sale, now: Sale, today: Day) -> Bool {
 }
 
 fn has_reviews(after: State, sale: Sale) -> Bool {
+  claim if result { promises.is_reviewed(after, sale) }
+
+  not sale.needs_compliance() and sale.terms.skus.all(sku => is_price_accepted(after, sale, sku))
+}
+
+fn is_price_accepted(after: State, sale: Sale, sku: Text) -> Bool {
+  claim every day: Day {
+    if result and sale.is_on(sku, day) { promises.has_consent(after, sale, sku, day) }
+  }
+
   days = sale.terms.days
-  not sale.needs_compliance() and sale.terms.skus.all(sku => {
-    (_, lowest) = after.calendar(sku, days).cheapest_day(days) else return false
-    lowest >= after.product(sku).cost or sale.finance_accepts(sku, lowest)
-  })
+  (_, lowest) = after.calendar(sku, days).cheapest_day(days) else return false
+  lowest >= after.product(sku).cost or sale.finance_accepts(sku, lowest)
 }
