@@ -68,6 +68,10 @@ data NotApproved is Json { error: Obstacle, message: Text, check: Assessment }
 fn approve(caller: SignedIn<Text>, request: Request, id: Str, sent: Decision) -> Response {
   database.write(request, caller, (state, tx) => {
     actor = access.permit_for_sale(state, tx, id).overriding(sent.override)
+    if state.sale(id).terms.replaces is some(replaced) {
+      _ = access.permit_for_sale(state, tx, replaced)
+    }
+
     before = copy state
     enact(edit state, id, actor.stamp(), actor.today)
     found = assess(before, state, id, actor.today, has_override: actor.override is not none)

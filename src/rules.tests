@@ -8,7 +8,7 @@ import ./sale { Review, Stop, Terms }
 import ./state { Override, Product, Role }
 import ./former_prices { ClaimRule, usual_rule }
 
-const stamp = Stamp { by: "someone", at: Moment.epoch() }
+const stamp = Stamp { by: "buyer", at: Moment.epoch() }
 const accepted = Review { stamp, verdict: :accept, note: "" }
 
 // Today is day 0. A coat costs 60, and has been 100 since day -18. The sale "running" began today,
@@ -258,6 +258,7 @@ test "an approval takes the rule for former prices that's in force, and keeps it
     .contains("final")
 
   // Nor can the rule be changed to suit an approval, in the same write.
+  edit_sale(edit before, "new", sale => sale.proposed.by = "compliance")
   expect broken_by("compliance", before, state => {
     state.policy.claim_rule = usual_rule
     approve(edit state, "new")
@@ -278,4 +279,27 @@ test "a sale isn't approved and stopped in one write" {
     approve(edit state, "new")
     edit_sale(edit state, "new", sale => sale.stop(Stop { stamp, last_day: 20 }))
   }).contains("final")
+}
+
+test "only its buyer or a director approves or stops a sale, and only a reviewer rejects one" {
+  var before = shop()
+  before.roles.put("another buyer", :buyer)
+  before.sales.put("new", proposal(Span { from: 20, through: 21 }, 1))
+  for user in ["buyer", "director", "another buyer", "finance", "compliance", ""] {
+    (is_owner, is_reviewer) = (user is "buyer" | "director", user is "finance" | "compliance")
+    for (is_allowed, broken) in [
+      (is_owner, broken_by(user, before, state => approve(edit state, "new"))),
+      (is_owner, broken_by(user, before, state => stop(edit state, 0))),
+      (
+        is_reviewer,
+        broken_by(
+          user,
+          before,
+          state => edit_sale(edit state, "new", sale => sale.stage = :rejected),
+        ),
+      ),
+    ] {
+      expect if is_allowed { broken == "" } else { broken.contains("decided by") }
+    }
+  }
 }

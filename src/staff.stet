@@ -1,10 +1,11 @@
 // Accounts. Nobody signs up: the administrator adds each person, with one role.
+import error
 import json { Json }
 import server/account { Password }
 import server/http { Anyone, Created, NoLimit, Request, Response, SignedIn, Staff }
 import server/members
 import server/verbs { Verbs }
-import ./state { database, Role }
+import ./state { admin_level, database, Role }
 
 pub fn add_routes(edit router: http.Router<Text>) {
   router.write("POST /logout", log_out)
@@ -47,6 +48,7 @@ data Person is Json { id: Text, name: Text, role: Role, disabled: Bool = false }
 fn add(admin: Staff<Text>, request: Request, new: NewPerson) -> Response {
   hash = members.hash_password(new.password, database)
   database.write(request, admin, (state, tx) => {
+    if tx.role != admin_level { fail error.forbidden() }
     member = members.add_account(edit tx, new.name, hash, database)
     state.roles.insert(member.id, new.role)
     Created(Person { id: member.id, name: member.name, role: new.role }).respond()

@@ -11,6 +11,7 @@ import ./calendar { Calendar, Prices, Run, order_on, prices_with, same_offers_sa
 import ./days { Dated, Day, Span, day_at, in_force, is_in_order, last_date, value_on }
 import ./former_prices { ClaimRule, usual_rule }
 import ./pricing { DiscountOrder, Offer, Price }
+import ./role_rules
 import ./rules
 import ./sale { Sale, Stamp }
 
@@ -124,6 +125,7 @@ pub State is store.Tables
 pub State is saved_state.Stored {
   keeps_members = true
   fn rules(before: State, after: State, edit tx: Tx) {
+    role_rules.guard_roles(before, after, edit tx)
     rules.guard_all(before, after, edit tx, day_at(tx.now))
 
     // The claims on `guard_all` depend on this.
