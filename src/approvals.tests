@@ -156,3 +156,24 @@ test "a sale is found on each of its days, however far off its end is" {
     }
   })
 }
+
+test "a claim can be made for the last date that there is, and is then protected" {
+  with_server(() => {
+    (shop, path) = (open_shop(since: "0001-01-01"), "/products/coat/prices")
+    _ = shop.run(Proposal {
+      from: "9999-12-31",
+      through: "9999-12-31",
+      former_prices: `{"coat":100}`,
+    })
+
+    for (date, price) in [("9999-12-31", "125"), ("9999-10-29", "99")] {
+      expect is_refused(
+        shop.finance.put(path, price_from(date, price)),
+        409,
+        "breaks_approved_claim",
+      )
+    }
+
+    expect shop.finance.put(path, price_from("9999-10-30", "99")).status() == 200
+  })
+}

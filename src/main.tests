@@ -3,8 +3,8 @@ import server/access_test { Customer }
 import server/request_search
 import server/scenarios { anonymous, kill, start }
 import ./scenes {
-  Proposal, Shop, coupons_first_from, hire, log_in, new_person, new_product, open_shop, price_from,
-  with_server,
+  Proposal, Shop, accept, coupons_first_from, hire, is_refused, log_in, new_person, new_product,
+  open_shop, price_from, with_server,
 }
 
 with scenarios
@@ -60,6 +60,30 @@ test "of two sales that can't both run, just one is approved, however their requ
 
     statuses = simulate(only: [], () => tasks.map_index(2, i => shop.approve(sales[i]).status()))
     expect statuses.sorted() == [200, 409]
+  })
+}
+
+test "of a claim and a price that would make it untrue, just one goes ahead" {
+  with_server(() => {
+    shop = open_shop(since: "2027-02-10")  // That's just the 28 days.
+    sale = shop.propose(Proposal { former_prices: `{"coat":100}` })
+    expect shop.compliance.post("{sale}/compliance-review", accept).status() == 200
+
+    replies = simulate(only: [], () => tasks.map_index(2, i => {
+      if i == 0 {
+        shop.approve(sale)
+      } else {
+        shop.finance.put("/products/coat/prices", price_from("2027-03-09", "99"))
+      }
+    }))
+
+    if replies[0].status() == 200 {
+      expect is_refused(replies[1], 409, "breaks_approved_claim")
+        and shop.lowest_on("2027-03-10") == "80.00"
+    } else {
+      expect is_refused(replies[0], 409, "unsupported_claim")
+        and shop.lowest_on("2027-03-10") == "99.00"
+    }
   })
 }
 
