@@ -177,10 +177,10 @@ pub proof fn same_offers_same_prices(
   require is_permutation(a, b), order_a == order_b or pricing.none_stack(b)
   claim prices_with(regular, a, order_a) == prices_with(regular, b, order_b)
 
+  // First swap the lists, and then the orders, for the lowest price and for the shelf price.
   if regular is some(price) {
     markdowns_a = a.filter(offer => offer.kind is :markdown)
     markdowns_b = b.filter(offer => offer.kind is :markdown)
-    permutation_filter(a, b, offer => offer.kind is :markdown)
     pricing.listing_is_ignored(price, a, b, order_a)
     pricing.listing_is_ignored(price, markdowns_a, markdowns_b, order_a)
     if order_a != order_b {

@@ -34,7 +34,6 @@ pub fn broken_claims(before: State, after: State, today: Day) -> List<BrokenClai
   var broken = List<BrokenClaim>()
   changed = changed_days(before, after, today)
   for sku, days in changed {
-    invariant every entry in broken { not is_honest(after, entry.sale, entry.sku) }
     invariant every done: Text {
       if broken.is_empty() and not _rest.has(done) and changed.get(done) is some(span) {
         supports_all(after, done, span)
@@ -69,15 +68,12 @@ fn broken_during(state: State, sku: Text, days: Span) -> List<BrokenClaim> {
   timeline = Timeline(state.calendar(sku, examined), examined)
   var broken = List<BrokenClaim>()
   for at, (sale, advertised) in claims {
-    invariant every entry in broken { not is_honest(state, entry.sale, entry.sku) }
     invariant if broken.is_empty() {
       every i in 0..at { supports(state, sku, claims[i].1) }
     }
 
     evidence = advertised.examine(timeline)
     proof calendar_decides(state, sku, advertised, timeline.calendar, examined)
-    prove evidence.holds == supports(state, sku, advertised)
-    proof honest_means_supported(state, sale, sku)
     if evidence.holds { continue }
     broken.push(BrokenClaim {
       sale,
@@ -104,7 +100,6 @@ fn claims_touching(state: State, sku: Str, days: Span) -> List<(Text, Claim)> {
   var claims = List<(Text, Claim)>()
   ids = state.sales_of(sku, days.from)
   for at, id in ids {
-    invariant every entry in claims { claim_of(state, entry.0, sku) == entry.1 }
     invariant every i in 0..at {
       if claim_of(state, ids[i], sku) is some(earlier) and earlier.depends_on(days) {
         claims.has((ids[i], earlier))
@@ -231,12 +226,7 @@ fn price_moves(before: Calendar, after: Calendar, days: Span) -> List<PriceMove>
       }
     }
 
-    found = moves_into(before, period)
-    prove every day: Day {
-      if period.days.has(day) { has_move(found, before, after, day) }
-    }
-
-    moves.append(found)
+    moves.append(moves_into(before, period))
   }
 
   moves

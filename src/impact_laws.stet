@@ -33,12 +33,6 @@ proof fn untouched_day(before: State, after: State, today: Day, sku: Text, day: 
 
   claim is_untouched(before, after, sku, day)
 
-  prove every id: Text {
-    before.offer_of(id, sku, day) == after.offer_of(id, sku, day)
-  } by {
-    prove promises.keeps_sale(before, after, id, today)
-  }
-
   if day > today and before.products.row(sku) is not none { same_day(before, after, sku, day) }
 }
 
@@ -72,10 +66,6 @@ proof fn honest_means_supported(state: State, id: Text, sku: Text) {
     } else {
       true
     })
-
-  if state.sales.row(id) is some(sale) and claim_of(state, id, sku) is some(advertised) {
-    prove every day: Day { sale.is_on(sku, day) == advertised.days.has(day) }
-  }
 }
 
 // What `examine` finds in a calendar is true of the stored rows.
@@ -104,36 +94,6 @@ proof fn calendar_decides(
       advertised.is_beaten_by(calendar.prices_on(day))
         == promises.is_cheaper(state, sku, day, advertised.kind, advertised.former_price)
     }
-  }
-
-  counts_agree(
-    state,
-    sku,
-    advertised,
-    calendar,
-    advertised.days.from - Day(advertised.rule.lookback_days),
-    advertised.days.from,
-  )
-}
-
-proof fn counts_agree(
-  state: State,
-  sku: Text,
-  advertised: Claim,
-  calendar: Calendar,
-  from: Day,
-  end: Day,
-) {
-  require every day: Day {
-    if from <= day < end { calendar.prices_on(day) == state.prices_on(sku, day) }
-  }
-
-  decreases Int(end) - Int(from)
-  claim advertised.days_at_price(calendar, from, end)
-    == promises.days_charged(state, sku, advertised.former_price, advertised.rule, from, end)
-
-  if end > from {
-    counts_agree(state, sku, advertised, calendar, from, end - 1)
   }
 }
 

@@ -88,7 +88,6 @@ fn lowest_in_sequence(regular: Price, offers: [Offer]) -> Price {
   var stacked = regular, best_alone = regular
   for at, offer in offers {
     invariant stacked.units == paid(regular.units, offers, all_that_stack(offers), at)
-    invariant if none_stack(offers) { stacked == regular }
     invariant best_alone == regular or any i in 0..at {
       best_alone.units == discounted(regular.units, offers[i].discount)
     }

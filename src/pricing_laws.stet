@@ -93,6 +93,7 @@ proof fn stacking_all_is_best(regular: Int, offers: [Offer], used: [Bool], count
     best = paid(regular, offers, all_that_stack(offers), count - 1)
     other = paid(regular, offers, used, count - 1)
     if best <= other {
+      // The cheaper mix stays the cheaper after the next discount.
       discount_keeps_order(best, other, offers[count - 1].discount)
     }
   }

@@ -21,7 +21,6 @@ pub fn guard_all(before: State, after: State, edit tx: Tx, today: Day) {
 
   // These take it for granted that no row is gone and that the past hasn't changed.
   if tx.broken_rule is none {
-    prove if is_one_write(before, after) { impact.is_orderly(before, after, today) }
     guard_prices(before, after, edit tx, today)
     guard_freeze(before, after, edit tx, today)
   }
@@ -87,20 +86,7 @@ fn guard_record(before: State, after: State, edit tx: Tx, today: Day) {
     every id: Text { promises.keeps_sale(before, after, id, today) }
   }
 
-  prove every day: Day {
-    if has_passed and day <= today {
-      order_on(after.policy.orders, day) == order_on(before.policy.orders, day)
-    }
-  }
-
   prove if has_passed { promises.keeps_orders(before, after) }
-  prove every sku: Text {
-    every day: Day {
-      if has_passed and day <= today and before.products.row(sku) is not none {
-        after.regular_price_on(sku, day) == before.regular_price_on(sku, day)
-      }
-    }
-  }
 
   prove every sku: Text {
     every day: Day {
@@ -111,8 +97,6 @@ fn guard_record(before: State, after: State, edit tx: Tx, today: Day) {
   } by {
     prove every id: Text {
       before.offer_of(id, sku, day) == after.offer_of(id, sku, day)
-    } by {
-      prove promises.keeps_sale(before, after, id, today)
     }
 
     same_day(before, after, sku, day)
@@ -208,20 +192,10 @@ fn keeps_past_prices(before: State, after: State, today: Day) -> Bool {
     }
   }
 
-  is_kept = after.products.all_changes(before.products, (_, old_product, new_product) => {
+  after.products.all_changes(before.products, (_, old_product, new_product) => {
     was = old_product else return true
     new_product is some(now) and has_same_past(now.regular_prices, was.regular_prices, today)
   })
-
-  prove every sku: Text {
-    if is_kept and is_one_write(before, after) and before.products.row(sku) is some(was) {
-      after.products.row(sku) is some(now)
-        and (now.regular_prices == was.regular_prices
-          or has_same_past(now.regular_prices, was.regular_prices, today))
-    }
-  }
-
-  is_kept
 }
 
 fn is_next_stage(was: Sale, now: Sale, today: Day) -> Bool {

@@ -70,18 +70,9 @@ proof fn same_offers(a: [(Text, Offer)], b: [(Text, Offer)]) {
   require every entry in a { b.has(entry) }, every entry in b { a.has(entry) }
   claim a.size == b.size and is_permutation(a.map(entry => entry.1), b.map(entry => entry.1))
 
-  prove every entry in a + b { a.count_of(entry) == b.count_of(entry) } by {
-    counted_once(a, entry)
-    counted_once(b, entry)
-  }
+  prove every entry in a + b { a.count_of(entry) == b.count_of(entry) }
 
-  permutation_size(a, b)
   permutation_map(a, b, entry => entry.1)
-}
-
-proof fn counted_once(entries: [(Text, Offer)], wanted: (Text, Offer)) {
-  require entries.all_distinct(entry => entry.0)
-  claim entries.count_of(wanted) == Int(entries.has(wanted))
 }
 
 // If this sale stacks and has days to come, then each of its days has the same order in `orders`.
