@@ -1,6 +1,6 @@
 import server/scenarios { day, wait }
 import ./scenes {
-  Proposal, coupons_first_from, hire, is_refused, open_shop, price_from, with_server,
+  Proposal, coupons_first_from, hire, is_refused, new_product, open_shop, price_from, with_server,
 }
 
 with scenarios
@@ -145,7 +145,6 @@ test "a sale is found on each of its days, however far off its end is" {
   with_server(() => {
     shop = open_shop()
 
-    // The store's index has a new season from 2027-12-18.
     ends = ["9999-12-31", "2031-01-01", "2027-12-18", "2027-12-17", "2027-03-16"]
     sales = ends.map(through => shop.run(Proposal { discount: `{"amount_off":1}`, through }))
     expect ends.map(date => shop.lowest_on(date)) == ["99.00", "98.00", "97.00", "96.00", "95.00"]
@@ -175,5 +174,26 @@ test "a claim can be made for the last date that there is, and is then protected
     }
 
     expect shop.finance.put(path, price_from("9999-10-30", "99")).status() == 200
+  })
+}
+
+test "products whose SKUs share a hash don't share their sales" {
+  with_server(() => {
+    shop = open_shop()
+    twins = ["costarring", "liquid"]
+    for sku in twins {
+      expect shop.finance.post("/products", new_product(sku)).status() == 201
+    }
+
+    expect shop.buyer.put("/groups/one", `{"skus":["liquid"]}`).status() == 204
+    expect shop.buyer.put("/groups/both", `{"skus":["liquid","costarring"]}`).status() == 204
+    for group in ["one", "both"] { _ = shop.run(Proposal { group }) }
+
+    lowest = twins.map(sku => {
+      shop.buyer.get("/products/{sku}/calendar?from=2027-03-10&through=2027-03-10")
+        .json_at("periods.0.lowest_price")
+    })
+
+    expect lowest == ["80.00", "64.00"]
   })
 }

@@ -110,7 +110,6 @@ fn claims_touching(state: State, sku: Str, days: Span) -> List<(Text, Claim)> {
     if advertised.days_examined().overlaps(days) { claims.push((id, advertised)) }
   }
 
-  claims.sort_by_int(entry => Int(entry.1.days.through))
   claims
 }
 

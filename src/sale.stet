@@ -26,6 +26,14 @@ pub spec fn Terms.has_product(self, sku: Str) -> Bool {
   any own in @skus { own[..] == sku }
 }
 
+// It's quick if the product is at this place in the list, and right even if it isn't.
+pub fn Terms.includes(self, sku: Str, likely_place: Int) -> Bool {
+  claim result == @has_product(sku)
+
+  (0 <= likely_place < @skus.size and @skus[likely_place][..] == sku)
+    or @skus.any(own => own[..] == sku)
+}
+
 // Who did something, by member id, and when.
 pub data Stamp is Json { by: Text, at: Moment }
 

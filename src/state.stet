@@ -59,29 +59,43 @@ pub Subject is Json
 
 pub data Override { stamp: Stamp, reason: Reason, subject: Subject, altered_sales: List<Text> }
 
-// A product's sales are looked up a season at a time, since a proof knows which rows have a key of
-// that index, but not which are in a range of it. Any length would give the same prices.
-const season_length = 365
+const places_per_day = 1 << 10    // more than a group has products
+const days_per_product = 1 << 22  // past `last_date`
 
-fn season_of(day: Day) -> Int { Int(day) / season_length }
+// Packs a hash of the SKU, a sale's last day and the SKU's place in that sale, to sort in that
+// order. A tuple would be plainer, but a proof can only follow a range of this index if its keys
+// are numbers.
+fn product_key(sku: Str, last_day: Day, place: Int) -> Int {
+  require last_day <= last_date, 0 <= place < places_per_day
 
-fn last_season(sale: Sale) -> Int? { season_of((try sale.running_days()).through) }
+  (hash_of(sku) * days_per_product + max(Int(last_day), 0)) * places_per_day + place
+}
 
-// Apart from `status`, these have only the sales that run. They're under their last season, or in
-// `stacking` their last day, so that those that are long over can be skipped.
+type Hash = Int where 0 <= it < 1 << 31
+
+// This is FNV-1a. SKUs that share a hash only cost each other time.
+fn hash_of(sku: Str) -> Hash {
+  var hash: u32 = 2_166_136_261
+  for byte in sku.bytes { hash = (hash ^ u32(byte)) *% 16_777_619 }
+  Int(hash) / 2
+}
+
+expect hash_of("costarring") == hash_of("liquid")  // approvals.tests relies on this.
+
+// Only sales that run are in `product` and `stacking`. They're under their last days, so that a
+// walk can skip those that are over.
 pub data SaleIndexes {
   status: store.Index<Text>,
-  season: store.Index<Int>,
-  product: store.Index<(Text, Int)>,
+  product: store.Index<Int>,
   stacking: store.Index<Int>,
 }
 
 pub SaleIndexes is store.Indexes<Text, Sale> {
   fn add_keys(edit self, _id: Text, sale: Sale) {
-    claim every key: (Text, Int) {
-      @product.has(key)
-        == ((old @product).has(key)
-          or (sale.terms.has_product(key.0) and last_season(sale) == key.1))
+    claim if sale.running_days() is some(running) {
+      every i in 0..sale.terms.skus.size {
+        @product.has(product_key(sale.terms.skus[i], running.through, i))
+      }
     }
 
     claim every key: Int {
@@ -89,24 +103,16 @@ pub SaleIndexes is store.Indexes<Text, Sale> {
         == ((old @stacking).has(key) or (sale.terms.offer.stacks and sale.ends_on(key)))
     }
 
-    claim every key: Int {
-      @season.has(key) == ((old @season).has(key) or last_season(sale) == key)
-    }
-
     @status.add(sale.status().name)
     days = sale.running_days() else return
-    for at, sku in sale.terms.skus {
-      invariant every key: (Text, Int) {
-        @product.has(key)
-          == ((old @product).has(key)
-            or (key.1 == season_of(days.through)
-              and any i in 0..at { sale.terms.skus[i][..] == key.0 }))
+    for place, sku in sale.terms.skus {
+      invariant every i in 0..place {
+        @product.has(product_key(sale.terms.skus[i], days.through, i))
       }
 
-      @product.add((sku, season_of(days.through)))
+      @product.add(product_key(sku, days.through, place))
     }
 
-    @season.add(season_of(days.through))
     if sale.terms.offer.stacks { @stacking.add(Int(days.through)) }
   }
 }
@@ -163,76 +169,82 @@ pub fn State.check_replaceable(self, id: Str, today: Day) {
 
 pub fn State.sale(self, id: Str) -> Sale { @sales.get(id) else panic("sales are never removed") }
 
-// Returns the sales of this product that run on this day or a later one, and some that ended
-// earlier in its season.
+// Returns the sales of this product that run on this day or a later one, in the order that they
+// end.
 pub fn State.sales_of(self, sku: Str, from: Day) -> List<Text> {
   claim result.all_distinct(id => id)
-  claim every id in result { @sales.row(id) is some(sale) and sale.terms.has_product(sku) }
+  claim every id in result { @sells(id, sku) }
   claim every id: Text {
     if @sales.row(id) is some(sale) and sale.reaches(sku, from) { result.has(id) }
   }
 
-  var ids = List<Text>(), next = season_of(from)
-  while @first_season_from(next) is some(season) {
-    invariant next >= season_of(from) and ids.all_distinct(id => id)
-    invariant every id: Text {
-      ids.has(id)
-        == (@sales.row(id) is some(sale)
-          and sale.terms.has_product(sku)
-          and last_season(sale) is some(last)
-          and season_of(from) <= last < next)
+  (first, end) = (product_key(sku, from, 0), product_key(sku, last_date, 0) + places_per_day)
+  ids = @sales_in_range(sku, first, end)
+  prove every id: Text {
+    if @sales.row(id) is some(sale) and sale.running_days() is some(days) {
+      every i in 0..sale.terms.skus.size {
+        @sales.rows_with(it => it.product, product_key(sale.terms.skus[i], days.through, i)).has(id)
+      }
     }
+  }
 
-    ids.append(@sales_ending_in(sku, season))
-    next = season + 1
+  prove every id: Text {
+    every i in 0..places_per_day {
+      if @sales.row(id) is some(sale)
+          and i < sale.terms.skus.size
+          and sale.terms.skus[i][..] == sku
+          and sale.running_days() is some(days)
+          and from <= days.through {
+        first <= product_key(sale.terms.skus[i], days.through, i) < end and ids.has(id)
+      }
+    }
   }
 
   ids
 }
 
-fn State.sales_ending_in(self, sku: Str, season: Int) -> List<Text> {
-  claim result.all_distinct(id => id)
+// Returns the sales of this product that are in this range of the `product` index.
+fn State.sales_in_range(self, sku: Str, first: Int, end: Int) -> List<Text> {
+  claim result.all_distinct(id => id) and every id in result { @sells(id, sku) }
   claim every id: Text {
-    result.has(id)
-      == (@sales.row(id) is some(sale)
-        and sale.terms.has_product(sku)
-        and last_season(sale) == season)
-  }
-
-  @sales.all_with_key(it => it.product, (sku, season)).keys()
-}
-
-// Returns the first season, from this one on, in which any sale ends.
-fn State.first_season_from(self, from: Int) -> Int? {
-  claim if result is some(season) { from <= season }
-  claim every id: Text {
-    if @sales.row(id) is some(sale) and last_season(sale) is some(last) and from <= last {
-      result is some(season) and season <= last
+    every key: Int {
+      if @sales.rows_with(it => it.product, key).has(id)
+          and first <= key < end
+          and @sells(id, sku) {
+        result.has(id)
+      }
     }
   }
 
-  first = @sales.all_by(it => it.season).from(from).first()?.walk_key()
-
-  // A proof doesn't know that the first row is the earliest, so this makes sure.
-  end = first else max(from, season_of(last_date) + 1)
-  if end < from or not @sales_ending_between(from, end).is_empty() {
-    panic("an index is walked in order")
-  }
-
-  first
-}
-
-fn State.sales_ending_between(self, from: Int, end: Int) -> List<Text> {
-  claim every id: Text {
-    if @sales.row(id) is some(sale) and last_season(sale) is some(last) and from <= last < end {
-      result.has(id)
+  var ids = Set<Text>()
+  rows = @sales.all_by(it => it.product).from(first).before(end)
+  prove every id: Text {
+    every key: Int {
+      if @sales.rows_with(it => it.product, key).has(id) and first <= key < end {
+        rows.rows_left().has(id)
+      }
     }
   }
 
-  @sales.all_by(it => it.season).from(from).before(end).keys()
+  for row in rows {
+    invariant every id in ids { @sells(id, sku) }
+    invariant every id: Text {
+      every key: Int {
+        if @sales.rows_with(it => it.product, key).has(id)
+            and first <= key < end
+            and @sells(id, sku) {
+          ids.has(id) or _rest.rows_left().has(id)
+        }
+      }
+    }
+
+    place = row.walk_key() % places_per_day
+    if row.read(sale => sale.terms.includes(sku, place)) { _ = ids.add(row.key()) }
+  }
+
+  ids.keys()
 }
 
-// They come in the order that they end.
 fn State.runs_during(self, sku: Str, days: Span) -> List<Run> {
   claim every day: Day {
     if days.has(day) { @has_runs(sku, day, result) }
@@ -255,7 +267,6 @@ fn State.runs_during(self, sku: Str, days: Span) -> List<Run> {
     if running.overlaps(days) { runs.push(Run { sale: id, days: running, offer }) }
   }
 
-  runs.sort_by_int(run => Int(run.days.through))
   runs
 }
 

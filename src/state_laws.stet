@@ -28,6 +28,10 @@ pub spec fn State.offer_of(self, id: Str, sku: Str, day: Day) -> Offer? {
   if @sales.row(id) is some(sale) and sale.is_on(sku, day) { sale.terms.offer } else { none }
 }
 
+spec fn State.sells(self, id: Text, sku: Str) -> Bool {
+  @sales.row(id) is some(sale) and sale.terms.has_product(sku)
+}
+
 pub spec fn State.is_run_of(self, run: Run, sku: Str) -> Bool {
   @sales.row(run.sale) is some(sale)
     and sale.terms.has_product(sku)
