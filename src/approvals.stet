@@ -68,6 +68,8 @@ data NotApproved is Json { error: Obstacle, message: Text, check: Assessment }
 fn approve(caller: SignedIn<Text>, request: Request, id: Str, sent: Decision) -> Response {
   database.write(request, caller, (state, tx) => {
     actor = access.permit_for_sale(state, tx, id).overriding(sent.override)
+
+    // The proposal tested this too, but the proof of who may stop a sale sees only this write.
     if state.sale(id).terms.replaces is some(replaced) {
       _ = access.permit_for_sale(state, tx, replaced)
     }

@@ -48,6 +48,7 @@ data Person is Json { id: Text, name: Text, role: Role, disabled: Bool = false }
 fn add(admin: Staff<Text>, request: Request, new: NewPerson) -> Response {
   hash = members.hash_password(new.password, database)
   database.write(request, admin, (state, tx) => {
+    // `Staff` has tested this, but the proof of who gives roles sees only the write.
     if tx.role != admin_level { fail error.forbidden() }
     member = members.add_account(edit tx, new.name, hash, database)
     state.roles.insert(member.id, new.role)

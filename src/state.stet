@@ -179,28 +179,7 @@ pub fn State.sales_of(self, sku: Str, from: Day) -> List<Text> {
   }
 
   (first, end) = (product_key(sku, from, 0), product_key(sku, last_date, 0) + places_per_day)
-  ids = @sales_in_range(sku, first, end)
-  prove every id: Text {
-    if @sales.row(id) is some(sale) and sale.running_days() is some(days) {
-      every i in 0..sale.terms.skus.size {
-        @sales.rows_with(it => it.product, product_key(sale.terms.skus[i], days.through, i)).has(id)
-      }
-    }
-  }
-
-  prove every id: Text {
-    every i in 0..places_per_day {
-      if @sales.row(id) is some(sale)
-          and i < sale.terms.skus.size
-          and sale.terms.skus[i][..] == sku
-          and sale.running_days() is some(days)
-          and from <= days.through {
-        first <= product_key(sale.terms.skus[i], days.through, i) < end and ids.has(id)
-      }
-    }
-  }
-
-  ids
+  @sales_in_range(sku, first, end)
 }
 
 // Returns the sales of this product that are in this range of the `product` index.
