@@ -11,11 +11,11 @@ SPEC.md doesn't settle these. Each line says what the service does until the own
 - **Does a day out of stock count as a day at the price?** Yes, since the service knows nothing about stock.
 
 ## What must always hold
-1. No former price is approved without the required number of days at that price.
+1. No former price is approved without the number of days at that price that the rule in force requires. Only the compliance officer changes that rule.
 2. Nothing that's done later makes an approved sale's claim untrue.
 3. The lowest price is right to the cent, in the shop's discount order, and no allowed mix of offers beats it.
 4. No sale is approved below cost without finance's consent to that price, or with a savings claim that compliance hasn't accepted.
-5. During the holiday freeze, an approved sale is altered only by a director, whose reason is kept.
+5. During the holiday freeze, an approved sale is altered only by a director, whose reason is kept along with the sales that were altered.
 6. The prices of today and of earlier days are never rewritten.
 
 ## Other rules

@@ -63,15 +63,35 @@ The reads are `/staff`, `/policy`, `/products`, `/products/:sku`, `/products/:sk
 A sale's check shows each product's lowest price and its days at the former price, and lists the `obstacles`: `starts_too_soon`, `no_regular_price`, `unsupported_claim`, `breaks_approved_claim`, `needs_compliance`, `needs_finance` and `needs_override`. An approval that's refused gets 409, with the first of those as its `error`, and the whole check.
 
 ## What's proved, and what isn't
-Proved:
-- Given a regular price and a day's offers, the lowest price is exact to the cent, a customer can get it, and no allowed mix of those offers comes to less. It's never negative or above the regular price. That the offers are ranked as the shop's discount order says is only tested.
-- Given a product's calendar, the days at a former price are what a day-by-day count finds. A claim passes only with the required number of them, and with a price below the former one on every day of the sale.
-- Given a product's calendar, no day of a sale is cheaper than the lowest price that's shown to finance.
+### Prices: proved
+- On any day, a product's calendar has the prices that follow from its stored regular price, the discount order in force, and just the approved sales that run that day.
+- The lowest price is exact to the cent, with offers applied in the shop's discount order, and the larger first within a step. A customer can get it, and no allowed mix of the day's offers comes to less. It's never negative or above the regular price. The shelf price is the same without coupons.
 
-Checked on every write, which is refused if it breaks one, and tested:
-- An approved claim holds when it's approved, and after any later sale, cancellation or price.
-- A sale is approved only with the reviews that it needs.
-- In a freeze, an approved sale is altered only by a director's recorded override.
-- Past prices, sales' terms and decisions aren't rewritten.
+### Approvals: checked on every write, by checks that are proved
+A write that fails a check isn't saved, whichever route made it. These are proved of any write that passes, for every product, sale and day. src/promises.stet states them.
+- A former price is approved only with the required days at that price, under the rule then in force, and with a price below it on every day of the sale.
+- No later write makes an approved claim untrue. A claim that's reported as broken really would be.
+- A sale is approved with a savings claim only if compliance has accepted it, and below cost on any day only if finance has accepted a price that low.
+- Nobody but finance can change a regular price so that a day's lowest price falls, and ends up below cost.
+- In a freeze, a write that changes an approved sale, or a price of one of its products on one of its days, is a director's. It adds an override that names that director and that sale. An override is never changed or removed.
+- Once a product is added, its prices for today and earlier days don't change. Nor do a sale's terms, or the discount order on a day when an approved sale stacks. An approved sale can only lose days that are still to come.
 
-Only tested: building a calendar from the stored sales, picking out a day's offers, and finding which sales a change bears on. The checks on every write rely on those too, so generated histories compare the server with a brute-force model. Also tested are each role's routes, simultaneous approvals, crashes, and a sale of 1,000 products on top of a year of weekly sales.
+### Roles: proved for every route, and checked on every write too
+- Only the administrator gives a role, and only once.
+- Only finance adds a product, changes a cost or writes finance's review. Only compliance writes its own review or changes the rule for former prices. Only a director changes the discount order or a freeze.
+- Only a sale's buyer or a director approves, withdraws or stops it, and only a reviewer rejects it.
+
+### Where the proofs stop
+- They take the store's word for its tables and indexes, and for dropping a write that fails a check, and sign-in's for who is calling. They say nothing of a request that panics or runs out of time.
+- They go from one write to the next, and don't look again at data that an earlier version saved.
+- "Today" comes from the machine's clock and `SHOP_TIME_ZONE`. If either is set back past midnight, the day that had begun can be changed again.
+- A new product's past prices are taken on trust.
+
+### Checked on every write, and tested, with no proof
+- A sale advertises former prices only for its own products. The proofs above are about those.
+- A rejection or a withdrawal is final, and so are an approved sale's reviews.
+- An override has the right time, and names no sale that it didn't alter.
+
+### Only tested
+- That a fair request is accepted, that a refusal gives the right reasons, and that a route saves what was sent and shows what was worked out. Generated histories compare the server with a brute-force model, over two products, with overrides and with changes of cost, discount order and rule. They compare each decision, its obstacles, the sales that it names, the record of overrides and the calendars.
+- Who may propose a sale or keep a group, time zones, simultaneous requests, crashes, and a sale of 1,000 products on top of a year of weekly sales.
