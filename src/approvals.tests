@@ -128,6 +128,22 @@ test "a replacement takes over from a sale that has begun, and doesn't stack wit
   })
 }
 
+test "a second amendment that starts sooner takes over from the original too" {
+  with_server(() => {
+    shop = open_shop()
+    expect shop.finance.put("/products/coat/cost", `{"cost":40}`).status() == 200
+    first = shop.run(Proposal { from: "2027-03-02" })
+    wait(day)
+    second = shop.run(Proposal { discount: `{"percent_off":25}`, replaces: first })
+    third =
+      shop.run(Proposal { discount: `{"percent_off":30}`, from: "2027-03-05", replaces: second })
+
+    lowest = ["04", "05", "09", "10"].map(date => shop.lowest_on("2027-03-{date}"))
+    expect lowest == ["80.00", "70.00", "70.00", "70.00"]
+    expect third.ends_with(shop.buyer.get(first).text_at("stopped.replaced_by"))
+  })
+}
+
 test "a sale that's replaced before it begins never runs, unless its replacement is refused" {
   with_server(() => {
     shop = open_shop()
