@@ -17,6 +17,7 @@ SPEC.md doesn't settle these. Each line says what the service does until the own
 4. No sale is approved below cost without finance's consent to that price, or with a savings claim that compliance hasn't accepted.
 5. During the holiday freeze, an approved sale is altered only by a director, whose reason is kept along with the sales that were altered.
 6. The prices of today and of earlier days are never rewritten.
+7. An amended sale never runs on the same day as an earlier version of itself.
 
 ## Other rules
 - Every change to prices starts tomorrow at the earliest. A canceled sale still has today.

@@ -144,6 +144,42 @@ test "a second amendment that starts sooner takes over from the original too" {
   })
 }
 
+type FewDays = Int where 0 <= it <= 2
+type SomeDays = Int where 0 <= it <= 7
+
+// It's approved `pause` days after the last one, and is still running when the next one is.
+data Version { pause: FewDays, lead: SomeDays, extra_days: SomeDays }
+
+fn march(date: Int) -> Text { "2027-03-{date.zero_pad(2)}" }
+
+test "however a sale is amended, each day has just the version that was last meant for it" (
+  versions: [Version; 4],
+) {
+  with_server(() => {
+    shop = open_shop()
+    var today = 1, latest: Text? = none, meant = Map<Int, Text>()  // by date
+    for version in versions {
+      wait(version.pause * day)
+      today += version.pause
+      first = today + 1 + version.lead
+      last = first + 2 + version.extra_days
+      sale = shop.run(Proposal { from: march(first), through: march(last), replaces: latest })
+
+      // A version that hadn't begun never runs.
+      begun = meant.filter_map((date, path) => if date <= today { copy path } else { none })
+      meant.retain((date, path) => date < first and begun.has(path))
+      for date in first..=last { meant[date] = sale }
+      latest = sale
+    }
+
+    for date in 1..=31 {
+      shown = shop.buyer.get("/products/coat/calendar?from={march(date)}&through={march(date)}")
+      expect shown.int_at("periods.0.sales.size") == Int(meant.has(date))
+      if meant.get(date) is some(path) { expect path.ends_with(shown.text_at("periods.0.sales.0")) }
+    }
+  })
+}
+
 test "a sale that's replaced before it begins never runs, unless its replacement is refused" {
   with_server(() => {
     shop = open_shop()

@@ -21,6 +21,7 @@ pub fn guard_all(before: State, after: State, edit tx: Tx, today: Day) {
 
   // These take it for granted that no row is gone and that the past hasn't changed.
   if tx.broken_rule is none {
+    guard_versions(before, after, edit tx)
     guard_prices(before, after, edit tx, today)
     guard_freeze(before, after, edit tx, today)
   }
@@ -96,6 +97,18 @@ fn guard_record(before: State, after: State, edit tx: Tx, today: Day) {
   } by {
     same_day(before, after, sku, day)
   }
+}
+
+// An approved sale can only lose days, so it's enough to look at one when it's approved.
+fn guard_versions(before: State, after: State, edit tx: Tx) {
+  takes_over = after.sales.all_changes(before.sales, (id, was, now) => {
+    first_day = now?.running_days()?.from else return true
+    was?.approval() is not none
+      or not after.earlier_versions(id)
+        .any(earlier => after.sale(earlier).runs_after(first_day - 1))
+  })
+
+  tx.guard_rule("a sale's earlier versions are over before it begins", takes_over)
 }
 
 fn guard_prices(before: State, after: State, edit tx: Tx, today: Day) {

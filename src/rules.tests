@@ -272,6 +272,23 @@ test "a former price has to be for one of the sale's products" {
   expect broken_by("buyer", shop(), state => state.sales.put("new", sale)).contains("own products")
 }
 
+test "a sale isn't approved while any earlier version has one of its days" {
+  var before = shop()
+  for (id, replaces) in [("second", "running"), ("third", "second")] {
+    var version = proposal(Span { from: 2, through: 2 }, 1)
+    version.terms.replaces = Text(replaces)
+    before.sales.put(id, version)
+  }
+
+  for id in ["second", "third"] {
+    expect broken_by("buyer", before, state => approve(edit state, id)).contains("earlier versions")
+    expect broken_by("buyer", before, state => {
+      stop(edit state, 1)
+      approve(edit state, id)
+    }) == ""
+  }
+}
+
 test "a sale isn't approved and stopped in one write" {
   var before = shop()
   before.sales.put("new", proposal(Span { from: 20, through: 21 }, 1))

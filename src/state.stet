@@ -169,6 +169,17 @@ pub fn State.check_replaceable(self, id: Str, today: Day) {
 
 pub fn State.sale(self, id: Str) -> Sale { @sales.get(id) else panic("sales are never removed") }
 
+// Returns the sale that this one amends, the one that that amends, and so on back to the original.
+pub fn State.earlier_versions(self, id: Str) -> List<Text> {
+  var ids = List<Text>(), next = @sale(id).terms.replaces
+  while next is some(earlier) {
+    ids.push(earlier)
+    next = @sale(earlier).terms.replaces
+  }
+
+  ids
+}
+
 // Returns the sales of this product that run on this day or a later one, in the order that they
 // end.
 pub fn State.sales_of(self, sku: Str, from: Day) -> List<Text> {
