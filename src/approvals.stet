@@ -25,20 +25,22 @@ pub fn add_routes(edit router: http.Router<Text>) {
 // caller to assess the result.
 fn enact(edit state: State, id: Str, stamp: Stamp, today: Day) {
   var sale = state.pending_sale(id)
-  if sale.terms.replaces is some(replaced_id) {
-    state.check_replaceable(replaced_id, today)
-    var replaced = state.sale(replaced_id)
+  if sale.terms.replaces is some(replaced_id) { state.check_replaceable(replaced_id, today) }
+
+  // The original may still be running, if the versions since then haven't begun.
+  eve = max(today, sale.terms.days.from - 1)
+  for earlier_id in state.earlier_versions(id) {
+    var earlier = state.sale(earlier_id)
+    if sale.terms.replaces != earlier_id and not earlier.runs_after(eve) { continue }
+
+    // The proposal tested this, but the proof of who may stop a sale sees only this write.
+    if earlier.proposed.by != sale.proposed.by { panic("only its own buyer amends a sale") }
 
     // One that has begun goes on until its replacement begins. Any other never runs.
-    has_begun = replaced.terms.days.from <= today
-    last_day = if has_begun { max(today, sale.terms.days.from - 1) } else { today }
-    replaced.stop(Stop {
-      stamp,
-      last_day: min(last_day, replaced.terms.days.through),
-      replaced_by: id,
-    })
-
-    state.sales.put(replaced_id, replaced)
+    has_begun = earlier.terms.days.from <= today
+    last_day = if has_begun { min(eve, earlier.terms.days.through) } else { today }
+    earlier.stop(Stop { stamp, last_day, replaced_by: id })
+    state.sales.put(earlier_id, earlier)
   }
 
   sale.stage = :approved(Approval { stamp, rule: state.policy.claim_rule })
@@ -68,12 +70,6 @@ data NotApproved is Json { error: Obstacle, message: Text, check: Assessment }
 fn approve(caller: SignedIn<Text>, request: Request, id: Str, sent: Decision) -> Response {
   database.write(request, caller, (state, tx) => {
     actor = access.permit_for_sale(state, tx, id).overriding(sent.override)
-
-    // The proposal tested this too, but the proof of who may stop a sale sees only this write.
-    if state.sale(id).terms.replaces is some(replaced) {
-      _ = access.permit_for_sale(state, tx, replaced)
-    }
-
     before = copy state
     enact(edit state, id, actor.stamp(), actor.today)
     found = assess(before, state, id, actor.today, has_override: actor.override is not none)

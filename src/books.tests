@@ -18,6 +18,7 @@ pub data Booked {
   last: Int,
   formers: Map<Text, Int>,
   rule: Rule,
+  original: Text,  // the id of its first version
   is_stopped: Bool = false,
 }
 

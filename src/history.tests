@@ -242,24 +242,31 @@ fn History.propose(self, wish: Wish, first: Int, replaces: Text?) -> Text {
 fn History.sell(edit self, wish: Wish, asker: Asker) {
   today = @books.today
   first = today + 1 + wish.lead
-  var next = copy @books, replaces: Text? = none
+  var next = copy @books, replaces: Text? = none, original: Text? = none
   if wish.replaces is some(i)
       and edit next.sales.get(i) is some(earlier)
       and not earlier.is_stopped
       and earlier.last > today {
     replaces = earlier.id
+    original = earlier.original
     earlier.last = if earlier.first <= today { min(earlier.last, first - 1) } else { today }
     earlier.is_stopped = true
   }
 
+  for edit version in next.sales {
+    if version.original == original { version.last = min(version.last, first - 1) }
+  }
+
+  id = @propose(wish, first, replaces)
   sale = Booked {
-    id: @propose(wish, first, replaces),
+    id,
     skus: skus_in(wish.group),
     offer: wish.offer,
     first,
     last: first + wish.length,
     formers: wish.was,
     rule: @books.rule,
+    original: original else id,
   }
 
   next.sales.push(sale)
