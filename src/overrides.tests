@@ -83,6 +83,19 @@ test "in the freeze, only a director moves the regular price under a sale, and n
   })
 }
 
+test "a director's change of a regular price is on record, even if it alters no sale" {
+  with_server(() => {
+    (shop, _) = frozen_shop()
+    after_the_sale = overriding(price_from("2027-03-17", "61"))
+    expect shop.director.put("/products/coat/prices", after_the_sale).status() == 200
+
+    kept = shop.finance.get("/overrides")
+    expect kept.int_at("items.size") == 1 and kept.text_at("items.0.subject.set_prices") == "coat"
+    expect kept.text_at("items.0.reason") == "A misprint"
+    expect kept.json_at("items.0.altered_sales") == "[]"
+  })
+}
+
 test "an override lifts the freeze and nothing else" {
   with_server(() => {
     (shop, _) = frozen_shop(Proposal {
