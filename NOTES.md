@@ -18,6 +18,7 @@ SPEC.md doesn't settle these. Each line says what the service does until the own
 5. During the holiday freeze, an approved sale is altered only by a director, whose reason is kept along with the sales that were altered.
 6. The prices of today and of earlier days are never rewritten.
 7. An amended sale never runs on the same day as an earlier version of itself.
+8. A regular price is set only by finance, or in a freeze by a director, whose reason is kept.
 
 ## Other rules
 - Every change to prices starts tomorrow at the earliest. A canceled sale still has today.

@@ -166,6 +166,20 @@ pub spec fn keeps_past(before: State, after: State, today: Day) -> Bool {
   }
 }
 
+// Rule 8.
+pub spec fn keeps_price_setters(before: State, after: State, today: Day, user_id: Text) -> Bool {
+  before.roles.row(user_id) == :finance or every sku: Text {
+    if after.products.row(sku)?.regular_prices != before.products.row(sku)?.regular_prices {
+      before.roles.row(user_id) == :director and is_frozen(before, today) and any key: Text {
+        before.overrides.row(key) is none
+          and after.overrides.row(key) is some(override)
+          and override.stamp.by == user_id
+          and override.subject == :set_prices(sku)
+      }
+    }
+  }
+}
+
 // A new discount order only applies to days on which nothing stacks.
 pub spec fn keeps_orders(before: State, after: State) -> Bool {
   every id: Text {

@@ -14,6 +14,9 @@ pub fn guard_all(before: State, after: State, edit tx: Tx, today: Day) {
   claim if passes(before, after, tx) { promises.keeps_margins(before, after, today, tx.user_id) }
   claim if passes(before, after, tx) { promises.keeps_freeze(before, after, today, tx.user_id) }
   claim if passes(before, after, tx) { promises.keeps_record(before, after, today) }
+  claim if passes(before, after, tx) {
+    promises.keeps_price_setters(before, after, today, tx.user_id)
+  }
 
   // A new table won't compile until it's listed here. Give it a rule below, if it needs one.
   State { policy: _, roles: _, products: _, groups: _, sales: _, overrides: _ } = after
@@ -24,6 +27,7 @@ pub fn guard_all(before: State, after: State, edit tx: Tx, today: Day) {
     guard_versions(before, after, edit tx)
     guard_prices(before, after, edit tx, today)
     guard_freeze(before, after, edit tx, today)
+    guard_price_setters(before, after, edit tx, today)
   }
 }
 
@@ -178,6 +182,28 @@ fn guard_freeze(before: State, after: State, edit tx: Tx, today: Day) {
     "an override names its director, and just the sales that it alters",
     overrides_are_true,
   )
+}
+
+fn guard_price_setters(before: State, after: State, edit tx: Tx, today: Day) {
+  claim if tx.broken_rule is none { (old tx).broken_rule is none }
+  claim if passes(before, after, tx) {
+    promises.keeps_price_setters(before, after, today, tx.user_id)
+  }
+
+  role = before.roles.get(tx.user_id)
+  may_override = role == :director and before.policy.is_frozen(today)
+  keys = impact.changed_keys(before.overrides, after.overrides)
+  is_allowed = role == :finance or after.products.all_changes(before.products, (sku, was, now) => {
+    was?.regular_prices == now?.regular_prices
+      or (may_override and keys.any(key => {
+        not before.overrides.has(key)
+          and after.overrides.get(key) is some(override)
+          and override.stamp.by == tx.user_id
+          and override.subject == :set_prices(sku)
+      }))
+  })
+
+  tx.guard_rule("a regular price is set by finance, or by an override that's kept", is_allowed)
 }
 
 fn has_same_sales(a: [Text], b: [Text]) -> Bool {

@@ -181,7 +181,7 @@ fn broken_by_repricing(override: Override) -> Text {
     add_price(edit state, 2, 99)
     add_price(edit state, 3, 100)
     add_price(edit state, 14, 99)
-    state.overrides.put("1", override)
+    state.overrides.put("1", Override { ..override, subject: :set_prices("coat") })
   })
 }
 
@@ -197,6 +197,29 @@ test "an override has to say who made it, when, and just which sales it alters" 
   ] {
     expect broken_by_repricing(untrue).contains("an override names")
   }
+}
+
+test "a regular price takes finance, or a director's override of that product in a freeze" {
+  role = each(Role.all)
+  is_frozen = each(false, true)
+  named = each("coat", "hat", "")
+  broken = broken_by(role.name, if is_frozen { frozen_shop() } else { shop() }, state => {
+    add_price(edit state, 20, 99)  // That's after the last sale.
+    if named != "" {
+      state.overrides.put("1", Override {
+        ..override_by(role.name, []),
+        subject: :set_prices(named),
+      })
+    }
+  })
+
+  is_allowed = match role {
+    :finance => named == ""
+    :director => is_frozen and named == "coat"
+    else => false
+  }
+
+  expect broken.is_empty() == is_allowed
 }
 
 test "an earlier override doesn't cover a new change" {
