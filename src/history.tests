@@ -167,7 +167,7 @@ fn History.decide(self, asker: Asker, action: Str, id: Str) -> Reply {
 }
 
 // Expects the server to have decided as the model does, and makes the change if it's allowed.
-// `subject` is a sale's id or a SKU.
+// `subject` is a sale's id or a SKU. `is_override` says that it's one even if it alters no sale.
 fn History.settle(
   edit self,
   action: Str,
@@ -175,6 +175,7 @@ fn History.settle(
   take next: Books,
   reasons: Reasons,
   reply: Reply,
+  is_override: Bool = false,
 ) {
   if reasons.obstacles.first() is some(first) {
     _ = @outcomes.add("{action} {first}")
@@ -193,7 +194,7 @@ fn History.settle(
   _ = @outcomes.add(
     "{action} {if reasons.frozen_sales.is_empty() { "done" } else { "overridden" }}"
   )
-  if not reasons.frozen_sales.is_empty() {
+  if is_override or not reasons.frozen_sales.is_empty() {
     @overrides.push(Overridden {
       reason: @reason(),
       subject: Map.of_pairs([(Text(action), Text(subject))]),
@@ -326,7 +327,8 @@ fn History.reprice(edit self, change: Repricing, asker: Asker) {
   body = json.object()
     .put("regular_prices", [Change { from: date(first), value: change.dollars }])
     .put("override", @override_from(asker))
-  @settle("set_prices", sku, next, reasons, client.put("/products/{sku}/prices", body.finish()))
+  reply = client.put("/products/{sku}/prices", body.finish())
+  @settle("set_prices", sku, next, reasons, reply, is_override: asker is :overriding_director)
 }
 
 fn History.set_order(edit self, lead: Int, order: [Step]) {

@@ -10,7 +10,8 @@ import ./state { database, Override, Reason, State, Subject }
 
 pub fn add_routes(edit router: http.Router<Text>) { router.read("GET /overrides", list) }
 
-// An override that wasn't needed isn't kept.
+// An override is kept if it was needed, which is to alter a frozen sale, or for a director to set
+// regular prices at all.
 pub fn record(
   edit state: State,
   edit tx: Tx,
@@ -18,8 +19,9 @@ pub fn record(
   subject: Subject,
   frozen_sales: [Text],
 ) {
-  if frozen_sales.is_empty() { return }
-  reason = actor.override else panic("a change to a frozen sale is refused without an override")
+  does_finances_work = subject is :set_prices(_) and actor.role is not :finance
+  if frozen_sales.is_empty() and not does_finances_work { return }
+  reason = actor.override else panic("a change that needs an override is refused without one")
   state.overrides.insert(tx.new_id(), Override {
     stamp: actor.stamp(),
     reason,
