@@ -21,16 +21,16 @@ pub fn add_routes(edit router: http.Router<Text>) {
   })
 }
 
-// Puts a pending sale on its products' calendars, and takes off any that it replaces. It's for the
-// caller to assess the result.
-fn enact(edit state: State, id: Str, stamp: Stamp, today: Day) {
-  var sale = state.pending_sale(id)
-  if sale.terms.replaces is some(replaced_id) { state.check_replaceable(replaced_id, today) }
+// Puts a pending sale on its products' calendars, and takes off any that it replaces. `after`
+// begins as a copy of `before`, and it's for the caller to assess the result.
+fn enact(before: State, edit after: State, id: Str, stamp: Stamp, today: Day) {
+  var sale = before.pending_sale(id)
+  if sale.terms.replaces is some(replaced_id) { before.check_replaceable(replaced_id, today) }
 
   // The original may still be running, if the versions since then haven't begun.
   eve = max(today, sale.terms.days.from - 1)
-  for earlier_id in state.earlier_versions(id) {
-    var earlier = state.sale(earlier_id)
+  for earlier_id in before.earlier_versions(id) {
+    var earlier = before.sale(earlier_id)
     if sale.terms.replaces != earlier_id and not earlier.runs_after(eve) { continue }
 
     // The proposal tested this, but the proof of who may stop a sale sees only this write.
@@ -40,11 +40,11 @@ fn enact(edit state: State, id: Str, stamp: Stamp, today: Day) {
     has_begun = earlier.terms.days.from <= today
     last_day = if has_begun { min(eve, earlier.terms.days.through) } else { today }
     earlier.stop(Stop { stamp, last_day, replaced_by: id })
-    state.sales.put(earlier_id, earlier)
+    after.sales.put(earlier_id, earlier)
   }
 
-  sale.stage = :approved(Approval { stamp, rule: state.policy.claim_rule })
-  state.sales.put(id, sale)
+  sale.stage = :approved(Approval { stamp, rule: before.policy.claim_rule })
+  after.sales.put(id, sale)
 }
 
 fn show_check(caller: SignedIn<Text>, request: Request, id: Str) -> Assessment {
@@ -57,7 +57,7 @@ fn show_check(caller: SignedIn<Text>, request: Request, id: Str) -> Assessment {
     var after = copy state
 
     // allow(lost-edit): A check is a dry run.
-    enact(edit after, id, stamp, today)
+    enact(state, edit after, id, stamp, today)
     assess(state, after, id, today)
   })
 }
@@ -71,7 +71,7 @@ fn approve(caller: SignedIn<Text>, request: Request, id: Str, sent: Decision) ->
   database.write(request, caller, (state, tx) => {
     actor = access.permit_for_sale(state, tx, id).overriding(sent.override)
     before = copy state
-    enact(edit state, id, actor.stamp(), actor.today)
+    enact(before, edit state, id, actor.stamp(), actor.today)
     found = assess(before, state, id, actor.today, has_override: actor.override is not none)
     if found.obstacles.first() is some(first) {
       return http.json(409, json.encode(NotApproved {
