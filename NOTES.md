@@ -9,6 +9,12 @@ SPEC.md doesn't settle these. Each line says what the service does until the own
 - **May a later claim be invalidated openly?** No, not even by a director. The later sale has to be replaced or canceled first.
 - **What alters an approved sale during the freeze?** Canceling or replacing it, and also any other sale or regular price that moves the price of one of its products on one of its days. Otherwise a second sale would get around the freeze.
 - **Does a day out of stock count as a day at the price?** Yes, since the service knows nothing about stock.
+- **Should ending a freeze be on record?** It isn't, and takes no reason. So a director can lift the freeze, let a buyer cancel a sale, and put the freeze back, and `/overrides` shows nothing. The alternative is to count shortening today's freeze as an override.
+- **Is "50% off" a savings claim?** No, only a price in `former_prices` is. A sale without one skips compliance, even if it's named "Half price! Was 200" and the regular price doubles on its first day. The alternative is to treat every markdown as claiming its regular price.
+- **How long may a former price be advertised?** For as long as the sale runs, even years, since the days are counted only before its first. The alternative is a longest sale in the policy.
+- **May a director set a regular price that alters no approved sale?** Yes, in a freeze, with a reason that's kept. The alternative is to leave those to finance.
+- **If an amendment is put off, should the original run on until it begins?** No. The original never gets days back, so the days between have no sale.
+- **What if the clock or `SHOP_TIME_ZONE` is set back past midnight?** The service believes it, and the day that had begun can be repriced, despite rule 6. A restart that leaves the zone out is enough, since it's then UTC. The alternative is to save the latest day and never go back, but then a clock that once ran ahead would close those days for good.
 
 ## What must always hold
 1. No former price is approved without the number of days at that price that the rule in force requires. Only the compliance officer changes that rule.
@@ -29,11 +35,12 @@ SPEC.md doesn't settle these. Each line says what the service does until the own
 - A claim also needs a price below the former one on every day of its sale, without coupons if it's a markdown.
 - A claim is held to the rule that was in force when it was approved. A stricter rule doesn't reach back.
 - A pending sale has no effect on prices, and reserves nothing. It keeps the products that its group had when it was proposed.
-- A sale's terms can't be edited. A replacement needs its own reviews. If the old sale has begun, it runs until the new one begins, and otherwise it never runs. If a replacement is itself replaced by one that starts sooner, the original ends sooner too. It never gets days back, whether its replacement is put off or canceled.
+- A sale's terms can't be edited. A replacement needs its own reviews. If the old sale has begun, it runs until the new one begins, and otherwise it never runs. If a replacement is itself replaced by one that starts sooner, the original ends sooner too. Canceling a replacement doesn't bring the old sale back.
+- A sale shows only the last thing that stopped it. So one that's replaced, and then canceled while it's still running, shows as canceled.
 - Finance reviews a sale if any day's lowest price, with all other approved offers, is below cost. A price equal to cost needs no review.
 - Finance's own change of a cost or a regular price may put an approved sale below cost. The reply lists those days. A director's may not lower a price to below cost.
 - Either reviewer can reject any pending sale, for good. A review still stands after its reviewer has left.
 - The discount order can't be changed for a day on which an approved sale stacks.
-- A freeze applies while today is in it, to every approved sale, whatever the sale's dates. An override lifts the freeze and no other check. A director can also end a freeze, which needs no reason.
+- A freeze applies while today is in it, to every approved sale, whatever the sale's dates. An override lifts the freeze and no other check.
 - Past prices can be given only when a product is added, and are taken on trust.
 - A person's role never changes. The administrator has none, but can make an account in any role, and so has to be trusted.

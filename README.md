@@ -62,6 +62,8 @@ The reads are `/staff`, `/policy`, `/products`, `/products/:sku`, `/products/:sk
 
 A sale's check shows each product's lowest price and its days at the former price, and lists the `obstacles`: `starts_too_soon`, `no_regular_price`, `unsupported_claim`, `breaks_approved_claim`, `needs_compliance`, `needs_finance` and `needs_override`. An approval that's refused gets 409, with the first of those as its `error`, and the whole check.
 
+A write may use 10 seconds of CPU, and other writes wait for it. Past that it gets 422 `over_cpu`, and saves nothing. A sale of 1,000 products takes a second or two if it overlaps 100 others on all of them, and can reach the limit if it overlaps 365.
+
 ## What's proved, and what isn't
 ### Prices: proved
 - On any day, a product's calendar has the prices that follow from its stored regular price, the discount order in force, and just the approved sales that run that day.
@@ -71,8 +73,8 @@ A sale's check shows each product's lowest price and its days at the former pric
 A write that fails a check isn't saved, whichever route made it. These are proved of any write that passes, for every product, sale and day. src/promises.stet states them.
 - A former price is approved only with the required days at that price, under the rule then in force, and with a price below it on every day of the sale.
 - No later write makes an approved claim untrue. A claim that's reported as broken really would be.
-- A sale is approved with a savings claim only if compliance has accepted it, and below cost on any day only if finance has accepted a price that low.
-- Nobody but finance can change a regular price so that a day's lowest price falls, and ends up below cost.
+- A sale is approved with a former price only if compliance has accepted it, and below cost on any day only if finance has accepted a price that low.
+- A regular price is set only by finance, or in a freeze by a director, who adds an override that names the product. A director's can't make a day's lowest price fall to below cost.
 - In a freeze, a write that changes an approved sale, or a price of one of its products on one of its days, is a director's. It adds an override that names that director and that sale. An override is never changed or removed.
 - Once a product is added, its prices for today and earlier days don't change. Nor do a sale's terms, or the discount order on a day when an approved sale stacks. An approved sale can only lose days that are still to come.
 
@@ -86,9 +88,12 @@ A write that fails a check isn't saved, whichever route made it. These are prove
 - They go from one write to the next, and don't look again at data that an earlier version saved.
 - "Today" comes from the machine's clock and `SHOP_TIME_ZONE`. If either is set back past midnight, the day that had begun can be changed again.
 - A new product's past prices are taken on trust.
+- A savings claim is a price in `former_prices`. Nothing checks one that's made in a sale's name.
+- A director can end a freeze, which leaves no record, and sales can then be changed with no override.
 
 ### Checked on every write, and tested, with no proof
 - A sale advertises former prices only for its own products. The proofs above are about those.
+- When an amendment is approved, every earlier version of the sale ends before it begins.
 - A rejection or a withdrawal is final, and so are an approved sale's reviews.
 - An override has the right time, and names no sale that it didn't alter.
 
