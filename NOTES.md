@@ -14,7 +14,6 @@ SPEC.md doesn't settle these. Each line says what the service does until the own
 - **How long may a former price be advertised?** For as long as the sale runs, even years, since the days are counted only before its first. The alternative is a longest sale in the policy.
 - **May a director set a regular price that alters no approved sale?** Yes, in a freeze, with a reason that's kept. The alternative is to leave those to finance.
 - **If an amendment is put off, should the original run on until it begins?** No. The original never gets days back, so the days between have no sale.
-- **What if the clock or `SHOP_TIME_ZONE` is set back past midnight?** The service believes it, and the day that had begun can be repriced, despite rule 6. A restart that leaves the zone out is enough, since it's then UTC. The alternative is to save the latest day and never go back, but then a clock that once ran ahead would close those days for good.
 
 ## What must always hold
 1. No former price is approved without the number of days at that price that the rule in force requires. Only the compliance officer changes that rule.
@@ -25,6 +24,7 @@ SPEC.md doesn't settle these. Each line says what the service does until the own
 6. The prices of today and of earlier days are never rewritten.
 7. An amended sale never runs on the same day as an earlier version of itself.
 8. A regular price is set only by finance, or in a freeze by a director, whose reason is kept.
+9. No change or omission of the time zone reopens a day that has begun.
 
 ## Other rules
 - Every change to prices starts tomorrow at the earliest. A canceled sale still has today.

@@ -1,4 +1,4 @@
-import server/scenarios { checkpoint, run_command, send_sigterm, start, stored_rows }
+import server/scenarios { checkpoint, move_clock, run_command, send_sigterm, start, stored_rows }
 import ./scenes { hire, is_refused, log_in, open_shop, price_from, with_server_in }
 
 with scenarios
@@ -45,5 +45,46 @@ test "a shop can move east, and then can't move back" {
     expect today() == "2027-02-28"
     expect refusal_to_start_in(east) is none and today() == "2027-03-01"
     expect refusal_to_start_in(west)?.contains(east) == true
+  })
+}
+
+// None of these has summer time. Reykjavik's clocks agree with UTC, but it's a zone of its own.
+table Place   | setting: Str         | hours_ahead: Int | is_utc: Bool {
+  unset       | ""                   | 0                | true
+  utc         | "UTC"                | 0                | true
+  utc_by_area | "Etc/UTC"            | 0                | true
+  reykjavik   | "Atlantic/Reykjavik" | 0                | false
+  honolulu    | "Pacific/Honolulu"   | -10              | false
+  lima        | "America/Lima"       | -5               | false
+  tokyo       | "Asia/Tokyo"         | 9                | false
+  kiritimati  | "Pacific/Kiritimati" | 14               | false
+}
+
+type Hours = Int where 0 <= it <= 24
+data Restart { pause: Hours, place: Place }
+
+test "however it's restarted, the date never goes back, and no fair start is refused" (
+  first: Place,
+  restarts: [Restart; 6],
+) {
+  with_server_in(first.setting, () => {
+    var kept = first, hour = 9
+    for restart in restarts {
+      move_clock(restart.pause * 1h)
+      hour += restart.pause
+      (place, begun) = (restart.place, today())
+      refusal = refusal_to_start_in(place.setting)
+      if refusal is some(log) {
+        expect log.contains(if kept is :unset { "UTC" } else { kept.setting })
+        expect refusal_to_start_in(kept.setting) is none
+      }
+
+      expect today() >= begun
+
+      is_earlier =
+        (hour + place.hours_ahead).floor_div(24) < (hour + kept.hours_ahead).floor_div(24)
+      expect (refusal is not none) == (is_earlier or (place is :unset and not kept.is_utc))
+      if refusal is none { kept = place }
+    }
   })
 }
