@@ -43,4 +43,5 @@ SPEC.md doesn't settle these. Each line says what the service does until the own
 - The discount order can't be changed for a day on which an approved sale stacks.
 - A freeze applies while today is in it, to every approved sale, whatever the sale's dates. An override lifts the freeze and no other check.
 - Past prices can be given only when a product is added, and are taken on trust.
+- UTC's other names, such as Etc/UTC, count as UTC when the time zone is left out. A place whose clocks merely agree with it doesn't.
 - A person's role never changes. The administrator has none, but can make an account in any role, and so has to be trusted.

@@ -9,6 +9,8 @@ An HTTP service that approves a web shop's sales. A buyer proposes a markdown or
 
 It listens on `HOST` and `PORT` (127.0.0.1:8080), and keeps its data in the folder `DATA` (data). Days begin at midnight in `SHOP_TIME_ZONE`, such as America/New_York (UTC by default).
 
+The zone is kept with the data. The service won't start if the date is at that moment earlier in the given zone than in the kept one, or if the setting is left out and the kept zone isn't UTC. It exits with an error that names the kept zone, and changes nothing. Any other zone is accepted and kept. Data with no zone yet takes that of its next start, so give the right one then.
+
 This takes a sale from its proposal to its approval:
 
 ```sh
@@ -86,7 +88,7 @@ A write that fails a check isn't saved, whichever route made it. These are prove
 ### Where the proofs stop
 - They take the store's word for its tables and indexes, and for dropping a write that fails a check, and sign-in's for who is calling. They say nothing of a request that panics or runs out of time.
 - They go from one write to the next, and don't look again at data that an earlier version saved.
-- "Today" comes from the machine's clock and `SHOP_TIME_ZONE`. If either is set back past midnight, the day that had begun can be changed again.
+- The machine's clock is trusted. If it's set back past midnight, the day that had begun can be changed again.
 - A new product's past prices are taken on trust.
 - A savings claim is a price in `former_prices`. Nothing checks one that's made in a sale's name.
 - A director can end a freeze, which leaves no record, and sales can then be changed with no override.
@@ -94,6 +96,7 @@ A write that fails a check isn't saved, whichever route made it. These are prove
 ### Checked on every write, and tested, with no proof
 - A sale advertises former prices only for its own products. The proofs above are about those.
 - When an amendment is approved, every earlier version of the sale ends before it begins.
+- A new time zone is kept only if its date is no earlier than the last one's. That the service then runs in the kept zone, or else doesn't start, is only tested.
 - A rejection or a withdrawal is final, and so are an approved sale's reviews.
 - An override has the right time, and names no sale that it didn't alter.
 

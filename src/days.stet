@@ -3,6 +3,7 @@ import error
 import json { Json }
 import settings
 import time
+import tzdata
 import zone
 
 // A count of days since 1970, which is read and written as a date.
@@ -20,9 +21,14 @@ pub Day is FromText {
 }
 
 // The shop's days begin at midnight in the time zone that main was given.
-pub fn day_at(moment: Moment) -> Day {
-  Day(settings.Given<zone.Zone>.get().to_local(moment).date.day_number())
+pub fn day_at(moment: Moment) -> Day { day_in(settings.Given<zone.Zone>.get(), moment) }
+
+// This is for a zone that the shop has run in.
+pub fn day_in_zone(name: Str, moment: Moment) -> Day {
+  day_in(tzdata.load(name) else panic("a time zone's name stays in the database"), moment)
 }
+
+fn day_in(place: zone.Zone, moment: Moment) -> Day { Day(place.to_local(moment).date.day_number()) }
 
 // It includes both ends.
 pub data Span { from: Day, through: Day }

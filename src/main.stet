@@ -19,6 +19,7 @@ import ./proposals
 import ./reviews
 import ./staff
 import ./state { admin_level, database }
+import ./time_zone
 
 fn add_routes(edit router: http.Router<Text>) {
   staff.add_routes(edit router)
@@ -40,7 +41,8 @@ fn main() {
   system.private_file_modes()  // so that this machine's other users can't read what it saves
   host = settings.host("HOST") else "127.0.0.1"
   port = settings.port("PORT") else 8080
-  shop_zone = tzdata.load(Env.get("SHOP_TIME_ZONE") else "UTC")
+  zone_setting = Env.get("SHOP_TIME_ZONE").map(name => "{name}")
+  shop_zone = tzdata.load(zone_setting else time_zone.usual_name)
     else fail error.other("SHOP_TIME_ZONE must name a time zone, such as America/New_York")
   http_config = http.Config {
     max_body: 262_144,
@@ -51,6 +53,7 @@ fn main() {
   // Check the settings first, since opening the data may upgrade it, and that can't be undone.
   http_config.validate(host)
   with settings.Given = settings.give(shop_zone), saved_state.Store = database.open() {
+    time_zone.keep(zone_setting)
     members.add_admin_from_env("ADMIN_NAME", "ADMIN_PASSWORD", database, admin_level)
     cores.each(config.core_count(port), _ => {
       http.serve(

@@ -1,7 +1,7 @@
 // What every change to the stored data has to pass, whichever route makes it. Routes refuse a bad
 // request with their own reasons, so these are for the day that one of them has a bug.
 import server/saved_state { Tx }
-import ./days { Day, has_same_past }
+import ./days { Day, day_in_zone, has_same_past }
 import ./calendar { order_on }
 import ./impact
 import ./promises
@@ -19,7 +19,8 @@ pub fn guard_all(before: State, after: State, edit tx: Tx, today: Day) {
   }
 
   // A new table won't compile until it's listed here. Give it a rule below, if it needs one.
-  State { policy: _, roles: _, products: _, groups: _, sales: _, overrides: _ } = after
+  State { policy: _, roles: _, products: _, groups: _, sales: _, overrides: _, time_zone: _ } =
+    after
   guard_record(before, after, edit tx, today)
 
   // These take it for granted that no row is gone and that the past hasn't changed.
@@ -34,6 +35,18 @@ pub fn guard_all(before: State, after: State, edit tx: Tx, today: Day) {
 // The store saves a write only if it has broken no rule.
 pub spec fn passes(before: State, after: State, tx: Tx) -> Bool {
   tx.broken_rule is none and is_one_write(before, after)
+}
+
+// The other rules take `today` on trust.
+pub fn guard_time_zone(before: State, after: State, edit tx: Tx, today: Day) {
+  if after.time_zone == before.time_zone { return }
+
+  is_in_use = after.time_zone is some(name) and day_in_zone(name, tx.now) == today
+  goes_back = before.time_zone is some(kept) and today < day_in_zone(kept, tx.now)
+  tx.guard_rule(
+    "the zone that's kept is the one in use, and never turns the date back",
+    is_in_use and not goes_back,
+  )
 }
 
 // What has happened or been decided stays as it is.

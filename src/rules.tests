@@ -343,3 +343,21 @@ test "only its buyer or a director approves or stops a sale, and only a reviewer
     }
   }
 }
+
+// The service is running in UTC, where it's 23:00.
+fn broken_by_moving(take from: Text?, to: Text?) -> Text {
+  var before = shop(), tx = saved_state.fake_tx("", Moment.epoch() + 23h)
+  before.time_zone = from
+  var after = copy before
+  after.time_zone = to
+  guard_time_zone(before, after, edit tx, 0)
+  tx.broken_rule.map(failure => "{failure.text()}") else ""
+}
+
+test "the zone that's kept has today's date, and the last one's was no later" {
+  expect broken_by_moving(none, "UTC") == "" and broken_by_moving("America/Lima", "UTC") == ""
+  expect broken_by_moving("Asia/Tokyo", "UTC").contains("date back")
+  expect broken_by_moving("UTC", "Asia/Tokyo").contains("date back")
+  expect broken_by("", shop(), state => state.time_zone = "America/Lima").contains("date back")
+  expect broken_by_moving("UTC", none).contains("date back")
+}

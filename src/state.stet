@@ -124,6 +124,7 @@ pub type State {
   pub groups: store.Table<Text, Skus> = store.Table(),       // by name
   pub sales: store.Table<Text, Sale, store.InMemory, SaleIndexes> = store.Table(),
   pub overrides: store.Table<Text, Override> = store.Table(),
+  pub time_zone: Text? = none,  // the one that the service last started in
 }
 
 pub State is store.Tables
@@ -132,6 +133,7 @@ pub State is saved_state.Stored {
   keeps_members = true
   fn rules(before: State, after: State, edit tx: Tx) {
     role_rules.guard_roles(before, after, edit tx)
+    rules.guard_time_zone(before, after, edit tx, day_at(tx.now))
     rules.guard_all(before, after, edit tx, day_at(tx.now))
 
     // The claims on `guard_all` depend on this.

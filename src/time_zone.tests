@@ -1,5 +1,8 @@
-import server/scenarios { checkpoint, move_clock, run_command, send_sigterm, start, stored_rows }
-import ./scenes { hire, is_refused, log_in, open_shop, price_from, with_server_in }
+import server/scenarios {
+  checkpoint, move_clock, power_loss, program_is_running, send_sigterm, set_disk_fault, start,
+  stored_rows,
+}
+import ./scenes { is_refused, log_in, open_shop, price_from, with_server_in }
 
 with scenarios
 
@@ -10,7 +13,7 @@ const left_out = ""
 
 // Starts the server again, and returns what it logged if it exited with an error.
 fn refusal_to_start_in(zone_name: Str) -> Text? {
-  send_sigterm()
+  if program_is_running() { send_sigterm() }
   since = checkpoint()
   start(["SHOP_TIME_ZONE={zone_name}"])
   [code] = since.exit_codes() else return none
@@ -23,6 +26,7 @@ fn today() -> Text { log_in("admin").get("/policy").text_at("today") }
 test "a restart where it's still yesterday is refused, and so is one with no zone" {
   with_server_in(east, () => {
     shop = open_shop()
+    send_sigterm()
     rows = stored_rows()
     for zone_name in [west, left_out] {
       expect refusal_to_start_in(zone_name)?.contains(east) == true
@@ -45,6 +49,32 @@ test "a shop can move east, and then can't move back" {
     expect today() == "2027-02-28"
     expect refusal_to_start_in(east) is none and today() == "2027-03-01"
     expect refusal_to_start_in(west)?.contains(east) == true
+  })
+}
+
+test "a refused start adds no administrator" {
+  with_server_in(east, () => {
+    send_sigterm()
+    (rows, since) = (stored_rows(), checkpoint())
+    start(["SHOP_TIME_ZONE={west}", "ADMIN_NAME=another"])
+    expect since.exit_codes() == [1] and stored_rows() == rows
+  })
+}
+
+test "a restart in the same zone needs no room on the disk" {
+  with_server_in(east, () => {
+    shop = open_shop()
+    set_disk_fault(:full)
+    expect refusal_to_start_in(east) is none and shop.lowest_on("2027-03-01") == "100.00"
+    expect shop.finance.put("/products/coat/cost", `{"cost":1}`).status() == 507
+  })
+}
+
+test "a new zone outlasts a power failure" {
+  with_server_in(west, () => {
+    start(["SHOP_TIME_ZONE={east}"])
+    power_loss()
+    expect refusal_to_start_in(west) is not none
   })
 }
 
