@@ -6,7 +6,7 @@ import time
 import server/scenarios { Reply, day, kill, start, wait }
 import ./books { Booked, Books, Rule, Untruth, Ware }
 import ./pricing { Discount, Kind, Money, Offer, Step, usual_order }
-import ./scenes { Proposal, Shop, accept, is_refused, new_product, open_shop, with_server }
+import ./scenes { Proposal, Shop, accept, date, is_refused, new_product, open_shop, with_server }
 
 type Group = coats | hats | both
 
@@ -116,10 +116,6 @@ fn draw_move(edit rng: random.Rng, books: Books) -> Move {
 
 const move_count = 80
 const day_count = move_count + 15
-
-fn date(at: Int) -> Text {
-  "{time.Date.of(2027, 3, 1)?.plus_days(at) else panic("that's a date")}"
-}
 
 fn in_money(cents: Map<Text, Int>) -> Map<Text, Money> {
   Map.of(cents.keys(), sku => (copy sku, Money.units(cents[sku])))

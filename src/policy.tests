@@ -1,5 +1,7 @@
 import server/scenarios { day, wait }
-import ./scenes { coupons_first_from, hire, hire_everyone, is_refused, with_server }
+import ./scenes {
+  Proposal, coupons_first_from, hire, hire_everyone, is_refused, open_shop, spans, with_server,
+}
 
 with scenarios
 
@@ -40,5 +42,49 @@ test "a director sets the freeze, which includes its first and last days" {
       expect shop.buyer.get("/policy").json_at("is_frozen") == is_frozen
       wait(day)
     }
+  })
+}
+
+test "in a freeze, freeing a day takes the director's reason, which is kept" {
+  with_server(() => {
+    shop = open_shop()
+    sale = shop.run(Proposal {})
+    expect shop.freeze([(-5, 30)]).status() == 204
+    policy = shop.buyer.get("/policy").body
+    expect is_refused(shop.freeze([]), 409, "needs_override")
+    expect is_refused(shop.freeze([(-5, 0)]), 409, "needs_override")
+    expect is_refused(shop.freeze([(0, 10), (12, 30)]), 409, "needs_override")
+    expect shop.freeze([], " ").status() == 400
+    expect shop.buyer.put("/policy/freezes", `{"freezes":[],"override":"Mine"}`).status() == 403
+    expect shop.buyer.get("/policy").body == policy
+
+    expect shop.freeze([], "Stock recall").status() == 204
+    kept = shop.buyer.get("/overrides")
+    expect kept.int_at("items.size") == 1 and kept.text_at("items.0.reason") == "Stock recall"
+    expect kept.json_at("items.0.subject")
+      == `{"set_freezes":{"before":[{"from":"2027-02-24","through":"2027-03-31"}],"after":[]}}`
+    expect kept.json_at("items.0.altered_sales") == "[]"
+    expect kept.text_at("items.0.stamp.by") == shop.buyer.get("/staff").text_at("staff.3.id")
+    expect kept.is_time_near("items.0.stamp.at", 0s)
+    expect shop.cancel(sale).status() == 200
+  })
+}
+
+test "a change that keeps every frozen day to come needs no reason, and leaves no record" {
+  with_server(() => {
+    shop = hire_everyone()
+    expect shop.freeze([(-5, 30)]).status() == 204
+    expect shop.freeze([(0, 10), (11, 40)]).status() == 204
+    expect shop.freeze([(0, 10), (11, 40)], "Just in case").status() == 204
+    expect shop.buyer.get("/policy").json_at("freezes") == spans([(0, 10), (11, 40)])
+    expect shop.buyer.get("/overrides").int_at("items.size") == 0
+  })
+}
+
+test "a freeze that hasn't begun can be called off with no reason, and leaves no record" {
+  with_server(() => {
+    shop = hire_everyone()
+    expect shop.freeze([(1, 30)]).status() == 204 and shop.freeze([]).status() == 204
+    expect shop.buyer.get("/overrides").int_at("items.size") == 0
   })
 }

@@ -1,6 +1,7 @@
 // Helpers for the tests that run the real server on a simulated network, disk and clock. Each scene
 // starts on Monday 2027-03-01, just after 09:00 UTC.
-import json
+import json { Json }
+import time
 import server/scenarios { Reply, TestClient, anonymous, as_user }
 import ./main
 
@@ -11,6 +12,11 @@ pub fn with_server_in(time_zone: Str, scene: fn()) {
 }
 
 pub fn with_server(scene: fn()) { with_server_in("UTC", scene) }
+
+// Days count from the scene's first.
+pub fn date(at: Int) -> Text {
+  "{time.Date.of(2027, 3, 1)?.plus_days(at) else panic("that's a date")}"
+}
 
 pub fn log_in(name: Str) -> TestClient {
   login = json.object().put("name", name).put("password", "{name} password").finish()
@@ -123,4 +129,19 @@ pub fn Shop.run(self, proposal: Proposal) -> Text {
 
 pub fn Shop.lowest_on(self, date: Str) -> Text {
   @buyer.get("/products/coat/calendar?from={date}&through={date}").json_at("periods.0.lowest_price")
+}
+
+// Returns the JSON for these pairs of a first and a last day.
+pub fn spans(days: [(Int, Int)]) -> Text {
+  objects = days.map(((first, last)) => {
+    json.object().put("from", date(first)).put("through", date(last)).finish()
+  })
+
+  "[{objects.join(",")}]"
+}
+
+data Freezes is Json { freezes: json.RawJson, override: Text? }
+
+pub fn Shop.freeze(self, days: [(Int, Int)], override: Text? = none) -> Reply {
+  @director.put("/policy/freezes", json.encode(Freezes { freezes: raw(spans(days)), override }))
 }
