@@ -56,6 +56,49 @@ pub fn Span.joined(self, other: Span) -> Span {
   Span { from: min(@from, other.from), through: max(@through, other.through) }
 }
 
+pub spec fn is_in_any(spans: [Span], day: Day) -> Bool {
+  any span in spans { span.from <= day <= span.through }
+}
+
+// Whether some day from `first` on is in one of the old spans, and in none of the new ones. A list
+// may have thousands, in any order, so this sorts them and walks both once.
+pub fn loses_a_day(old_spans: [Span], new_spans: [Span], first: Day) -> Bool {
+  claim result == any day: Day {
+    first <= day and is_in_any(old_spans, day) and not is_in_any(new_spans, day)
+  }
+
+  (olds, news) = (old_spans.sorted_by(span => span.from), new_spans.sorted_by(span => span.from))
+  var next = first, at = 0  // No day before `next` is lost, and `news[..at]` are over by then.
+  for done, span in olds {
+    invariant first <= next and every i in 0..at { news[i].through < next }
+    invariant every i in 0..done { olds[i].through < next }
+    invariant every day: Day {
+      if first <= day < next and is_in_any(olds, day) { is_in_any(news, day) }
+    }
+
+    next = max(next, span.from)
+    while at < news.size and news[at].from <= next {
+      invariant first <= next and span.from <= next and every i in 0..at { news[i].through < next }
+      invariant every i in 0..done { olds[i].through < next }
+      invariant every day: Day {
+        if first <= day < next and is_in_any(olds, day) { is_in_any(news, day) }
+      }
+
+      next = max(next, news[at].through + 1)
+      at += 1
+    }
+
+    if next <= span.through {
+      prove is_in_any(old_spans, next)
+      prove not is_in_any(news, next)
+      prove not is_in_any(new_spans, next)
+      return true
+    }
+  }
+
+  false
+}
+
 // A value that holds from this day until the next one in its list, which is in order of days.
 pub data Dated<T> { from: Day, value: T }
 pub Dated<T: Json> is Json

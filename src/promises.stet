@@ -180,6 +180,25 @@ pub spec fn keeps_price_setters(before: State, after: State, today: Day, user_id
   }
 }
 
+// Rule 10.
+pub spec fn keeps_frozen_days(before: State, after: State, today: Day, user_id: Text) -> Bool {
+  every day: Day {
+    if is_frozen(before, today)
+        and today <= day
+        and is_frozen(before, day)
+        and not is_frozen(after, day) {
+      before.roles.row(user_id) == :director and any key: Text {
+        before.overrides.row(key) is none
+          and after.overrides.row(key) is some(override)
+          and override.stamp.by == user_id
+          and override.subject is :set_freezes(change)
+          and change.before == before.policy.freezes
+          and change.after == after.policy.freezes
+      }
+    }
+  }
+}
+
 // A new discount order only applies to days on which nothing stacks.
 pub spec fn keeps_orders(before: State, after: State) -> Bool {
   every id: Text {

@@ -18,6 +18,10 @@ pub fn guard_all(before: State, after: State, edit tx: Tx, today: Day) {
     promises.keeps_price_setters(before, after, today, tx.user_id)
   }
 
+  claim if passes(before, after, tx) {
+    promises.keeps_frozen_days(before, after, today, tx.user_id)
+  }
+
   // A new table won't compile until it's listed here. Give it a rule below, if it needs one.
   State { policy: _, roles: _, products: _, groups: _, sales: _, overrides: _, time_zone: _ } =
     after
@@ -29,6 +33,7 @@ pub fn guard_all(before: State, after: State, edit tx: Tx, today: Day) {
     guard_prices(before, after, edit tx, today)
     guard_freeze(before, after, edit tx, today)
     guard_price_setters(before, after, edit tx, today)
+    guard_frozen_days(before, after, edit tx, today)
   }
 }
 
@@ -217,6 +222,28 @@ fn guard_price_setters(before: State, after: State, edit tx: Tx, today: Day) {
   })
 
   tx.guard_rule("a regular price is set by finance, or by an override that's kept", is_allowed)
+}
+
+fn guard_frozen_days(before: State, after: State, edit tx: Tx, today: Day) {
+  claim if tx.broken_rule is none { (old tx).broken_rule is none }
+  claim if passes(before, after, tx) {
+    promises.keeps_frozen_days(before, after, today, tx.user_id)
+  }
+
+  (was, now) = (before.policy.freezes, after.policy.freezes)
+  if was == now or not before.policy.is_lifted_by(now, today) { return }
+
+  is_kept = before.roles.get(tx.user_id) == :director
+    and impact.changed_keys(before.overrides, after.overrides).any(key => {
+      not before.overrides.has(key)
+        and after.overrides.get(key) is some(override)
+        and override.stamp.by == tx.user_id
+        and override.subject is :set_freezes(change)
+        and change.before == was
+        and change.after == now
+    })
+
+  tx.guard_rule("in a freeze, a frozen day is freed only by an override that's kept", is_kept)
 }
 
 fn has_same_sales(a: [Text], b: [Text]) -> Bool {

@@ -5,7 +5,7 @@ import zone
 import ./days { Dated, Span }
 import ./pricing { Offer, Percent, Price, usual_order }
 import ./sale { Review, Stop, Terms }
-import ./state { Override, Product, Role }
+import ./state { FreezeChange, Override, Product, Role, Subject }
 import ./former_prices { ClaimRule, usual_rule }
 
 const stamp = Stamp { by: "buyer", at: Moment.epoch() }
@@ -220,6 +220,26 @@ test "a regular price takes finance, or a director's override of that product in
   }
 
   expect broken.is_empty() == is_allowed
+}
+
+test "freeing a frozen day takes an override that has both lists of freezes" {
+  frozen = frozen_shop()
+  (was, later) = (frozen.policy.freezes, [Span { from: 1, through: 9 }])
+  honest = FreezeChange { before: was, after: later }
+  expect broken_by("director", frozen, state => state.policy.freezes = later).contains("is freed")
+  for subject in [
+    Subject.set_freezes(honest),
+    :set_freezes(FreezeChange { ..honest, before: [] }),
+    :set_freezes(FreezeChange { ..honest, after: was }),
+    :set_prices("coat"),
+  ] {
+    broken = broken_by("director", frozen, state => {
+      state.policy.freezes = later
+      state.overrides.put("1", Override { ..override_by("director", []), subject })
+    })
+
+    expect if subject == :set_freezes(honest) { broken == "" } else { broken.contains("is freed") }
+  }
 }
 
 test "an earlier override doesn't cover a new change" {

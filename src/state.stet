@@ -8,7 +8,7 @@ import unicode
 import server/saved_state { Tx }
 import server/store
 import ./calendar { Calendar, Prices, Run, order_on, prices_with, same_offers_same_prices }
-import ./days { Dated, Day, Span, day_at, in_force, is_in_order, last_date, value_on }
+import ./days { Dated, Day, Span, day_at, in_force, is_in_order, last_date, loses_a_day, value_on }
 import ./former_prices { ClaimRule, usual_rule }
 import ./pricing { DiscountOrder, Offer, Price }
 import ./role_rules
@@ -49,12 +49,19 @@ pub data Policy {
 
 pub fn Policy.is_frozen(self, today: Day) -> Bool { @freezes.any(freeze => freeze.has(today)) }
 
+// Whether today is frozen, and these freezes would free it or a later day.
+pub fn Policy.is_lifted_by(self, freezes: [Span], today: Day) -> Bool {
+  @is_frozen(today) and loses_a_day(@freezes, freezes, today)
+}
+
 pub type Reason = Text
   where not unicode.trim(it).is_empty() and it.char_count() <= 2_000,
     "must be a reason of up to 2,000 characters"
 
-// What an override was for, with the sale's id or the product's SKU.
-pub type Subject = approve(Text) | cancel(Text) | set_prices(Text)
+pub data FreezeChange is Json { before: List<Span>, after: List<Span> }
+
+// What an override was for, with the sale's id, the product's SKU or both lists of freezes.
+pub type Subject = approve(Text) | cancel(Text) | set_prices(Text) | set_freezes(FreezeChange)
 pub Subject is Json
 
 pub data Override { stamp: Stamp, reason: Reason, subject: Subject, altered_sales: List<Text> }
