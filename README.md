@@ -58,11 +58,13 @@ Everyone who's signed in may read everything. A `?` marks an optional field. Dat
 | `POST /sales/:id/withdraw` | its buyer, or a director | |
 | `PUT /policy/former-prices` | compliance | `days_required`, `lookback_days`, `coupon_days_count` |
 | `PUT /policy/discount-orders` | director | `discount_orders`: a list of `{from, value}`, which replace all those after today. A value has markdown_percent, markdown_amount, coupon_percent and coupon_amount, in any order |
-| `PUT /policy/freezes` | director | `freezes`: a list of `{from, through}` |
+| `PUT /policy/freezes` | director | `freezes`: a list of `{from, through}`, `override?` |
 
 The reads are `/staff`, `/policy`, `/products`, `/products/:sku`, `/products/:sku/calendar?from=&through=`, `/groups`, `/groups/:name`, `/sales?status=`, `/sales/:id`, `/sales/:id/check`, `/overrides` and `/healthz`. The lists of products, groups, sales and overrides take `limit`, and the last page's `next` as `cursor`. A write can be retried safely with an `Idempotency-Key` header.
 
 A sale's check shows each product's lowest price and its days at the former price, and lists the `obstacles`: `starts_too_soon`, `no_regular_price`, `unsupported_claim`, `breaks_approved_claim`, `needs_compliance`, `needs_finance` and `needs_override`. An approval that's refused gets 409, with the first of those as its `error`, and the whole check.
+
+While today is frozen, a change of the freezes that frees today or a later day needs an `override`, or else gets 409 `needs_override`. `/overrides` then shows it with no `altered_sales`, and the subject `{"set_freezes":{"before":[…],"after":[…]}}`. Any other change of the freezes needs no reason and leaves no entry.
 
 A write may use 10 seconds of CPU, and other writes wait for it. Past that it gets 422 `over_cpu`, and saves nothing. A sale of 1,000 products takes a second or two if it overlaps 100 others on all of them, and can reach the limit if it overlaps 365.
 
@@ -78,6 +80,7 @@ A write that fails a check isn't saved, whichever route made it. These are prove
 - A sale is approved with a former price only if compliance has accepted it, and below cost on any day only if finance has accepted a price that low.
 - A regular price is set only by finance, or in a freeze by a director, who adds an override that names the product. A director's can't make a day's lowest price fall to below cost.
 - In a freeze, a write that changes an approved sale, or a price of one of its products on one of its days, is a director's. It adds an override that names that director and that sale. An override is never changed or removed.
+- In a freeze, a write that frees today or a later frozen day is a director's. It adds an override that names that director, and has the freezes from before and after.
 - Once a product is added, its prices for today and earlier days don't change. Nor do a sale's terms, or the discount order on a day when an approved sale stacks. An approved sale can only lose days that are still to come.
 
 ### Roles: proved for every route, and checked on every write too
@@ -91,7 +94,6 @@ A write that fails a check isn't saved, whichever route made it. These are prove
 - The machine's clock is trusted. If it's set back past midnight, the day that had begun can be changed again.
 - A new product's past prices are taken on trust.
 - A savings claim is a price in `former_prices`. Nothing checks one that's made in a sale's name.
-- A director can end a freeze, which leaves no record, and sales can then be changed with no override.
 
 ### Checked on every write, and tested, with no proof
 - A sale advertises former prices only for its own products. The proofs above are about those.

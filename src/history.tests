@@ -6,7 +6,9 @@ import time
 import server/scenarios { Reply, day, kill, start, wait }
 import ./books { Booked, Books, Rule, Untruth, Ware }
 import ./pricing { Discount, Kind, Money, Offer, Step, usual_order }
-import ./scenes { Proposal, Shop, accept, date, is_refused, new_product, open_shop, with_server }
+import ./scenes {
+  Proposal, Shop, accept, date, is_refused, new_product, open_shop, raw, spans, with_server,
+}
 
 type Group = coats | hats | both
 
@@ -140,7 +142,11 @@ fn reasons_in(text: Str) -> Reasons {
   given
 }
 
-data Overridden is Json { reason: Text, subject: Map<Text, Text>, altered_sales: List<Text> }
+data Overridden is Json {
+  reason: Text,
+  subject: Map<Text, json.RawJson>,
+  altered_sales: List<Text>,
+}
 
 // `outcomes` has each way that an action has ended so far, such as "cancel needs_override".
 data History {
@@ -191,12 +197,17 @@ fn History.settle(
     "{action} {if reasons.frozen_sales.is_empty() { "done" } else { "overridden" }}"
   )
   if is_override or not reasons.frozen_sales.is_empty() {
-    @overrides.push(Overridden {
-      reason: @reason(),
-      subject: Map.of_pairs([(Text(action), Text(subject))]),
-      altered_sales: reasons.frozen_sales,
-    })
+    @expect_override(action, json.quote(subject), reasons.frozen_sales)
   }
+}
+
+// `subject` is JSON.
+fn History.expect_override(edit self, action: Str, subject: Str, altered_sales: [Text] = []) {
+  @overrides.push(Overridden {
+    reason: @reason(),
+    subject: Map.of_pairs([(Text(action), raw(subject))]),
+    altered_sales,
+  })
 }
 
 // What a cancellation or a new price is refused for.
@@ -348,6 +359,19 @@ fn History.set_order(edit self, lead: Int, order: [Step]) {
   )
 }
 
+fn History.toggle_freeze(edit self) {
+  all_year = [(-59, 305)]
+  if @books.is_frozen {
+    expect is_refused(@shop.freeze([]), 409, "needs_override")
+    expect @shop.freeze([], @reason()).status() == 204
+    @expect_override("set_freezes", `{"before":SPANS,"after":[]}`.replace("SPANS", spans(all_year)))
+  } else {
+    expect @shop.freeze(all_year).status() == 204
+  }
+
+  @books.is_frozen = not @books.is_frozen
+}
+
 fn History.make(edit self, move: Move) {
   match move {
     :sell(wish, asker) => @sell(wish, asker)
@@ -366,16 +390,7 @@ fn History.make(edit self, move: Move) {
       wait(day)
       @books.today += 1
     }
-    :toggle_freeze => {
-      @books.is_frozen = not @books.is_frozen
-      freezes = if @books.is_frozen {
-        `{"freezes":[{"from":"2027-01-01","through":"2027-12-31"}]}`
-      } else {
-        `{"freezes":[]}`
-      }
-
-      expect @shop.director.put("/policy/freezes", freezes).status() == 204
-    }
+    :toggle_freeze => @toggle_freeze()
   }
 }
 

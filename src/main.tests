@@ -87,6 +87,29 @@ test "of a claim and a price that would make it untrue, just one goes ahead" {
   })
 }
 
+test "a freeze that two requests lift at once is on record once, whatever a buyer does meanwhile" {
+  with_server(() => {
+    shop = open_shop()
+    sale = shop.run(Proposal {})
+    expect shop.freeze([(0, 30)]).status() == 204
+
+    replies = simulate(only: [], () => tasks.map_index(3, i => {
+      if i == 0 { shop.cancel(sale) } else { shop.freeze([], "Stock recall") }
+    }))
+
+    // Whichever lifting comes second has nothing left to free.
+    kept = shop.buyer.get("/overrides")
+    expect replies[1].status() == 204 and replies[2].status() == 204
+    expect kept.int_at("items.size") == 1
+    if replies[0].status() == 200 {
+      expect shop.lowest_on("2027-03-10") == "100.00"
+    } else {
+      expect is_refused(replies[0], 409, "needs_override")
+        and shop.lowest_on("2027-03-10") == "80.00"
+    }
+  })
+}
+
 test "whatever fails, a replacement happens whole or not at all, and a retry is safe" {
   with_server(() => {
     shop = open_shop()
@@ -147,10 +170,7 @@ fn set_up_team(name: Str) -> Customer {
   misprint = `{"regular_prices":[{"from":"2027-03-16","value":101}],"override":"A misprint"}`
   expect shop.director.put("/products/{name}/prices", misprint).status() == 200
   expect shop.director.post("{coupon}/cancel", `{"override":"A misprint"}`).status() == 200
-  _ = shop.director.put(
-    "/policy/freezes",
-    `{"freezes":[{"from":"2027-03-03","through":"2027-03-12"}]}`,
-  )
+  expect shop.freeze([(2, 11)], "The holiday has moved").status() == 204
   _ = shop.buyer.get("/products/{name}/calendar?from=2027-03-01&through=2027-04-01")
 
   writes = "POST PUT DELETE /* except /login /logout /me/password"

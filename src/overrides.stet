@@ -10,8 +10,8 @@ import ./state { database, Override, Reason, State, Subject }
 
 pub fn add_routes(edit router: http.Router<Text>) { router.read("GET /overrides", list) }
 
-// An override is kept if it was needed, which is to alter a frozen sale, or for a director to set
-// regular prices at all.
+// An override is kept if it was needed, which is to alter a frozen sale, to free a frozen day, or
+// for a director to set regular prices at all.
 pub fn record(
   edit state: State,
   edit tx: Tx,
@@ -19,8 +19,13 @@ pub fn record(
   subject: Subject,
   frozen_sales: [Text],
 ) {
-  does_finances_work = subject is :set_prices(_) and actor.role is not :finance
-  if frozen_sales.is_empty() and not does_finances_work { return }
+  is_needed_anyway = match subject {
+    :approve(_) | :cancel(_) => false
+    :set_prices(_) => actor.role is not :finance
+    :set_freezes(_) => true
+  }
+
+  if frozen_sales.is_empty() and not is_needed_anyway { return }
   reason = actor.override else panic("a change that needs an override is refused without one")
   state.overrides.insert(tx.new_id(), Override {
     stamp: actor.stamp(),

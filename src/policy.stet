@@ -7,8 +7,9 @@ import ./access
 import ./calendar { order_on }
 import ./days { Day, Span, day_at, rescheduled }
 import ./former_prices { ClaimRule }
+import ./overrides
 import ./pricing { DiscountOrder }
-import ./state { database, DiscountOrders }
+import ./state { database, DiscountOrders, FreezeChange, Reason }
 
 pub fn add_routes(edit router: http.Router<Text>) {
   router.read("GET /policy", show)
@@ -65,12 +66,25 @@ fn set_orders(caller: SignedIn<Text>, request: Request, new: NewOrders) -> Respo
   })
 }
 
-data NewFreezes is Json { freezes: List<Span> }
+data NewFreezes is Json { freezes: List<Span>, override: Reason? = none }
 
 fn set_freezes(caller: SignedIn<Text>, request: Request, new: NewFreezes) -> Response {
   database.write(request, caller, (state, tx) => {
-    _ = access.permit(state, tx, :set_freezes)
-    state.policy.freezes = new.freezes
+    actor = access.permit(state, tx, :set_freezes).overriding(new.override)
+    is_lifted = state.policy.is_lifted_by(new.freezes, actor.today)
+    if is_lifted and actor.override is none {
+      fail error.conflict(
+        "During the freeze, only a director's override can free a frozen day.",
+        code: "needs_override",
+      )
+    }
+
+    before = replace(edit state.policy.freezes, new.freezes)
+    if is_lifted {
+      change = FreezeChange { before, after: new.freezes }
+      overrides.record(edit state, edit tx, actor, :set_freezes(change), [])
+    }
+
     http.empty(204)
   })
 }

@@ -104,7 +104,7 @@ pub fn Proposal.body(self) -> Text {
     .finish()
 }
 
-fn raw(text: Str) -> json.RawJson {
+pub fn raw(text: Str) -> json.RawJson {
   json.try_decode<json.RawJson>(text) else panic("that isn't JSON")
 }
 
