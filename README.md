@@ -56,7 +56,7 @@ Everyone who's signed in may read everything. A `?` marks an optional field. Dat
 | `POST /sales/:id/compliance-review` | compliance | `verdict`, `note?` |
 | `POST /sales/:id/approve`, `/cancel` | its buyer, or a director | `override?`: a director's reason, in a freeze |
 | `POST /sales/:id/withdraw` | its buyer, or a director | |
-| `PUT /policy/former-prices` | compliance | `days_required`, `lookback_days`, `coupon_days_count` |
+| `PUT /policy/former-prices` | compliance | `days_required`, `lookback_days`, `coupon_days_count`, `longest_days?`: from 1 to 366, and 60 at first. If it's left out, it stays as it is |
 | `PUT /policy/discount-orders` | director | `discount_orders`: a list of `{from, value}`, which replace all those after today. A value has markdown_percent, markdown_amount, coupon_percent and coupon_amount, in any order |
 | `PUT /policy/freezes` | director | `freezes`: a list of `{from, through}`, `override?` |
 

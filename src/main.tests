@@ -144,7 +144,7 @@ fn set_up_team(name: Str) -> Customer {
   _ = shop.director.put("/policy/discount-orders", coupons_first_from("2027-05-01"))
   _ = shop.compliance.put(
     "/policy/former-prices",
-    `{"days_required":28,"lookback_days":60,"coupon_days_count":false}`,
+    `{"days_required":28,"lookback_days":60,"coupon_days_count":false,"longest_days":30}`,
   )
 
   claiming = shop.run(Proposal { group: name, former_prices: "\{\"{name}\":100}" })

@@ -6,7 +6,7 @@ import server/verbs { Verbs }
 import ./access
 import ./calendar { order_on }
 import ./days { Day, Span, day_at, rescheduled }
-import ./former_prices { ClaimRule }
+import ./former_prices { ClaimRule, DayCount }
 import ./overrides
 import ./pricing { DiscountOrder }
 import ./state { database, DiscountOrders, FreezeChange, Reason }
@@ -39,10 +39,25 @@ fn show(_: SignedIn<Text>) -> PolicyView {
   }
 }
 
-fn set_claim_rule(caller: SignedIn<Text>, request: Request, rule: ClaimRule) -> Response {
+data NewRule {
+  days_required: DayCount,
+  lookback_days: DayCount,
+  coupon_days_count: Bool,
+  longest_days: DayCount? = none,
+} where days_required <= lookback_days, "can't require more days than it looks back"
+
+NewRule is Json
+
+fn set_claim_rule(caller: SignedIn<Text>, request: Request, new: NewRule) -> Response {
   database.write(request, caller, (state, tx) => {
     _ = access.permit(state, tx, :set_claim_rule)
-    state.policy.claim_rule = rule
+    state.policy.claim_rule = ClaimRule {
+      days_required: new.days_required,
+      lookback_days: new.lookback_days,
+      coupon_days_count: new.coupon_days_count,
+      longest_days: new.longest_days else state.policy.claim_rule.longest_days,
+    }
+
     http.empty(204)
   })
 }

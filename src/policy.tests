@@ -8,7 +8,8 @@ with scenarios
 test "the compliance officer sets the rule for former prices" {
   with_server(() => {
     shop = hire_everyone()
-    rule = `{"days_required":30,"lookback_days":30,"coupon_days_count":true}`
+    rule = `{"days_required":30,"lookback_days":30,"coupon_days_count":true,"longest_days":14}`
+    expect shop.buyer.get("/policy").int_at("former_prices.longest_days") == 60
     expect shop.buyer.get("/policy").int_at("former_prices.days_required") == 28
     expect shop.buyer.put("/policy/former-prices", rule).status() == 403
     expect shop.compliance.put("/policy/former-prices", rule).status() == 204
@@ -16,6 +17,19 @@ test "the compliance officer sets the rule for former prices" {
 
     impossible = `{"days_required":31,"lookback_days":30,"coupon_days_count":true}`
     expect shop.compliance.put("/policy/former-prices", impossible).status() == 400
+  })
+}
+
+test "`longest_days` is from 1 to 366, and stays as it is if it's left out" {
+  with_server(() => {
+    shop = hire_everyone()
+    for days in [1, 366, 14] { expect shop.limit_claims_to(days).status() == 204 }
+    for days in [0, 367] { expect shop.limit_claims_to(days).status() == 400 }
+
+    rest = `{"days_required":30,"lookback_days":30,"coupon_days_count":true}`
+    expect shop.compliance.put("/policy/former-prices", rest).status() == 204
+    expect shop.buyer.get("/policy").json_at("former_prices")
+      == rest.replace("}", `,"longest_days":14}`)
   })
 }
 

@@ -5,10 +5,10 @@ import time
 import server/scenarios { Reply, TestClient, anonymous, as_user }
 import ./main
 
-pub fn with_server_in(time_zone: Str, scene: fn()) {
+pub fn with_server_in(time_zone: Str, files: [(Str, [u8])] = [], scene: fn()) {
   zone_setting = "SHOP_TIME_ZONE={time_zone}"
   settings: [Str; 3] = ["ADMIN_NAME=admin", "ADMIN_PASSWORD=admin password", zone_setting]
-  scenarios.run(main.main, settings: settings, scene)
+  scenarios.run(main.main, settings: settings, files: files, scene)
 }
 
 pub fn with_server(scene: fn()) { with_server_in("UTC", scene) }
@@ -144,4 +144,14 @@ data Freezes is Json { freezes: json.RawJson, override: Text? }
 
 pub fn Shop.freeze(self, days: [(Int, Int)], override: Text? = none) -> Reply {
   @director.put("/policy/freezes", json.encode(Freezes { freezes: raw(spans(days)), override }))
+}
+
+// Sets the usual rule for former prices, but for `longest_days`.
+pub fn Shop.limit_claims_to(self, longest_days: Int) -> Reply {
+  rule = json.object()
+    .put("days_required", 28)
+    .put("lookback_days", 90)
+    .put("coupon_days_count", false)
+    .put("longest_days", longest_days)
+  @compliance.put("/policy/former-prices", rule.finish())
 }
