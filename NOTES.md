@@ -10,7 +10,6 @@ SPEC.md doesn't settle these. Each line says what the service does until the own
 - **What alters an approved sale during the freeze?** Canceling or replacing it, and also any other sale or regular price that moves the price of one of its products on one of its days. Otherwise a second sale would get around the freeze.
 - **Does a day out of stock count as a day at the price?** Yes, since the service knows nothing about stock.
 - **Is "50% off" a savings claim?** No, only a price in `former_prices` is. A sale without one skips compliance, even if it's named "Half price! Was 200" and the regular price doubles on its first day. The alternative is to treat every markdown as claiming its regular price.
-- **How long may a former price be advertised?** For as long as the sale runs, even years, since the days are counted only before its first. The alternative is a longest sale in the policy.
 - **May a director set a regular price that alters no approved sale?** Yes, in a freeze, with a reason that's kept. The alternative is to leave those to finance.
 - **If an amendment is put off, should the original run on until it begins?** No. The original never gets days back, so the days between have no sale.
 
@@ -25,6 +24,7 @@ SPEC.md doesn't settle these. Each line says what the service does until the own
 8. A regular price is set only by finance, or in a freeze by a director, whose reason is kept.
 9. No change or omission of the time zone reopens a day that has begun.
 10. While a freeze is on, no frozen day from today onward is freed unless the director's reason is kept.
+11. No former price is approved for longer than the rule in force allows.
 
 ## Other rules
 - Every change to prices starts tomorrow at the earliest. A canceled sale still has today.

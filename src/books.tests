@@ -4,7 +4,12 @@ import json { Json }
 import ./model
 import ./pricing { Offer, Step }
 
-pub data Rule is Json { days_required: Int, lookback_days: Int, coupon_days_count: Bool }
+pub data Rule is Json {
+  days_required: Int,
+  lookback_days: Int,
+  coupon_days_count: Bool,
+  longest_days: Int,
+}
 
 // `regular` has a price for each day from 0. Earlier days were all 100.00.
 pub data Ware { cost: Int, regular: List<Int> }
@@ -62,7 +67,7 @@ pub fn Books.untruths(self) -> List<Untruth> {
   var found = List<Untruth>()
   for sale in @sales {
     if sale.last < sale.first { continue }
-    Rule { days_required, lookback_days, coupon_days_count } = sale.rule
+    Rule { days_required, lookback_days, coupon_days_count, .. } = sale.rule
     for sku, former in sale.formers {
       var is_saving = true, days_charged = 0
       for at in sale.first..=sale.last {

@@ -8,15 +8,14 @@ import ./timeline { Timeline }
 pub type DayCount = Int where 1 <= it <= 366
 
 // A former price has to have been charged on `days_required` of the `lookback_days` before a sale.
-// A sale that advertises one may last `longest_days`. That's only asked at its approval, so one that
-// was approved before there was a limit stays valid.
+// A sale that advertises one may last `longest_days`. That's only asked at its approval, so one
+// that was approved before there was a limit stays valid.
 pub data ClaimRule {
   days_required: DayCount,
   lookback_days: DayCount,
   coupon_days_count: Bool,
   longest_days: DayCount = 60,
-}
-  where days_required <= lookback_days, "can't require more days than it looks back"
+} where days_required <= lookback_days, "can't require more days than it looks back"
 
 pub ClaimRule is Json
 

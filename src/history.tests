@@ -108,7 +108,12 @@ fn draw_move(edit rng: random.Rng, books: Books) -> Move {
     } else {
       lookback_days = 1 + rng.below(5)
       days_required = max(lookback_days - rng.below(2), 1)
-      :set_rule(Rule { days_required, lookback_days, coupon_days_count: rng.below(2) == 0 })
+      :set_rule(Rule {
+        days_required,
+        lookback_days,
+        coupon_days_count: rng.below(2) == 0,
+        longest_days: 4 + rng.below(4),
+      })
     }
     21 => :set_order(rng.below(12), draw_order(edit rng))
     22 | 23 => :toggle_freeze
@@ -283,6 +288,7 @@ fn History.sell(edit self, wish: Wish, asker: Asker) {
   losses = next.below_cost(sale)
   obstacles = those_met([
     ("unsupported_claim", untruths.any(untruth => untruth.sale == sale.id)),
+    ("claim_too_long", not wish.was.is_empty() and wish.length + 1 > @books.rule.longest_days),
     ("breaks_approved_claim", not broken_claims.is_empty()),
     ("needs_compliance", not wish.was.is_empty() and not wish.asks_compliance),
     ("needs_finance", losses.any((_, cents) => cents < 5_000 or not wish.asks_finance)),
@@ -420,7 +426,7 @@ fn start_history() -> History {
   }
 
   ware = Ware { cost: 6_000, regular: List.filled(day_count, 10_000) }
-  rule = Rule { days_required: 3, lookback_days: 4, coupon_days_count: false }
+  rule = Rule { days_required: 3, lookback_days: 4, coupon_days_count: false, longest_days: 5 }
   var history = History {
     shop,
     books: Books {
@@ -470,7 +476,7 @@ test "the histories reach each outcome" with scenarios {
 
   usual = "done overridden breaks_approved_claim needs_override"
   for (action, outcomes) in [
-    ("approve", "{usual} unsupported_claim needs_compliance needs_finance"),
+    ("approve", "{usual} unsupported_claim claim_too_long needs_compliance needs_finance"),
     ("cancel", "{usual} nothing_to_cancel"),
     ("set_prices", "{usual} needs_finance wrong_role"),
     ("set_order", Text("done order_in_use")),

@@ -199,6 +199,19 @@ pub spec fn keeps_frozen_days(before: State, after: State, today: Day, user_id: 
   }
 }
 
+// Rule 11. From then on the sale can only lose days, as `keeps_sale` says.
+pub spec fn keeps_claims_short(before: State, after: State) -> Bool {
+  every id: Text {
+    if before.sales.row(id)?.approval() is none
+        and after.sales.row(id) is some(sale)
+        and sale.stage is :approved(_)
+        and sale.terms.former_prices.size > 0 {
+      Int(sale.terms.days.through)
+        < Int(sale.terms.days.from) + before.policy.claim_rule.longest_days
+    }
+  }
+}
+
 // A new discount order only applies to days on which nothing stacks.
 pub spec fn keeps_orders(before: State, after: State) -> Bool {
   every id: Text {

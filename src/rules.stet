@@ -10,6 +10,7 @@ import ./state { is_one_write, same_day, State }
 
 pub fn guard_all(before: State, after: State, edit tx: Tx, today: Day) {
   claim if passes(before, after, tx) { promises.keeps_claims(before, after) }
+  claim if passes(before, after, tx) { promises.keeps_claims_short(before, after) }
   claim if passes(before, after, tx) { promises.keeps_reviews(before, after) }
   claim if passes(before, after, tx) { promises.keeps_margins(before, after, today, tx.user_id) }
   claim if passes(before, after, tx) { promises.keeps_freeze(before, after, today, tx.user_id) }
@@ -31,6 +32,7 @@ pub fn guard_all(before: State, after: State, edit tx: Tx, today: Day) {
   if tx.broken_rule is none {
     guard_versions(before, after, edit tx)
     guard_prices(before, after, edit tx, today)
+    guard_claim_lengths(before, after, edit tx)
     guard_freeze(before, after, edit tx, today)
     guard_price_setters(before, after, edit tx, today)
     guard_frozen_days(before, after, edit tx, today)
@@ -165,6 +167,20 @@ fn guard_prices(before: State, after: State, edit tx: Tx, today: Day) {
   }
 
   tx.guard_rule("only finance cuts a regular price to make a loss", losses_by_finance)
+}
+
+fn guard_claim_lengths(before: State, after: State, edit tx: Tx) {
+  claim if tx.broken_rule is none { (old tx).broken_rule is none }
+  claim if passes(before, after, tx) { promises.keeps_claims_short(before, after) }
+
+  are_short = after.sales.all_changes(before.sales, (_, was, now) => {
+    sale = now else return true
+    was?.approval() is not none
+      or sale.stage is not :approved(_)
+      or not sale.terms.claims_too_long(before.policy.claim_rule)
+  })
+
+  tx.guard_rule("no former price is approved for longer than the rule allows", are_short)
 }
 
 fn guard_freeze(before: State, after: State, edit tx: Tx, today: Day) {

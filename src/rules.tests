@@ -111,6 +111,14 @@ test "every approved claim holds" {
     .contains("claim holds")
 }
 
+test "a former price is approved for no longer than the rule allows" {
+  for (through, is_claiming) in [(79, true), (80, true), (80, false)] {
+    sale = proposal(Span { from: 20, through: Day(through) }, 1, is_claiming)
+    broken = broken_by_approving(Sale { ..sale, compliance_review: accepted })
+    expect if is_claiming and through == 80 { broken.contains("longer") } else { broken == "" }
+  }
+}
+
 test "the past is never rewritten" {
   expect broken_by("finance", shop(), state => add_price(edit state, 0, 99))
     .contains("past regular")

@@ -22,6 +22,10 @@ pub fn Terms.covers(self, skus: [Text]) -> Bool {
   skus.all(sku => own.has(sku))
 }
 
+pub fn Terms.claims_too_long(self, rule: ClaimRule) -> Bool {
+  not @former_prices.is_empty() and @days.size() > rule.longest_days
+}
+
 pub spec fn Terms.has_product(self, sku: Str) -> Bool {
   any own in @skus { own[..] == sku }
 }
