@@ -62,7 +62,9 @@ Everyone who's signed in may read everything. A `?` marks an optional field. Dat
 
 The reads are `/staff`, `/policy`, `/products`, `/products/:sku`, `/products/:sku/calendar?from=&through=`, `/groups`, `/groups/:name`, `/sales?status=`, `/sales/:id`, `/sales/:id/check`, `/overrides` and `/healthz`. The lists of products, groups, sales and overrides take `limit`, and the last page's `next` as `cursor`. A write can be retried safely with an `Idempotency-Key` header.
 
-A sale's check shows each product's lowest price and its days at the former price, and lists the `obstacles`: `starts_too_soon`, `no_regular_price`, `unsupported_claim`, `breaks_approved_claim`, `needs_compliance`, `needs_finance` and `needs_override`. An approval that's refused gets 409, with the first of those as its `error`, and the whole check.
+A sale's check shows each product's lowest price and its days at the former price, and lists the `obstacles`: `starts_too_soon`, `no_regular_price`, `unsupported_claim`, `claim_too_long`, `breaks_approved_claim`, `needs_compliance`, `needs_finance` and `needs_override`. An approval that's refused gets 409, with the first of those as its `error`, and the whole check.
+
+A sale with any former price has `claim_too_long` if it lasts more than `longest_days`, counting both ends. No review or override lifts that. Each sale or amendment is measured alone, by the rule in force at its approval, and one that's already approved stays valid and protected.
 
 While today is frozen, a change of the freezes that frees today or a later day needs an `override`, or else gets 409 `needs_override`. `/overrides` then shows it with no `altered_sales`, and the subject `{"set_freezes":{"before":[…],"after":[…]}}`. Any other change of the freezes needs no reason and leaves no entry.
 
@@ -76,6 +78,7 @@ A write may use 10 seconds of CPU, and other writes wait for it. Past that it ge
 ### Approvals: checked on every write, by checks that are proved
 A write that fails a check isn't saved, whichever route made it. These are proved of any write that passes, for every product, sale and day. src/promises.stet states them.
 - A former price is approved only with the required days at that price, under the rule then in force, and with a price below it on every day of the sale.
+- A sale with a former price is approved for no more days than the rule then in force allows.
 - No later write makes an approved claim untrue. A claim that's reported as broken really would be.
 - A sale is approved with a former price only if compliance has accepted it, and below cost on any day only if finance has accepted a price that low.
 - A regular price is set only by finance, or in a freeze by a director, who adds an override that names the product. A director's can't make a day's lowest price fall to below cost.

@@ -54,6 +54,7 @@ pub fn assess(
     :starts_too_soon => sale.terms.days.from <= today
     :no_regular_price => products.any(product => product.lowest is none)
     :unsupported_claim => products.any(product => product.savings_claim?.holds == false)
+    :claim_too_long => sale.terms.claims_too_long(before.policy.claim_rule)
     :breaks_approved_claim => not broken_claims.is_empty()
     :needs_compliance => sale.needs_compliance()
     :needs_finance => below_cost.any((sku, price) => not sale.finance_accepts(sku, price))

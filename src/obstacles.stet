@@ -11,6 +11,7 @@ pub table Obstacle      | message: Str {
   starts_too_soon       | "A sale has to be approved before its first day."
   no_regular_price      | "A product has no regular price on one of a sale's days."
   unsupported_claim     | "A former price wasn't charged for long enough, or the sale doesn't beat it."
+  claim_too_long        | "A former price would be advertised for longer than the policy allows."
   breaks_approved_claim | "An approved sale's claim would no longer hold. Change that sale first."
   needs_compliance      | "The compliance officer hasn't accepted the savings claims."
   needs_finance         | "A price is below cost, and finance hasn't accepted one that low."
