@@ -1,6 +1,8 @@
-import server/scenarios { day, wait }
+import json
+import server/scenarios { day, kill, start, wait }
 import ./scenes {
-  Proposal, coupons_first_from, hire, is_refused, new_product, open_shop, price_from, with_server,
+  Proposal, coupons_first_from, hire, is_refused, new_product, open_shop, price_from, raw,
+  with_server,
 }
 
 with scenarios
@@ -141,6 +143,38 @@ test "a second amendment that starts sooner takes over from the original too" {
     lowest = ["04", "05", "09", "10"].map(date => shop.lowest_on("2027-03-{date}"))
     expect lowest == ["80.00", "70.00", "70.00", "70.00"]
     expect third.ends_with(shop.buyer.get(first).text_at("stopped.replaced_by"))
+  })
+}
+
+test "a sale that's amended and then canceled keeps its link to the amendment" {
+  with_server(() => {
+    shop = open_shop()
+    original = shop.run(Proposal { from: "2027-03-02", through: "2027-03-22" })
+    wait(day)
+    amendment = shop.run(Proposal {
+      discount: `{"percent_off":30}`,
+      from: "2027-03-12",
+      through: "2027-03-22",
+      replaces: original,
+    })
+
+    wait(1h)
+    canceled = shop.director.post("{original}/cancel", "\{}")
+    expect canceled.text_at("status") == "canceled"
+      and canceled.is_time_near("stopped.stamp.at", 0s)
+    expect canceled.text_at("stopped.stamp.by") != canceled.text_at("approved.by")
+    stopped = json.object()
+      .put("stamp", raw(canceled.json_at("stopped.stamp")))
+      .put("last_day", "2027-03-02")
+      .put("replaced_by", amendment.trim_prefix("/sales/"))
+    expect canceled.json_at("stopped") == stopped.finish()
+
+    kill()
+    start([])
+    expect shop.buyer.get("/sales?status=canceled").json_at("items") == "[{canceled.body}]"
+    expect shop.buyer.get("/sales?status=replaced").json_at("items") == "[]"
+    lowest = ["02", "03", "11", "12", "22"].map(date => shop.lowest_on("2027-03-{date}"))
+    expect lowest == ["80.00", "100.00", "100.00", "70.00", "70.00"]
   })
 }
 
