@@ -25,6 +25,7 @@ SPEC.md doesn't settle these. Each line says what the service does until the own
 9. No change or omission of the time zone reopens a day that has begun.
 10. While a freeze is on, no frozen day from today onward is freed unless the director's reason is kept.
 11. No former price is approved for longer than the rule in force allows.
+12. An amended sale never loses its link to the amendment that took over from it.
 
 ## Other rules
 - Every change to prices starts tomorrow at the earliest. A canceled sale still has today.

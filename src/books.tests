@@ -24,7 +24,8 @@ pub data Booked {
   formers: Map<Text, Int>,
   rule: Rule,
   original: Text,  // the id of its first version
-  is_stopped: Bool = false,
+  status: Text = "approved",
+  replaced_by: Text? = none,
 }
 
 // `orders` has a discount order for each day from 0.

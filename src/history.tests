@@ -1,5 +1,5 @@
 // Runs generated histories through the server, beside the model in books.tests. They have to agree
-// on each decision, on the reasons for it, and on every product's calendar.
+// on each decision, on the reasons for it, on every product's calendar and on how each sale ended.
 import json { Json }
 import random
 import time
@@ -98,7 +98,11 @@ fn draw_move(edit rng: random.Rng, books: Books) -> Move {
   asker = Asker.all[[0, 0, 0, 1, 2, 2][rng.below(6)]]
   match rng.below(28) {
     0..=12 => :sell(draw_wish(edit rng, books, recent_sale), asker)
-    13..=15 => :cancel(recent_sale, asker)
+    13..=15 => {
+      amended =
+        books.sales.find_where(sale => sale.status == "replaced" and sale.last > books.today)
+      :cancel(amended else recent_sale, asker)
+    }
     16..=19 => {
       dollars = [100, 80, 125, 101, 70][rng.below(5)]
       :reprice(Repricing { sku, lead: rng.below(9), dollars }, asker)
@@ -257,20 +261,22 @@ fn History.sell(edit self, wish: Wish, asker: Asker) {
   first = today + 1 + wish.lead
   var next = copy @books, replaces: Text? = none, original: Text? = none
   if wish.replaces is some(i)
-      and edit next.sales.get(i) is some(earlier)
-      and not earlier.is_stopped
+      and @books.sales.get(i) is some(earlier)
+      and earlier.status == "approved"
       and earlier.last > today {
     replaces = earlier.id
     original = earlier.original
-    earlier.last = if earlier.first <= today { min(earlier.last, first - 1) } else { today }
-    earlier.is_stopped = true
-  }
-
-  for edit version in next.sales {
-    if version.original == original { version.last = min(version.last, first - 1) }
   }
 
   id = @propose(wish, first, replaces)
+  for edit version in next.sales {
+    if version.id == replaces or (version.original == original and version.last >= first) {
+      version.last = if version.first <= today { min(version.last, first - 1) } else { today }
+      version.status = "replaced"
+      version.replaced_by = id
+    }
+  }
+
   sale = Booked {
     id,
     skus: skus_in(wish.group),
@@ -306,7 +312,7 @@ fn History.sell(edit self, wish: Wish, asker: Asker) {
 fn History.cancel(edit self, i: Int, asker: Asker) {
   sale = @books.sales.get(i) else return
   var next = copy @books
-  next.sales[i] = Booked { ..sale, last: @books.today, is_stopped: true }
+  next.sales[i] = Booked { ..sale, last: @books.today, status: "canceled" }
   reasons = if sale.last > @books.today {
     @harm_in(next, asker)
   } else {
@@ -400,6 +406,9 @@ fn History.make(edit self, move: Move) {
   }
 }
 
+data ShownStop is Json { last_day: Text, replaced_by: Text? }
+data ShownSale is Json { status: Text, stopped: ShownStop? }
+
 data ShownPeriod is Json {
   from: time.Date,
   through: time.Date,
@@ -454,6 +463,14 @@ fn play(seed: u64) -> Set<Text> {
   for edit override in kept { override.altered_sales.sort() }
   expect kept == history.overrides
 
+  for sale in history.books.sales {
+    shown = json.try_decode<ShownSale>(history.shop.buyer.get("/sales/{sale.id}").body)
+      else panic("that isn't a sale")
+    expect shown.status == sale.status and shown.stopped?.replaced_by == sale.replaced_by
+    if shown.stopped is some(stop) { expect stop.last_day == date(sale.last) }
+    if sale.replaced_by is not none { _ = history.outcomes.add("amended {sale.status}") }
+  }
+
   for sku in skus_in(:both) {
     expect shown_calendar(history.shop, sku)
       == List.filled_by(day_count, at => history.books.on(sku, at))
@@ -479,6 +496,7 @@ test "the histories reach each outcome" with scenarios {
     ("approve", "{usual} unsupported_claim claim_too_long needs_compliance needs_finance"),
     ("cancel", "{usual} nothing_to_cancel"),
     ("set_prices", "{usual} needs_finance wrong_role"),
+    ("amended", Text("replaced canceled")),
     ("set_order", Text("done order_in_use")),
   ] {
     for outcome in outcomes.words() { expect reached.has("{action} {outcome}") }

@@ -123,8 +123,8 @@ fn guard_record(before: State, after: State, edit tx: Tx, today: Day) {
   }
 }
 
-// An approved sale can only lose days, so it's enough to look at one when it's approved.
 fn guard_versions(before: State, after: State, edit tx: Tx) {
+  // An approved sale can only lose days, so it's enough to look at one when it's approved.
   takes_over = after.sales.all_changes(before.sales, (id, was, now) => {
     first_day = now?.running_days()?.from else return true
     was?.approval() is not none
@@ -133,6 +133,17 @@ fn guard_versions(before: State, after: State, edit tx: Tx) {
   })
 
   tx.guard_rule("a sale's earlier versions are over before it begins", takes_over)
+
+  keeps_links = after.sales.all_changes(before.sales, (id, was, now) => {
+    link = now?.replaced_by()
+    link == was?.replaced_by()
+      or (link is some(later)
+        and before.sales.get(later)?.status() == :pending
+        and after.sale(later).status() is :approved
+        and after.earlier_versions(later).has(id))
+  })
+
+  tx.guard_rule("a link to an amendment changes only when another one takes over", keeps_links)
 }
 
 fn guard_prices(before: State, after: State, edit tx: Tx, today: Day) {

@@ -340,6 +340,30 @@ test "a sale isn't approved while any earlier version has one of its days" {
   }
 }
 
+fn link(edit state: State, replaced_by: Text?) {
+  edit_sale(edit state, "running", sale => sale.stop(Stop { stamp, last_day: 1, replaced_by }))
+}
+
+test "a sale's link is to an amendment that took over from it, and is never lost" {
+  var before = shop()
+  for id in ["amendment", "unrelated"] {
+    var sale = proposal(Span { from: 20, through: 21 }, 1)
+    if id == "amendment" { sale.terms.replaces = "running" }
+    before.sales.put(id, sale)
+    expect broken_by("buyer", before, state => link(edit state, Text(id))).contains("a link")
+    broken = broken_by("buyer", before, state => {
+      link(edit state, Text(id))
+      approve(edit state, id)
+    })
+
+    expect if id == "amendment" { broken == "" } else { broken.contains("a link") }
+  }
+
+  link(edit before, "amendment")
+  approve(edit before, "amendment")
+  expect broken_by("buyer", before, state => link(edit state, none)).contains("a link")
+}
+
 test "a sale isn't approved and stopped in one write" {
   var before = shop()
   before.sales.put("new", proposal(Span { from: 20, through: 21 }, 1))

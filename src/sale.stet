@@ -82,6 +82,8 @@ pub fn Sale.approval(self) -> Approval? {
   if @stage is :approved(approval) { approval } else { none }
 }
 
+pub fn Sale.replaced_by(self) -> Text? { @approval()?.stop?.replaced_by }
+
 // Returns the days on which the sale is on its products' calendars, if there are any.
 pub fn Sale.running_days(self) -> Span? {
   stop = (try @approval()).stop else return @terms.days
