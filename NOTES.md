@@ -37,7 +37,7 @@ SPEC.md doesn't settle these. Each line says what the service does until the own
 - A claim is held to the rule that was in force when it was approved. A stricter rule doesn't reach back.
 - A pending sale has no effect on prices, and reserves nothing. It keeps the products that its group had when it was proposed.
 - A sale's terms can't be edited. A replacement needs its own reviews. If the old sale has begun, it runs until the new one begins, and otherwise it never runs. If a replacement is itself replaced by one that starts sooner, the original ends sooner too. Canceling a replacement doesn't bring the old sale back.
-- A sale shows only the last thing that stopped it. So one that's replaced, and then canceled while it's still running, shows as canceled.
+- A sale that's replaced, and then canceled while it's still running, shows as canceled, with the cancellation's stamp and last day. It keeps its `replaced_by`, and the amendment goes on.
 - Finance reviews a sale if any day's lowest price, with all other approved offers, is below cost. A price equal to cost needs no review.
 - Finance's own change of a cost or a regular price may put an approved sale below cost. The reply lists those days. A director's may not lower a price to below cost.
 - Either reviewer can reject any pending sale, for good. A review still stands after its reviewer has left.

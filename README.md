@@ -101,10 +101,11 @@ A write that fails a check isn't saved, whichever route made it. These are prove
 ### Checked on every write, and tested, with no proof
 - A sale advertises former prices only for its own products. The proofs above are about those.
 - When an amendment is approved, every earlier version of the sale ends before it begins.
+- A sale's link to its amendment is never lost, and moves only to a later version that's being approved.
 - A new time zone is kept only if its date is no earlier than the last one's. That the service then runs in the kept zone, or else doesn't start, is only tested.
 - A rejection or a withdrawal is final, and so are an approved sale's reviews.
 - An override has the right time, and names no sale that it didn't alter.
 
 ### Only tested
-- That a fair request is accepted, that a refusal gives the right reasons, and that a route saves what was sent and shows what was worked out. Generated histories compare the server with a brute-force model, over two products, with overrides and with changes of cost, discount order and rule. They compare each decision, its obstacles, the sales that it names, the record of overrides and the calendars.
+- That a fair request is accepted, that a refusal gives the right reasons, and that a route saves what was sent and shows what was worked out. Generated histories compare the server with a brute-force model, over two products, with overrides and with changes of cost, discount order and rule. They compare each decision, its obstacles, the sales that it names, the record of overrides, how each sale ended and the calendars.
 - Who may propose a sale or keep a group, time zones, simultaneous requests, crashes, and a sale of 1,000 products on top of a year of weekly sales.

@@ -99,7 +99,7 @@ fn cancel(caller: SignedIn<Text>, request: Request, id: Str, sent: Decision) -> 
     }
 
     before = copy state
-    sale.stop(Stop { stamp: actor.stamp(), last_day: actor.today })
+    sale.cancel(actor.stamp(), actor.today)
     state.sales.put(id, sale)
     done = http.json_of(200, SaleView(id, sale))
     obstacles.unless_harmful(before, edit state, edit tx, actor, :cancel(id), done)

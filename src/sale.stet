@@ -1,5 +1,6 @@
 // A sale, from its proposal on.
 import json { Json }
+import server/store
 import ./days { Day, Span }
 import ./former_prices { Claim, ClaimRule }
 import ./pricing { Offer, Price }
@@ -46,7 +47,16 @@ pub type Note = Text where it.char_count() <= 2_000
 pub data Review is Json { stamp: Stamp, verdict: Verdict, note: Note }
 
 // A cancellation or a replacement. If `last_day` is before the sale's first, it never runs.
-pub data Stop is Json { stamp: Stamp, last_day: Day, replaced_by: Text? = none }
+// `is_canceled_too` says that the sale was replaced, and its remaining days were then canceled.
+pub data Stop {
+  stamp: Stamp,
+  last_day: Day,
+  replaced_by: Text? = none,
+  is_canceled_too: Bool = false,
+}
+
+pub Stop is Json { skip is_canceled_too }  // Clients see that in the sale's status.
+pub Stop is store.Row
 
 // `rule` is the policy on former prices at the time, which the sale's claims go on being held to.
 pub data Approval { stamp: Stamp, rule: ClaimRule, stop: Stop? = none }
@@ -71,7 +81,11 @@ pub fn Sale.status(self) -> Status {
     :pending => :pending
     :approved(approval) => match approval.stop {
       none => :approved
-      some(stop) => if stop.replaced_by is none { :canceled } else { :replaced }
+      some(stop) => if stop.replaced_by is none or stop.is_canceled_too {
+        :canceled
+      } else {
+        :replaced
+      }
     }
     :rejected => :rejected
     :withdrawn(_) => :withdrawn
@@ -102,6 +116,12 @@ pub fn Sale.can_be_replaced(self, today: Day) -> Bool {
 pub fn Sale.stop(edit self, take stop: Stop) {
   approval = @approval() else panic("only an approved sale is stopped")
   @stage = :approved(Approval { ..approval, stop })
+}
+
+// Any amendment goes on, so the link to it stays.
+pub fn Sale.cancel(edit self, stamp: Stamp, today: Day) {
+  replaced_by = @replaced_by()
+  @stop(Stop { stamp, last_day: today, is_canceled_too: replaced_by is not none, replaced_by })
 }
 
 // Returns the claim that the sale has been approved to make about this product, if there is one.
