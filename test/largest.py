@@ -96,6 +96,20 @@ def exercise():
     call(finance, "PUT", path, {"regular_prices": schedule})
     schedule[0] = {"from": day(400), "value": 101}
     call(director, "PUT", path, {"regular_prices": schedule, "override": "A misprint"})
+
+    # So is this of freezes. They come latest first, and each change frees only the last day.
+    freezes = [{"from": day(at), "through": day(at)} for at in range(5300, -1, -1)]
+    call(director, "PUT", "/policy/freezes", {"freezes": freezes}, 204)
+    call(director, "PUT", "/policy/freezes", {"freezes": freezes[1:]}, 409)
+    for freed in range(1, 21):
+        call(director, "PUT", "/policy/freezes", {"freezes": freezes[freed:], "override": "A day less"}, 204)
+    kept, cursor = [], ""
+    while cursor is not None:
+        page = call(buyer, "GET", f"/overrides?limit=200&cursor={cursor}")
+        kept, cursor = kept + page["items"], page["next"]
+    assert len(kept) == 23
+    assert kept[-1]["subject"] == {"set_freezes": {"before": freezes[19:], "after": freezes[20:]}}
+
     call(buyer, "GET", f"/products/{skus[0]}/calendar?from=0001-01-01&through=9999-12-31")
     call(buyer, "GET", "/sales?limit=200")
     call(buyer, "GET", "/products?limit=200")
