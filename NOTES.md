@@ -1,21 +1,11 @@
 # Notes
 
 ## Open questions
-SPEC.md doesn't settle these. Each line says what the service does until the owner decides.
-
-- **What is the store's policy?** A former price needs 28 days, which needn't be in a row, out of the 90 before the sale starts. The compliance officer can change both numbers.
-- **Does a day with a coupon count as a day at the former price?** Not if the coupon lowered the price. The policy can say that it does.
-- **What is the shop's discount order?** Percent markdowns, amount markdowns, percent coupons, amount coupons. A director can state another.
-- **May a later claim be invalidated openly?** No, not even by a director. The later sale has to be replaced or canceled first.
-- **What alters an approved sale during the freeze?** Canceling or replacing it, and also any other sale or regular price that moves the price of one of its products on one of its days. Otherwise a second sale would get around the freeze.
-- **Does a day out of stock count as a day at the price?** Yes, since the service knows nothing about stock.
-- **Is "50% off" a savings claim?** No, only a price in `former_prices` is. A sale without one skips compliance, even if it's named "Half price! Was 200" and the regular price doubles on its first day. The alternative is to treat every markdown as claiming its regular price.
-- **May a director set a regular price that alters no approved sale?** Yes, in a freeze, with a reason that's kept. The alternative is to leave those to finance.
-- **If an amendment is put off, should the original run on until it begins?** No. The original never gets days back, so the days between have no sale.
+None.
 
 ## What must always hold
 1. No former price is approved without the number of days at that price that the rule in force requires. Only the compliance officer changes that rule.
-2. Nothing that's done later makes an approved sale's claim untrue.
+2. Nothing that's done later makes an approved sale's claim untrue, not even a director's override. That sale has to be replaced or canceled first.
 3. The lowest price is right to the cent, in the shop's discount order, and no allowed mix of offers beats it.
 4. No sale is approved below cost without finance's consent to that price, or with a savings claim that compliance hasn't accepted.
 5. During the holiday freeze, an approved sale is altered only by a director, whose reason is kept along with the sales that were altered.
@@ -29,20 +19,26 @@ SPEC.md doesn't settle these. Each line says what the service does until the own
 
 ## Other rules
 - Every change to prices starts tomorrow at the earliest. A canceled sale still has today.
+- The discount order is percent markdowns, amount markdowns, percent coupons, amount coupons, until a director states another.
 - Offers that stack can all be used together. One that doesn't is used alone.
 - Each percentage is rounded to the nearest cent as it's applied, with half a cent going to the customer. Within a step of the discount order, the larger discount goes first. An amount comes off each item, and stops at zero.
+- Only a price in `former_prices` makes a savings claim. A sale's name is a label for staff, so a sale without a former price skips compliance, whatever it's called.
+- A former price needs 28 days, which needn't be in a row, out of the 90 before the sale starts. The compliance officer can change both numbers.
+- A day on which a coupon lowered the price doesn't count as a day at the former price, unless the policy says that it does. A day out of stock counts, since the service knows nothing about stock.
 - The price that's charged on a day is the shelf price: the regular price after markdowns. So a marked-down price can be a former price, and a coupon's can't.
 - Days that are still to come count toward a claim, as they're planned. They're then protected.
 - A claim also needs a price below the former one on every day of its sale, without coupons if it's a markdown.
 - A claim is held to the rule that was in force when it was approved. A stricter rule doesn't reach back.
 - A pending sale has no effect on prices, and reserves nothing. It keeps the products that its group had when it was proposed.
-- A sale's terms can't be edited. A replacement needs its own reviews. If the old sale has begun, it runs until the new one begins, and otherwise it never runs. If a replacement is itself replaced by one that starts sooner, the original ends sooner too. Canceling a replacement doesn't bring the old sale back.
-- A sale that's replaced, and then canceled while it's still running, shows as canceled, with the cancellation's stamp and last day. It keeps its `replaced_by`, and the amendment goes on.
+- A sale's terms can't be edited. A replacement needs its own reviews. If the old sale has begun, it runs until the new one begins, and otherwise it never runs. If a replacement is itself replaced by one that starts sooner, the original ends sooner too. The old sale never gets days back, so if its replacement is canceled or put off, those days have no sale.
+- A sale that's replaced, and then canceled while it's still running, shows as canceled, with the cancellation's stamp and last day. It keeps its `replaced_by`, and the amendment goes on. One whose link an earlier version of the service dropped still lacks it.
 - Finance reviews a sale if any day's lowest price, with all other approved offers, is below cost. A price equal to cost needs no review.
 - Finance's own change of a cost or a regular price may put an approved sale below cost. The reply lists those days. A director's may not lower a price to below cost.
 - Either reviewer can reject any pending sale, for good. A review still stands after its reviewer has left.
 - The discount order can't be changed for a day on which an approved sale stacks.
 - A freeze applies while today is in it, to every approved sale, whatever the sale's dates. An override lifts the freeze and no other check.
+- In a freeze, an approved sale is altered by canceling or replacing it, and also by any other sale or regular price that moves the price of one of its products on one of its days.
+- In a freeze, a director may also set a regular price that alters no approved sale, with a reason that's kept.
 - Past prices can be given only when a product is added, and are taken on trust.
 - UTC's other names, such as Etc/UTC, count as UTC when the time zone is left out. A place whose clocks merely agree with it doesn't.
 - A person's role never changes. The administrator has none, but can make an account in any role, and so has to be trusted.

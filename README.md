@@ -1,6 +1,6 @@
 # Sale Price Approval
 
-An HTTP service that approves a web shop's sales. A buyer proposes a markdown or a coupon for a group of products. The service builds each product's price calendar, checks any advertised former price against it, and finds the lowest price that overlapping offers allow. It approves the sale once nothing stands in the way. NOTES.md has the finer rules, and the questions that are open.
+An HTTP service that approves a web shop's sales. A buyer proposes a markdown or a coupon for a group of products. The service builds each product's price calendar, checks any advertised former price against it, and finds the lowest price that overlapping offers allow. It approves the sale once nothing stands in the way. NOTES.md has the finer rules.
 
 ## Running it
 
@@ -96,7 +96,7 @@ A write that fails a check isn't saved, whichever route made it. These are prove
 - They go from one write to the next, and don't look again at data that an earlier version saved.
 - The machine's clock is trusted. If it's set back past midnight, the day that had begun can be changed again.
 - A new product's past prices are taken on trust.
-- A savings claim is a price in `former_prices`. Nothing checks one that's made in a sale's name.
+- A savings claim is a price in `former_prices`. A sale's name is a label for staff, and nothing checks it.
 
 ### Checked on every write, and tested, with no proof
 - A sale advertises former prices only for its own products. The proofs above are about those.
