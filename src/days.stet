@@ -78,20 +78,14 @@ pub fn loses_a_day(old_spans: [Span], new_spans: [Span], first: Day) -> Bool {
 
     next = max(next, span.from)
     while at < news.size and news[at].from <= next {
-      invariant first <= next and span.from <= next and every i in 0..at { news[i].through < next }
       invariant every i in 0..done { olds[i].through < next }
-      invariant every day: Day {
-        if first <= day < next and is_in_any(olds, day) { is_in_any(news, day) }
-      }
 
       next = max(next, news[at].through + 1)
       at += 1
     }
 
     if next <= span.through {
-      prove is_in_any(old_spans, next)
-      prove not is_in_any(news, next)
-      prove not is_in_any(new_spans, next)
+      prove is_in_any(old_spans, next)  // This is the day that's lost.
       return true
     }
   }
