@@ -9,7 +9,7 @@ An HTTP service that approves a web shop's sales. A buyer proposes a markdown or
 
 It listens on `HOST` and `PORT` (127.0.0.1:8080), and keeps its data in the folder `DATA` (data). Days begin at midnight in `SHOP_TIME_ZONE`, such as America/New_York (UTC by default).
 
-The zone is kept with the data. The service won't start if the date is at that moment earlier in the given zone than in the kept one, or if the setting is left out and the kept zone isn't UTC. It exits with an error that names the kept zone, and changes nothing. Any other zone is accepted and kept. Data with no zone yet takes that of its next start, so give the right one then.
+The zone is kept with the data. The service won't start if the date is at that moment earlier in the given zone than in the kept one, or if the setting is left out and the kept zone isn't UTC. It exits with an error that names the kept zone, and changes nothing. Any other zone is accepted and kept. Data with no zone yet takes that of its next start, so give the right one then. The machine's clock is trusted.
 
 This takes a sale from its proposal to its approval:
 
