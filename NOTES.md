@@ -16,6 +16,10 @@ None.
 10. While a freeze is on, no frozen day from today onward is freed unless the director's reason is kept.
 11. No former price is approved for longer than the rule in force allows.
 12. An amended sale never loses its link to the amendment that took over from it.
+13. A tag never shows a former price that wasn't approved for that product and day, or a larger saving than the customer gets.
+14. A tag's steps are an allowed mix in the shop's order, and come to its price to the cent.
+15. A final item of the price list never changes.
+16. A storefront account never sees a cost, or a price or a sale before its first day.
 
 ## Other rules
 - Every change to prices starts tomorrow at the earliest. A canceled sale still has today.
@@ -40,5 +44,9 @@ None.
 - In a freeze, an approved sale is altered by canceling or replacing it, and also by any other sale or regular price that moves the price of one of its products on one of its days.
 - In a freeze, a director may also set a regular price that alters no approved sale, with a reason that's kept.
 - Past prices can be given only when a product is added, and are taken on trust.
+- So a product that's added with past prices joins the lists of those days, though they're final. No item that was on them changes.
+- An empty `on=` is a bad date, and doesn't mean today.
+- A price list's `next` never gives away a product that has no regular price that day.
+- A sale with a lower former price changes the `was` on another sale's days. In a freeze, that alone takes no override, since it moves no price.
 - UTC's other names, such as Etc/UTC, count as UTC when the time zone is left out. A place whose clocks merely agree with it doesn't.
 - A person's role never changes. The administrator has none, but can make an account in any role, and so has to be trusted.
