@@ -38,3 +38,32 @@ pub fn lowest_cents(regular: Int, offers: [Offer], order: [Step]) -> Int {
 
   lowest
 }
+
+// Returns each step to the lowest price, as its offer's place in the list and the cents after it.
+// The offers are in the order that they were proposed.
+pub fn steps(regular: Int, offers: [Offer], order: [Step]) -> List<(Int, Int)> {
+  lowest = lowest_cents(regular, offers, order)
+  if lowest == regular { return [] }
+  for at, offer in offers {
+    if not offer.stacks and cents_at_checkout(regular, [offer], order) == lowest {
+      return [(at, lowest)]
+    }
+  }
+
+  var found = List<(Int, Int)>(), cents = regular
+  for step in order {
+    var turns = List<(Int, Int)>()
+    for at, offer in offers {
+      (name, size) = step_and_size(offer)
+      if offer.stacks and name == step.name { turns.push((-size, at)) }
+    }
+
+    for (_, at) in turns.sorted() {
+      next = cents_at_checkout(cents, [offers[at]], order)
+      if next < cents { found.push((at, next)) }
+      cents = next
+    }
+  }
+
+  found
+}

@@ -39,7 +39,7 @@ table step_of(kind: Kind, discount: Discount) -> Step {
 }
 
 // A percentage is rounded to the nearest cent, and half a cent goes to the customer.
-fn Discount.apply(self, price: Price) -> Price {
+pub fn Discount.apply(self, price: Price) -> Price {
   claim result.units == discounted(price.units, self)
 
   match self {
@@ -51,7 +51,7 @@ fn Discount.apply(self, price: Price) -> Price {
 
 // Rounding makes the order matter even within a step, so there the larger discount goes first.
 // Only equal offers tie, so the ranking doesn't depend on how they were listed.
-fn Offer.turn(self, order: DiscountOrder) -> (Int, Int, Bool) {
+pub fn Offer.turn(self, order: DiscountOrder) -> (Int, Int, Bool) {
   position = order.find(step_of(@kind, @discount)) else panic("an order has every step")
   size = match @discount {
     :percent_off(percent) => percent.units
