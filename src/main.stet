@@ -14,6 +14,7 @@ import ./approvals
 import ./groups
 import ./overrides
 import ./policy
+import ./price_list
 import ./products
 import ./proposals
 import ./reviews
@@ -30,6 +31,7 @@ fn add_routes(edit router: http.Router<Text>) {
   reviews.add_routes(edit router)
   approvals.add_routes(edit router)
   overrides.add_routes(edit router)
+  price_list.add_routes(edit router)
   router.health("/healthz", () => true)
 }
 

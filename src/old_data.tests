@@ -43,6 +43,13 @@ test "old sales and overrides read as they did" {
   })
 }
 
+test "a sale that an earlier build approved gets its tags" {
+  with_old_data("UTC", () => {
+    coat = hire_everyone().buyer.get("/price-list/coat?on={date(400)}")
+    expect coat.json_at("shelf.price") == "80.00" and coat.json_at("shelf.saving.was") == "100.00"
+  })
+}
+
 test "data with no time zone takes that of its next start" {
   with_old_data("Etc/GMT-12", () => {
     since = checkpoint()

@@ -155,3 +155,28 @@ pub fn Shop.limit_claims_to(self, longest_days: Int) -> Reply {
     .put("longest_days", longest_days)
   @compliance.put("/policy/former-prices", rule.finish())
 }
+
+// The same shop, but its coat costs it just 10.00, and has sold at this price for 200 days.
+pub fn open_web_shop(price: Str = "100") -> Shop {
+  shop = hire_everyone()
+  coat = new_product("coat", since: date(-200)).replace(":60", ":10").replace(":100", ":{price}")
+  expect shop.finance.post("/products", coat).status() == 201
+  expect shop.buyer.put("/groups/coats", `{"skus":["coat"]}`).status() == 204
+  shop
+}
+
+// A markdown of coats that doesn't stack. `off` is such as "20%" or "5.00", and `was` is a price.
+pub fn markdown(off: Str, first: Int, last: Int, was: Text? = none) -> Proposal {
+  unit = if off.ends_with("%") { "percent_off" } else { "amount_off" }
+  Proposal {
+    discount: "\{\"{unit}\":{off.trim_suffix("%")}}",
+    stacks: false,
+    from: date(first),
+    through: date(last),
+    former_prices: if was is some(price) { "\{\"coat\":{price}}" } else { "\{}" },
+  }
+}
+
+pub fn Proposal.as_coupon(self) -> Proposal { Proposal { ..self, kind: "coupon" } }
+
+pub fn Proposal.stacking(self) -> Proposal { Proposal { ..self, stacks: true } }
