@@ -4,11 +4,18 @@ import format
 import json { Json }
 import server/http { Request, SignedIn }
 import server/verbs { Verbs }
-import ./days { Day, day_at }
+import ./days { Day, day_at, value_on }
+import ./paging { Page, PageSize }
 import ./state { database }
 import ./tags { Item, item_on }
 
-pub fn add_routes(edit router: http.Router<Text>) { router.read("GET /price-list/:sku", show) }
+pub fn add_routes(edit router: http.Router<Text>) {
+  // These look at each sale that a product has still to come.
+  router.with(http.Options { cpu: 10s }, group => {
+    group.read("GET /price-list", list)
+    group.read("GET /price-list/:sku", show)
+  })
+}
 
 data Dateline is Json { on: Day, final: Bool }
 
@@ -16,6 +23,29 @@ fn dateline(wanted: Day?) -> Dateline {
   today = day_at(Clock.now())
   on = wanted else today
   Dateline { on, final: on <= today }
+}
+
+data WantedList { on: Day? = none, changed: Bool = false, cursor: Text = "", limit: PageSize = 50 }
+WantedList is http.Query { null_is_none = false }
+
+data ListView is Json { date: format.Flat<Dateline>, page: format.Flat<Page<Item>> }
+
+// `changed` thins a page out and doesn't fill it up again, so a quiet night can't make one request
+// price the whole catalog. The cursor names a page's last SKU, which has to be one that's on sale.
+fn list(_: SignedIn<Text>, request: Request, wanted: WantedList) -> ListView {
+  date = dateline(wanted.on)
+  database.read(request, state => {
+    skus = state.products.all().page<Text>(wanted.cursor, wanted.limit, (sku, product) => {
+      if value_on(product.regular_prices, date.on) is none { none } else { sku }
+    })
+
+    var items = skus.items.filter_map(sku => item_on(state, sku, date.on))
+    if wanted.changed {
+      items.retain(item => item_on(state, item.sku, date.on - 1) != item)
+    }
+
+    ListView { date: format.Flat(date), page: format.Flat(Page { items, next: skus.next }) }
+  })
 }
 
 data WantedDay { on: Day? = none }
