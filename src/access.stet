@@ -1,9 +1,28 @@
-// Who may change what. Everyone who is signed in may read everything.
+// Who may do what. Employees may read everything, and the storefront only prices that are final.
 import error
+import server/http { SignedIn }
 import server/saved_state { Tx }
+import server/verbs
 import ./days { Day, day_at }
 import ./sale { Stamp }
-import ./state { Reason, Role, State }
+import ./state { database, Reason, Role, State }
+
+// The caller of a route that isn't for the storefront. The administrator is one too.
+pub check Employee { pub readonly id: Text }
+
+pub Employee is verbs.Caller<Text> {
+  checks = ["not storefront"]
+  fn admit(take by: SignedIn<Text>, _given: (), edit _tx: verbs.NoDatabase) -> Employee {
+    if database.state().roles.get(by.id) == :storefront { fail wrong_role() }
+    Employee { id: by.id }
+  }
+}
+
+pub fn permit_day(role: Role?, day: Day, today: Day) {
+  if role == :storefront and day > today {
+    fail error.forbidden("That day's prices aren't out yet.", code: "not_yet")
+  }
+}
 
 pub type Action =
   | propose

@@ -3,7 +3,7 @@ import error
 import json { Json }
 import server/http { Request, Response, SignedIn }
 import server/verbs { Verbs }
-import ./access
+import ./access { Employee }
 import ./assessment { Assessment, assess, reassess }
 import ./days { Day, day_at }
 import ./obstacles { Obstacle }
@@ -47,7 +47,7 @@ fn enact(before: State, edit after: State, id: Str, stamp: Stamp, today: Day) {
   after.sales.put(id, sale)
 }
 
-fn show_check(caller: SignedIn<Text>, request: Request, id: Str) -> Assessment {
+fn show_check(caller: Employee, request: Request, id: Str) -> Assessment {
   stamp = Stamp { by: caller.id, at: Clock.now() }
   today = day_at(stamp.at)
   database.read(request, state => {

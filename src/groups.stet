@@ -3,7 +3,7 @@ import error
 import json { Json }
 import server/http { Request, Response, SignedIn }
 import server/verbs { Verbs }
-import ./access
+import ./access { Employee }
 import ./paging { Page, Wanted }
 import ./state { Code, database, Skus }
 
@@ -28,7 +28,7 @@ fn set(caller: SignedIn<Text>, request: Request, name: Code, new: Members) -> Re
   })
 }
 
-fn list(_: SignedIn<Text>, request: Request, wanted: Wanted) -> Page<Group> {
+fn list(_: Employee, request: Request, wanted: Wanted) -> Page<Group> {
   database.read(request, state => {
     page =
       state.groups.all().page(wanted.cursor, wanted.limit, (name, skus) => Group { name, skus })
@@ -36,6 +36,6 @@ fn list(_: SignedIn<Text>, request: Request, wanted: Wanted) -> Page<Group> {
   })
 }
 
-fn show(_: SignedIn<Text>, name: Str) -> Group {
+fn show(_: Employee, name: Str) -> Group {
   Group { name, skus: error.found(database.state().groups.get(name)) }
 }

@@ -173,10 +173,14 @@ fn set_up_team(name: Str) -> Customer {
   expect shop.freeze([(2, 11)], "The holiday has moved").status() == 204
   _ = shop.buyer.get("/products/{name}/calendar?from=2027-03-01&through=2027-04-01")
 
+  storefront = hire("{name}-storefront", "storefront")
+  expect storefront.get("/price-list/{name}?on=2027-03-01").status() == 200
+  expect shop.buyer.get("/price-list?on=2027-03-10&changed=true").status() == 200
+
   writes = "POST PUT DELETE /* except /login /logout /me/password"
   admin = log_in("admin")
   Customer {
-    people: [shop.director, shop.buyer, shop.finance, shop.compliance],
+    people: [shop.director, shop.buyer, shop.finance, shop.compliance, storefront],
     staff: [admin],
     refused: [
       (
@@ -190,6 +194,7 @@ fn set_up_team(name: Str) -> Customer {
         "POST PUT DELETE /staff/* /sales/:id/finance-review /sales/:id/compliance-review",
       ),
       (admin, "{writes} /staff/*"),
+      (storefront, "/* except /login /logout /me/password /healthz /price-list/*"),
     ],
   }
 }

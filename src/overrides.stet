@@ -1,9 +1,9 @@
 // A director's overrides of the holiday freeze, and the route that lists them.
 import json { Json }
-import server/http { Request, SignedIn }
+import server/http { Request }
 import server/saved_state { Tx }
 import server/verbs { Verbs }
-import ./access { Actor }
+import ./access { Actor, Employee }
 import ./paging { Page, Wanted }
 import ./sale { Stamp }
 import ./state { database, Override, Reason, State, Subject }
@@ -42,7 +42,7 @@ data OverrideView is Json {
   altered_sales: List<Text>,
 }
 
-fn list(_: SignedIn<Text>, request: Request, wanted: Wanted) -> Page<OverrideView> {
+fn list(_: Employee, request: Request, wanted: Wanted) -> Page<OverrideView> {
   database.read(request, state => {
     page = state.overrides.all().page(wanted.cursor, wanted.limit, (_, row) => {
       OverrideView {

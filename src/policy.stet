@@ -3,7 +3,7 @@ import error
 import json { Json }
 import server/http { Request, Response, SignedIn }
 import server/verbs { Verbs }
-import ./access
+import ./access { Employee }
 import ./calendar { order_on }
 import ./days { Day, Span, day_at, rescheduled }
 import ./former_prices { ClaimRule, DayCount }
@@ -27,7 +27,7 @@ data PolicyView is Json {
   is_frozen: Bool,
 }
 
-fn show(_: SignedIn<Text>) -> PolicyView {
+fn show(_: Employee) -> PolicyView {
   (policy, today) = (database.state().policy, day_at(Clock.now()))
   PolicyView {
     today,

@@ -4,6 +4,7 @@ import format
 import json { Json }
 import server/http { Request, SignedIn }
 import server/verbs { Verbs }
+import ./access
 import ./days { Day, day_at, value_on }
 import ./paging { Page, PageSize }
 import ./state { database }
@@ -19,9 +20,11 @@ pub fn add_routes(edit router: http.Router<Text>) {
 
 data Dateline is Json { on: Day, final: Bool }
 
-fn dateline(wanted: Day?) -> Dateline {
+// Fails with 403 if the caller may not see that day yet.
+fn dateline(caller: SignedIn<Text>, wanted: Day?) -> Dateline {
   today = day_at(Clock.now())
   on = wanted else today
+  access.permit_day(database.state().roles.get(caller.id), on, today)
   Dateline { on, final: on <= today }
 }
 
@@ -32,8 +35,8 @@ data ListView is Json { date: format.Flat<Dateline>, page: format.Flat<Page<Item
 
 // `changed` thins a page out and doesn't fill it up again, so a quiet night can't make one request
 // price the whole catalog. The cursor names a page's last SKU, which has to be one that's on sale.
-fn list(_: SignedIn<Text>, request: Request, wanted: WantedList) -> ListView {
-  date = dateline(wanted.on)
+fn list(caller: SignedIn<Text>, request: Request, wanted: WantedList) -> ListView {
+  date = dateline(caller, wanted.on)
   database.read(request, state => {
     skus = state.products.all().page<Text>(wanted.cursor, wanted.limit, (sku, product) => {
       if value_on(product.regular_prices, date.on) is none { none } else { sku }
@@ -53,8 +56,8 @@ WantedDay is http.Query { null_is_none = false }
 
 data ItemView is Json { date: format.Flat<Dateline>, item: format.Flat<Item> }
 
-fn show(_: SignedIn<Text>, request: Request, sku: Str, wanted: WantedDay) -> ItemView {
-  date = dateline(wanted.on)
+fn show(caller: SignedIn<Text>, request: Request, sku: Str, wanted: WantedDay) -> ItemView {
+  date = dateline(caller, wanted.on)
   item = error.found(database.read(request, state => item_on(state, sku, date.on)))
   ItemView { date: format.Flat(date), item: format.Flat(item) }
 }

@@ -3,7 +3,7 @@ import error
 import json { Json }
 import server/http { Created, Reply, Request, Response, SignedIn }
 import server/verbs { Verbs }
-import ./access
+import ./access { Employee }
 import ./calendar { Calendar }
 import ./days { Day, Span, days_after, last_date, rescheduled, value_on }
 import ./impact
@@ -43,7 +43,7 @@ fn add(caller: SignedIn<Text>, request: Request, new: Listing) -> Response {
   })
 }
 
-fn list(_: SignedIn<Text>, request: Request, wanted: Wanted) -> Page<Listing> {
+fn list(_: Employee, request: Request, wanted: Wanted) -> Page<Listing> {
   database.read(request, state => {
     page = state.products.all()
       .page(wanted.cursor, wanted.limit, (sku, product) => listing(sku, product))
@@ -51,7 +51,7 @@ fn list(_: SignedIn<Text>, request: Request, wanted: Wanted) -> Page<Listing> {
   })
 }
 
-fn show(_: SignedIn<Text>, sku: Str) -> Listing {
+fn show(_: Employee, sku: Str) -> Listing {
   listing(sku, error.found(database.state().products.get(sku)))
 }
 
@@ -82,12 +82,7 @@ fn period_views(calendar: Calendar, days: Span) -> List<PeriodView> {
 data WantedDays is http.Query { from: Day, through: Day }
 data CalendarView is Json { periods: List<PeriodView> }
 
-fn show_calendar(
-  _: SignedIn<Text>,
-  request: Request,
-  sku: Str,
-  wanted: WantedDays,
-) -> CalendarView {
+fn show_calendar(_: Employee, request: Request, sku: Str, wanted: WantedDays) -> CalendarView {
   error.check(wanted.from <= wanted.through, "`through` can't be before `from`.")
   days = Span { from: wanted.from, through: wanted.through }
   database.read(request, state => {

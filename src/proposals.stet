@@ -3,7 +3,7 @@ import error
 import json { Json }
 import server/http { Created, Reply, Request, Response, SignedIn }
 import server/verbs { Verbs }
-import ./access
+import ./access { Employee }
 import ./days { Day, Span, starts_too_soon }
 import ./paging { Page, PageSize }
 import ./pricing { Discount, Kind, Offer, Price }
@@ -70,7 +70,7 @@ fn propose(caller: SignedIn<Text>, request: Request, proposal: Proposal) -> Resp
 
 data Search is http.Query { status: Status?, cursor: Text = "", limit: PageSize = 50 }
 
-fn list(_: SignedIn<Text>, request: Request, search: Search) -> Page<SaleView> {
+fn list(_: Employee, request: Request, search: Search) -> Page<SaleView> {
   database.read(request, state => {
     (cursor, limit) = (search.cursor, search.limit)
     page = if search.status is some(status) {
@@ -85,7 +85,7 @@ fn list(_: SignedIn<Text>, request: Request, search: Search) -> Page<SaleView> {
   })
 }
 
-fn show(_: SignedIn<Text>, id: Str) -> SaleView {
+fn show(_: Employee, id: Str) -> SaleView {
   SaleView(id, error.found(database.state().sales.get(id)))
 }
 

@@ -5,6 +5,7 @@ import server/account { Password }
 import server/http { Anyone, Created, NoLimit, Request, Response, SignedIn, Staff }
 import server/members
 import server/verbs { Verbs }
+import ./access { Employee }
 import ./state { admin_level, database, Role }
 
 pub fn add_routes(edit router: http.Router<Text>) {
@@ -58,7 +59,7 @@ fn add(admin: Staff<Text>, request: Request, new: NewPerson) -> Response {
 
 data People is Json { staff: List<Person> }
 
-fn list(_: SignedIn<Text>) -> People {
+fn list(_: Employee) -> People {
   state = database.state()
   staff = database.members().list().items.filter_map(member => {
     role = try state.roles.get(member.id)

@@ -18,7 +18,7 @@ import ./sale { Sale, Stamp }
 // The member role of the administrator, who manages accounts and has no part in sales.
 pub const admin_level = 1
 
-pub type Role = buyer | finance | compliance | director
+pub type Role = buyer | finance | compliance | director | storefront
 
 const code_characters = ascii_set_where(c => c is 'a'..='z' | 'A'..='Z' | '0'..='9' | '-' | '_')
 
