@@ -12,6 +12,7 @@ import server/members
 import server/saved_state
 import ./approvals
 import ./groups
+import ./midnight { Settled, SettledDay }
 import ./overrides
 import ./policy
 import ./price_list
@@ -54,7 +55,9 @@ fn main() {
 
   // Check the settings first, since opening the data may upgrade it, and that can't be undone.
   http_config.validate(host)
-  with settings.Given = settings.give(shop_zone), saved_state.Store = database.open() {
+  with settings.Given = settings.give(shop_zone),
+      Settled = SettledDay(),
+      saved_state.Store = database.open() {
     time_zone.keep(zone_setting)
     members.add_admin_from_env("ADMIN_NAME", "ADMIN_PASSWORD", database, admin_level)
     cores.each(config.core_count(port), _ => {

@@ -5,16 +5,18 @@ import json { Json }
 import server/http { Request, SignedIn }
 import server/verbs { Verbs }
 import ./access
-import ./days { Day, day_at, value_on }
+import ./days { Day, value_on }
+import ./midnight
 import ./paging { Page, PageSize }
 import ./state { database }
 import ./tags { Item, item_on }
 
 pub fn add_routes(edit router: http.Router<Text>) {
-  // These look at each sale that a product has still to come.
-  router.with(http.Options { cpu: 10s }, group => {
-    group.read("GET /price-list", list)
-    group.read("GET /price-list/:sku", show)
+  // These look at each sale that a product has still to come. They save nothing, but only a
+  // `write` may wait for its turn at the store, as `settled_today` does.
+  router.with(http.Options { cpu: 10s, cancel_on_disconnect: true }, group => {
+    group.write("GET /price-list", list)
+    group.write("GET /price-list/:sku", show)
   })
 }
 
@@ -22,7 +24,7 @@ data Dateline is Json { on: Day, final: Bool }
 
 // Fails with 403 if the caller may not see that day yet.
 fn dateline(caller: SignedIn<Text>, wanted: Day?) -> Dateline {
-  today = day_at(Clock.now())
+  today = midnight.settled_today(caller)
   on = wanted else today
   access.permit_day(database.state().roles.get(caller.id), on, today)
   Dateline { on, final: on <= today }

@@ -1,5 +1,6 @@
-import server/scenarios { Reply }
-import ./scenes { Shop, date, markdown, new_product, open_web_shop, with_server }
+import tasks
+import server/scenarios { Reply, checkpoint, day, move_clock, set_disk_fault, wait }
+import ./scenes { Shop, date, hire, markdown, new_product, open_web_shop, with_server }
 
 with scenarios
 
@@ -77,5 +78,82 @@ test "an item has changed when another sale makes the same price, and not for on
     }
 
     expect shop.changes_of("coat") == [1, 6, 10]
+  })
+}
+
+fn move_clock_to_midnight(less: Duration) {
+  move_clock(day - Duration.from_ms(checkpoint().at % day.ms()) - less)
+}
+
+test "a write that's still being saved at midnight doesn't change an item that was final" {
+  with_server(() => {
+    (shop, web) = (open_web_shop(), hire("web", "storefront"))
+    sale = shop.run(markdown("20%", 1, 5, was: "100"))
+    paths = ["/price-list", "/price-list/coat"]
+    move_clock_to_midnight(less: 1s)
+    expect web.get("/price-list").text_at("on") == date(0)
+
+    set_disk_fault(:slow(5s))
+    replies = tasks.map_index(3, i => {
+      if i == 2 { return shop.cancel(sale) }
+      wait(2s)
+      web.get(paths[i])
+    })
+
+    expect replies[2].text_at("stopped.last_day") == date(0)
+    for i, path in paths {
+      expect replies[i].text_at("on") == date(1) and replies[i].json_at("final") == "true"
+      expect web.get(path).body == replies[i].body
+    }
+  })
+}
+
+test "only a day's first reader waits for a write" {
+  with_server(() => {
+    shop = open_web_shop()
+    expect shop.buyer.get("/price-list").status() == 200
+    set_disk_fault(:slow(5s))
+    _ = tasks.all(
+      () => shop.send(markdown("20%", 1, 5)),
+      () => {
+        wait(1s)
+        began = checkpoint().at
+        expect shop.buyer.get("/price-list").status() == 200 and checkpoint().at - began < 1_000
+      },
+    )
+  })
+}
+
+test "a new day's list can be read on a full disk, and isn't kept for an idempotency key" {
+  with_server(() => {
+    shop = open_web_shop()
+    keyed = shop.buyer.with_header("idempotency-key", "same")
+    expect keyed.get("/price-list").text_at("on") == date(0)
+
+    set_disk_fault(:full)
+    expect shop.send(markdown("20%", 1, 5)).status() == 507
+    wait(day)
+    expect keyed.get("/price-list").text_at("on") == date(1)
+  })
+}
+
+test "whatever fails around midnight, a final item stays as it was read" {
+  with_server(() => {
+    shop = open_web_shop()
+    sale = shop.run(markdown("20%", 1, 5, was: "100"))
+    move_clock_to_midnight(less: 5ms)
+
+    // A clock that jumps back to yesterday may be a fast one being put right, so it's believed.
+    replies = simulate(except: [:clock_jump], () => tasks.map_index(3, i => {
+      if i == 0 { return shop.cancel(sale) }
+      wait(5ms)
+      shop.buyer.get("/price-list/coat?on={date(1)}")
+    }))
+
+    for reply in replies[1..] {
+      if reply.end is :status(200) {
+        expect shop.buyer.get("/price-list/coat?on={date(1)}").body == reply.body
+      }
+    }
   })
 }
