@@ -2,7 +2,9 @@
 // Money is in cents, and days count from the scene's first.
 import json { Json }
 import ./model
-import ./pricing { Offer, Step }
+import ./price_steps { PriceStep }
+import ./pricing { Money, Offer, Step }
+import ./tags { Item, Saving, Tag }
 
 pub data Rule is Json {
   days_required: Int,
@@ -51,6 +53,46 @@ pub fn Books.on(self, sku: Str, at: Int) -> (Int, Int, Int) {
     model.lowest_cents(regular, markdowns, @orders[at]),
     model.lowest_cents(regular, offers, @orders[at]),
   )
+}
+
+// Returns the product's entry in that day's price list.
+pub fn Books.item(self, sku: Str, at: Int) -> Item {
+  (regular, shelf, lowest) = @on(sku, at)
+  running = @sales.filter(sale => sale.skus.has(sku) and sale.first <= at <= sale.last)
+  markdowns = running.filter(sale => sale.offer.kind is :markdown)
+  Item {
+    sku,
+    name: "Thing",
+    regular_price: Money.units(regular),
+    shelf: @tag(sku, at, shelf, markdowns),
+    with_coupons: if lowest < shelf { @tag(sku, at, lowest, running) } else { none },
+  }
+}
+
+fn Books.tag(self, sku: Str, at: Int, cents: Int, sales: [Booked]) -> Tag {
+  var saving: Saving? = none
+  for sale in sales {
+    was = sale.formers.get(sku) else continue
+    if saving is some(earlier) and earlier.was.units <= was { continue }
+    var percent = 0
+    while (percent + 1) * was <= 100 * (was - cents) { percent += 1 }
+    saving = Saving {
+      was: Money.units(was),
+      amount: Money.units(was - cents),
+      percent,
+      sale: sale.id,
+    }
+  }
+
+  steps = model.steps(@on(sku, at).0, sales.map(sale => sale.offer), @orders[max(at, 0)])
+    .map(((i, left)) => PriceStep {
+      sale: sales[i].id,
+      kind: sales[i].offer.kind,
+      discount: sales[i].offer.discount,
+      price: Money.units(left),
+    })
+
+  Tag { price: Money.units(cents), steps, saving }
 }
 
 pub data Untruth is Json {

@@ -1,5 +1,6 @@
 // Runs generated histories through the server, beside the model in books.tests. They have to agree
-// on each decision, on the reasons for it, on every product's calendar and on how each sale ended.
+// on each decision, on the reasons for it, on every product's calendar and price tags, and on how
+// each sale ended.
 import json { Json }
 import random
 import time
@@ -158,11 +159,13 @@ data Overridden is Json {
 }
 
 // `outcomes` has each way that an action has ended so far, such as "cancel needs_override".
+// `first_lists` has each day's price list, as it was read when that day began.
 data History {
   shop: Shop,
   books: Books,
   overrides: List<Overridden> = [],
   outcomes: Set<Text> = Set(),
+  first_lists: List<Text> = [],
 }
 
 // Each override has its own reason.
@@ -401,6 +404,7 @@ fn History.make(edit self, move: Move) {
     :next_day => {
       wait(day)
       @books.today += 1
+      @first_lists.push(@shop.buyer.get("/price-list").body)
     }
     :toggle_freeze => @toggle_freeze()
   }
@@ -426,6 +430,28 @@ fn shown_calendar(shop: Shop, sku: Str) -> List<(Int, Int, Int)> {
   }))
 }
 
+// No sale or price is planned for more than 15 days ahead.
+fn History.compare_price_lists(edit self) {
+  for at in 0..=(@books.today + 15) {
+    path = "/price-list?on={date(at)}"
+    (list, items) = (@shop.buyer.get(path), ["coat", "hat"].map(sku => @books.item(sku, at)))
+    expect list.json_at("items") == json.encode(items)
+    if at <= @books.today { expect list.body == @first_lists[at] }
+
+    changed = items.filter(item => item != @books.item(item.sku, at - 1))
+    expect @shop.buyer.get("{path}&changed=true").json_at("items") == json.encode(changed)
+
+    for item in items {
+      tag = item.with_coupons else item.shelf
+      if item.with_coupons?.saving is not none { _ = @outcomes.add("tag coupon_saving") }
+      if tag.steps.size > 2 { _ = @outcomes.add("tag stack") }
+      if tag.saving is some(saving) and not tag.steps.any(step => step.sale == saving.sale) {
+        _ = @outcomes.add("tag borrowed_saving")
+      }
+    }
+  }
+}
+
 fn start_history() -> History {
   shop = open_shop()
   expect shop.finance.post("/products", new_product("hat")).status() == 201
@@ -445,6 +471,7 @@ fn start_history() -> History {
     },
   }
 
+  history.first_lists.push(shop.buyer.get("/price-list").body)
   history.make(:set_rule(rule))
   history
 }
@@ -476,6 +503,7 @@ fn play(seed: u64) -> Set<Text> {
       == List.filled_by(day_count, at => history.books.on(sku, at))
   }
 
+  history.compare_price_lists()
   history.outcomes
 }
 
@@ -497,6 +525,7 @@ test "the histories reach each outcome" with scenarios {
     ("cancel", "{usual} nothing_to_cancel"),
     ("set_prices", "{usual} needs_finance wrong_role"),
     ("amended", Text("replaced canceled")),
+    ("tag", Text("coupon_saving stack borrowed_saving")),
     ("set_order", Text("done order_in_use")),
   ] {
     for outcome in outcomes.words() { expect reached.has("{action} {outcome}") }

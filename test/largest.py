@@ -44,6 +44,14 @@ def log_in(name):
     return call(None, "POST", "/login", {"name": name, "password": f"{name} password"})["token"]
 
 
+def read_all(token, path):
+    items, cursor = [], ""
+    while cursor is not None:
+        page = call(token, "GET", f"{path}&cursor={cursor}")
+        items, cursor = items + page["items"], page["next"]
+    return items
+
+
 def exercise():
     admin = log_in("admin")
     roles = ["buyer", "finance", "compliance", "director"]
@@ -103,14 +111,26 @@ def exercise():
     call(director, "PUT", "/policy/freezes", {"freezes": freezes[1:]}, 409)
     for freed in range(1, 21):
         call(director, "PUT", "/policy/freezes", {"freezes": freezes[freed:], "override": "A day less"}, 204)
-    kept, cursor = [], ""
-    while cursor is not None:
-        page = call(buyer, "GET", f"/overrides?limit=200&cursor={cursor}")
-        kept, cursor = kept + page["items"], page["next"]
+    kept = read_all(buyer, "/overrides?limit=200")
     assert len(kept) == 23
     assert kept[-1]["subject"] == {"set_freezes": {"before": freezes[19:], "after": freezes[20:]}}
 
     call(buyer, "GET", f"/products/{skus[0]}/calendar?from=0001-01-01&through=9999-12-31")
+
+    # Day 7 has a markdown and the coupon, and day 9 has only the coupon.
+    for offset, changed_count in [(0, 0), (7, GROUP_SIZE), (8, 0), (9, GROUP_SIZE)]:
+        on = day(offset)
+        items = read_all(buyer, f"/price-list?on={on}&limit=200")
+        assert [item["sku"] for item in items] == skus
+        for item in items:
+            [period] = call(buyer, "GET", f"/products/{item['sku']}/calendar?from={on}&through={on}")["periods"]
+            assert item["regular_price"] == period["regular_price"]
+            assert item["shelf"]["price"] == period["shelf_price"]
+            assert item.get("with_coupons", item["shelf"])["price"] == period["lowest_price"]
+        assert len(read_all(buyer, f"/price-list?on={on}&limit=200&changed=true")) == changed_count
+    saving = call(buyer, "GET", f"/price-list/{skus[0]}?on={day(7)}")["with_coupons"]["saving"]
+    assert (saving["was"], saving["amount"], saving["percent"]) == (100, 30, 30)
+
     call(buyer, "GET", "/sales?limit=200")
     call(buyer, "GET", "/products?limit=200")
     return buyer, f"/products/{skus[-1]}/calendar?from={day(-1000)}&through={day(1000)}"
