@@ -1,5 +1,5 @@
 import ./model
-import ./pricing { Step, usual_order }
+import ./pricing { usual_order }
 
 fn stacking(discount: Discount) -> Offer { Offer { kind: :markdown, discount, stacks: true } }
 

@@ -65,6 +65,7 @@ pub fn lowest_price(regular: Price, offers: [Offer], order: DiscountOrder) -> Pr
   claim result <= regular
   claim is_lowest(result.units, regular.units, in_order(offers, order))
   claim is_lowest_price(result, regular, offers, order)
+  claim is_stack_or_one(result.units, regular.units, in_order(offers, order))
   claim if none_stack(offers) { is_best_alone(result.units, regular.units, offers) }
 
   lowest_in_sequence(regular, in_order(offers, order))
@@ -83,13 +84,14 @@ fn in_order(offers: [Offer], order: DiscountOrder) -> List<Offer> {
 fn lowest_in_sequence(regular: Price, offers: [Offer]) -> Price {
   claim result <= regular
   claim is_lowest(result.units, regular.units, offers)
+  claim is_stack_or_one(result.units, regular.units, offers)
   claim if none_stack(offers) { is_best_alone(result.units, regular.units, offers) }
 
   var stacked = regular, best_alone = regular
   for at, offer in offers {
     invariant stacked.units == paid(regular.units, offers, all_that_stack(offers), at)
     invariant best_alone == regular or any i in 0..at {
-      best_alone.units == discounted(regular.units, offers[i].discount)
+      not offers[i].stacks and best_alone.units == discounted(regular.units, offers[i].discount)
     }
 
     invariant every i in 0..at {

@@ -1,7 +1,7 @@
 // What "the lowest price" means, in cents, and the lemmas that its proof needs.
 part of pricing
 
-spec fn discounted(cents: Int, discount: Discount) -> Int {
+pub spec fn discounted(cents: Int, discount: Discount) -> Int {
   claim if cents >= 0 { 0 <= result <= cents }
 
   match discount {
@@ -54,7 +54,7 @@ spec fn is_ranked(offers: [Offer], order: [Step]) -> Bool {
 }
 
 // An earlier step goes first, and within a step the larger discount does.
-spec fn may_precede(first: Offer, second: Offer, order: [Step]) -> Bool {
+pub spec fn may_precede(first: Offer, second: Offer, order: [Step]) -> Bool {
   every i in 0..order.size {
     every j in 0..order.size {
       if size_in_step(first, order[i]) is some(a) and size_in_step(second, order[j]) is some(b) {
@@ -125,6 +125,39 @@ pub proof fn listing_is_ignored(
     in_order(b, order),
     (x, y) => x.turn(order) < y.turn(order),
   )
+}
+
+// What's left to pay after those of the first `count` offers that stack.
+pub spec fn paid_in_stack(regular: Int, offers: [Offer], count: Int) -> Int {
+  paid(regular, offers, all_that_stack(offers), count)
+}
+
+// It's the least of what the whole stack comes to, and each other offer alone.
+pub spec fn is_stack_or_one(cents: Int, regular: Int, offers: [Offer]) -> Bool {
+  stacked = paid_in_stack(regular, offers, offers.size)
+  cents <= stacked
+    and (every offer in offers { offer.stacks or cents <= discounted(regular, offer.discount) })
+    and (cents == stacked or any offer in offers {
+      not offer.stacks and cents == discounted(regular, offer.discount)
+    })
+}
+
+// Anyone who sorts the offers by their turns finds the same lowest price.
+pub proof fn any_ranking_agrees(
+  regular: Price,
+  offers: List<Offer>,
+  ranked: List<Offer>,
+  order: DiscountOrder,
+) {
+  require is_permutation(ranked, offers)
+  require every i in 1..ranked.size { ranked[i - 1].turn(order) <= ranked[i].turn(order) }
+  claim is_stack_or_one(lowest_price(regular, offers, order).units, regular.units, ranked)
+
+  permutation_sorted(in_order(offers, order), ranked, (x, y) => x.turn(order) < y.turn(order))
+}
+
+pub proof fn turns_follow_order(first: Offer, second: Offer, order: DiscountOrder) {
+  claim if first.turn(order) <= second.turn(order) { may_precede(first, second, order) }
 }
 
 pub spec fn none_stack(offers: [Offer]) -> Bool {
