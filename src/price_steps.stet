@@ -82,11 +82,11 @@ pub spec fn adds_up(steps: [PriceStep], regular: Price) -> Bool {
   }
 }
 
-pub spec fn PriceStep.offer(self, stacks: Bool) -> Offer {
+spec fn PriceStep.offer(self, stacks: Bool) -> Offer {
   Offer { kind: @kind, discount: @discount, stacks }
 }
 
-spec fn PriceStep.uses(self, deal: Deal) -> Bool {
+pub spec fn PriceStep.uses(self, deal: Deal) -> Bool {
   @sale == deal.sale and @kind == deal.offer.kind and @discount == deal.offer.discount
 }
 

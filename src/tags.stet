@@ -1,9 +1,11 @@
 // A product's price tags for one day: what the web shop charges, why, and what it may advertise.
+part tag_laws
+
 import json { Json }
-import ./calendar { Calendar, Prices, order_on }
+import ./calendar { Calendar, Prices, order_on, same_offers_same_prices }
 import ./days { Day, Span }
-import ./price_steps { Deal, PriceStep, steps_to_lowest }
-import ./pricing { DiscountOrder, Price }
+import ./price_steps { Deal, PriceStep, adds_up, is_in_turn, is_mix_of, steps_to_lowest }
+import ./pricing { DiscountOrder, Price, lowest_price }
 import ./state { State }
 
 pub data Saving is Json { was: Price, amount: Price, percent: Int, sale: Text }
@@ -19,36 +21,70 @@ pub data Item is Json {
 
 // It's none if there's no such product, or it has no regular price that day.
 pub fn item_on(state: State, sku: Text, day: Day) -> Item? {
+  claim (result is none) == (state.prices_on(sku, day) is none)
+  claim if result is some(item) { item.sku == sku and is_true_item(state, item, day) }
+
   name = try state.products.read(sku, product => product.name)
   calendar = state.calendar(sku, Span { from: day, through: day })
   Prices { regular, shelf, lowest } = try calendar.prices_on(day)
   (deals, order) = (deals_on(state, sku, calendar, day), order_on(calendar.orders, day))
   markdowns = deals.filter(deal => deal.offer.kind is :markdown)
-  Item {
-    sku,
-    name,
-    regular_price: regular,
-    shelf: tag_for(shelf, regular, markdowns, order),
-    with_coupons: if lowest < shelf { tag_for(lowest, regular, deals, order) } else { none },
+  proof prices_agree(calendar, day, deals, markdowns)
+  proof markdowns_are_deals(state, sku, day, deals, markdowns)
+
+  shelf_tag = tag_for(shelf, regular, markdowns, order)
+  with_coupons: Tag? = if lowest < shelf { tag_for(lowest, regular, deals, order) } else { none }
+  proof tag_is_true(state, sku, day, regular, shelf_tag, markdowns, false)
+  prove if with_coupons is some(tag) { is_true_tag(state, sku, day, regular, tag, true) } by {
+    if with_coupons is some(tag) { tag_is_true(state, sku, day, regular, tag, deals, true) }
   }
+
+  Item { sku, name, regular_price: regular, shelf: shelf_tag, with_coupons }
 }
 
 // A calendar lists its sales in the order that they end, which a cancellation changes. Their ids
 // sort in the order that they were proposed.
 fn deals_on(state: State, sku: Text, calendar: Calendar, day: Day) -> List<Deal> {
-  calendar.runs_on(day).sorted_by(run => run.sale).map(run => {
+  claim if state.has_runs(sku, day, calendar.runs) { are_deals(state, sku, day, result, true) }
+  claim is_permutation(result.map(deal => deal.offer), calendar.runs_on(day).map(run => run.offer))
+
+  runs = calendar.runs_on(day).sorted_by(run => run.sale)
+  deals = runs.map(run => {
     some(former_price) = state.sales.read(run.sale, sale => sale.terms.former_prices.get(sku))
       else panic("sales are never removed")
     Deal { sale: run.sale, offer: run.offer, former_price }
   })
+
+  proof permutation_map(runs, calendar.runs_on(day), run => run.offer)
+  prove deals.map(deal => deal.offer) == runs.map(run => run.offer)
+  proof permutation_distinct(runs, calendar.runs_on(day), run => run.sale)
+  prove if state.has_runs(sku, day, calendar.runs) {
+    every deal in deals { deal_of(state, deal.sale, sku, day, true) == deal }
+  }
+
+  prove every id: Text {
+    if state.has_runs(sku, day, calendar.runs) and state.offer_of(id, sku, day) is not none {
+      any deal in deals { deal.sale == id }
+    }
+  }
+
+  deals
 }
 
 fn tag_for(price: Price, regular: Price, deals: [Deal], order: DiscountOrder) -> Tag {
+  claim result.price == price and is_saving_of(result.saving, price, deals)
+  claim if price == lowest_price(regular, deals.map(deal => deal.offer), order)
+      and deals.all_distinct(deal => deal.sale) {
+    are_steps_of(result.steps, price, regular, deals, order)
+  }
+
   Tag { price, steps: steps_to_lowest(regular, deals, order), saving: saving_at(price, deals) }
 }
 
 // Of several former prices, the lowest promises the least.
 fn saving_at(price: Price, deals: [Deal]) -> Saving? {
+  claim is_saving_of(result, price, deals)
+
   (was, sale) = try deals.filter_map(deal => (try deal.former_price, deal.sale)).min()
   if was <= price {
     panic("a sale is cheaper than its former price on each of its days")
