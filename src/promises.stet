@@ -249,3 +249,15 @@ pub spec fn keeps_record(before: State, after: State, today: Day) -> Bool {
     and keeps_overrides(before, after)
     and every id: Text { keeps_sale(before, after, id, today) }
 }
+
+// Rule 15 takes this as well as `keeps_record`, as tag_laws.stet shows.
+pub spec fn keeps_labels(before: State, after: State, today: Day) -> Bool {
+  (every sku: Text {
+    if before.products.row(sku) is some(was) { after.products.row(sku)?.name == was.name }
+  })
+    and every day: Day {
+      if day <= today {
+        order_on(after.policy.orders, day) == order_on(before.policy.orders, day)
+      }
+    }
+}

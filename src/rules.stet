@@ -15,6 +15,7 @@ pub fn guard_all(before: State, after: State, edit tx: Tx, today: Day) {
   claim if passes(before, after, tx) { promises.keeps_margins(before, after, today, tx.user_id) }
   claim if passes(before, after, tx) { promises.keeps_freeze(before, after, today, tx.user_id) }
   claim if passes(before, after, tx) { promises.keeps_record(before, after, today) }
+  claim if passes(before, after, tx) { promises.keeps_labels(before, after, today) }
   claim if passes(before, after, tx) {
     promises.keeps_price_setters(before, after, today, tx.user_id)
   }
@@ -59,11 +60,18 @@ pub fn guard_time_zone(before: State, after: State, edit tx: Tx, today: Day) {
 // What has happened or been decided stays as it is.
 fn guard_record(before: State, after: State, edit tx: Tx, today: Day) {
   claim if passes(before, after, tx) { promises.keeps_record(before, after, today) }
+  claim if passes(before, after, tx) { promises.keeps_labels(before, after, today) }
 
   State { policy, sales, overrides, .. } = after
 
   history_is_fixed = keeps_past_prices(before, after, today)
   tx.guard_rule("past regular prices are never rewritten", history_is_fixed)
+
+  names_are_fixed = after.products.all_changes(before.products, (_, was, now) => {
+    was is none or was?.name == now?.name
+  })
+
+  tx.guard_rule("a product keeps the name that's on its final tags", names_are_fixed)
 
   orders_are_fixed = has_same_past(policy.orders, before.policy.orders, today)
   tx.guard_rule("past discount orders are never rewritten", orders_are_fixed)

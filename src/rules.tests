@@ -413,3 +413,11 @@ test "the zone that's kept has today's date, and the last one's was no later" {
   expect broken_by("", shop(), state => state.time_zone = "America/Lima").contains("date back")
   expect broken_by_moving("UTC", none).contains("date back")
 }
+
+test "a product isn't renamed, since its name is in final items" {
+  broken = broken_by("finance", shop(), state => {
+    expect state.products.update("coat", coat => coat.name = "Parka")
+  })
+
+  expect broken.contains("keeps the name")
+}

@@ -87,17 +87,41 @@ spec fn are_deals(state: State, sku: Text, day: Day, deals: [Deal], takes_coupon
     }
 }
 
-spec fn are_steps_of(
-  steps: [PriceStep],
-  price: Price,
-  regular: Price,
-  deals: [Deal],
-  order: DiscountOrder,
-) -> Bool {
+// Only one list does.
+spec fn lists_deals(state: State, sku: Text, day: Day, deals: [Deal]) -> Bool {
+  are_deals(state, sku, day, deals, true) and deals.sorted((a, b) => a.sale < b.sale)
+}
+
+spec fn are_facts(state: State, sku: Text, day: Day, facts: Facts) -> Bool {
+  state.products.row(sku)?.name == facts.name
+    and state.prices_on(sku, day) == facts.prices
+    and order_on(state.policy.orders, day) == facts.order
+    and lists_deals(state, sku, day, facts.deals)
+}
+
+// The prices are what the deals come to.
+spec fn Facts.agree(self) -> Bool {
+  @prices.lowest == lowest_price(@prices.regular, @deals.map(deal => deal.offer), @order)
+    and @prices.shelf
+      == lowest_price(@prices.regular, markdowns_in(@deals).map(deal => deal.offer), @order)
+}
+
+spec fn is_item_of(item: Item, facts: Facts) -> Bool {
+  Prices { regular, shelf, lowest } = facts.prices
+  item.regular_price == regular
+    and item.shelf.price == shelf
+    and item.with_coupons?.price == (if lowest < shelf { lowest } else { none })
+    and is_tag_of(item.shelf, regular, markdowns_in(facts.deals), facts.order)
+    and if item.with_coupons is some(tag) { is_tag_of(tag, regular, facts.deals, facts.order) }
+}
+
+spec fn is_tag_of(tag: Tag, regular: Price, deals: [Deal], order: DiscountOrder) -> Bool {
+  steps = tag.steps
   adds_up(steps, regular)
-    and price == (if steps.size == 0 { regular } else { steps[steps.size - 1].price })
+    and tag.price == (if steps.size == 0 { regular } else { steps[steps.size - 1].price })
     and is_in_turn(steps, order)
     and is_mix_of(steps, deals)
+    and is_saving_of(tag.saving, tag.price, deals)
 }
 
 spec fn is_saving_of(found: Saving?, price: Price, deals: [Deal]) -> Bool {
@@ -105,6 +129,18 @@ spec fn is_saving_of(found: Saving?, price: Price, deals: [Deal]) -> Bool {
   is_exact(saving, price)
     and (any deal in deals { deal.sale == saving.sale and deal.former_price == saving.was })
     and every deal in deals { saving.is_preferred_to(deal) }
+}
+
+proof fn item_is_true(state: State, day: Day, facts: Facts, item: Item) {
+  require are_facts(state, item.sku, day, facts), is_item_of(item, facts)
+  claim is_true_item(state, item, day)
+
+  (regular, markdowns) = (facts.prices.regular, markdowns_in(facts.deals))
+  prove every deal in facts.deals { deal.offer.kind is :coupon or markdowns.has(deal) }
+  tag_is_true(state, item.sku, day, regular, item.shelf, markdowns, false)
+  if item.with_coupons is some(tag) {
+    tag_is_true(state, item.sku, day, regular, tag, facts.deals, true)
+  }
 }
 
 proof fn tag_is_true(
@@ -117,39 +153,61 @@ proof fn tag_is_true(
   takes_coupons: Bool,
 ) {
   require are_deals(state, sku, day, deals, takes_coupons)
-  require are_steps_of(tag.steps, tag.price, regular, deals, order_on(state.policy.orders, day))
-  require is_saving_of(tag.saving, tag.price, deals)
+  require is_tag_of(tag, regular, deals, order_on(state.policy.orders, day))
   claim is_true_tag(state, sku, day, regular, tag, takes_coupons)
 }
 
-proof fn markdowns_are_deals(
-  state: State,
-  sku: Text,
-  day: Day,
-  deals: List<Deal>,
-  markdowns: List<Deal>,
-) {
-  require are_deals(state, sku, day, deals, true)
-  require identical(markdowns, deals.filter(deal => deal.offer.kind is :markdown))
-  claim are_deals(state, sku, day, markdowns, false)
-
-  prove every deal in deals { deal.offer.kind is :coupon or markdowns.has(deal) }
-}
-
 // The calendar's prices come from the same offers, listed in another order.
-proof fn prices_agree(calendar: Calendar, day: Day, deals: List<Deal>, markdowns: List<Deal>) {
+proof fn prices_agree(calendar: Calendar, day: Day, deals: List<Deal>) {
   spec offers = deals.map(deal => deal.offer)
   spec listed = calendar.runs_on(day).map(run => run.offer)
   spec order = order_on(calendar.orders, day)
 
   require is_permutation(offers, listed)
-  require identical(markdowns, deals.filter(deal => deal.offer.kind is :markdown))
 
   claim if calendar.prices_on(day) is some(prices) {
     prices.lowest == lowest_price(prices.regular, offers, order)
-      and prices.shelf == lowest_price(prices.regular, markdowns.map(deal => deal.offer), order)
+      and prices.shelf
+        == lowest_price(prices.regular, markdowns_in(deals).map(deal => deal.offer), order)
   }
 
   same_offers_same_prices(calendar.prices_on(day)?.regular, offers, listed, order, order)
-  prove markdowns.map(deal => deal.offer) == offers.filter(offer => offer.kind is :markdown)
+  prove markdowns_in(deals).map(deal => deal.offer)
+    == offers.filter(offer => offer.kind is :markdown)
+}
+
+// Rule 15. rules.stet proves the first two conditions of every write that's saved.
+pub proof fn final_item_stays(before: State, after: State, sku: Text, day: Day, today: Day) {
+  require promises.keeps_record(before, after, today), promises.keeps_labels(before, after, today)
+  require day <= today, before.products.row(sku) is not none
+  claim if item_on(before, sku, day) returns first {
+    if item_on(after, sku, day) returns second { second == first }
+  }
+
+  prove after.prices_on(sku, day) == before.prices_on(sku, day)
+
+  if facts_on(before, sku, day) is some(was) and facts_on(after, sku, day) is some(now) {
+    same_facts(before, after, sku, day, today, was, now)
+    prove was.item(sku) == now.item(sku)
+  }
+}
+
+proof fn same_facts(
+  before: State,
+  after: State,
+  sku: Text,
+  day: Day,
+  today: Day,
+  was: Facts,
+  now: Facts,
+) {
+  require promises.keeps_record(before, after, today), promises.keeps_labels(before, after, today)
+  require day <= today, are_facts(before, sku, day, was), are_facts(after, sku, day, now)
+  claim identical(was, now)
+
+  prove every id: Text {
+    deal_of(after, id, sku, day, true) == deal_of(before, id, sku, day, true)
+  }
+
+  same_members_sorted(was.deals, now.deals, (a, b) => a.sale < b.sale)
 }

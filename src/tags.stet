@@ -6,6 +6,7 @@ import ./calendar { Calendar, Prices, order_on, same_offers_same_prices }
 import ./days { Day, Span }
 import ./price_steps { Deal, PriceStep, adds_up, is_in_turn, is_mix_of, steps_to_lowest }
 import ./pricing { DiscountOrder, Price, lowest_price }
+import ./promises
 import ./state { State }
 
 pub data Saving is Json { was: Price, amount: Price, percent: Int, sale: Text }
@@ -24,28 +25,47 @@ pub fn item_on(state: State, sku: Text, day: Day) -> Item? {
   claim (result is none) == (state.prices_on(sku, day) is none)
   claim if result is some(item) { item.sku == sku and is_true_item(state, item, day) }
 
+  facts = try facts_on(state, sku, day)
+  item = facts.item(sku)
+  proof item_is_true(state, day, facts, item)
+  item
+}
+
+// All that an item is made from.
+data Facts { name: Text, prices: Prices, deals: List<Deal>, order: DiscountOrder }
+
+fn facts_on(state: State, sku: Text, day: Day) -> Facts? {
+  claim (result is none) == (state.prices_on(sku, day) is none)
+  claim if result is some(facts) { are_facts(state, sku, day, facts) and facts.agree() }
+
   name = try state.products.read(sku, product => product.name)
   calendar = state.calendar(sku, Span { from: day, through: day })
-  Prices { regular, shelf, lowest } = try calendar.prices_on(day)
-  (deals, order) = (deals_on(state, sku, calendar, day), order_on(calendar.orders, day))
-  markdowns = deals.filter(deal => deal.offer.kind is :markdown)
-  proof prices_agree(calendar, day, deals, markdowns)
-  proof markdowns_are_deals(state, sku, day, deals, markdowns)
-
-  shelf_tag = tag_for(shelf, regular, markdowns, order)
-  with_coupons: Tag? = if lowest < shelf { tag_for(lowest, regular, deals, order) } else { none }
-  proof tag_is_true(state, sku, day, regular, shelf_tag, markdowns, false)
-  prove if with_coupons is some(tag) { is_true_tag(state, sku, day, regular, tag, true) } by {
-    if with_coupons is some(tag) { tag_is_true(state, sku, day, regular, tag, deals, true) }
-  }
-
-  Item { sku, name, regular_price: regular, shelf: shelf_tag, with_coupons }
+  prices = try calendar.prices_on(day)
+  deals = deals_on(state, sku, calendar, day)
+  proof prices_agree(calendar, day, deals)
+  Facts { name, prices, deals, order: order_on(calendar.orders, day) }
 }
+
+fn Facts.item(self, sku: Text) -> Item {
+  claim result.sku == sku
+  claim if @agree() and @deals.all_distinct(deal => deal.sale) { is_item_of(result, self) }
+
+  Prices { regular, shelf, lowest } = @prices
+  Item {
+    sku,
+    name: @name,
+    regular_price: regular,
+    shelf: tag_for(shelf, regular, markdowns_in(@deals), @order),
+    with_coupons: if lowest < shelf { tag_for(lowest, regular, @deals, @order) } else { none },
+  }
+}
+
+fn markdowns_in(deals: [Deal]) -> List<Deal> { deals.filter(deal => deal.offer.kind is :markdown) }
 
 // A calendar lists its sales in the order that they end, which a cancellation changes. Their ids
 // sort in the order that they were proposed.
 fn deals_on(state: State, sku: Text, calendar: Calendar, day: Day) -> List<Deal> {
-  claim if state.has_runs(sku, day, calendar.runs) { are_deals(state, sku, day, result, true) }
+  claim if state.has_runs(sku, day, calendar.runs) { lists_deals(state, sku, day, result) }
   claim is_permutation(result.map(deal => deal.offer), calendar.runs_on(day).map(run => run.offer))
 
   runs = calendar.runs_on(day).sorted_by(run => run.sale)
@@ -72,10 +92,10 @@ fn deals_on(state: State, sku: Text, calendar: Calendar, day: Day) -> List<Deal>
 }
 
 fn tag_for(price: Price, regular: Price, deals: [Deal], order: DiscountOrder) -> Tag {
-  claim result.price == price and is_saving_of(result.saving, price, deals)
+  claim result.price == price
   claim if price == lowest_price(regular, deals.map(deal => deal.offer), order)
       and deals.all_distinct(deal => deal.sale) {
-    are_steps_of(result.steps, price, regular, deals, order)
+    is_tag_of(result, regular, deals, order)
   }
 
   Tag { price, steps: steps_to_lowest(regular, deals, order), saving: saving_at(price, deals) }
