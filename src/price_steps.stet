@@ -54,6 +54,7 @@ fn stack(regular: Price, deals: [Deal]) -> List<PriceStep> {
 
   var steps = List<PriceStep>()
   for at, deal in deals {
+    // A step that's left out takes nothing off, so the price is still the whole stack's so far.
     invariant price_after(steps, regular).units == paid_in_stack(regular.units, offers, at)
     invariant adds_up(steps, regular) and is_stack_of(steps, deals, at)
 
