@@ -1,6 +1,6 @@
 # Sale Price Approval
 
-An HTTP service that approves a web shop's sales. A buyer proposes a markdown or a coupon for a group of products. The service builds each product's price calendar, checks any advertised former price against it, and finds the lowest price that overlapping offers allow. It approves the sale once nothing stands in the way. NOTES.md has the finer rules.
+An HTTP service that approves a web shop's sales. A buyer proposes a markdown or a coupon for a group of products. The service builds each product's price calendar, checks any advertised former price against it, and finds the lowest price that overlapping offers allow. It approves the sale once nothing stands in the way, and gives the web shop its price tags. NOTES.md has the finer rules.
 
 ## Running it
 
@@ -36,16 +36,17 @@ call $finance POST /sales/$id/finance-review '{"verdict":"accept","floors":{"coa
 call $compliance POST /sales/$id/compliance-review '{"verdict":"accept"}'
 call $buyer POST /sales/$id/approve '{}'
 call $buyer GET '/products/coat/calendar?from=2030-11-01&through=2030-12-31'
+call $buyer GET '/price-list?on=2030-11-29'    # "saving":{"was":99.99,"amount":50.00,"percent":50,…}
 ```
 
 ## Routes
-Everyone who's signed in may read everything. A `?` marks an optional field. Dates include both ends, and money has two decimal places.
+Staff may read everything. A `storefront` account may only read the price list for today and earlier days, log out and change its password. A later day gets 403 `not_yet`, and any other route that needs signing in gets 403. A `?` marks an optional field. Dates include both ends, and money has two decimal places.
 
 | Route | Who | Body |
 |-|-|-|
 | `POST /login`, `POST /logout` | anyone | `name`, `password`, to log in |
 | `PUT /me/password` | anyone | `password`, `new_password` |
-| `POST /staff` | administrator | `name`, `password`, `role`: buyer, finance, compliance or director |
+| `POST /staff` | administrator | `name`, `password`, `role`: buyer, finance, compliance, director or storefront |
 | `DELETE /staff/:id` | administrator | |
 | `POST /products` | finance | `sku`, `name`, `cost`, `regular_prices`: a list of `{from, value}`, with its history |
 | `PUT /products/:sku/cost` | finance | `cost` |
@@ -60,7 +61,7 @@ Everyone who's signed in may read everything. A `?` marks an optional field. Dat
 | `PUT /policy/discount-orders` | director | `discount_orders`: a list of `{from, value}`, which replace all those after today. A value has markdown_percent, markdown_amount, coupon_percent and coupon_amount, in any order |
 | `PUT /policy/freezes` | director | `freezes`: a list of `{from, through}`, `override?` |
 
-The reads are `/staff`, `/policy`, `/products`, `/products/:sku`, `/products/:sku/calendar?from=&through=`, `/groups`, `/groups/:name`, `/sales?status=`, `/sales/:id`, `/sales/:id/check`, `/overrides` and `/healthz`. The lists of products, groups, sales and overrides take `limit`, and the last page's `next` as `cursor`. A write can be retried safely with an `Idempotency-Key` header.
+The reads are `/staff`, `/policy`, `/products`, `/products/:sku`, `/products/:sku/calendar?from=&through=`, `/groups`, `/groups/:name`, `/sales?status=`, `/sales/:id`, `/sales/:id/check`, `/overrides`, `/price-list?on=&changed=`, `/price-list/:sku?on=` and `/healthz`. The lists of products, groups, sales, overrides and prices take `limit`, and the last page's `next` as `cursor`. A write can be retried safely with an `Idempotency-Key` header.
 
 A sale's check shows each product's lowest price and its days at the former price, and lists the `obstacles`: `starts_too_soon`, `no_regular_price`, `unsupported_claim`, `claim_too_long`, `breaks_approved_claim`, `needs_compliance`, `needs_finance` and `needs_override`. An approval that's refused gets 409, with the first of those as its `error`, and the whole check.
 
@@ -70,10 +71,33 @@ While today is frozen, a change of the freezes that frees today or a later day n
 
 A write may use 10 seconds of CPU, and other writes wait for it. Past that it gets 422 `over_cpu`, and saves nothing. A sale of 1,000 products takes a second or two if it overlaps 100 others on all of them, and can reach the limit if it overlaps 365.
 
+## The price list
+`/price-list` has an item for each product with a regular price on the day `on`, or today if that's left out, in SKU order. A page has `on`, `final`, `items` and `next`, and `final` is true for today and earlier days. Send the first page's `on` with the rest, in case midnight passes. `changed=true` keeps only the items that are new or differ in any way from the day before. A page may then be short or empty, so read on until `next` is null. `/price-list/:sku` gives one item, or 404:
+
+```json
+{"on":"2030-11-29","final":false,"sku":"coat","name":"Wool coat","regular_price":99.99,
+ "shelf":{"price":49.99,
+  "steps":[{"sale":"…","kind":"markdown","discount":{"percent_off":50.00},"price":49.99}],
+  "saving":{"was":99.99,"amount":50.00,"percent":50,"sale":"…"}}}
+```
+
+- `shelf` is the tag with markdowns only. `with_coupons` is a second tag, which is there only if coupons make the price lower.
+- `steps` are all of the day's offers that stack, in the order applied, or one that doesn't. On a tie, one that doesn't stack wins. Any other tie goes by the order of proposal. A step that takes nothing off is left out.
+- `saving` is all that the shop may advertise. `was` is the lowest former price of the approved sales that run that day, whichever offer makes the price, and for `shelf` only a markdown's. `percent` is rounded down. With no former price, there's no `saving`.
+
+A write that began before midnight may still be changing the new day's prices. So the first requests for the price list on each day, or after a start, wait for the writes that are under way. For that reason its routes are declared as writes, though they save nothing: each request has an audit line in the log, and HEAD gets 405.
+
 ## What's proved, and what isn't
 ### Prices: proved
 - On any day, a product's calendar has the prices that follow from its stored regular price, the discount order in force, and just the approved sales that run that day.
 - The lowest price is exact to the cent, with offers applied in the shop's discount order, and the larger first within a step. A customer can get it, and no allowed mix of the day's offers comes to less. It's never negative or above the regular price. The shelf price is the same without coupons.
+
+### Price tags: proved
+These are proved of the item that's worked out for a product and a day. src/tag_laws.stet states them.
+- There's an item just if the product has a regular price that day. Its prices are the calendar's, and it has `with_coupons` just if that's lower.
+- A tag's steps are offers of approved sales that run for that product on that day, with no coupon on the shelf. They're an allowed mix, in the shop's order, with no sale twice. Each takes something off, and they come to the tag's price to the cent.
+- A tag's `was` is such a sale's former price for that product, and the lowest that the tag may use. There's a `saving` whenever there's such a price. Its `amount` is exact, and its `percent` is rounded down. That the amount is above zero is checked on every call.
+- No write that passes its checks changes an item for the day on which it began, or an earlier one. That the routes wait for such a write at midnight, before they call the new day final, is only tested.
 
 ### Approvals: checked on every write, by checks that are proved
 A write that fails a check isn't saved, whichever route made it. These are proved of any write that passes, for every product, sale and day. src/promises.stet states them.
@@ -84,7 +108,7 @@ A write that fails a check isn't saved, whichever route made it. These are prove
 - A regular price is set only by finance, or in a freeze by a director, who adds an override that names the product. A director's can't make a day's lowest price fall to below cost.
 - In a freeze, a write that changes an approved sale, or a price of one of its products on one of its days, is a director's. It adds an override that names that director and that sale. An override is never changed or removed.
 - In a freeze, a write that frees today or a later frozen day is a director's. It adds an override that names that director, and has the freezes from before and after.
-- Once a product is added, its prices for today and earlier days don't change. Nor do a sale's terms, or the discount order on a day when an approved sale stacks. An approved sale can only lose days that are still to come.
+- Once a product is added, its name and its prices for today and earlier days don't change. Nor do a sale's terms, or the discount order on a day when an approved sale stacks. An approved sale can only lose days that are still to come.
 
 ### Roles: proved for every route, and checked on every write too
 - Only the administrator gives a role, and only once.
@@ -94,8 +118,8 @@ A write that fails a check isn't saved, whichever route made it. These are prove
 ### Where the proofs stop
 - They take the store's word for its tables and indexes, and for dropping a write that fails a check, and sign-in's for who is calling. They say nothing of a request that panics or runs out of time.
 - They go from one write to the next, and don't look again at data that an earlier version saved.
-- The machine's clock is trusted. If it's set back past midnight, the day that had begun can be changed again.
-- A new product's past prices are taken on trust.
+- The machine's clock is trusted. If it's set back past midnight, the day that had begun can be changed again, though its price list was final.
+- A new product's past prices are taken on trust, and it joins the price lists of those days.
 - A savings claim is a price in `former_prices`. A sale's name is a label for staff, and nothing checks it.
 
 ### Checked on every write, and tested, with no proof
@@ -107,5 +131,6 @@ A write that fails a check isn't saved, whichever route made it. These are prove
 - An override has the right time, and names no sale that it didn't alter.
 
 ### Only tested
-- That a fair request is accepted, that a refusal gives the right reasons, and that a route saves what was sent and shows what was worked out. Generated histories compare the server with a brute-force model, over two products, with overrides and with changes of cost, discount order and rule. They compare each decision, its obstacles, the sales that it names, the record of overrides, how each sale ended and the calendars.
+- That a fair request is accepted, that a refusal gives the right reasons, and that a route saves what was sent and shows what was worked out. Generated histories compare the server with a brute-force model, over two products, with overrides and with changes of cost, discount order and rule. They compare each decision, its obstacles, the sales that it names, the record of overrides, how each sale ended, the calendars and the price lists.
+- That a storefront account is kept to the price list and to days that have begun. The list's pages, `changed`, and that ties go by the order of proposal.
 - Who may propose a sale or keep a group, time zones, simultaneous requests, crashes, and a sale of 1,000 products on top of a year of weekly sales.
