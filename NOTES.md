@@ -1,7 +1,7 @@
 # Notes
 
 ## Open questions
-None.
+- Should a new name also show in the price lists of today and earlier days? The ticket on names says that both price-list routes show it, but those items are final, and rule 15 says that they never change. The rule is kept, so customers see a corrected name from the next midnight. To show it at once, rule 15 would have to leave names out, and the web shop would have to read today's list again.
 
 ## What must always hold
 1. No former price is approved without the number of days at that price that the rule in force requires. Only the compliance officer changes that rule.
@@ -20,6 +20,8 @@ None.
 14. A tag's steps are an allowed mix in the shop's order, and come to its price to the cent.
 15. A final item of the price list never changes.
 16. A storefront account never sees a cost, or a price or a sale before its first day.
+17. Only finance changes a product's name.
+18. A new name never changes a price, a step, a saving or an approval.
 
 ## Other rules
 - Every change to prices starts tomorrow at the earliest. A canceled sale still has today.
@@ -45,6 +47,8 @@ None.
 - In a freeze, a director may also set a regular price that alters no approved sale, with a reason that's kept.
 - Past prices can be given only when a product is added, and are taken on trust.
 - So a product that's added with past prices joins the lists of those days, though they're final. No item that was on them changes.
+- A new name is in the catalog at once, and in the price list from tomorrow. Today and earlier days keep the name that they had, for good, so a name that's replaced on the day it was given is never on a tag.
+- A new name is a change to an item, so `changed=true` lists the product on the first day that has it.
 - An empty `on=` is a bad date, and doesn't mean today.
 - A price list's `next` never gives away a product that has no regular price that day.
 - A sale with a lower former price changes the `was` on another sale's days. In a freeze, that alone takes no override, since it moves no price.
