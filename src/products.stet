@@ -28,7 +28,8 @@ pub fn add_routes(edit router: http.Router<Text>) {
 data Listing is Json { sku: Code, name: Name, cost: Price, regular_prices: RegularPrices }
 
 fn listing(sku: Str, product: Product) -> Listing {
-  Listing { sku, name: product.name, cost: product.cost, regular_prices: product.regular_prices }
+  Product { cost, regular_prices, .. } = product
+  Listing { sku, name: product.latest_name(), cost, regular_prices }
 }
 
 // This is the one time that past prices can be given, so that a shop can bring its history along.
@@ -37,7 +38,12 @@ fn add(caller: SignedIn<Text>, request: Request, new: Listing) -> Response {
     _ = access.permit(state, tx, :keep_catalog)
     if state.products.has(new.sku) { fail error.conflict("That SKU is in use.", code: "taken") }
 
-    product = Product { name: new.name, cost: new.cost, regular_prices: new.regular_prices }
+    product = Product {
+      original_name: new.name,
+      cost: new.cost,
+      regular_prices: new.regular_prices,
+    }
+
     state.products.insert(new.sku, product)
     Created(new).respond()
   })

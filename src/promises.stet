@@ -253,7 +253,11 @@ pub spec fn keeps_record(before: State, after: State, today: Day) -> Bool {
 // Rule 15 takes this as well as `keeps_record`, as tag_laws.stet shows.
 pub spec fn keeps_labels(before: State, after: State, today: Day) -> Bool {
   (every sku: Text {
-    if before.products.row(sku) is some(was) { after.products.row(sku)?.name == was.name }
+    every day: Day {
+      if day <= today and before.products.row(sku) is some(was) {
+        after.products.row(sku)?.name_on(day) == was.name_on(day)
+      }
+    }
   })
     and every day: Day {
       if day <= today {

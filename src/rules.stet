@@ -67,8 +67,11 @@ fn guard_record(before: State, after: State, edit tx: Tx, today: Day) {
   history_is_fixed = keeps_past_prices(before, after, today)
   tx.guard_rule("past regular prices are never rewritten", history_is_fixed)
 
-  names_are_fixed = after.products.all_changes(before.products, (_, was, now) => {
-    was is none or was?.name == now?.name
+  names_are_fixed = after.products.all_changes(before.products, (_, old_product, new_product) => {
+    was = old_product else return true
+    new_product is some(now)
+      and now.original_name == was.original_name
+      and has_same_past(now.new_names, was.new_names, today)
   })
 
   tx.guard_rule("a product keeps the name that's on its final tags", names_are_fixed)

@@ -17,7 +17,7 @@ fn shop() -> State {
   var state = State {}
   for role in Role.all { state.roles.put(role.name, role) }
   state.products.put("coat", Product {
-    name: "Coat",
+    original_name: "Coat",
     cost: 60,
     regular_prices: [Dated { from: -18, value: 100 }],
   })
@@ -414,10 +414,20 @@ test "the zone that's kept has today's date, and the last one's was no later" {
   expect broken_by_moving("UTC", none).contains("date back")
 }
 
-test "a product isn't renamed, since its name is in final items" {
+fn name_coat(edit state: State, from: Day) {
+  expect state.products.update("coat", coat => coat.new_names = [Dated { from, value: "Parka" }])
+}
+
+test "a product keeps the names that are in its final items" {
   broken = broken_by("finance", shop(), state => {
-    expect state.products.update("coat", coat => coat.name = "Parka")
+    expect state.products.update("coat", coat => coat.original_name = "Parka")
   })
 
   expect broken.contains("keeps the name")
+  expect broken_by("finance", shop(), state => name_coat(edit state, 0)).contains("keeps the name")
+  expect broken_by("finance", shop(), state => name_coat(edit state, 1)) == ""
+
+  var renamed = shop()
+  name_coat(edit renamed, 0)
+  expect broken_by("finance", renamed, state => name_coat(edit state, 1)).contains("keeps the name")
 }

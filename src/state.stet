@@ -31,7 +31,21 @@ pub type Name = Text where 1 <= it.char_count() <= 200
 
 pub type RegularPrices = List<Dated<Price>> where is_in_order(it), "must be in order, one to a day"
 
-pub data Product { name: Name, cost: Price, regular_prices: RegularPrices }
+pub type NewNames = List<Dated<Name>> where is_in_order(it), "must be in order, one to a day"
+
+// Names are dated, so that a new one doesn't change the items that are already final.
+pub data Product {
+  original_name: Name,
+  cost: Price,
+  regular_prices: RegularPrices,
+  new_names: NewNames = [],
+}
+
+pub Product is store.Row { original_name as "name" }
+
+pub fn Product.name_on(self, day: Day) -> Name { value_on(@new_names, day) else @original_name }
+
+pub fn Product.latest_name(self) -> Name { @new_names.last()?.value else @original_name }
 
 // A sale is checked in one change, which other writers wait for, so a group can't be huge.
 pub type Skus = List<Code>

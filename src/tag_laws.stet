@@ -93,7 +93,7 @@ spec fn lists_deals(state: State, sku: Text, day: Day, deals: [Deal]) -> Bool {
 }
 
 spec fn are_facts(state: State, sku: Text, day: Day, facts: Facts) -> Bool {
-  state.products.row(sku)?.name == facts.name
+  state.products.row(sku)?.name_on(day) == facts.name
     and state.prices_on(sku, day) == facts.prices
     and order_on(state.policy.orders, day) == facts.order
     and lists_deals(state, sku, day, facts.deals)

@@ -38,7 +38,7 @@ fn facts_on(state: State, sku: Text, day: Day) -> Facts? {
   claim (result is none) == (state.prices_on(sku, day) is none)
   claim if result is some(facts) { are_facts(state, sku, day, facts) and facts.agree() }
 
-  name = try state.products.read(sku, product => product.name)
+  name = try state.products.read(sku, product => product.name_on(day))
   calendar = state.calendar(sku, Span { from: day, through: day })
   prices = try calendar.prices_on(day)
   deals = deals_on(state, sku, calendar, day)
