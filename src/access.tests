@@ -61,6 +61,7 @@ test "the storefront is refused everything else, whether or not it exists" {
         web.get("/products/{sku}"),
         web.get("/products/{sku}/calendar?from={date(0)}&through={date(0)}"),
         web.post("/products", new_product(sku)),
+        web.put("/products/{sku}/name", `{"name":"Parka"}`),
         web.put("/products/{sku}/cost", `{"cost":1}`),
         web.put("/products/{sku}/prices", price_from(date(1), "1")),
         web.get("/groups/{sku}s"),

@@ -102,7 +102,7 @@ pub fn is_in_order<T>(changes: [Dated<T>]) -> Bool {
 }
 
 // The changes that have already taken effect.
-fn history<T: Copy + Owned>(changes: [Dated<T>], today: Day) -> List<Dated<T>> {
+pub fn history<T: Copy + Owned>(changes: [Dated<T>], today: Day) -> List<Dated<T>> {
   claim every day: Day {
     if day <= today { identical(value_on(result, day), value_on(changes, day)) }
   }

@@ -138,6 +138,7 @@ fn set_up_team(name: Str) -> Customer {
   }
 
   _ = shop.finance.post("/products", new_product(name, since: "2027-02-08"))
+  expect shop.rename(name, "Parka").status() == 200
   _ = shop.finance.put("/products/{name}/cost", `{"cost":70}`)
   _ = shop.finance.put("/products/{name}/prices", price_from("2027-04-01", "90"))
   _ = shop.buyer.put("/groups/{name}", "\{\"skus\":[\"{name}\"]}")

@@ -57,3 +57,16 @@ test "data with no time zone takes that of its next start" {
     expect since.exit_codes() == [0, 1] and since.was_logged("Etc/GMT-12")
   })
 }
+
+test "a product that an earlier build added can be renamed, and its final items keep their name" {
+  with_old_data("UTC", () => {
+    shop = hire_everyone()
+    (listed, item) = (shop.buyer.get("/products/coat"), shop.buyer.get("/price-list/coat"))
+    expect shop.rename("coat", "Parka").body
+      == listed.body.replace(listed.json_at("name"), `"Parka"`)
+
+    start([])
+    expect shop.buyer.get("/price-list/coat").body == item.body
+    expect shop.buyer.get("/price-list/coat?on={date(1)}").text_at("name") == "Parka"
+  })
+}

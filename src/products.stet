@@ -1,4 +1,4 @@
-// The routes for the catalog: products, their costs, their regular prices and their calendars.
+// The routes for the catalog: products, their names, costs and regular prices, and their calendars.
 import error
 import json { Json }
 import server/http { Created, Reply, Request, Response, SignedIn }
@@ -16,6 +16,7 @@ pub fn add_routes(edit router: http.Router<Text>) {
   router.write("POST /products", add)
   router.read("GET /products", list)
   router.read("GET /products/:sku", show)
+  router.write("PUT /products/:sku/name", rename)
 
   // These work out a whole calendar, which may have thousands of prices.
   router.with(http.Options { cpu: 10s }, group => {
@@ -59,6 +60,18 @@ fn list(_: Employee, request: Request, wanted: Wanted) -> Page<Listing> {
 
 fn show(_: Employee, sku: Str) -> Listing {
   listing(sku, error.found(database.state().products.get(sku)))
+}
+
+data NewName is Json { name: Name }
+
+fn rename(caller: SignedIn<Text>, request: Request, sku: Str, new: NewName) -> Response {
+  database.write(request, caller, (state, tx) => {
+    actor = access.permit(state, tx, :keep_catalog)
+    var product = error.found(state.products.get(sku))
+    product.rename(new.name, actor.today)
+    state.products.put(sku, product)
+    http.json_of(200, listing(sku, product))
+  })
 }
 
 data PeriodView is Json {

@@ -127,6 +127,10 @@ pub fn Shop.run(self, proposal: Proposal) -> Text {
   sale
 }
 
+pub fn Shop.rename(self, sku: Str, name: Str) -> Reply {
+  @finance.put("/products/{sku}/name", json.object().put("name", name).finish())
+}
+
 pub fn Shop.lowest_on(self, date: Str) -> Text {
   @buyer.get("/products/coat/calendar?from={date}&through={date}").json_at("periods.0.lowest_price")
 }
@@ -157,9 +161,12 @@ pub fn Shop.limit_claims_to(self, longest_days: Int) -> Reply {
 }
 
 // The same shop, but its coat costs it just 10.00, and has sold at this price for 200 days.
-pub fn open_web_shop(price: Str = "100") -> Shop {
+pub fn open_web_shop(price: Str = "100", name: Str = "Thing") -> Shop {
   shop = hire_everyone()
-  coat = new_product("coat", since: date(-200)).replace(":60", ":10").replace(":100", ":{price}")
+  coat = new_product("coat", since: date(-200))
+    .replace(":60", ":10")
+    .replace(":100", ":{price}")
+    .replace("Thing", name)
   expect shop.finance.post("/products", coat).status() == 201
   expect shop.buyer.put("/groups/coats", `{"skus":["coat"]}`).status() == 204
   shop

@@ -8,7 +8,9 @@ import unicode
 import server/saved_state { Tx }
 import server/store
 import ./calendar { Calendar, Prices, Run, order_on, prices_with, same_offers_same_prices }
-import ./days { Dated, Day, Span, day_at, in_force, is_in_order, last_date, loses_a_day, value_on }
+import ./days {
+  Dated, Day, Span, day_at, history, in_force, is_in_order, last_date, loses_a_day, value_on,
+}
 import ./former_prices { ClaimRule, usual_rule }
 import ./pricing { DiscountOrder, Offer, Price }
 import ./role_rules
@@ -46,6 +48,14 @@ pub Product is store.Row { original_name as "name" }
 pub fn Product.name_on(self, day: Day) -> Name { value_on(@new_names, day) else @original_name }
 
 pub fn Product.latest_name(self) -> Name { @new_names.last()?.value else @original_name }
+
+// Today's item is final, so the name starts tomorrow, in place of any other that was given today.
+pub fn Product.rename(edit self, name: Name, today: Day) {
+  @new_names = history(@new_names, today)
+  if name != @latest_name() {
+    @new_names = @new_names + [Dated { from: today + 1, value: name }]
+  }
+}
 
 // A sale is checked in one change, which other writers wait for, so a group can't be huge.
 pub type Skus = List<Code>
