@@ -22,6 +22,13 @@ pub fn guard_roles(before: State, after: State, edit tx: Tx) {
     tx.keeps_rule("only finance adds a product or changes its cost", costs_by_finance)
   proved require kept_costs_by_finance
 
+  names_by_finance = products.all_changes(before.products, (_, was, now) => {
+    is_finance or (was?.original_name == now?.original_name and was?.new_names == now?.new_names)
+  })
+
+  kept_names_by_finance = tx.keeps_rule("only finance changes a product's name", names_by_finance)
+  proved require kept_names_by_finance
+
   is_director = before.roles.get(tx.user_id) == :director
   freezes_by_director = is_director or policy.freezes == before.policy.freezes
   kept_freezes_by_director = tx.keeps_rule("only a director moves a freeze", freezes_by_director)

@@ -37,6 +37,7 @@ pub fn guard_all(before: State, after: State, edit tx: Tx, today: Day) {
     guard_freeze(before, after, edit tx, today)
     guard_price_setters(before, after, edit tx, today)
     guard_frozen_days(before, after, edit tx, today)
+    guard_renaming(before, after, edit tx)
   }
 }
 
@@ -282,6 +283,22 @@ fn guard_frozen_days(before: State, after: State, edit tx: Tx, today: Day) {
     })
 
   tx.guard_rule("in a freeze, a frozen day is freed only by an override that's kept", is_kept)
+}
+
+fn guard_renaming(before: State, after: State, edit tx: Tx) {
+  keeps_names = after.products.all_changes(before.products, (_, was, now) => {
+    was is none or (was?.original_name == now?.original_name and was?.new_names == now?.new_names)
+  })
+
+  if keeps_names { return }
+
+  keeps_the_rest = after.policy == before.policy
+    and after.sales.all_changes(before.sales, (_, was, now) => was == now)
+    and after.products.all_changes(before.products, (_, was, now) => {
+      was?.cost == now?.cost and was?.regular_prices == now?.regular_prices
+    })
+
+  tx.guard_rule("a write that renames a product changes no price, sale or policy", keeps_the_rest)
 }
 
 fn has_same_sales(a: [Text], b: [Text]) -> Bool {

@@ -431,3 +431,35 @@ test "a product keeps the names that are in its final items" {
   name_coat(edit renamed, 0)
   expect broken_by("finance", renamed, state => name_coat(edit state, 1)).contains("keeps the name")
 }
+
+test "only finance renames a product" {
+  user = each("buyer", "compliance", "director", "storefront", "")
+  expect broken_by(user, shop(), state => name_coat(edit state, 1)).contains("product's name")
+}
+
+test "a renaming changes nothing but names" {
+  var before = shop()
+  before.sales.put("new", proposal(Span { from: 20, through: 21 }, 1))
+  part = each("price", "cost", "sale", "policy")
+  is_renamed = each(false, true)
+
+  // The rules on roles would refuse some of these first, so this asks the one rule alone.
+  var after = copy before, tx = saved_state.fake_tx("finance", Moment.epoch())
+  if is_renamed { name_coat(edit after, 1) }
+  match part {
+    "price" => add_price(edit after, 20, 99)
+    "cost" => expect after.products.update("coat", coat => coat.cost = 1)
+    "sale" => approve(edit after, "new")
+    else => after.policy.claim_rule = lenient
+  }
+
+  guard_renaming(before, after, edit tx)
+  expect (tx.broken_rule is not none) == is_renamed
+}
+
+test "finance can't slip a new price in with a new name" {
+  expect broken_by("finance", shop(), state => {
+    name_coat(edit state, 1)
+    add_price(edit state, 20, 99)
+  }).contains("renames a product")
+}
