@@ -13,8 +13,9 @@ pub data Rule is Json {
   longest_days: Int,
 }
 
-// `regular` has a price for each day from 0. Earlier days were all 100.00.
-pub data Ware { cost: Int, regular: List<Int> }
+// `regular` and `names` have an entry for each day from 0. Earlier days all had a "Thing" at
+// 100.00.
+pub data Ware { cost: Int, regular: List<Int>, names: List<Text> }
 
 // An approved sale. `formers` has the prices that it advertises, by SKU.
 pub data Booked {
@@ -62,7 +63,7 @@ pub fn Books.item(self, sku: Str, at: Int) -> Item {
   markdowns = running.filter(sale => sale.offer.kind is :markdown)
   Item {
     sku,
-    name: "Thing",
+    name: if at < 0 { "Thing" } else { @wares[sku].names[at] },
     regular_price: Money.units(regular),
     shelf: @tag(sku, at, shelf, markdowns),
     with_coupons: if lowest < shelf { @tag(sku, at, lowest, running) } else { none },

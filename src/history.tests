@@ -374,6 +374,12 @@ fn History.set_order(edit self, lead: Int, order: [Step]) {
   )
 }
 
+// Today's list is final, so the name is on the tags from tomorrow.
+fn History.rename(edit self, sku: Str, name: Str) {
+  expect @shop.rename(sku, name).text_at("name") == name
+  for at in (@books.today + 1)..day_count { @books.wares[sku].names[at] = name }
+}
+
 fn History.toggle_freeze(edit self) {
   all_year = [(-59, 305)]
   if @books.is_frozen {
@@ -444,6 +450,7 @@ fn History.compare_price_lists(edit self) {
     for item in items {
       tag = item.with_coupons else item.shelf
       if item.with_coupons?.saving is not none { _ = @outcomes.add("tag coupon_saving") }
+      if item.name != @books.item(item.sku, at - 1).name { _ = @outcomes.add("tag new_name") }
       if tag.steps.size > 2 { _ = @outcomes.add("tag stack") }
       if tag.saving is some(saving) and not tag.steps.any(step => step.sale == saving.sale) {
         _ = @outcomes.add("tag borrowed_saving")
@@ -460,7 +467,12 @@ fn start_history() -> History {
     expect shop.buyer.put("/groups/{group}", members).status() == 204
   }
 
-  ware = Ware { cost: 6_000, regular: List.filled(day_count, 10_000) }
+  ware = Ware {
+    cost: 6_000,
+    regular: List.filled(day_count, 10_000),
+    names: List.filled(day_count, Text("Thing")),
+  }
+
   rule = Rule { days_required: 3, lookback_days: 4, coupon_days_count: false, longest_days: 5 }
   var history = History {
     shop,
@@ -480,7 +492,15 @@ fn start_history() -> History {
 fn play(seed: u64) -> Set<Text> {
   var history = start_history(), rng = random.new(seed)
   history.set_order(rng.below(9), draw_order(edit rng))  // Once sales stack, that's seldom allowed.
-  for _ in 0..move_count { history.make(draw_move(edit rng, history.books)) }
+
+  // New names come between the moves, and have their own numbers, so they crowd none of them out.
+  var naming = random.new(~seed)
+  for _ in 0..move_count {
+    history.make(draw_move(edit rng, history.books))
+    if naming.below(4) == 0 {
+      history.rename(skus_in(:both)[naming.below(2)], ["Thing", "Parka", "Cap"][naming.below(3)])
+    }
+  }
 
   kill()
   start([])
@@ -525,7 +545,7 @@ test "the histories reach each outcome" with scenarios {
     ("cancel", "{usual} nothing_to_cancel"),
     ("set_prices", "{usual} needs_finance wrong_role"),
     ("amended", Text("replaced canceled")),
-    ("tag", Text("coupon_saving stack borrowed_saving")),
+    ("tag", Text("coupon_saving stack borrowed_saving new_name")),
     ("set_order", Text("done order_in_use")),
   ] {
     for outcome in outcomes.words() { expect reached.has("{action} {outcome}") }

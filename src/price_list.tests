@@ -108,6 +108,25 @@ test "a write that's still being saved at midnight doesn't change an item that w
   })
 }
 
+test "nor does a new name that's still being saved at midnight" {
+  with_server(() => {
+    shop = open_web_shop()
+    move_clock_to_midnight(less: 1s)
+    set_disk_fault(:slow(5s))
+    (renamed, item) = tasks.all(
+      () => shop.rename("coat", "Parka"),
+      () => {
+        wait(2s)
+        shop.buyer.get("/price-list/coat")
+      },
+    )
+
+    expect renamed.status() == 200
+    expect item.text_at("on") == date(1) and item.text_at("name") == "Parka"
+    expect shop.buyer.get("/price-list/coat").body == item.body
+  })
+}
+
 test "only a day's first reader waits for a write" {
   with_server(() => {
     shop = open_web_shop()

@@ -1,8 +1,9 @@
 // Correcting a product's name.
+import tasks
 import server/scenarios { day, kill, start, wait }
 import ./scenes {
-  Shop, date, hire, is_refused, log_in, markdown, new_product, open_web_shop, with_server,
-  with_server_in,
+  Shop, date, hire, is_refused, log_in, markdown, new_product, open_web_shop, price_from,
+  with_server, with_server_in,
 }
 
 with scenarios
@@ -155,5 +156,22 @@ test "the storefront first sees a new name at the shop's midnight" {
 
     wait(5m)
     expect web.get("/price-list?changed=true").text_at("items.0.name") == "Wool coat"
+  })
+}
+
+test "of two names that are sent at once one wins, and a new price and cost aren't lost" {
+  with_server(() => {
+    (shop, names) = (misspelled_shop(), ["Wool coat", "Parka"])
+    replies = simulate(only: [], () => tasks.map_index(4, i => match i {
+      2 => shop.finance.put("/products/coat/prices", price_from(date(1), "90"))
+      3 => shop.finance.put("/products/coat/cost", `{"cost":20}`)
+      else => shop.rename("coat", names[i])
+    }))
+
+    expect replies.all(reply => reply.status() == 200)
+    expect [0, 1].all(i => replies[i].text_at("name") == names[i])
+    expect names.has(shop.catalog_name()) and shop.name_on(1) == shop.catalog_name()
+    expect shop.name_on(0) == "Wool caot" and shop.lowest_on(date(1)) == "90.00"
+    expect shop.buyer.get("/products/coat").json_at("cost") == "20.00"
   })
 }

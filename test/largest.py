@@ -131,6 +131,15 @@ def exercise():
     saving = call(buyer, "GET", f"/price-list/{skus[0]}?on={day(7)}")["with_coupons"]["saving"]
     assert (saving["was"], saving["amount"], saving["percent"]) == (100, 30, 30)
 
+    # Every product gets the longest name, in the freeze. It's on the tags from tomorrow.
+    name = "\U0001f9e5" * 200
+    tags = {offset: read_all(buyer, f"/price-list?on={day(offset)}&limit=200") for offset in [0, 7]}
+    for sku in skus:
+        renamed = call(finance, "PUT", f"/products/{sku}/name", {"name": name})
+        assert renamed["name"] == name and renamed == call(buyer, "GET", f"/products/{sku}")
+    assert read_all(buyer, f"/price-list?on={day(0)}&limit=200") == tags[0]
+    assert read_all(buyer, f"/price-list?on={day(7)}&limit=200") == [item | {"name": name} for item in tags[7]]
+
     call(buyer, "GET", "/sales?limit=200")
     call(buyer, "GET", "/products?limit=200")
     return buyer, f"/products/{skus[-1]}/calendar?from={day(-1000)}&through={day(1000)}"
