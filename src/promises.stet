@@ -265,3 +265,24 @@ pub spec fn keeps_labels(before: State, after: State, today: Day) -> Bool {
       }
     }
 }
+
+// Rule 18. tag_laws.stet shows what this means for the tags.
+pub spec fn keeps_all_but_names(before: State, after: State) -> Bool {
+  if renames(before, after) {
+    after.policy == before.policy
+      and (every id: Text { after.sales.row(id) == before.sales.row(id) })
+      and every sku: Text {
+        after.products.row(sku)?.cost == before.products.row(sku)?.cost
+          and after.products.row(sku)?.regular_prices == before.products.row(sku)?.regular_prices
+      }
+  }
+}
+
+pub spec fn renames(before: State, after: State) -> Bool {
+  any sku: Text {
+    any day: Day {
+      before.products.row(sku) is some(was)
+        and after.products.row(sku)?.name_on(day) != was.name_on(day)
+    }
+  }
+}

@@ -16,6 +16,7 @@ pub fn guard_all(before: State, after: State, edit tx: Tx, today: Day) {
   claim if passes(before, after, tx) { promises.keeps_freeze(before, after, today, tx.user_id) }
   claim if passes(before, after, tx) { promises.keeps_record(before, after, today) }
   claim if passes(before, after, tx) { promises.keeps_labels(before, after, today) }
+  claim if passes(before, after, tx) { promises.keeps_all_but_names(before, after) }
   claim if passes(before, after, tx) {
     promises.keeps_price_setters(before, after, today, tx.user_id)
   }
@@ -286,6 +287,9 @@ fn guard_frozen_days(before: State, after: State, edit tx: Tx, today: Day) {
 }
 
 fn guard_renaming(before: State, after: State, edit tx: Tx) {
+  claim if tx.broken_rule is none { (old tx).broken_rule is none }
+  claim if passes(before, after, tx) { promises.keeps_all_but_names(before, after) }
+
   keeps_names = after.products.all_changes(before.products, (_, was, now) => {
     was is none or (was?.original_name == now?.original_name and was?.new_names == now?.new_names)
   })

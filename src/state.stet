@@ -51,6 +51,11 @@ pub fn Product.latest_name(self) -> Name { @new_names.last()?.value else @origin
 
 // Today's item is final, so the name starts tomorrow, in place of any other that was given today.
 pub fn Product.rename(edit self, name: Name, today: Day) {
+  claim @latest_name() == name
+  claim every day: Day {
+    @name_on(day) == if day > today { name } else { (old self).name_on(day) }
+  }
+
   @new_names = history(@new_names, today)
   if name != @latest_name() {
     @new_names = @new_names + [Dated { from: today + 1, value: name }]

@@ -3,7 +3,8 @@ part of tags
 
 spec fn is_true_item(state: State, item: Item, day: Day) -> Bool {
   prices = state.prices_on(item.sku, day) else return false
-  item.regular_price == prices.regular
+  state.products.row(item.sku)?.name_on(day) == item.name
+    and item.regular_price == prices.regular
     and item.shelf.price == prices.shelf
     and item.with_coupons?.price
       == (if prices.lowest < prices.shelf { prices.lowest } else { none })
@@ -108,7 +109,8 @@ spec fn Facts.agree(self) -> Bool {
 
 spec fn is_item_of(item: Item, facts: Facts) -> Bool {
   Prices { regular, shelf, lowest } = facts.prices
-  item.regular_price == regular
+  item.name == facts.name
+    and item.regular_price == regular
     and item.shelf.price == shelf
     and item.with_coupons?.price == (if lowest < shelf { lowest } else { none })
     and is_tag_of(item.shelf, regular, markdowns_in(facts.deals), facts.order)
@@ -204,6 +206,46 @@ proof fn same_facts(
   require promises.keeps_record(before, after, today), promises.keeps_labels(before, after, today)
   require day <= today, are_facts(before, sku, day, was), are_facts(after, sku, day, now)
   claim identical(was, now)
+
+  prove every id: Text {
+    deal_of(after, id, sku, day, true) == deal_of(before, id, sku, day, true)
+  }
+
+  same_members_sorted(was.deals, now.deals, (a, b) => a.sale < b.sale)
+}
+
+// Rule 18, for every product and day. rules.stet proves the first condition of every write that's
+// saved.
+pub proof fn renaming_keeps_tags(before: State, after: State, sku: Text, day: Day) {
+  require promises.keeps_all_but_names(before, after), promises.renames(before, after)
+  claim after.prices_on(sku, day) == before.prices_on(sku, day)
+  claim if item_on(before, sku, day) returns some(first) {
+    if item_on(after, sku, day) returns second {
+      second is some(item) and item == Item { ..first, name: item.name }
+    }
+  }
+
+  same_day(before, after, sku, day)
+  if facts_on(before, sku, day) is some(was) and facts_on(after, sku, day) is some(now) {
+    same_but_for_name(before, after, sku, day, was, now)
+    prove if was.item(sku) returns old_item {
+      if now.item(sku) returns new_item { new_item == Item { ..old_item, name: now.name } }
+    }
+  }
+}
+
+proof fn same_but_for_name(
+  before: State,
+  after: State,
+  sku: Text,
+  day: Day,
+  was: Facts,
+  now: Facts,
+) {
+  require after.policy == before.policy, after.prices_on(sku, day) == before.prices_on(sku, day)
+  require every id: Text { after.sales.row(id) == before.sales.row(id) }
+  require are_facts(before, sku, day, was), are_facts(after, sku, day, now)
+  claim identical(now, Facts { ..was, name: now.name })
 
   prove every id: Text {
     deal_of(after, id, sku, day, true) == deal_of(before, id, sku, day, true)

@@ -7,7 +7,7 @@ import ./days { Day, Span }
 import ./price_steps { Deal, PriceStep, adds_up, is_in_turn, is_mix_of, steps_to_lowest }
 import ./pricing { DiscountOrder, Price, lowest_price }
 import ./promises
-import ./state { State }
+import ./state { same_day, State }
 
 pub data Saving is Json { was: Price, amount: Price, percent: Int, sale: Text }
 pub data Tag is Json { price: Price, steps: List<PriceStep>, saving: Saving? }
