@@ -133,7 +133,6 @@ proof fn claim_survives(
 
   first_day = advertised.days.from
   prove is_untouched(before, after, sku, first_day)
-  prove before.offer_of(id, sku, first_day) is not none
   prove promises.is_cheaper(before, sku, first_day, advertised.kind, advertised.former_price)
   prove before.products.row(sku) is not none
   prove supports(before, sku, advertised)
