@@ -49,6 +49,7 @@ Staff may read everything. A `storefront` account may only read the price list f
 | `POST /staff` | administrator | `name`, `password`, `role`: buyer, finance, compliance, director or storefront |
 | `DELETE /staff/:id` | administrator | |
 | `POST /products` | finance | `sku`, `name`, `cost`, `regular_prices`: a list of `{from, value}`, with its history |
+| `PUT /products/:sku/name` | finance | `name`, of 1 to 200 characters. The reply is the product |
 | `PUT /products/:sku/cost` | finance | `cost` |
 | `PUT /products/:sku/prices` | finance, or a director's override | `regular_prices`, which replace all those after today, `override?` |
 | `PUT /groups/:name` | buyer | `skus`, up to 1,000 |
@@ -85,6 +86,8 @@ A write may use 10 seconds of CPU, and other writes wait for it. Past that it ge
 - `steps` are all of the day's offers that stack, in the order applied, or one that doesn't. On a tie, one that doesn't stack wins. Any other tie goes by the order of proposal. A step that takes nothing off is left out.
 - `saving` is all that the shop may advertise. `was` is the lowest former price of the approved sales that run that day, whichever offer makes the price, and for `shelf` only a markdown's. `percent` is rounded down. With no former price, there's no `saving`.
 
+A new name, which the catalog shows at once, is in the price list from tomorrow, and `changed=true` lists the product that day. Final items keep the old name.
+
 A write that began before midnight may still be changing the new day's prices. So the first requests for the price list on each day, or after a start, wait for the writes that are under way. For that reason its routes are declared as writes, though they save nothing: each request has an audit line in the log, and HEAD gets 405.
 
 ## What's proved, and what isn't
@@ -94,10 +97,12 @@ A write that began before midnight may still be changing the new day's prices. S
 
 ### Price tags: proved
 These are proved of the item that's worked out for a product and a day. src/tag_laws.stet states them.
-- There's an item just if the product has a regular price that day. Its prices are the calendar's, and it has `with_coupons` just if that's lower.
+- There's an item just if the product has a regular price that day. Its name is the product's for that day, its prices are the calendar's, and it has `with_coupons` just if that's lower.
 - A tag's steps are offers of approved sales that run for that product on that day, with no coupon on the shelf. They're an allowed mix, in the shop's order, with no sale twice. Each takes something off, and they come to the tag's price to the cent.
 - A tag's `was` is such a sale's former price for that product, and the lowest that the tag may use. There's a `saving` whenever there's such a price. Its `amount` is exact, and its `percent` is rounded down. That the amount is above zero is checked on every call.
 - No write that passes its checks changes an item for the day on which it began, or an earlier one. That the routes wait for such a write at midnight, before they call the new day final, is only tested.
+- Renaming a product gives it that name from tomorrow on, and leaves its names for today and earlier days alone. That the route passes on the name that was sent, and the right day, is only tested.
+- No write that renames a product, and passes its checks, changes anything but the name in any item, on any day.
 
 ### Approvals: checked on every write, by checks that are proved
 A write that fails a check isn't saved, whichever route made it. These are proved of any write that passes, for every product, sale and day. src/promises.stet states them.
@@ -108,11 +113,12 @@ A write that fails a check isn't saved, whichever route made it. These are prove
 - A regular price is set only by finance, or in a freeze by a director, who adds an override that names the product. A director's can't make a day's lowest price fall to below cost.
 - In a freeze, a write that changes an approved sale, or a price of one of its products on one of its days, is a director's. It adds an override that names that director and that sale. An override is never changed or removed.
 - In a freeze, a write that frees today or a later frozen day is a director's. It adds an override that names that director, and has the freezes from before and after.
-- Once a product is added, its name and its prices for today and earlier days don't change. Nor do a sale's terms, or the discount order on a day when an approved sale stacks. An approved sale can only lose days that are still to come.
+- A write that renames a product changes no cost, regular price, sale or policy.
+- Once a product is added, its names and its prices for today and earlier days don't change. Nor do a sale's terms, or the discount order on a day when an approved sale stacks. An approved sale can only lose days that are still to come.
 
 ### Roles: proved for every route, and checked on every write too
 - Only the administrator gives a role, and only once.
-- Only finance adds a product, changes a cost or writes finance's review. Only compliance writes its own review or changes the rule for former prices. Only a director changes the discount order or a freeze.
+- Only finance adds a product, changes a name or a cost, or writes finance's review. Only compliance writes its own review or changes the rule for former prices. Only a director changes the discount order or a freeze.
 - Only a sale's buyer or a director approves, withdraws or stops it, and only a reviewer rejects it.
 
 ### Where the proofs stop
@@ -131,6 +137,6 @@ A write that fails a check isn't saved, whichever route made it. These are prove
 - An override has the right time, and names no sale that it didn't alter.
 
 ### Only tested
-- That a fair request is accepted, that a refusal gives the right reasons, and that a route saves what was sent and shows what was worked out. Generated histories compare the server with a brute-force model, over two products, with overrides and with changes of cost, discount order and rule. They compare each decision, its obstacles, the sales that it names, the record of overrides, how each sale ended, the calendars and the price lists.
+- That a fair request is accepted, that a refusal gives the right reasons, and that a route saves what was sent and shows what was worked out. Generated histories compare the server with a brute-force model, over two products, with overrides and with changes of name, cost, discount order and rule. They compare each decision, its obstacles, the sales that it names, the record of overrides, how each sale ended, the calendars and the price lists.
 - That a storefront account is kept to the price list and to days that have begun. The list's pages, `changed`, and that ties go by the order of proposal.
 - Who may propose a sale or keep a group, time zones, simultaneous requests, crashes, and a sale of 1,000 products on top of a year of weekly sales.
