@@ -93,39 +93,43 @@ A write that began before midnight may still be changing the new day's prices. S
 ## What's proved, and what isn't
 ### Prices: proved
 - On any day, a product's calendar has the prices that follow from its stored regular price, the discount order in force, and just the approved sales that run that day.
-- The lowest price is exact to the cent, with offers applied in the shop's discount order, and the larger first within a step. A customer can get it, and no allowed mix of the day's offers comes to less. It's never negative or above the regular price. The shelf price is the same without coupons.
+- The lowest price is exact to the cent, with offers applied in the shop's discount order, and the larger first within a step. A customer can get it, and no allowed mix of the day's offers comes to less. It's never negative or above the regular price. All of that holds for the shelf price too, which counts only markdowns.
 
 ### Price tags: proved
 These are proved of the item that's worked out for a product and a day. src/tag_laws.stet states them.
-- There's an item just if the product has a regular price that day. Its name is the product's for that day, its prices are the calendar's, and it has `with_coupons` just if that's lower.
+- A product has an item on every day that it has a regular price, and on no other. The item has that day's name and the calendar's prices. It has `with_coupons` exactly when coupons make the price lower.
 - A tag's steps are offers of approved sales that run for that product on that day, with no coupon on the shelf. They're an allowed mix, in the shop's order, with no sale twice. Each takes something off, and they come to the tag's price to the cent.
-- A tag's `was` is such a sale's former price for that product, and the lowest that the tag may use. There's a `saving` whenever there's such a price. Its `amount` is exact, and its `percent` is rounded down. That the amount is above zero is checked on every call.
-- No write that passes its checks changes an item for the day on which it began, or an earlier one. That the routes wait for such a write at midnight, before they call the new day final, is only tested.
+- A tag's `was` is the lowest former price that the day's approved sales give for that product, and on the shelf only markdowns count. There's a `saving` exactly when there's such a price. Its `amount` is exact, and its `percent` is rounded down. That the amount is above zero is checked on every call.
+- No saved write changes an item for today or an earlier day. A write that runs past midnight still counts as the old day's. That the price list waits for it, before calling the new day final, is only tested.
 - Renaming a product gives it that name from tomorrow on, and leaves its names for today and earlier days alone. That the route passes on the name that was sent, and the right day, is only tested.
-- No write that renames a product, and passes its checks, changes anything but the name in any item, on any day.
+- Renaming a product changes nothing but the name in any item, on any day.
 
 ### Approvals: checked on every write, by checks that are proved
 A write that fails a check isn't saved, whichever route made it. These are proved of any write that passes, for every product, sale and day. src/promises.stet states them.
-- A former price is approved only with the required days at that price, under the rule then in force, and with a price below it on every day of the sale.
-- A sale with a former price is approved for no more days than the rule then in force allows.
+- A former price is approved only with the required days at that price, under the rule then in force, and with a price below it on every day of the sale. Days that are still to come count, as they're planned.
+- A sale with a former price is approved for no more days than the rule then in force allows. Each sale is measured alone, so two in a row can advertise that price for longer.
 - No later write makes an approved claim untrue. A claim that's reported as broken really would be.
-- A sale is approved with a former price only if compliance has accepted it, and below cost on any day only if finance has accepted a price that low.
-- A regular price is set only by finance, or in a freeze by a director, who adds an override that names the product. A director's can't make a day's lowest price fall to below cost.
-- In a freeze, a write that changes an approved sale, or a price of one of its products on one of its days, is a director's. It adds an override that names that director and that sale. An override is never changed or removed.
-- In a freeze, a write that frees today or a later frozen day is a director's. It adds an override that names that director, and has the freezes from before and after.
+- A sale with a former price is approved only if compliance has accepted it.
+- A sale that's below cost on any day is approved only if finance has accepted a price that low. Finance's own later change of a cost or a regular price can still put it below cost.
+- A regular price is set only by finance, or in a freeze by a director, who adds an override that names the product. A director can't cut a regular price so that a day's lowest price is below cost.
+- In a freeze, only a director can change an approved sale, or a price of one of its products on one of its days. That adds an override, which names the director and the sale. The tag's `saving` isn't frozen: another sale can change it with no override, if it moves no price.
+- In a freeze, only a director can free today or a later frozen day. That adds an override, which names the director and has the freezes from before and after.
+- An override is never changed or removed.
 - A write that renames a product changes no cost, regular price, sale or policy.
-- Once a product is added, its names and its prices for today and earlier days don't change. Nor do a sale's terms, or the discount order on a day when an approved sale stacks. An approved sale can only lose days that are still to come.
+- Once a product is added, its prices for today and earlier days don't change, and nor does its name in those days' price lists.
+- A sale's terms never change. An approved sale can only lose days that are still to come, and if it stacks, its days keep their discount order.
 
 ### Roles: proved for every route, and checked on every write too
-- Only the administrator gives a role, and only once.
+- Only the administrator gives an account its role, which then never changes.
 - Only finance adds a product, changes a name or a cost, or writes finance's review. Only compliance writes its own review or changes the rule for former prices. Only a director changes the discount order or a freeze.
 - Only a sale's buyer or a director approves, withdraws or stops it, and only a reviewer rejects it.
 
 ### Where the proofs stop
-- They take the store's word for its tables and indexes, and for dropping a write that fails a check, and sign-in's for who is calling. They say nothing of a request that panics or runs out of time.
-- They go from one write to the next, and don't look again at data that an earlier version saved.
+- They trust the store to keep its tables and indexes right, and to drop a write that fails a check. They trust sign-in to say who is calling. They say nothing of a request that panics or runs out of time.
+- They're about accounts, not people. The administrator can make an account in any role and use it, and so has to be trusted.
+- They show that each write keeps the rules. They don't check data that an earlier version of the service saved.
 - The machine's clock is trusted. If it's set back past midnight, the day that had begun can be changed again, though its price list was final.
-- A new product's past prices are taken on trust, and it joins the price lists of those days.
+- A new product's prices for today and earlier days are taken on trust. It joins those days' price lists, though they're final, so a web shop that reads only `changed=true` can miss it.
 - A savings claim is a price in `former_prices`. A sale's name is a label for staff, and nothing checks it.
 
 ### Checked on every write, and tested, with no proof
@@ -134,9 +138,10 @@ A write that fails a check isn't saved, whichever route made it. These are prove
 - A sale's link to its amendment is never lost, and moves only to a later version that's being approved.
 - A new time zone is kept only if its date is no earlier than the last one's. That the service then runs in the kept zone, or else doesn't start, is only tested.
 - A rejection or a withdrawal is final, and so are an approved sale's reviews.
-- An override has the right time, and names no sale that it didn't alter.
+- An override has the right time.
 
 ### Only tested
 - That a fair request is accepted, that a refusal gives the right reasons, and that a route saves what was sent and shows what was worked out. Generated histories compare the server with a brute-force model, over two products, with overrides and with changes of name, cost, discount order and rule. They compare each decision, its obstacles, the sales that it names, the record of overrides, how each sale ended, the calendars and the price lists.
+- That an override names no sale that it didn't alter.
 - That a storefront account is kept to the price list and to days that have begun. The list's pages, `changed`, and that ties go by the order of proposal.
 - Who may propose a sale or keep a group, time zones, simultaneous requests, crashes, and a sale of 1,000 products on top of a year of weekly sales.
