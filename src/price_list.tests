@@ -1,6 +1,8 @@
 import tasks
-import server/scenarios { Reply, checkpoint, day, move_clock, set_disk_fault, wait }
-import ./scenes { Shop, date, hire, markdown, new_product, open_web_shop, with_server }
+import server/scenarios { Reply, checkpoint, day, kill, move_clock, set_disk_fault, start, wait }
+import ./scenes {
+  Shop, date, hire, hire_everyone, markdown, new_product, open_web_shop, with_server,
+}
 
 with scenarios
 
@@ -58,6 +60,23 @@ test "pages are in SKU order, and leave out a product until its first price" {
     expect shop.pages("limit=1&changed=true") == [["belt"], [], []]
     expect shop.pages("changed=false&on={date(-1)}") == [["coat", "vest"]]
     expect shop.changes_of("hat") == [2]
+  })
+}
+
+test "a product is listed as changed on the day after it's added, if it has an item then" {
+  with_server(() => {
+    (shop, web) = (hire_everyone(), hire("web", "storefront"))
+    for (sku, first) in [("hat", -200), ("scarf", 0), ("sock", 1), ("belt", 3)] {
+      expect shop.finance.post("/products", new_product(sku, since: date(first))).status() == 201
+    }
+
+    expected: List<List<Text>> = [["scarf"], ["hat", "scarf", "sock"], [], ["belt"], []]
+    for at, skus in expected { expect shop.pages("on={date(at)}&changed=true") == [skus] }
+
+    wait(day)
+    kill()
+    start([])
+    expect skus_in(web.get("/price-list?changed=true")) == ["hat", "scarf", "sock"]
   })
 }
 
