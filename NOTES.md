@@ -22,6 +22,7 @@
 16. A storefront account never sees a cost, or a price or a sale before its first day.
 17. Only finance changes a product's name.
 18. A new name never changes a price, a step, a saving or an approval.
+19. A web shop that reads one day's full list, and then `changed=true` on each later day, has every item right, but for products added that same day.
 
 ## Other rules
 - Every change to prices starts tomorrow at the earliest. A canceled sale still has today.
