@@ -48,6 +48,7 @@
 - In a freeze, a director may also set a regular price that alters no approved sale, with a reason that's kept.
 - Past prices can be given only when a product is added, and are taken on trust.
 - So a product that's added with past prices joins the lists of those days, though they're final. No item that was on them changes.
+- A product that an earlier version of the service added has no day of adding, so `changed=true` lists it only when its item differs from the day before.
 - A new name is in the catalog at once, and in the price list from tomorrow. Today and earlier days keep the name that they had, for good, so a name that's replaced on the day it was given is never on a tag.
 - A new name is a change to an item, so `changed=true` lists the product on the first day that has it.
 - An empty `on=` is a bad date, and doesn't mean today.

@@ -73,7 +73,7 @@ While today is frozen, a change of the freezes that frees today or a later day n
 A write may use 10 seconds of CPU, and other writes wait for it. Past that it gets 422 `over_cpu`, and saves nothing. A sale of 1,000 products takes a second or two if it overlaps 100 others on all of them, and can reach the limit if it overlaps 365.
 
 ## The price list
-`/price-list` has an item for each product with a regular price on the day `on`, or today if that's left out, in SKU order. A page has `on`, `final`, `items` and `next`, and `final` is true for today and earlier days. Send the first page's `on` with the rest, in case midnight passes. `changed=true` keeps only the items that are new or differ in any way from the day before. A page may then be short or empty, so read on until `next` is null. `/price-list/:sku` gives one item, or 404:
+`/price-list` has an item for each product with a regular price on the day `on`, or today if that's left out, in SKU order. A page has `on`, `final`, `items` and `next`, and `final` is true for today and earlier days. Send the first page's `on` with the rest, in case midnight passes. `changed=true` keeps only the items that are new or differ in any way from the day before, and those of products that were added the day before. So a web shop can read one day's full list, and then just each later day's changes. It then lacks only the products that were added that same day. A page may then be short or empty, so read on until `next` is null. `/price-list/:sku` gives one item, or 404:
 
 ```json
 {"on":"2030-11-29","final":false,"sku":"coat","name":"Wool coat","regular_price":99.99,
@@ -129,7 +129,7 @@ A write that fails a check isn't saved, whichever route made it. These are prove
 - They're about accounts, not people. The administrator can make an account in any role and use it, and so has to be trusted.
 - They show that each write keeps the rules. They don't check data that an earlier version of the service saved.
 - The machine's clock is trusted. If it's set back past midnight, the day that had begun can be changed again, though its price list was final.
-- A new product's prices for today and earlier days are taken on trust. It joins those days' price lists, though they're final, so a web shop that reads only `changed=true` can miss it.
+- A new product's prices for today and earlier days are taken on trust. It joins those days' price lists, though they're final.
 - A savings claim is a price in `former_prices`. A sale's name is a label for staff, and nothing checks it.
 
 ### Checked on every write, and tested, with no proof
@@ -139,9 +139,11 @@ A write that fails a check isn't saved, whichever route made it. These are prove
 - A new time zone is kept only if its date is no earlier than the last one's. That the service then runs in the kept zone, or else doesn't start, is only tested.
 - A rejection or a withdrawal is final, and so are an approved sale's reviews.
 - An override has the right time.
+- A product keeps the day on which it was added.
 
 ### Only tested
 - That a fair request is accepted, that a refusal gives the right reasons, and that a route saves what was sent and shows what was worked out. Generated histories compare the server with a brute-force model, over two products, with overrides and with changes of name, cost, discount order and rule. They compare each decision, its obstacles, the sales that it names, the record of overrides, how each sale ended, the calendars and the price lists.
 - That an override names no sale that it didn't alter.
+- That a web shop which follows `changed=true` has every item right, but for products added that day.
 - That a storefront account is kept to the price list and to days that have begun. The list's pages, `changed`, and that ties go by the order of proposal.
 - Who may propose a sale or keep a group, time zones, simultaneous requests, crashes, and a sale of 1,000 products on top of a year of weekly sales.

@@ -444,7 +444,8 @@ fn History.compare_price_lists(edit self) {
     expect list.json_at("items") == json.encode(items)
     if at <= @books.today { expect list.body == @first_lists[at] }
 
-    changed = items.filter(item => item != @books.item(item.sku, at - 1))
+    // Both products were added on day 0.
+    changed = items.filter(item => at == 1 or item != @books.item(item.sku, at - 1))
     expect @shop.buyer.get("{path}&changed=true").json_at("items") == json.encode(changed)
 
     for item in items {

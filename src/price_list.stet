@@ -8,7 +8,7 @@ import ./access
 import ./days { Day, value_on }
 import ./midnight
 import ./paging { Page, PageSize }
-import ./state { database }
+import ./state { database, State }
 import ./tags { Item, item_on }
 
 pub fn add_routes(edit router: http.Router<Text>) {
@@ -45,12 +45,16 @@ fn list(caller: SignedIn<Text>, request: Request, wanted: WantedList) -> ListVie
     })
 
     var items = skus.items.filter_map(sku => item_on(state, sku, date.on))
-    if wanted.changed {
-      items.retain(item => item_on(state, item.sku, date.on - 1) != item)
-    }
+    if wanted.changed { items.retain(item => has_changed(state, item, date.on)) }
 
     ListView { date: format.Flat(date), page: format.Flat(Page { items, next: skus.next }) }
   })
+}
+
+// A product that was added the day before may have joined that day's list after it was read.
+fn has_changed(state: State, item: Item, day: Day) -> Bool {
+  state.products.read(item.sku, product => product.added_on == day - 1) == true
+    or item_on(state, item.sku, day - 1) != item
 }
 
 data WantedDay { on: Day? = none }

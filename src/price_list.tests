@@ -146,6 +146,24 @@ test "nor does a new name that's still being saved at midnight" {
   })
 }
 
+test "a product that's still being saved at midnight is among the new day's changes" {
+  with_server(() => {
+    shop = hire_everyone()
+    move_clock_to_midnight(less: 1s)
+    set_disk_fault(:slow(5s))
+    (added, changes) = tasks.all(
+      () => shop.finance.post("/products", new_product("hat")),
+      () => {
+        wait(2s)
+        shop.buyer.get("/price-list?changed=true")
+      },
+    )
+
+    expect added.status() == 201
+    expect changes.text_at("on") == date(1) and skus_in(changes) == ["hat"]
+  })
+}
+
 test "only a day's first reader waits for a write" {
   with_server(() => {
     shop = open_web_shop()

@@ -36,13 +36,14 @@ fn listing(sku: Str, product: Product) -> Listing {
 // This is the one time that past prices can be given, so that a shop can bring its history along.
 fn add(caller: SignedIn<Text>, request: Request, new: Listing) -> Response {
   database.write(request, caller, (state, tx) => {
-    _ = access.permit(state, tx, :keep_catalog)
+    actor = access.permit(state, tx, :keep_catalog)
     if state.products.has(new.sku) { fail error.conflict("That SKU is in use.", code: "taken") }
 
     product = Product {
       original_name: new.name,
       cost: new.cost,
       regular_prices: new.regular_prices,
+      added_on: actor.today,
     }
 
     state.products.insert(new.sku, product)

@@ -78,6 +78,12 @@ fn guard_record(before: State, after: State, edit tx: Tx, today: Day) {
 
   tx.guard_rule("a product keeps the name that's on its final tags", names_are_fixed)
 
+  arrivals_are_dated = after.products.all_changes(before.products, (_, old_product, now) => {
+    now?.added_on == if old_product is some(was) { was.added_on } else { today }
+  })
+
+  tx.guard_rule("a product keeps the day on which it was added", arrivals_are_dated)
+
   orders_are_fixed = has_same_past(policy.orders, before.policy.orders, today)
   tx.guard_rule("past discount orders are never rewritten", orders_are_fixed)
 

@@ -463,3 +463,12 @@ test "finance can't slip a new price in with a new name" {
     add_price(edit state, 20, 99)
   }).contains("renames a product")
 }
+
+test "a product keeps the day on which it was added" {
+  added_on: Day? = each(none, some(Day(-1)), some(Day(0)), some(Day(1)))
+  product = Product { ..shop().product("coat"), added_on }
+  for (sku, true_day) in [("hat", some(Day(0))), ("coat", none)] {
+    broken = broken_by("finance", shop(), state => state.products.put(sku, product))
+    expect if added_on == true_day { broken == "" } else { broken.contains("was added") }
+  }
+}

@@ -41,6 +41,7 @@ pub data Product {
   cost: Price,
   regular_prices: RegularPrices,
   new_names: NewNames = [],
+  added_on: Day? = none,  // An earlier version of the service didn't keep this.
 }
 
 pub Product is store.Row { original_name as "name" }

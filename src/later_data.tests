@@ -1,0 +1,28 @@
+// Opens old_data/later_state.0, which a build that had the price list saved on day 0. It has:
+// - a coat that costs 60.00, has sold at 100.00 since day -200, and was added that day
+// - a pending 50% markdown for days 2 to 9 and an approved one for days 20 to 29, each with an
+//   accepted floor of 50.00
+// - a freeze of day 0, and a director's override that set 110.00 from day 200
+// - the administrators "first" and "admin", and a "buyer", a "finance" and a "director", whose
+//   passwords were made just for this
+import server/scenarios
+import ./scenes { date, log_in, with_server_in }
+
+with scenarios
+
+const journal: [u8] = embed "old_data/later_state.0"
+
+fn with_later_data(scene: fn()) {
+  with_server_in("UTC", files: [("data/state.0", journal)], scene)
+}
+
+test "a product that an earlier build added is listed as changed only when its item differs" {
+  with_later_data(() => {
+    buyer = log_in("buyer")
+    expect [0, 1, 2].map(at => {
+      buyer.get("/price-list?on={date(at)}&changed=true").int_at("items.size")
+    }) == [0, 0, 0]
+
+    expect buyer.get("/price-list?on={date(20)}&changed=true").int_at("items.size") == 1
+  })
+}
