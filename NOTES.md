@@ -23,6 +23,7 @@
 17. Only finance changes a product's name.
 18. A new name never changes a price, a step, a saving or an approval.
 19. A web shop that reads one day's full list, and then `changed=true` on each later day, has every item right, but for products added that same day.
+20. A start that adds an administrator disables every earlier one, and ends their sessions. It changes no other account.
 
 ## Other rules
 - Every change to prices starts tomorrow at the earliest. A canceled sale still has today.
