@@ -11,6 +11,8 @@ It listens on `HOST` and `PORT` (127.0.0.1:8080), and keeps its data in the fold
 
 The zone is kept with the data. The service won't start if the date is at that moment earlier in the given zone than in the kept one, or if the setting is left out and the kept zone isn't UTC. It exits with an error that names the kept zone, and changes nothing. Any other zone is accepted and kept. Data with no zone yet takes that of its next start, so give the right one then. The machine's clock is trusted.
 
+To replace the administrator, as after a stolen or lost password, restart with an `ADMIN_NAME` that no account has ever had, and a new `ADMIN_PASSWORD`. That start disables every earlier administrator for good, and ends their sessions. The accounts that they made stay, so look through `/staff`, and disable any that you don't trust. A start changes no account if the name is left out or was used before, or if the password is refused or the account can't be saved. It still serves, so log in as the new administrator to be sure.
+
 This takes a sale from its proposal to its approval:
 
 ```sh
@@ -144,6 +146,7 @@ A write that fails a check isn't saved, whichever route made it. These are prove
 ### Only tested
 - That a fair request is accepted, that a refusal gives the right reasons, and that a route saves what was sent and shows what was worked out. Generated histories compare the server with a brute-force model, over two products, with overrides and with changes of name, cost, discount order and rule. They compare each decision, its obstacles, the sales that it names, the record of overrides, how each sale ended, the calendars and the price lists.
 - That an override names no sale that it didn't alter.
+- That a new administrator shuts out the earlier ones, and nobody else.
 - That a web shop which follows `changed=true` has every item right, but for products added that day.
 - That a storefront account is kept to the price list and to days that have begun. The list's pages, `changed`, and that ties go by the order of proposal.
 - Who may propose a sale or keep a group, time zones, simultaneous requests, crashes, and a sale of 1,000 products on top of a year of weekly sales.

@@ -1,5 +1,7 @@
 // Replacing the administrator.
-import server/scenarios { Reply, TestClient, anonymous, power_loss, start }
+import server/scenarios {
+  Reply, TestClient, anonymous, checkpoint, power_loss, set_disk_fault, start,
+}
 import ./scenes { hire, is_refused, log_in, new_person, with_server }
 
 with scenarios
@@ -30,6 +32,28 @@ test "a new administrator shuts out the old one, whose staff stay" {
       expect try_login("boss").status() == 200 and try_login("bo").status() == 200
       expect admin.get("/staff").status() == 401 and is_refused(try_login("admin"), 403, "shut_out")
     }
+  })
+}
+
+test "a start that can't save the new administrator says so, and can be tried again" {
+  with_server(() => {
+    (admin, since) = (log_in("admin"), checkpoint())
+    set_disk_fault(:full)
+    start_with_admin("boss")
+    expect since.was_logged("the admin can't be added") and admin.get("/staff").status() == 200
+
+    set_disk_fault(:ok)
+    start_with_admin("boss")
+    expect admin.get("/staff").status() == 401 and try_login("boss").status() == 200
+  })
+}
+
+test "whatever fails in the start that replaces an administrator, just one of the two is left" {
+  with_server(() => {
+    admin = log_in("admin")
+    simulate(() => start_with_admin("boss"))
+    is_replaced = try_login("boss").status() == 200
+    expect admin.get("/staff").status() == if is_replaced { 401 } else { 200 }
   })
 }
 

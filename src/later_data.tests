@@ -5,7 +5,7 @@
 // - a freeze of day 0, and a director's override that set 110.00 from day 200
 // - the administrators "first" and "admin", and a "buyer", a "finance" and a "director", whose
 //   passwords were made just for this
-import server/scenarios
+import server/scenarios { start }
 import ./scenes { date, log_in, with_server_in }
 
 with scenarios
@@ -24,5 +24,16 @@ test "a product that an earlier build added is listed as changed only when its i
     }) == [0, 0, 0]
 
     expect buyer.get("/price-list?on={date(20)}&changed=true").int_at("items.size") == 1
+  })
+}
+
+test "the administrators that an earlier build added stay, until a start adds another" {
+  with_later_data(() => {
+    (admins, buyer) = ([log_in("first"), log_in("admin")], log_in("buyer"))
+    expect admins.all(admin => admin.get("/staff").status() == 200)
+
+    start(["ADMIN_NAME=boss", "ADMIN_PASSWORD=boss password"])
+    expect admins.all(admin => admin.get("/staff").status() == 401)
+    expect log_in("boss").get("/staff").status() == 200 and buyer.get("/staff").status() == 200
   })
 }

@@ -59,7 +59,7 @@ fn main() {
       Settled = SettledDay(),
       saved_state.Store = database.open() {
     time_zone.keep(zone_setting)
-    members.add_admin_from_env("ADMIN_NAME", "ADMIN_PASSWORD", database, admin_level)
+    staff.appoint_administrator()
     cores.each(config.core_count(port), _ => {
       http.serve(
         host,

@@ -4,6 +4,7 @@ import json { Json }
 import server/account { Password }
 import server/http { Anyone, Created, NoLimit, Request, Response, SignedIn, Staff }
 import server/members
+import server/saved_state
 import server/verbs { Verbs }
 import ./access { Employee }
 import ./state { admin_level, database, Role }
@@ -19,6 +20,24 @@ pub fn add_routes(edit router: http.Router<Text>) {
     group.write("PUT /me/password", change_password)
     group.write("POST /staff", add)
   })
+}
+
+// Adds the administrator that the settings name, unless that name has been used. Nobody outranks an
+// administrator, so this is also the one way to shut out an earlier one.
+pub fn appoint_administrator() {
+  members.add_admin_from_env_with(
+    "ADMIN_NAME",
+    "ADMIN_PASSWORD",
+    database,
+    admin_level,
+    (saved_state.Draft { tx, .. }, admin) => {
+      for member in tx.members.list().items {
+        if member.role == admin_level and member.id != admin.id {
+          members.disable(edit tx, member.id, members.allowed_by_app(), database)
+        }
+      }
+    },
+  )
 }
 
 // server/members limits how often this can be tried.
