@@ -24,6 +24,7 @@
 18. A new name never changes a price, a step, a saving or an approval.
 19. A web shop that reads one day's full list, and then `changed=true` on each later day, has every item right, but for products added that same day.
 20. A start that adds an administrator disables every earlier one, and ends their sessions. It changes no other account.
+21. In a freeze, only a director's override changes the price or the `was` on an approved sale's tags.
 
 ## Other rules
 - Every change to prices starts tomorrow at the earliest. A canceled sale still has today.
@@ -45,7 +46,7 @@
 - Either reviewer can reject any pending sale, for good. A review still stands after its reviewer has left.
 - The discount order can't be changed for a day on which an approved sale stacks.
 - A freeze applies while today is in it, to every approved sale, whatever the sale's dates. An override lifts the freeze and no other check.
-- In a freeze, an approved sale is altered by canceling or replacing it, and also by any other sale or regular price that moves the price of one of its products on one of its days.
+- In a freeze, an approved sale is altered by canceling or replacing it, and also by any other sale or regular price that moves the price of one of its products on one of its days, or adds, removes or changes the `was` on either tag. A change only to a tag's `steps`, or to its saving's `sale`, alters nothing.
 - In a freeze, a director may also set a regular price that alters no approved sale, with a reason that's kept.
 - Past prices can be given only when a product is added, and are taken on trust.
 - So a product that's added with past prices joins the lists of those days, though they're final. No item that was on them changes.
@@ -54,6 +55,6 @@
 - A new name is a change to an item, so `changed=true` lists the product on the first day that has it.
 - An empty `on=` is a bad date, and doesn't mean today.
 - A price list's `next` never gives away a product that has no regular price that day.
-- A sale with a lower former price changes the `was` on another sale's days. In a freeze, that alone takes no override, since it moves no price.
+- A sale with a lower former price changes the `was` on another sale's days.
 - UTC's other names, such as Etc/UTC, count as UTC when the time zone is left out. A place whose clocks merely agree with it doesn't.
 - A person's role never changes. The administrator has none, but can make an account in any role, and so has to be trusted.

@@ -137,17 +137,28 @@ pub fn Books.untruths(self) -> List<Untruth> {
 
 // Returns the sales that can't go from these books to the next without an override.
 pub fn Books.frozen_sales(self, next: Books) -> List<Text> {
+  if not @is_frozen { return [] }
   var ids = List<Text>()
   for i, sale in @sales {
     var is_altered = next.sales[i] != sale
     for at in sale.first..=sale.last {
-      if sale.skus.any(sku => next.on(sku, at) != @on(sku, at)) { is_altered = true }
+      for sku in sale.skus {
+        if next.on(sku, at) != @on(sku, at) or next.was_on(sku, at) != @was_on(sku, at) {
+          is_altered = true
+        }
+      }
     }
 
-    if @is_frozen and is_altered { ids.push(sale.id) }
+    if is_altered { ids.push(sale.id) }
   }
 
   ids.sorted()
+}
+
+// Returns the `was` on the shelf tag, and on the one with coupons.
+fn Books.was_on(self, sku: Str, at: Int) -> (Money?, Money?) {
+  item = @item(sku, at)
+  (item.shelf.saving?.was, item.with_coupons?.saving?.was)
 }
 
 // Returns the lowest price of each product that goes below its cost during the sale.

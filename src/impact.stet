@@ -159,7 +159,7 @@ pub fn frozen_sales(before: State, after: State, today: Day) -> List<Text> {
   prove every id: Text {
     every sku: Text {
       every day: Day {
-        if is_orderly(before, after, today) and promises.reprices(before, after, id, sku, day) {
+        if is_orderly(before, after, today) and promises.retags(before, after, id, sku, day) {
           altered.has(id)
         }
       }
@@ -187,7 +187,7 @@ fn repriced_sales(before: State, after: State, sku: Text, days: Span) -> List<Te
     .map(run => run.sale)
   prove every id: Text {
     every day: Day {
-      if days.has(day) and promises.reprices(before, after, id, sku, day) { ids.has(id) }
+      if days.has(day) and promises.retags(before, after, id, sku, day) { ids.has(id) }
     }
   } by {
     prove before.has_runs(sku, day, calendar.runs)

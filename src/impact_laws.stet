@@ -150,7 +150,7 @@ proof fn claim_survives(
 
 spec fn moves_during(before: State, after: State, id: Text, sku: Text, days: Span) -> Bool {
   any day: Day {
-    days.has(day) and promises.reprices(before, after, id, sku, day)
+    days.has(day) and promises.retags(before, after, id, sku, day)
   }
 }
 

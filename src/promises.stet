@@ -117,7 +117,7 @@ pub spec fn keeps_margins(before: State, after: State, today: Day, user_id: Text
   }
 }
 
-// Rule 5. `user_id` is whoever makes the write.
+// Rules 5 and 21. `user_id` is whoever makes the write.
 pub spec fn keeps_freeze(before: State, after: State, today: Day, user_id: Text) -> Bool {
   every id: Text {
     if is_frozen(before, today) and alters(before, after, id) {
@@ -139,14 +139,15 @@ pub spec fn alters(before: State, after: State, id: Text) -> Bool {
   was = before.sales.row(id) else return false
   was.stage is :approved(_)
     and (after.sales.row(id) != was or any sku: Text {
-      any day: Day { reprices(before, after, id, sku, day) }
+      any day: Day { retags(before, after, id, sku, day) }
     })
 }
 
-pub spec fn reprices(before: State, after: State, id: Text, sku: Text, day: Day) -> Bool {
+// tag_laws.stet shows that these figures are the ones on the tags.
+pub spec fn retags(before: State, after: State, id: Text, sku: Text, day: Day) -> Bool {
   before.offer_of(id, sku, day) is not none
     and before.products.row(sku) is not none
-    and after.prices_on(sku, day) != before.prices_on(sku, day)
+    and after.figures_on(sku, day) != before.figures_on(sku, day)
 }
 
 pub spec fn keeps_overrides(before: State, after: State) -> Bool {

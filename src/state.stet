@@ -7,7 +7,7 @@ import json { Json }
 import unicode
 import server/saved_state { Tx }
 import server/store
-import ./calendar { Calendar, Prices, Run, order_on, prices_with, same_offers_same_prices }
+import ./calendar { Calendar, Figures, Prices, Run, order_on, prices_with, same_offers_same_prices }
 import ./days {
   Dated, Day, Span, day_at, history, in_force, is_in_order, last_date, loses_a_day, value_on,
 }

@@ -28,6 +28,55 @@ pub spec fn State.offer_of(self, id: Str, sku: Str, day: Day) -> Offer? {
   if @sales.row(id) is some(sale) and sale.is_on(sku, day) { sale.terms.offer } else { none }
 }
 
+// There's a tag with coupons only if they make the price lower.
+pub spec fn State.figures_on(self, sku: Str, day: Day) -> Figures? {
+  prices = try @prices_on(sku, day)
+  Figures {
+    prices,
+    shelf_was: @lowest_former_price(sku, day, false),
+    with_coupons_was: if prices.lowest < prices.shelf {
+      @lowest_former_price(sku, day, true)
+    } else {
+      none
+    },
+  }
+}
+
+pub spec fn State.lowest_former_price(self, sku: Str, day: Day, takes_coupons: Bool) -> Price? {
+  claim result is none or any id: Text { @former_price_of(id, sku, day, takes_coupons) == result }
+  claim every id: Text {
+    if @former_price_of(id, sku, day, takes_coupons) is some(other) {
+      result is some(lowest) and lowest <= other
+    }
+  }
+
+  least(@sales.entries().filter_map(entry => @former_price_of(entry.0, sku, day, takes_coupons)))
+}
+
+// This is `min`, for a list of any length.
+spec fn least(prices: [Price]) -> Price? {
+  claim if result is some(lowest) {
+    prices.has(lowest) and every price in prices { lowest <= price }
+  } else {
+    prices.size == 0
+  }
+
+  last = try prices.last()
+  min(last, least(prices[..prices.size - 1]) else last)
+}
+
+pub spec fn State.former_price_of(
+  self,
+  id: Str,
+  sku: Str,
+  day: Day,
+  takes_coupons: Bool,
+) -> Price? {
+  offer = try @offer_of(id, sku, day)
+  if offer.kind is :coupon and not takes_coupons { return none }
+  (try @sales.row(id)).terms.former_prices.get(sku)
+}
+
 spec fn State.sells(self, id: Text, sku: Str) -> Bool {
   @sales.row(id) is some(sale) and sale.terms.has_product(sku)
 }

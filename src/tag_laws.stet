@@ -214,6 +214,46 @@ proof fn same_facts(
   same_members_sorted(was.deals, now.deals, (a, b) => a.sale < b.sale)
 }
 
+// Rule 21. rules.stet proves that in a freeze, only a director's override alters a sale.
+pub proof fn unaltered_sale_keeps_tags(before: State, after: State, id: Text, sku: Text, day: Day) {
+  require not promises.alters(before, after, id), before.offer_of(id, sku, day) is not none
+  claim if item_on(before, sku, day) returns some(first) {
+    if item_on(after, sku, day) returns second {
+      second is some(item)
+        and item.regular_price == first.regular_price
+        and item.shelf.price == first.shelf.price
+        and item.shelf.saving?.was == first.shelf.saving?.was
+        and item.with_coupons?.price == first.with_coupons?.price
+        and item.with_coupons?.saving?.was == first.with_coupons?.saving?.was
+    }
+  }
+
+  prove not promises.retags(before, after, id, sku, day)
+
+  if item_on(before, sku, day) is some(first) { shows_figures(before, first, day) }
+  if item_on(after, sku, day) is some(second) { shows_figures(after, second, day) }
+}
+
+proof fn shows_figures(state: State, item: Item, day: Day) {
+  require is_true_item(state, item, day)
+  claim state.figures_on(item.sku, day) is some(figures)
+    and item.shelf.saving?.was == figures.shelf_was
+    and item.with_coupons?.saving?.was == figures.with_coupons_was
+
+  shows_lowest(state, item.sku, day, item.shelf, false)
+  if item.with_coupons is some(tag) { shows_lowest(state, item.sku, day, tag, true) }
+}
+
+proof fn shows_lowest(state: State, sku: Text, day: Day, tag: Tag, takes_coupons: Bool) {
+  require has_true_saving(state, sku, day, tag, takes_coupons)
+  claim tag.saving?.was == state.lowest_former_price(sku, day, takes_coupons)
+
+  prove every id: Text {
+    deal_of(state, id, sku, day, takes_coupons)?.former_price
+      == state.former_price_of(id, sku, day, takes_coupons)
+  }
+}
+
 // Rule 18, for every product and day. rules.stet proves the first condition of every write that's
 // saved.
 pub proof fn renaming_keeps_tags(before: State, after: State, sku: Text, day: Day) {
