@@ -70,6 +70,8 @@ A sale's check shows each product's lowest price and its days at the former pric
 
 A sale with any former price has `claim_too_long` if it lasts more than `longest_days`, counting both ends. No review or override lifts that. Each sale or amendment is measured alone, by the rule in force at its approval, and one that's already approved stays valid and protected.
 
+While today is frozen, a change needs a director's `override` if it stops an approved sale, or changes a price or the `was` on one of that sale's tags. Those sales are the check's `frozen_sales`, and the override's `altered_sales`.
+
 While today is frozen, a change of the freezes that frees today or a later day needs an `override`, or else gets 409 `needs_override`. `/overrides` then shows it with no `altered_sales`, and the subject `{"set_freezes":{"before":[…],"after":[…]}}`. Any other change of the freezes needs no reason and leaves no entry.
 
 A write may use 10 seconds of CPU, and other writes wait for it. Past that it gets 422 `over_cpu`, and saves nothing. A sale of 1,000 products takes a second or two if it overlaps 100 others on all of them, and can reach the limit if it overlaps 365.
@@ -114,7 +116,7 @@ A write that fails a check isn't saved, whichever route made it. These are prove
 - A sale with a former price is approved only if compliance has accepted it.
 - A sale that's below cost on any day is approved only if finance has accepted a price that low. Finance's own later change of a cost or a regular price can still put it below cost.
 - A regular price is set only by finance, or in a freeze by a director, who adds an override that names the product. A director can't cut a regular price so that a day's lowest price is below cost.
-- In a freeze, only a director can change an approved sale, or a price of one of its products on one of its days. That adds an override, which names the director and the sale. The tag's `saving` isn't frozen: another sale can change it with no override, if it moves no price.
+- In a freeze, only a director can change an approved sale, or a price or the `was` on either tag of one of its products, on one of its days. Adding or removing a `was` counts. That adds an override, which names the director and the sale. A tag's `steps`, and the `sale` that its saving names, aren't frozen.
 - In a freeze, only a director can free today or a later frozen day. That adds an override, which names the director and has the freezes from before and after.
 - An override is never changed or removed.
 - A write that renames a product changes no cost, regular price, sale or policy.

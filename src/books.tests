@@ -155,10 +155,16 @@ pub fn Books.frozen_sales(self, next: Books) -> List<Text> {
   ids.sorted()
 }
 
-// Returns the `was` on the shelf tag, and on the one with coupons.
-fn Books.was_on(self, sku: Str, at: Int) -> (Money?, Money?) {
-  item = @item(sku, at)
-  (item.shelf.saving?.was, item.with_coupons?.saving?.was)
+// Returns the `was` on the shelf tag, and on the one with coupons. It doesn't go by `item`, since a
+// sale that's about to be refused may offer no saving.
+fn Books.was_on(self, sku: Str, at: Int) -> (Int?, Int?) {
+  (_, shelf, lowest) = @on(sku, at)
+  running = @sales.filter(sale => sale.skus.has(sku) and sale.first <= at <= sale.last)
+  markdowns = running.filter(sale => sale.offer.kind is :markdown)
+  (
+    markdowns.filter_map(sale => sale.formers.get(sku)).min(),
+    if lowest < shelf { running.filter_map(sale => sale.formers.get(sku)).min() } else { none },
+  )
 }
 
 // Returns the lowest price of each product that goes below its cost during the sale.

@@ -73,6 +73,43 @@ pub fn Calendar.periods(self, days: Span) -> List<Period> {
   periods
 }
 
+// Splits these days wherever either calendar changes, so that the two can be compared on just the
+// first day of each span.
+pub fn common_periods(a: Calendar, b: Calendar, days: Span) -> List<Span> {
+  claim every span in result { days.has(span.from) }
+  claim every day: Day {
+    if days.has(day) {
+      any span in result {
+        span.has(day) and a.is_alike(span.from, day) and b.is_alike(span.from, day)
+      }
+    }
+  }
+
+  var spans = List<Span>(), from = days.from
+  while from <= days.through {
+    invariant every day: Day {
+      if days.from <= day < from {
+        any span in spans {
+          span.has(day) and a.is_alike(span.from, day) and b.is_alike(span.from, day)
+        }
+      }
+    }
+
+    through = b.unchanged_through(from, a.unchanged_through(from, days.through))
+    prove every day: Day {
+      if from <= day <= through { a.is_alike(from, day) and b.is_alike(from, day) }
+    } by {
+      same_prices(a, from, day)
+      same_prices(b, from, day)
+    }
+
+    spans.push(Span { from, through })
+    from = through + 1
+  }
+
+  spans
+}
+
 // Returns the first of these days on which the lowest price is at its lowest, and that price. It's
 // none if any of them has no price.
 pub fn Calendar.cheapest_day(self, days: Span) -> (Day, Price)? {
@@ -153,6 +190,11 @@ pub spec fn Calendar.has_prices(self, days: Span, prices: Prices?) -> Bool {
   every day: Day {
     if days.from <= day <= days.through { @prices_on(day) == prices }
   }
+}
+
+// The two days have the same prices and the same sales.
+pub spec fn Calendar.is_alike(self, a: Day, b: Day) -> Bool {
+  @prices_on(a) == @prices_on(b) and every run in @runs { run.days.has(a) == run.days.has(b) }
 }
 
 spec fn Calendar.is_steady(self, from: Day, through: Day) -> Bool {

@@ -4,13 +4,13 @@ part impact_laws
 
 import json { Json }
 import server/store
-import ./calendar { Calendar, Period, Prices }
+import ./calendar { Calendar, Figures, common_periods }
 import ./days { Day, Span, days_after, last_date }
 import ./former_prices { Claim }
 import ./pricing { Price }
 import ./promises { is_honest, keeps_record }
 import ./sale { Terms }
-import ./state { is_one_write, same_day, State }
+import ./state { is_one_write, same_day, same_figures, State }
 import ./timeline { Timeline }
 
 pub data BrokenClaim is Json {
@@ -114,7 +114,7 @@ fn claims_touching(state: State, sku: Str, days: Span) -> List<(Text, Claim)> {
 }
 
 // Returns the approved sales that the change alters during a freeze. One is altered if it's
-// stopped, or if a price of one of its products moves on one of its days.
+// stopped, or if a price or a `was` on one of its products' tags changes on one of its days.
 pub fn frozen_sales(before: State, after: State, today: Day) -> List<Text> {
   claim every id: Text {
     if is_orderly(before, after, today)
@@ -153,7 +153,7 @@ pub fn frozen_sales(before: State, after: State, today: Day) -> List<Text> {
       }
     }
 
-    altered.extend(repriced_sales(before, after, sku, days))
+    altered.extend(retagged_sales(before, after, sku, days))
   }
 
   prove every id: Text {
@@ -165,6 +165,7 @@ pub fn frozen_sales(before: State, after: State, today: Day) -> List<Text> {
       }
     }
   } by {
+    if is_untouched(before, after, sku, day) { same_figures(before, day, after, day, sku) }
     prove not is_untouched(before, after, sku, day) and day <= last_date
     prove changed.get(sku) is some(span)
       and span.has(day)
@@ -174,28 +175,86 @@ pub fn frozen_sales(before: State, after: State, today: Day) -> List<Text> {
   altered.keys()
 }
 
-// Returns the sales that have one of these days, on which a price of this product moves.
-fn repriced_sales(before: State, after: State, sku: Text, days: Span) -> List<Text> {
+// Returns the sales that have one of these days, on which a figure on this product's tags changes.
+fn retagged_sales(before: State, after: State, sku: Text, days: Span) -> List<Text> {
   claim every id: Text {
     if moves_during(before, after, id, sku, days) { result.has(id) }
   }
 
-  calendar = before.calendar(sku, days)
-  moves = price_moves(calendar, after.calendar(sku, days), days)
-  ids = calendar.runs
-    .filter(run => moves.any(move => move.days.overlaps(run.days)))
-    .map(run => run.sale)
+  (calendar, next) = (before.calendar(sku, days), after.calendar(sku, days))
+  moves = common_periods(calendar, next, days).filter(span => {
+    figures_on(before, sku, calendar, span.from) != figures_on(after, sku, next, span.from)
+  })
+
+  ids = calendar.runs.filter(run => moves.any(move => move.overlaps(run.days))).map(run => run.sale)
+  prove every first: Day {
+    every day: Day {
+      if days.has(first)
+          and days.has(day)
+          and calendar.is_alike(first, day)
+          and next.is_alike(first, day) {
+        before.figures_on(sku, first) == before.figures_on(sku, day)
+          and after.figures_on(sku, first) == after.figures_on(sku, day)
+      }
+    }
+  } by {
+    alike_figures(before, sku, calendar, first, day)
+    alike_figures(after, sku, next, first, day)
+  }
+
   prove every id: Text {
     every day: Day {
       if days.has(day) and promises.retags(before, after, id, sku, day) { ids.has(id) }
     }
   } by {
     prove before.has_runs(sku, day, calendar.runs)
-    prove any move in moves { move.days.has(day) }
+    prove any move in moves { move.has(day) }
     prove any run in calendar.runs { run.sale == id and run.days.has(day) }
   }
 
   ids
+}
+
+// A calendar has no former prices, since looking them up would slow every approval down.
+fn figures_on(state: State, sku: Text, calendar: Calendar, day: Day) -> Figures? {
+  claim if is_calendar_for(state, sku, calendar, day) { result == state.figures_on(sku, day) }
+
+  prices = try calendar.prices_on(day)
+  Figures {
+    prices,
+    shelf_was: was_on(state, sku, calendar, day, takes_coupons: false),
+    with_coupons_was: if prices.lowest < prices.shelf {
+      was_on(state, sku, calendar, day, takes_coupons: true)
+    } else {
+      none
+    },
+  }
+}
+
+fn was_on(state: State, sku: Text, calendar: Calendar, day: Day, takes_coupons: Bool) -> Price? {
+  claim if state.has_runs(sku, day, calendar.runs) {
+    result == state.lowest_former_price(sku, day, takes_coupons)
+  }
+
+  var lowest: Price? = none
+  for at, run in calendar.runs {
+    invariant if state.has_runs(sku, day, calendar.runs) {
+      (lowest is none
+          or any id: Text { state.former_price_of(id, sku, day, takes_coupons) == lowest })
+        and every i in 0..at {
+          if state.former_price_of(calendar.runs[i].sale, sku, day, takes_coupons) is some(other) {
+            lowest is some(price) and price <= other
+          }
+        }
+    }
+
+    if not run.days.has(day) or (run.offer.kind is :coupon and not takes_coupons) { continue }
+    some(some(price)) =
+      state.sales.read(run.sale, sale => sale.terms.former_prices.get(sku)) else continue
+    lowest = min(price, lowest else price)
+  }
+
+  lowest
 }
 
 // Whether the change lowers the product's lowest price on some day, and leaves it below cost.
@@ -203,46 +262,11 @@ pub fn deepens_loss(before: State, after: State, sku: Str, today: Day) -> Bool {
   claim result or promises.adds_no_loss(before, after, sku, today)
 
   (days, cost) = (days_after(today), after.product(sku).cost)
-  price_moves(before.calendar(sku, days), after.calendar(sku, days), days).any(move => {
-    move.now is some(now) and now.lowest < min(cost, move.was?.lowest else cost)
+  (calendar, next) = (before.calendar(sku, days), after.calendar(sku, days))
+  common_periods(calendar, next, days).any(span => {
+    next.prices_on(span.from) is some(now)
+      and now.lowest < min(cost, calendar.prices_on(span.from)?.lowest else cost)
   })
-}
-
-data PriceMove { days: Span, was: Prices?, now: Prices? }
-
-// Returns each stretch of days in which the two calendars' prices differ.
-fn price_moves(before: Calendar, after: Calendar, days: Span) -> List<PriceMove> {
-  claim every day: Day {
-    if days.has(day) { has_move(result, before, after, day) }
-  }
-
-  var moves = List<PriceMove>()
-  periods = after.periods(days)
-  for at, period in periods {
-    invariant every i in 0..at {
-      every day: Day {
-        if periods[i].days.has(day) { has_move(moves, before, after, day) }
-      }
-    }
-
-    moves.append(moves_into(before, period))
-  }
-
-  moves
-}
-
-fn moves_into(before: Calendar, period: Period) -> List<PriceMove> {
-  claim every day: Day {
-    if period.days.has(day) and before.prices_on(day) != period.prices {
-      any move in result {
-        move.days.has(day) and move.was == before.prices_on(day) and move.now == period.prices
-      }
-    }
-  }
-
-  before.periods(period.days)
-    .filter(earlier => earlier.prices != period.prices)
-    .map(earlier => PriceMove { days: earlier.days, was: earlier.prices, now: period.prices })
 }
 
 // Returns, by SKU, a span that has every day whose prices may differ. It can leave out today and

@@ -154,8 +154,14 @@ spec fn moves_during(before: State, after: State, id: Text, sku: Text, days: Spa
   }
 }
 
-spec fn has_move(moves: [PriceMove], before: Calendar, after: Calendar, day: Day) -> Bool {
-  before.prices_on(day) == after.prices_on(day) or any move in moves {
-    move.days.has(day) and move.was == before.prices_on(day) and move.now == after.prices_on(day)
-  }
+spec fn is_calendar_for(state: State, sku: Text, calendar: Calendar, day: Day) -> Bool {
+  state.has_runs(sku, day, calendar.runs) and calendar.prices_on(day) == state.prices_on(sku, day)
+}
+
+proof fn alike_figures(state: State, sku: Text, calendar: Calendar, a: Day, b: Day) {
+  require is_calendar_for(state, sku, calendar, a), is_calendar_for(state, sku, calendar, b)
+  require calendar.is_alike(a, b)
+  claim state.figures_on(sku, a) == state.figures_on(sku, b)
+
+  same_figures(state, a, state, b, sku)
 }

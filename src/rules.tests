@@ -183,6 +183,23 @@ test "a freeze takes a director and an override" {
   expect broken_by("director", frozen, state => state.overrides.remove("1")).contains("for good")
 }
 
+test "in a freeze, a `was` on another sale's tag takes an override too" {
+  var frozen = frozen_shop()
+  var sale = proposal(Span { from: 1, through: 1 }, 1, is_claiming: true)
+  sale.terms.offer.stacks = false  // So "running" still makes the price.
+  frozen.sales.put("new", Sale { ..sale, compliance_review: accepted })
+  frozen.policy.claim_rule = lenient
+  expect broken_by("buyer", frozen, state => approve(edit state, "new", lenient))
+    .contains("in a freeze")
+  expect broken_by("director", frozen, state => {
+    approve(edit state, "new", lenient)
+    state.overrides.put("1", Override {
+      ..override_by("director", ["running"]),
+      subject: :approve("new"),
+    })
+  }) == ""
+}
+
 // The new price is under both of the shop's sales, and leaves the claim its days.
 fn broken_by_repricing(override: Override) -> Text {
   broken_by("director", frozen_shop(), state => {

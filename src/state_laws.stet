@@ -173,6 +173,27 @@ pub proof fn same_day(a: State, b: State, sku: Text, day: Day) {
   }
 }
 
+// These are all that a day's figures depend on.
+pub proof fn same_figures(a: State, day_a: Day, b: State, day_b: Day, sku: Text) {
+  require a.prices_on(sku, day_a) == b.prices_on(sku, day_b)
+  require every id: Text {
+    a.offer_of(id, sku, day_a) == b.offer_of(id, sku, day_b)
+      and (a.offer_of(id, sku, day_a) is none or a.sales.row(id)?.terms == b.sales.row(id)?.terms)
+  }
+
+  claim a.figures_on(sku, day_a) == b.figures_on(sku, day_b)
+
+  prove every id: Text {
+    every takes_coupons: Bool {
+      a.former_price_of(id, sku, day_a, takes_coupons)
+        == b.former_price_of(id, sku, day_b, takes_coupons)
+    }
+  }
+
+  prove a.lowest_former_price(sku, day_a, false) == b.lowest_former_price(sku, day_b, false)
+  prove a.lowest_former_price(sku, day_a, true) == b.lowest_former_price(sku, day_b, true)
+}
+
 // Whether both are states of one write, which is what `all_changes` can compare.
 pub spec fn is_one_write(before: State, after: State) -> Bool {
   after.products.has_same_origin(before.products)

@@ -14,8 +14,8 @@ URL = os.environ["URL"]
 slowest = {}
 
 
-def start():
-    settings = dict(os.environ, ADMIN_NAME="admin", ADMIN_PASSWORD="admin password")
+def start(data="data"):
+    settings = dict(os.environ, DATA=data, ADMIN_NAME="admin", ADMIN_PASSWORD="admin password")
     server = subprocess.Popen(
         [os.environ["PROGRAM"]], env=settings, stdout=subprocess.PIPE, stderr=subprocess.DEVNULL
     )
@@ -52,7 +52,8 @@ def read_all(token, path):
     return items
 
 
-def exercise():
+def hire_everyone():
+    """Returns the four roles' tokens, and a function that gives the date so many days from today."""
     admin = log_in("admin")
     roles = ["buyer", "finance", "compliance", "director"]
     for role in roles:
@@ -62,6 +63,12 @@ def exercise():
 
     def day(offset):
         return str(today + datetime.timedelta(days=offset))
+
+    return buyer, finance, compliance, director, day
+
+
+def exercise():
+    buyer, finance, compliance, director, day = hire_everyone()
 
     # Each product has the longest SKU, and had a new price every week for two years.
     skus = [f"{number:064}" for number in range(GROUP_SIZE)]
@@ -117,8 +124,8 @@ def exercise():
 
     call(buyer, "GET", f"/products/{skus[0]}/calendar?from=0001-01-01&through=9999-12-31")
 
-    # Day 7 has a markdown and the coupon, and day 9 has only the coupon.
-    for offset, changed_count in [(0, 0), (7, GROUP_SIZE), (8, 0), (9, GROUP_SIZE)]:
+    # Day 1 follows the day of adding, day 7 has a markdown and the coupon, and day 9 only the coupon.
+    for offset, changed_count in [(0, 0), (1, GROUP_SIZE), (7, GROUP_SIZE), (8, 0), (9, GROUP_SIZE)]:
         on = day(offset)
         items = read_all(buyer, f"/price-list?on={on}&limit=200")
         assert [item["sku"] for item in items] == skus
@@ -145,6 +152,30 @@ def exercise():
     return buyer, f"/products/{skus[-1]}/calendar?from={day(-1000)}&through={day(1000)}"
 
 
+def exercise_frozen_tags():
+    buyer, finance, compliance, director, day = hire_everyone()
+    skus = [f"{number:064}" for number in range(GROUP_SIZE)]
+    history = [{"from": day(-200), "value": 100}]
+    for sku in skus:
+        call(finance, "POST", "/products", {"sku": sku, "name": "Coat", "cost": 10, "regular_prices": history}, 201)
+    call(buyer, "PUT", "/groups/all", {"skus": skus}, 204)
+
+    def run(percent, first, last):
+        proposal = {"name": "Sale", "group": "all", "kind": "markdown", "discount": {"percent_off": percent}}
+        proposal |= {"from": day(first), "through": day(last), "former_prices": {sku: 100 for sku in skus}}
+        sale = "/sales/" + call(buyer, "POST", "/sales", proposal, 201)["id"]
+        call(compliance, "POST", sale + "/compliance-review", {"verdict": "accept"})
+        call(buyer, "POST", sale + "/approve", {})
+
+    for first in range(1, 7 * WEEKS, 7):
+        run(20, first, first + 1)
+
+    # This has the same former price, and is never the better offer, so it alters none of them.
+    call(director, "PUT", "/policy/freezes", {"freezes": [{"from": day(0), "through": day(30)}]}, 204)
+    run(1, 1, 30)
+    assert read_all(buyer, "/overrides?limit=200") == []
+
+
 server = start()
 try:
     token, calendar_path = exercise()
@@ -155,6 +186,11 @@ try:
     server.wait()
     server = start()
     assert call(token, "GET", calendar_path) == calendar, "the calendar changed in a restart"
+
+    server.kill()
+    server.wait()
+    server = start("second-shop")
+    exercise_frozen_tags()
 finally:
     server.kill()
     server.wait()
