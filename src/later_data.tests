@@ -6,7 +6,7 @@
 // - the administrators "first" and "admin", and a "buyer", a "finance" and a "director", whose
 //   passwords were made just for this
 import server/scenarios { start }
-import ./scenes { date, log_in, with_server_in }
+import ./scenes { date, is_refused, log_in, with_server_in }
 
 with scenarios
 
@@ -35,5 +35,31 @@ test "the administrators that an earlier build added stay, until a start adds an
     start(["ADMIN_NAME=boss", "ADMIN_PASSWORD=boss password"])
     expect admins.all(admin => admin.get("/staff").status() == 401)
     expect log_in("boss").get("/staff").status() == 200 and buyer.get("/staff").status() == 200
+  })
+}
+
+fn sale_with_status(status: Str) -> Text {
+  "/sales/{log_in("buyer").get("/sales?status={status}").text_at("items.0.id")}"
+}
+
+test "a pending sale's floors from an earlier build don't count, so finance gives them again" {
+  with_later_data(() => {
+    (buyer, sale) = (log_in("buyer"), sale_with_status("pending"))
+    expect buyer.get("{sale}/check").json_at("obstacles") == `["needs_finance"]`
+    expect is_refused(buyer.post("{sale}/approve", "\{}"), 409, "needs_finance")
+
+    review = `{"verdict":"accept","floors":{"coat":50}}`
+    expect log_in("finance").post("{sale}/finance-review", review).status() == 200
+    expect buyer.post("{sale}/approve", "\{}").status() == 200
+  })
+}
+
+test "a sale that an earlier build approved below cost stays approved, and can be canceled" {
+  with_later_data(() => {
+    (buyer, sale) = (log_in("buyer"), sale_with_status("approved"))
+    expect buyer.get(sale).json_at("floors") == `{"coat":50.00}`
+    expect buyer.get("{sale}/check").json_at("obstacles") == "[]"
+    expect buyer.get("/price-list/coat?on={date(20)}").json_at("shelf.price") == "50.00"
+    expect log_in("director").post("{sale}/cancel", `{"override":"A misprint"}`).status() == 200
   })
 }

@@ -1,5 +1,7 @@
-import server/scenarios
-import ./scenes { Proposal, accept, is_refused, open_shop, with_server }
+import server/scenarios { Reply, start }
+import ./scenes {
+  Proposal, Shop, accept, date, is_refused, markdown, new_product, open_shop, with_server,
+}
 
 with scenarios
 
@@ -38,6 +40,59 @@ test "finance's consent doesn't cover a lower price that another sale brings abo
     _ = shop.finance.post("{sale}/finance-review", down_to("50"))
     _ = shop.run(Proposal { kind: "coupon", discount: `{"amount_off":1}` })
     expect shop.approve(sale).json_at("check.below_cost") == `{"coat":49.00}`
+  })
+}
+
+fn Shop.set_cost(self, sku: Str, cost: Str) -> Reply {
+  @finance.put("/products/{sku}/cost", "\{\"cost\":{cost}}")
+}
+
+fn Shop.obstacles_to(self, sale: Str) -> Text { @buyer.get("{sale}/check").json_at("obstacles") }
+
+test "finance's consent doesn't cover a higher cost than the one that it saw" {
+  with_server(() => {
+    shop = open_shop()
+    expect shop.finance.post("/products", new_product("hat").replace(":60", ":10")).status() == 201
+    expect shop.buyer.put("/groups/coats", `{"skus":["coat","hat"]}`).status() == 204
+    sale = shop.propose(markdown("50%", 1, 9))
+    expect shop.finance.post("{sale}/finance-review", down_to("50")).status() == 200
+
+    for (sku, cost, obstacles) in [
+      ("hat", "20", "[]"),
+      ("coat", "60.01", `["needs_finance"]`),
+      ("coat", "60", "[]"),
+      ("coat", "55", "[]"),
+      ("coat", "95", `["needs_finance"]`),
+    ] {
+      expect shop.set_cost(sku, cost).status() == 200 and shop.obstacles_to(sale) == obstacles
+    }
+
+    expect is_refused(shop.approve(sale), 409, "needs_finance")
+    expect shop.finance.post("{sale}/finance-review", down_to("50")).status() == 200
+    expect shop.approve(sale).status() == 200
+
+    losses = shop.set_cost("coat", "99")
+    expect losses.int_at("below_cost.size") == 1
+    expect losses.text_at("below_cost.0.from") == date(1)
+      and losses.text_at("below_cost.0.through") == date(9)
+    expect shop.buyer.get(sale).text_at("status") == "approved" and shop.obstacles_to(sale) == "[]"
+  })
+}
+
+test "only finance's latest review counts, even if an earlier one saw a higher cost" {
+  with_server(() => {
+    shop = open_shop()
+    sale = shop.propose(half_price)
+    for cost in ["95", "60"] {
+      expect shop.set_cost("coat", cost).status() == 200
+      expect shop.finance.post("{sale}/finance-review", down_to("50")).status() == 200
+    }
+
+    // Nor does compliance's review renew it.
+    expect shop.set_cost("coat", "70").status() == 200
+    expect shop.compliance.post("{sale}/compliance-review", accept).status() == 200
+    start([])
+    expect is_refused(shop.approve(sale), 409, "needs_finance")
   })
 }
 
