@@ -25,6 +25,7 @@
 19. A web shop that reads one day's full list, and then `changed=true` on each later day, has every item right, but for products added that same day.
 20. A start that adds an administrator disables every earlier one, and ends their sessions. It changes no other account.
 21. In a freeze, only a director's override changes the price or the `was` on an approved sale's tags.
+22. No sale is approved below cost unless finance accepted a price that low, at a cost at least that high.
 
 ## Other rules
 - Every change to prices starts tomorrow at the earliest. A canceled sale still has today.
@@ -42,6 +43,7 @@
 - A sale's terms can't be edited. A replacement needs its own reviews. If the old sale has begun, it runs until the new one begins, and otherwise it never runs. If a replacement is itself replaced by one that starts sooner, the original ends sooner too. The old sale never gets days back, so if its replacement is canceled or put off, those days have no sale.
 - A sale that's replaced, and then canceled while it's still running, shows as canceled, with the cancellation's stamp and last day. It keeps its `replaced_by`, and the amendment goes on. One whose link an earlier version of the service dropped still lacks it.
 - Finance reviews a sale if any day's lowest price, with all other approved offers, is below cost. A price equal to cost needs no review.
+- A floor counts only while its product's cost is no higher than at finance's latest review of the sale. If the cost comes back down, it counts again. A pending sale's floors from an earlier version of the service don't count.
 - Finance's own change of a cost or a regular price may put an approved sale below cost. The reply lists those days. A director's may not lower a price to below cost.
 - Either reviewer can reject any pending sale, for good. A review still stands after its reviewer has left.
 - The discount order can't be changed for a day on which an approved sale stacks.

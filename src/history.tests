@@ -21,7 +21,8 @@ table skus_in(group: Group) -> List<Text> {
 
 const discounts: List<Discount> = [:percent_off(10), :percent_off(20), :amount_off(20)]
 
-// `was` has former prices in cents, by SKU.
+// `was` has former prices in cents, by SKU. `new_costs` are set between the reviews and the
+// approval.
 data Wish {
   group: Group,
   offer: Offer,
@@ -31,6 +32,7 @@ data Wish {
   replaces: Int?,
   asks_finance: Bool,
   asks_compliance: Bool,
+  new_costs: List<(Text, Int)>,
 }
 
 data Repricing { sku: Text, lead: Int, dollars: Int }
@@ -82,8 +84,14 @@ fn draw_wish(edit rng: random.Rng, books: Books, recent_sale: Int) -> Wish {
     replaces: if rng.below(3) == 0 { recent_sale } else { none },
     asks_finance: rng.below(2) == 0,
     asks_compliance: rng.below(10) > 0,
+    new_costs: List.filled_by(
+      rng.below(3),
+      _ => (copy skus_in(:both)[rng.below(2)], draw_cost(edit rng)),
+    ),
   }
 }
+
+fn draw_cost(edit rng: random.Rng) -> Int { 55 + 5 * rng.below(4) }
 
 fn draw_order(edit rng: random.Rng) -> List<Step> {
   var order: List<Step> = Step.all.map(step => step)
@@ -109,7 +117,7 @@ fn draw_move(edit rng: random.Rng, books: Books) -> Move {
       :reprice(Repricing { sku, lead: rng.below(9), dollars }, asker)
     }
     20 => if rng.below(3) == 0 {
-      :set_cost(sku, 55 + 5 * rng.below(4))
+      :set_cost(sku, draw_cost(edit rng))
     } else {
       lookback_days = 1 + rng.below(5)
       days_required = max(lookback_days - rng.below(2), 1)
@@ -259,10 +267,15 @@ fn History.propose(self, wish: Wish, first: Int, replaces: Text?) -> Text {
   id
 }
 
+fn History.set_cost(edit self, sku: Str, dollars: Int) {
+  expect @shop.finance.put("/products/{sku}/cost", "\{\"cost\":{dollars}}").status() == 200
+  @books.wares[sku].cost = dollars * 100
+}
+
 fn History.sell(edit self, wish: Wish, asker: Asker) {
   today = @books.today
   first = today + 1 + wish.lead
-  var next = copy @books, replaces: Text? = none, original: Text? = none
+  var replaces: Text? = none, original: Text? = none
   if wish.replaces is some(i)
       and @books.sales.get(i) is some(earlier)
       and earlier.status == "approved"
@@ -272,6 +285,10 @@ fn History.sell(edit self, wish: Wish, asker: Asker) {
   }
 
   id = @propose(wish, first, replaces)
+  reviewed = copy @books.wares
+  for (sku, dollars) in wish.new_costs { @set_cost(sku, dollars) }
+
+  var next = copy @books
   for edit version in next.sales {
     if version.id == replaces or (version.original == original and version.last >= first) {
       version.last = if version.first <= today { min(version.last, first - 1) } else { today }
@@ -295,12 +312,15 @@ fn History.sell(edit self, wish: Wish, asker: Asker) {
   (untruths, frozen_sales) = (next.untruths(), @books.frozen_sales(next))
   broken_claims = untruths.filter(untruth => untruth.sale != sale.id)
   losses = next.below_cost(sale)
+  lacks_floor = losses.any((_, cents) => cents < 5_000 or not wish.asks_finance)
+  costs_more = losses.any((sku, _) => next.wares[sku].cost > reviewed[sku].cost)
+  if costs_more and not lacks_floor { _ = @outcomes.add("approve higher_cost") }
   obstacles = those_met([
     ("unsupported_claim", untruths.any(untruth => untruth.sale == sale.id)),
     ("claim_too_long", not wish.was.is_empty() and wish.length + 1 > @books.rule.longest_days),
     ("breaks_approved_claim", not broken_claims.is_empty()),
     ("needs_compliance", not wish.was.is_empty() and not wish.asks_compliance),
-    ("needs_finance", losses.any((_, cents) => cents < 5_000 or not wish.asks_finance)),
+    ("needs_finance", lacks_floor or costs_more),
     ("needs_override", not frozen_sales.is_empty() and asker is not :overriding_director),
   ])
 
@@ -398,10 +418,7 @@ fn History.make(edit self, move: Move) {
     :sell(wish, asker) => @sell(wish, asker)
     :cancel(i, asker) => @cancel(i, asker)
     :reprice(change, asker) => @reprice(change, asker)
-    :set_cost(sku, dollars) => {
-      expect @shop.finance.put("/products/{sku}/cost", "\{\"cost\":{dollars}}").status() == 200
-      @books.wares[sku].cost = dollars * 100
-    }
+    :set_cost(sku, dollars) => @set_cost(sku, dollars)
     :set_order(lead, order) => @set_order(lead, order)
     :set_rule(rule) => {
       expect @shop.compliance.put("/policy/former-prices", json.encode(rule)).status() == 204
@@ -543,6 +560,7 @@ test "the histories reach each outcome" with scenarios {
   usual = "done overridden breaks_approved_claim needs_override"
   for (action, outcomes) in [
     ("approve", "{usual} unsupported_claim claim_too_long needs_compliance needs_finance"),
+    ("approve", Text("higher_cost")),
     ("cancel", "{usual} nothing_to_cancel"),
     ("set_prices", "{usual} needs_finance wrong_role"),
     ("amended", Text("replaced canceled")),

@@ -91,7 +91,26 @@ pub spec fn has_consent(state: State, sale: Sale, sku: Text, day: Day) -> Bool {
   prices.lowest >= product.cost
     or (sale.finance_review?.verdict == :accept
       and sale.floors.get(sku) is some(floor)
-      and prices.lowest >= floor)
+      and prices.lowest >= floor
+      and sale.reviewed_costs.get(sku) is some(cost)
+      and cost >= product.cost)
+}
+
+// Rule 22 takes this as well as `has_consent`. The costs that are kept with finance's review are
+// those of the write that made it.
+pub spec fn keeps_reviewed_costs(before: State, after: State) -> Bool {
+  every id: Text {
+    every sku: Text {
+      if after.sales.row(id) is some(sale)
+          and sale.reviewed_costs.get(sku) is some(cost)
+          and after.products.row(sku)?.cost != cost {
+        before.sales.row(id) is some(was)
+          and was.finance_review == sale.finance_review
+          and was.floors.get(sku) == sale.floors.get(sku)
+          and was.reviewed_costs.get(sku) == cost
+      }
+    }
+  }
 }
 
 // No day's lowest price falls to below cost.

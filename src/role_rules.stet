@@ -46,8 +46,9 @@ pub fn guard_roles(before: State, after: State, edit tx: Tx) {
   proved require kept_rule_by_compliance
 
   reviews_by_role = sales.all_changes(before.sales, (_, was, now) => {
-    keeps_finance =
-      was?.finance_review == now?.finance_review and (was is none or was?.floors == now?.floors)
+    keeps_finance = was?.finance_review == now?.finance_review
+      and (was is none
+        or (was?.floors == now?.floors and was?.reviewed_costs == now?.reviewed_costs))
     (is_finance or keeps_finance)
       and (is_compliance or was?.compliance_review == now?.compliance_review)
   })

@@ -12,6 +12,7 @@ pub fn guard_all(before: State, after: State, edit tx: Tx, today: Day) {
   claim if passes(before, after, tx) { promises.keeps_claims(before, after) }
   claim if passes(before, after, tx) { promises.keeps_claims_short(before, after) }
   claim if passes(before, after, tx) { promises.keeps_reviews(before, after) }
+  claim if passes(before, after, tx) { promises.keeps_reviewed_costs(before, after) }
   claim if passes(before, after, tx) { promises.keeps_margins(before, after, today, tx.user_id) }
   claim if passes(before, after, tx) { promises.keeps_freeze(before, after, today, tx.user_id) }
   claim if passes(before, after, tx) { promises.keeps_record(before, after, today) }
@@ -34,6 +35,7 @@ pub fn guard_all(before: State, after: State, edit tx: Tx, today: Day) {
   if tx.broken_rule is none {
     guard_versions(before, after, edit tx)
     guard_prices(before, after, edit tx, today)
+    guard_reviewed_costs(before, after, edit tx)
     guard_claim_lengths(before, after, edit tx)
     guard_freeze(before, after, edit tx, today)
     guard_price_setters(before, after, edit tx, today)
@@ -199,6 +201,19 @@ fn guard_prices(before: State, after: State, edit tx: Tx, today: Day) {
   tx.guard_rule("only finance cuts a regular price to make a loss", losses_by_finance)
 }
 
+fn guard_reviewed_costs(before: State, after: State, edit tx: Tx) {
+  claim if tx.broken_rule is none { (old tx).broken_rule is none }
+  claim if passes(before, after, tx) { promises.keeps_reviewed_costs(before, after) }
+
+  are_true = impact.changed_keys(before.sales, after.sales).all(id => {
+    sale = after.sale(id)
+    (before.sales.get(id) is some(was) and was.has_finance_review_of(sale))
+      or has_current_costs(after, sale)
+  })
+
+  tx.guard_rule("finance's review keeps the costs that it saw", are_true)
+}
+
 fn guard_claim_lengths(before: State, after: State, edit tx: Tx) {
   claim if tx.broken_rule is none { (old tx).broken_rule is none }
   claim if passes(before, after, tx) { promises.keeps_claims_short(before, after) }
@@ -352,6 +367,20 @@ fn is_next_stage(was: Sale, now: Sale, today: Day) -> Bool {
     }
     :rejected | :withdrawn(_) => false
   }
+}
+
+fn has_current_costs(state: State, sale: Sale) -> Bool {
+  claim every sku: Text {
+    if result and sale.reviewed_costs.get(sku) is some(cost) {
+      state.products.row(sku)?.cost == cost
+    }
+  }
+
+  for sku, cost in sale.reviewed_costs {
+    if state.cost_of(sku) != cost { return false }
+  }
+
+  true
 }
 
 fn has_reviews(after: State, sale: Sale) -> Bool {

@@ -84,18 +84,49 @@ fn broken_by_approving(take sale: Sale) -> Text {
   broken_by("buyer", before, state => approve(edit state, "new"))
 }
 
+fn coat_at(price: Price) -> Map<Text, Price> { Map.of_pairs([("coat", price)]) }
+
 test "a sale needs its reviews" {
   days = Span { from: 20, through: 21 }
   below_cost = proposal(days, 41)
-  floors: Map<Text, Price> = Map.of_pairs([("coat", 59)])
+  floors = coat_at(59)
   expect broken_by_approving(proposal(days, 40)) == ""
   expect broken_by_approving(below_cost).contains("reviews")
   expect broken_by_approving(Sale { ..below_cost, finance_review: accepted }).contains("reviews")
-  expect broken_by_approving(Sale { ..below_cost, finance_review: accepted, floors }) == ""
+  reviewed = Sale { ..below_cost, finance_review: accepted, floors }
+  expect broken_by_approving(reviewed).contains("reviews")
+  expect broken_by_approving(Sale { ..reviewed, reviewed_costs: coat_at(59.99) })
+    .contains("reviews")
+  expect broken_by_approving(Sale { ..reviewed, reviewed_costs: coat_at(60) }) == ""
 
   claiming = proposal(days, 1, is_claiming: true)
   expect broken_by_approving(claiming).contains("reviews")
   expect broken_by_approving(Sale { ..claiming, compliance_review: accepted }) == ""
+}
+
+test "finance's review keeps the costs that it saw, and nobody else can renew them" {
+  var before = shop()
+  sale = proposal(Span { from: 20, through: 21 }, 41)
+  stale = Sale {
+    ..sale,
+    finance_review: accepted,
+    floors: coat_at(59),
+    reviewed_costs: coat_at(70),
+  }
+
+  before.sales.put("new", stale)
+
+  for untrue in [
+    Sale { ..stale, reviewed_costs: coat_at(80) },
+    Sale { ..stale, floors: coat_at(50) },
+    Sale { ..stale, finance_review: Review { ..accepted, note: "Again" } },
+  ] {
+    expect broken_by("finance", before, state => state.sales.put("new", untrue)).contains("it saw")
+  }
+
+  renewed = Sale { ..stale, reviewed_costs: coat_at(60) }
+  expect broken_by("finance", before, state => state.sales.put("new", renewed)) == ""
+  expect broken_by("buyer", before, state => state.sales.put("new", renewed)).contains("reviewer")
 }
 
 test "every approved claim holds" {

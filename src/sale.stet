@@ -63,13 +63,15 @@ pub data Approval { stamp: Stamp, rule: ClaimRule, stop: Stop? = none }
 
 pub type Stage = pending | approved(Approval) | rejected | withdrawn(Stamp)
 
-// `floors` has the lowest price that finance accepts for a product, by SKU.
+// `floors` has the lowest price that finance accepts for a product, by SKU, and `reviewed_costs`
+// has what each of those cost at that review. An earlier version of the service kept no such costs.
 pub data Sale {
   terms: Terms,
   proposed: Stamp,
   stage: Stage = :pending,
   finance_review: Review? = none,
   floors: Map<Text, Price> = Map(),
+  reviewed_costs: Map<Text, Price> = Map(),
   compliance_review: Review? = none,
 }
 
@@ -136,6 +138,12 @@ pub fn Sale.claim_for(self, sku: Str) -> Claim? {
 
 pub fn Sale.finance_accepts(self, sku: Str, price: Price) -> Bool {
   @finance_review?.verdict == :accept and @floors.get(sku) is some(floor) and floor <= price
+}
+
+pub fn Sale.has_finance_review_of(self, other: Sale) -> Bool {
+  @finance_review == other.finance_review
+    and @floors == other.floors
+    and @reviewed_costs == other.reviewed_costs
 }
 
 pub fn Sale.needs_compliance(self) -> Bool {

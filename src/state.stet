@@ -187,6 +187,11 @@ pub fn State.product(self, sku: Str) -> Product {
   @products.get(sku) else panic("products are never removed")
 }
 
+// `product` would copy all of its prices.
+pub fn State.cost_of(self, sku: Str) -> Price {
+  @products.read(sku, product => product.cost) else panic("products are never removed")
+}
+
 // Fails with 404 or 409 unless there's such a sale, and it's still waiting for a decision.
 pub fn State.pending_sale(self, id: Str) -> Sale {
   sale = error.found(@sales.get(id))
