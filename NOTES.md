@@ -43,7 +43,7 @@
 - A sale's terms can't be edited. A replacement needs its own reviews. If the old sale has begun, it runs until the new one begins, and otherwise it never runs. If a replacement is itself replaced by one that starts sooner, the original ends sooner too. The old sale never gets days back, so if its replacement is canceled or put off, those days have no sale.
 - A sale that's replaced, and then canceled while it's still running, shows as canceled, with the cancellation's stamp and last day. It keeps its `replaced_by`, and the amendment goes on. One whose link an earlier version of the service dropped still lacks it.
 - Finance reviews a sale if any day's lowest price, with all other approved offers, is below cost. A price equal to cost needs no review.
-- A floor counts only while its product's cost is no higher than at finance's latest review of the sale. If the cost comes back down, it counts again. A pending sale's floors from an earlier version of the service don't count.
+- A floor that a higher cost has set aside counts again if the cost comes back down. A sale shows its `floors` whether or not they count.
 - Finance's own change of a cost or a regular price may put an approved sale below cost. The reply lists those days. A director's may not lower a price to below cost.
 - Either reviewer can reject any pending sale, for good. A review still stands after its reviewer has left.
 - The discount order can't be changed for a day on which an approved sale stacks.

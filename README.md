@@ -68,6 +68,8 @@ The reads are `/staff`, `/policy`, `/products`, `/products/:sku`, `/products/:sk
 
 A sale's check shows each product's lowest price and its days at the former price, and lists the `obstacles`: `starts_too_soon`, `no_regular_price`, `unsupported_claim`, `claim_too_long`, `breaks_approved_claim`, `needs_compliance`, `needs_finance` and `needs_override`. An approval that's refused gets 409, with the first of those as its `error`, and the whole check.
 
+A floor counts only while its product's cost is no higher than it was at finance's latest review of the sale. Otherwise a price below cost has `needs_finance` again, until finance gives the floor anew. So does one whose floor was given to an earlier version of the service, which kept no costs with a review.
+
 A sale with any former price has `claim_too_long` if it lasts more than `longest_days`, counting both ends. No review or override lifts that. Each sale or amendment is measured alone, by the rule in force at its approval, and one that's already approved stays valid and protected.
 
 While today is frozen, a change needs a director's `override` if it stops an approved sale, or changes a price or the `was` on one of that sale's tags. Those sales are the check's `frozen_sales`, and the override's `altered_sales`.
@@ -114,7 +116,7 @@ A write that fails a check isn't saved, whichever route made it. These are prove
 - A sale with a former price is approved for no more days than the rule then in force allows. Each sale is measured alone, so two in a row can advertise that price for longer.
 - No later write makes an approved claim untrue. A claim that's reported as broken really would be.
 - A sale with a former price is approved only if compliance has accepted it.
-- A sale that's below cost on any day is approved only if finance has accepted a price that low. Finance's own later change of a cost or a regular price can still put it below cost.
+- A sale that's below cost on any day is approved only if finance has accepted a price that low, when the product's cost was at least as high as it is at the approval. After the approval, finance's own change of a cost or a regular price can still put it below cost.
 - A regular price is set only by finance, or in a freeze by a director, who adds an override that names the product. A director can't cut a regular price so that a day's lowest price is below cost.
 - In a freeze, only a director can change an approved sale, or a price or the `was` on either tag of one of its products, on one of its days. Adding or removing a `was` counts. That adds an override, which names the director and the sale. A tag's `steps`, and the `sale` that its saving names, aren't frozen.
 - In a freeze, only a director can free today or a later frozen day. That adds an override, which names the director and has the freezes from before and after.

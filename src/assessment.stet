@@ -57,7 +57,8 @@ pub fn assess(
     :claim_too_long => sale.terms.claims_too_long(before.policy.claim_rule)
     :breaks_approved_claim => not broken_claims.is_empty()
     :needs_compliance => sale.needs_compliance()
-    :needs_finance => below_cost.any((sku, price) => not sale.finance_accepts(sku, price))
+    :needs_finance =>
+      below_cost.any((sku, price) => not sale.finance_accepts(sku, price, after.cost_of(sku)))
     :needs_override => not frozen_sales.is_empty() and not has_override
   })
 

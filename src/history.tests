@@ -555,7 +555,7 @@ test "the server and a day-by-day model agree on every decision and price" (seed
 test "the histories reach each outcome" with scenarios {
   set_time_limit(5m)
   var reached = Set<Text>()
-  for seed in 0..12 { with_server(() => reached.add_all(play(u64(seed)))) }
+  for seed in 0..24 { with_server(() => reached.add_all(play(u64(seed)))) }
 
   usual = "done overridden breaks_approved_claim needs_override"
   for (action, outcomes) in [

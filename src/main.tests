@@ -87,6 +87,30 @@ test "of a claim and a price that would make it untrue, just one goes ahead" {
   })
 }
 
+test "of an approval and a higher cost at once, finance either sees the loss or is asked again" {
+  with_server(() => {
+    shop = open_shop()
+    sale = shop.propose(Proposal { discount: `{"percent_off":50}` })
+    review = `{"verdict":"accept","floors":{"coat":50}}`
+    expect shop.finance.post("{sale}/finance-review", review).status() == 200
+
+    replies = simulate(only: [], () => tasks.map_index(2, i => {
+      if i == 0 {
+        shop.approve(sale)
+      } else {
+        shop.finance.put("/products/coat/cost", `{"cost":95}`)
+      }
+    }))
+
+    if replies[0].status() == 200 {
+      expect replies[1].json_at("below_cost.0.lowest_price") == "50.00"
+    } else {
+      expect is_refused(replies[0], 409, "needs_finance")
+        and replies[1].json_at("below_cost") == "[]"
+    }
+  })
+}
+
 test "a freeze that two requests lift at once is on record once, whatever a buyer does meanwhile" {
   with_server(() => {
     shop = open_shop()

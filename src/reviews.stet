@@ -31,6 +31,7 @@ fn review_prices(caller: SignedIn<Text>, request: Request, id: Str, sent: PriceR
 
     sale.finance_review = Review { stamp: actor.stamp(), verdict: sent.verdict, note: sent.note }
     sale.floors = sent.floors
+    sale.reviewed_costs = Map.of(sent.floors.keys(), sku => (copy sku, state.cost_of(sku)))
     save_reviewed(edit state, id, sale, sent.verdict)
   })
 }

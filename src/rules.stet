@@ -396,5 +396,6 @@ fn is_price_accepted(after: State, sale: Sale, sku: Text) -> Bool {
 
   days = sale.terms.days
   (_, lowest) = after.calendar(sku, days).cheapest_day(days) else return false
-  lowest >= after.product(sku).cost or sale.finance_accepts(sku, lowest)
+  cost = after.cost_of(sku)
+  lowest >= cost or sale.finance_accepts(sku, lowest, cost)
 }

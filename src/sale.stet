@@ -136,8 +136,13 @@ pub fn Sale.claim_for(self, sku: Str) -> Claim? {
   }
 }
 
-pub fn Sale.finance_accepts(self, sku: Str, price: Price) -> Bool {
-  @finance_review?.verdict == :accept and @floors.get(sku) is some(floor) and floor <= price
+// A floor is consent to a loss, so it doesn't count at a higher cost than the one that finance saw.
+pub fn Sale.finance_accepts(self, sku: Str, price: Price, cost: Price) -> Bool {
+  @finance_review?.verdict == :accept
+    and @floors.get(sku) is some(floor)
+    and floor <= price
+    and @reviewed_costs.get(sku) is some(reviewed)
+    and cost <= reviewed
 }
 
 pub fn Sale.has_finance_review_of(self, other: Sale) -> Bool {
