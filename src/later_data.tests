@@ -63,3 +63,13 @@ test "a sale that an earlier build approved below cost stays approved, and can b
     expect log_in("director").post("{sale}/cancel", `{"override":"A misprint"}`).status() == 200
   })
 }
+
+test "an override of regular prices that an earlier build kept reads just as it did" {
+  with_later_data(() => {
+    expect log_in("buyer").get("/overrides").json_at("items")
+      == """
+        [\{"stamp":\{"by":"m0668a13e099e28fd5a028e12c9bac080","at":"2027-03-01T09:00:00.209Z"},
+        "reason":"A misprint","subject":\{"set_prices":"coat"},"altered_sales":[]}]
+        """.replace("\n", "")
+  })
+}

@@ -1,5 +1,7 @@
-import server/scenarios { day, wait }
-import ./scenes { Proposal, Shop, is_refused, open_shop, price_from, with_server }
+import server/scenarios { day, kill, start, wait }
+import ./scenes {
+  Proposal, Shop, date, is_refused, open_shop, open_web_shop, price_from, with_server,
+}
 
 with scenarios
 
@@ -93,6 +95,54 @@ test "a director's change of a regular price is on record, even if it alters no 
     expect kept.int_at("items.size") == 1 and kept.text_at("items.0.subject.set_prices") == "coat"
     expect kept.text_at("items.0.reason") == "A misprint"
     expect kept.json_at("items.0.altered_sales") == "[]"
+  })
+}
+
+// Returns the JSON for these pairs of a day and a price.
+fn schedule(prices: [(Int, Str)]) -> Text {
+  "[{prices.map(((at, price)) => "\{\"from\":\"{date(at)}\",\"value\":{price}}").join(",")}]"
+}
+
+fn prices_body(schedule: Str) -> Text { "\{\"regular_prices\":{schedule}}" }
+
+test "an override of regular prices keeps those from before and after, so finance can put them back" {
+  with_server(() => {
+    (shop, path) = (open_web_shop(), "/products/coat/prices")
+    (planned, cut) = (schedule([(30, "130.00"), (60, "140.00")]), schedule([(200, "11.00")]))
+    expect shop.finance.put(path, prices_body(planned)).status() == 200
+    listed = shop.finance.get("/products/coat").body
+    expect shop.freeze([(0, 0)]).status() == 204
+    for sent in [cut, schedule([])] {
+      expect shop.director.put(path, overriding(prices_body(sent))).status() == 200
+    }
+
+    kept = shop.finance.get("/overrides")
+    expect kept.int_at("items.size") == 2
+    expect [0, 1].all(at => kept.json_at("items.{at}.subject") == `{"set_prices":"coat"}`)
+    expect kept.json_at("items.0.regular_prices") == "\{\"before\":{planned},\"after\":{cut}}"
+    expect kept.json_at("items.1.regular_prices") == "\{\"before\":{cut},\"after\":[]}"
+
+    kill()
+    start([])
+    expect shop.finance.get("/overrides").body == kept.body
+    undoing = prices_body(kept.json_at("items.0.regular_prices.before"))
+    expect shop.finance.put(path, undoing).status() == 200
+    expect shop.finance.get("/products/coat").body == listed
+  })
+}
+
+test "an override's lists leave out a price that starts on its own day, and are kept if they agree" {
+  with_server(() => {
+    (shop, path) = (open_web_shop(), "/products/coat/prices")
+    expect shop.finance.put(path, prices_body(schedule([(1, "90"), (2, "80")]))).status() == 200
+    wait(day)
+    expect shop.freeze([(1, 1)]).status() == 204
+    rest = schedule([(2, "80.00")])
+    expect shop.director.put(path, overriding(prices_body(rest))).status() == 200
+
+    wait(3 * day)
+    expect shop.finance.get("/overrides").json_at("items.0.regular_prices")
+      == "\{\"before\":{rest},\"after\":{rest}}"
   })
 }
 
