@@ -26,6 +26,7 @@
 20. A start that adds an administrator disables every earlier one, and ends their sessions. It changes no other account.
 21. In a freeze, only a director's override changes the price or the `was` on an approved sale's tags.
 22. No sale is approved below cost unless finance accepted a price that low, at a cost at least that high.
+23. An override of a product's regular prices keeps all those that were still to come, from before it and from after it.
 
 ## Other rules
 - Every change to prices starts tomorrow at the earliest. A canceled sale still has today.

@@ -110,6 +110,11 @@ pub fn history<T: Copy + Owned>(changes: [Dated<T>], today: Day) -> List<Dated<T
   changes.filter(change => change.from <= today)
 }
 
+// The changes that are still to come.
+pub fn planned<T: Copy + Owned>(changes: [Dated<T>], today: Day) -> List<Dated<T>> {
+  changes.filter(change => change.from > today)
+}
+
 pub fn has_same_past<T: Copy + Owned + Equal>(a: [Dated<T>], b: [Dated<T>], today: Day) -> Bool {
   claim every day: Day {
     if result and day <= today { value_on(a, day) == value_on(b, day) }

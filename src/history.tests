@@ -160,20 +160,28 @@ fn reasons_in(text: Str) -> Reasons {
   given
 }
 
+data Change<T> { from: Text, value: T }
+Change<T: Json> is Json
+
+data Plans is Json { before: List<Change<Money>>, after: List<Change<Money>> }
+
 data Overridden is Json {
   reason: Text,
   subject: Map<Text, json.RawJson>,
   altered_sales: List<Text>,
+  regular_prices: Plans? = none,
 }
 
 // `outcomes` has each way that an action has ended so far, such as "cancel needs_override".
-// `first_lists` has each day's price list, as it was read when that day began.
+// `first_lists` has each day's price list, as it was read when that day began. `repricings` has the
+// first day and the dollars of each product's latest regular price, by SKU.
 data History {
   shop: Shop,
   books: Books,
   overrides: List<Overridden> = [],
   outcomes: Set<Text> = Set(),
   first_lists: List<Text> = [],
+  repricings: Map<Text, (Int, Int)> = Map(),
 }
 
 // Each override has its own reason.
@@ -345,9 +353,6 @@ fn History.cancel(edit self, i: Int, asker: Asker) {
   @settle("cancel", sale.id, next, reasons, @decide(asker, "cancel", sale.id))
 }
 
-data Change<T> { from: Text, value: T }
-Change<T: Json> is Json
-
 fn History.reprice(edit self, change: Repricing, asker: Asker) {
   (sku, today) = (change.sku, @books.today)
   first = today + 1 + change.lead
@@ -371,6 +376,20 @@ fn History.reprice(edit self, change: Repricing, asker: Asker) {
     .put("override", @override_from(asker))
   reply = client.put("/products/{sku}/prices", body.finish())
   @settle("set_prices", sku, next, reasons, reply, is_override: asker is :overriding_director)
+  if not reasons.obstacles.is_empty() { return }
+
+  before = @plan_for(sku)
+  @repricings[sku] = (first, change.dollars)
+  if asker is :overriding_director {
+    @overrides[@overrides.size - 1].regular_prices = Plans { before, after: @plan_for(sku) }
+    if not before.is_empty() { _ = @outcomes.add("set_prices replaced_plan") }
+  }
+}
+
+// Returns the product's regular prices that start after today.
+fn History.plan_for(self, sku: Str) -> List<Change<Money>> {
+  (first, dollars) = @repricings.get(sku) else return []
+  if first > @books.today { [Change { from: date(first), value: Money(dollars) }] } else { [] }
 }
 
 fn History.set_order(edit self, lead: Int, order: [Step]) {
@@ -562,7 +581,7 @@ test "the histories reach each outcome" with scenarios {
     ("approve", "{usual} unsupported_claim claim_too_long needs_compliance needs_finance"),
     ("approve", Text("higher_cost")),
     ("cancel", "{usual} nothing_to_cancel"),
-    ("set_prices", "{usual} needs_finance wrong_role"),
+    ("set_prices", "{usual} needs_finance wrong_role replaced_plan"),
     ("amended", Text("replaced canceled")),
     ("tag", Text("coupon_saving stack borrowed_saving new_name")),
     ("set_order", Text("done order_in_use")),

@@ -6,7 +6,7 @@ import ./days { Day, last_date }
 import ./former_prices { ClaimRule }
 import ./pricing { Kind, Price }
 import ./sale { Sale }
-import ./state { State }
+import ./state { Override, State }
 
 // Rules 1 and 2. A sale that isn't approved claims nothing, so this covers its approval too.
 pub spec fn keeps_claims(before: State, after: State) -> Bool {
@@ -198,6 +198,24 @@ pub spec fn keeps_price_setters(before: State, after: State, today: Day, user_id
       }
     }
   }
+}
+
+// Rule 23. With rule 8, no planned price is lost unseen.
+pub spec fn keeps_replaced_prices(before: State, after: State, today: Day) -> Bool {
+  every key: Text {
+    if before.overrides.row(key) is none and after.overrides.row(key) is some(override) {
+      lists_prices(override, before, after, today)
+    }
+  }
+}
+
+pub spec fn lists_prices(override: Override, before: State, after: State, today: Day) -> Bool {
+  :set_prices(sku) = override.subject else return override.regular_prices is none
+  override.regular_prices is some(change)
+    and before.products.row(sku) is some(was)
+    and after.products.row(sku) is some(now)
+    and change.before == was.regular_prices.filter(price => today < price.from)
+    and change.after == now.regular_prices.filter(price => today < price.from)
 }
 
 // Rule 10.

@@ -1,12 +1,12 @@
 // What every change to the stored data has to pass, whichever route makes it. Routes refuse a bad
 // request with their own reasons, so these are for the day that one of them has a bug.
 import server/saved_state { Tx }
-import ./days { Day, day_in_zone, has_same_past }
+import ./days { Day, day_in_zone, has_same_past, planned }
 import ./calendar { order_on }
 import ./impact
 import ./promises
 import ./sale { Approval, Sale, Stamp }
-import ./state { is_one_write, same_day, State }
+import ./state { is_one_write, Override, same_day, State }
 
 pub fn guard_all(before: State, after: State, edit tx: Tx, today: Day) {
   claim if passes(before, after, tx) { promises.keeps_claims(before, after) }
@@ -18,6 +18,7 @@ pub fn guard_all(before: State, after: State, edit tx: Tx, today: Day) {
   claim if passes(before, after, tx) { promises.keeps_record(before, after, today) }
   claim if passes(before, after, tx) { promises.keeps_labels(before, after, today) }
   claim if passes(before, after, tx) { promises.keeps_all_but_names(before, after) }
+  claim if passes(before, after, tx) { promises.keeps_replaced_prices(before, after, today) }
   claim if passes(before, after, tx) {
     promises.keeps_price_setters(before, after, today, tx.user_id)
   }
@@ -40,6 +41,7 @@ pub fn guard_all(before: State, after: State, edit tx: Tx, today: Day) {
     guard_freeze(before, after, edit tx, today)
     guard_price_setters(before, after, edit tx, today)
     guard_frozen_days(before, after, edit tx, today)
+    guard_replaced_prices(before, after, edit tx, today)
     guard_renaming(before, after, edit tx)
   }
 }
@@ -305,6 +307,27 @@ fn guard_frozen_days(before: State, after: State, edit tx: Tx, today: Day) {
     })
 
   tx.guard_rule("in a freeze, a frozen day is freed only by an override that's kept", is_kept)
+}
+
+fn guard_replaced_prices(before: State, after: State, edit tx: Tx, today: Day) {
+  claim if tx.broken_rule is none { (old tx).broken_rule is none }
+  claim if passes(before, after, tx) { promises.keeps_replaced_prices(before, after, today) }
+
+  are_listed = impact.changed_keys(before.overrides, after.overrides).all(key => {
+    after.overrides.get(key) is some(override) and has_true_prices(override, before, after, today)
+  })
+
+  tx.guard_rule("an override of regular prices has those from before and after", are_listed)
+}
+
+fn has_true_prices(override: Override, before: State, after: State, today: Day) -> Bool {
+  claim if result { promises.lists_prices(override, before, after, today) }
+
+  :set_prices(sku) = override.subject else return override.regular_prices is none
+  override.regular_prices is some(change)
+    and before.products.get(sku) is some(was)
+    and change.before == planned(was.regular_prices, today)
+    and change.after == planned(after.product(sku).regular_prices, today)
 }
 
 fn guard_renaming(before: State, after: State, edit tx: Tx) {

@@ -5,7 +5,7 @@ import zone
 import ./days { Dated, Span }
 import ./pricing { Offer, Percent, Price, usual_order }
 import ./sale { Review, Stop, Terms }
-import ./state { FreezeChange, Override, Product, Role, Subject }
+import ./state { FreezeChange, Override, PriceChange, Product, Role, Subject }
 import ./former_prices { ClaimRule, usual_rule }
 
 const stamp = Stamp { by: "buyer", at: Moment.epoch() }
@@ -231,13 +231,22 @@ test "in a freeze, a `was` on another sale's tag takes an override too" {
   }) == ""
 }
 
+// The record of the prices that have been added to the coat's one.
+fn first_plan(state: State) -> PriceChange {
+  PriceChange { before: [], after: state.product("coat").regular_prices[1..] }
+}
+
 // The new price is under both of the shop's sales, and leaves the claim its days.
 fn broken_by_repricing(override: Override) -> Text {
   broken_by("director", frozen_shop(), state => {
     add_price(edit state, 2, 99)
     add_price(edit state, 3, 100)
     add_price(edit state, 14, 99)
-    state.overrides.put("1", Override { ..override, subject: :set_prices("coat") })
+    state.overrides.put("1", Override {
+      ..override,
+      subject: :set_prices("coat"),
+      regular_prices: first_plan(state),
+    })
   })
 }
 
@@ -265,6 +274,7 @@ test "a regular price takes finance, or a director's override of that product in
       state.overrides.put("1", Override {
         ..override_by(role.name, []),
         subject: :set_prices(named),
+        regular_prices: first_plan(state),
       })
     }
   })
@@ -276,6 +286,42 @@ test "a regular price takes finance, or a director's override of that product in
   }
 
   expect broken.is_empty() == is_allowed
+}
+
+test "an override of regular prices has just those that were to come, from before and after" {
+  var before = frozen_shop()
+  add_price(edit before, 20, 99)
+  [past, kept] = before.product("coat").regular_prices else panic("the coat has two prices")
+  added: Dated<Price> = Dated { from: 21, value: 98 }
+  honest = PriceChange { before: [kept], after: [kept, added] }
+  for regular_prices in [
+    some(honest),
+    none,
+    PriceChange { ..honest, before: [] },
+    PriceChange { ..honest, before: [past, kept] },
+    PriceChange { ..honest, after: [added] },
+    PriceChange { ..honest, after: [added, kept] },
+  ] {
+    broken = broken_by("director", before, state => {
+      add_price(edit state, added.from, added.value)
+      override = override_by("director", [])
+      state.overrides.put("1", Override {
+        ..override,
+        subject: :set_prices("coat"),
+        regular_prices,
+      })
+    })
+
+    expect if regular_prices == honest { broken == "" } else { broken.contains("before and after") }
+  }
+
+  expect broken_by("director", before, state => {
+    stop(edit state, 0)
+    state.overrides.put("1", Override {
+      ..override_by("director", ["running"]),
+      regular_prices: honest,
+    })
+  }).contains("before and after")
 }
 
 test "freeing a frozen day takes an override that has both lists of freezes" {

@@ -94,7 +94,17 @@ pub data FreezeChange is Json { before: List<Span>, after: List<Span> }
 pub type Subject = approve(Text) | cancel(Text) | set_prices(Text) | set_freezes(FreezeChange)
 pub Subject is Json
 
-pub data Override { stamp: Stamp, reason: Reason, subject: Subject, altered_sales: List<Text> }
+// A product's regular prices that start after the day of an override.
+pub data PriceChange is Json { before: List<Dated<Price>>, after: List<Dated<Price>> }
+
+// `regular_prices` is for `set_prices` alone. An earlier version of the service didn't keep it.
+pub data Override {
+  stamp: Stamp,
+  reason: Reason,
+  subject: Subject,
+  altered_sales: List<Text>,
+  regular_prices: PriceChange? = none,
+}
 
 const places_per_day = 1 << 10    // more than a group has products
 const days_per_product = 1 << 22  // past `last_date`
