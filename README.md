@@ -74,6 +74,8 @@ A sale with any former price has `claim_too_long` if it lasts more than `longest
 
 While today is frozen, a change needs a director's `override` if it stops an approved sale, or changes a price or the `was` on one of that sale's tags. Those sales are the check's `frozen_sales`, and the override's `altered_sales`.
 
+An entry in `/overrides` whose subject is `{"set_prices":"SKU"}` also has `"regular_prices":{"before":[…],"after":[…]}`. Each list has the product's `{from, value}` that start after the day of the override, in date order, so finance can send the ones that are still to come to put them back. An entry that an earlier version of the service kept has no such field.
+
 While today is frozen, a change of the freezes that frees today or a later day needs an `override`, or else gets 409 `needs_override`. `/overrides` then shows it with no `altered_sales`, and the subject `{"set_freezes":{"before":[…],"after":[…]}}`. Any other change of the freezes needs no reason and leaves no entry.
 
 A write may use 10 seconds of CPU, and other writes wait for it. Past that it gets 422 `over_cpu`, and saves nothing. A sale of 1,000 products takes a second or two if it overlaps 100 others on all of them, and can reach the limit if it overlaps 365.
@@ -117,7 +119,7 @@ A write that fails a check isn't saved, whichever route made it. These are prove
 - No later write makes an approved claim untrue. A claim that's reported as broken really would be.
 - A sale with a former price is approved only if compliance has accepted it.
 - A sale that's below cost on any day is approved only if finance has accepted a price that low, when the product's cost was at least as high as it is at the approval. After the approval, finance's own change of a cost or a regular price can still put it below cost.
-- A regular price is set only by finance, or in a freeze by a director, who adds an override that names the product. A director can't cut a regular price so that a day's lowest price is below cost.
+- A regular price is set only by finance, or in a freeze by a director, who adds an override that names the product, and has its prices for later days from before and after. A director can't cut a regular price so that a day's lowest price is below cost.
 - In a freeze, only a director can change an approved sale, or a price or the `was` on either tag of one of its products, on one of its days. Adding or removing a `was` counts. That adds an override, which names the director and the sale. A tag's `steps`, and the `sale` that its saving names, aren't frozen.
 - In a freeze, only a director can free today or a later frozen day. That adds an override, which names the director and has the freezes from before and after.
 - An override is never changed or removed.

@@ -5,7 +5,7 @@ import server/saved_state { Tx }
 import ./access { Actor }
 import ./impact { BrokenClaim }
 import ./overrides
-import ./state { State, Subject }
+import ./state { PriceChange, State, Subject }
 
 pub table Obstacle      | message: Str {
   starts_too_soon       | "A sale has to be approved before its first day."
@@ -47,6 +47,7 @@ pub fn unless_harmful(
   actor: Actor,
   subject: Subject,
   take done: Response,
+  take regular_prices: PriceChange? = none,
 ) -> Response {
   broken = impact.broken_claims(before, after, actor.today)
   frozen = impact.frozen_sales(before, after, actor.today)
@@ -55,6 +56,6 @@ pub fn unless_harmful(
     return Obstacle.needs_override.refuse(broken, frozen)
   }
 
-  overrides.record(edit after, edit tx, actor, subject, frozen)
+  overrides.record(edit after, edit tx, actor, subject, frozen, regular_prices)
   done
 }

@@ -6,7 +6,7 @@ import server/verbs { Verbs }
 import ./access { Actor, Employee }
 import ./paging { Page, Wanted }
 import ./sale { Stamp }
-import ./state { database, Override, Reason, State, Subject }
+import ./state { database, Override, PriceChange, Reason, State, Subject }
 
 pub fn add_routes(edit router: http.Router<Text>) { router.read("GET /overrides", list) }
 
@@ -18,6 +18,7 @@ pub fn record(
   actor: Actor,
   subject: Subject,
   frozen_sales: [Text],
+  take regular_prices: PriceChange? = none,
 ) {
   is_needed_anyway = match subject {
     :approve(_) | :cancel(_) => false
@@ -32,6 +33,7 @@ pub fn record(
     reason,
     subject,
     altered_sales: frozen_sales,
+    regular_prices,
   })
 }
 
@@ -40,6 +42,7 @@ data OverrideView is Json {
   reason: Reason,
   subject: Subject,
   altered_sales: List<Text>,
+  regular_prices: PriceChange?,
 }
 
 fn list(_: Employee, request: Request, wanted: Wanted) -> Page<OverrideView> {
@@ -50,6 +53,7 @@ fn list(_: Employee, request: Request, wanted: Wanted) -> Page<OverrideView> {
         reason: row.reason,
         subject: row.subject,
         altered_sales: row.altered_sales,
+        regular_prices: row.regular_prices,
       }
     })
 

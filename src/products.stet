@@ -5,12 +5,12 @@ import server/http { Created, Reply, Request, Response, SignedIn }
 import server/verbs { Verbs }
 import ./access { Employee }
 import ./calendar { Calendar }
-import ./days { Day, Span, days_after, last_date, rescheduled, value_on }
+import ./days { Day, Span, days_after, last_date, planned, rescheduled, value_on }
 import ./impact
 import ./obstacles { Obstacle }
 import ./paging { Page, Wanted }
 import ./pricing { Price }
-import ./state { Code, database, Name, Product, Reason, RegularPrices, State }
+import ./state { Code, database, Name, PriceChange, Product, Reason, RegularPrices, State }
 
 pub fn add_routes(edit router: http.Router<Text>) {
   router.write("POST /products", add)
@@ -139,6 +139,11 @@ fn set_prices(caller: SignedIn<Text>, request: Request, sku: Str, new: NewPrices
   database.write(request, caller, (state, tx) => {
     actor = access.permit_setting_prices(state, tx, new.override)
     var product = error.found(state.products.get(sku))
+    change = PriceChange {
+      before: planned(product.regular_prices, actor.today),
+      after: new.regular_prices,
+    }
+
     product.regular_prices = rescheduled(product.regular_prices, new.regular_prices, actor.today)
     before = copy state
     state.products.put(sku, product)
@@ -153,6 +158,6 @@ fn set_prices(caller: SignedIn<Text>, request: Request, sku: Str, new: NewPrices
     }
 
     done = reply_with_losses(state, sku, actor.today)
-    obstacles.unless_harmful(before, edit state, edit tx, actor, :set_prices(sku), done)
+    obstacles.unless_harmful(before, edit state, edit tx, actor, :set_prices(sku), done, change)
   })
 }

@@ -111,6 +111,9 @@ def exercise():
     call(finance, "PUT", path, {"regular_prices": schedule})
     schedule[0] = {"from": day(400), "value": 101}
     call(director, "PUT", path, {"regular_prices": schedule, "override": "A misprint"})
+    [*_, entry] = read_all(buyer, "/overrides?limit=200")
+    assert entry["regular_prices"]["after"] == schedule
+    assert entry["regular_prices"]["before"] == [{"from": day(401), "value": 90}] + schedule[1:]
 
     # So is this of freezes. They come latest first, and each change frees only the last day.
     freezes = [{"from": day(at), "through": day(at)} for at in range(5300, -1, -1)]
