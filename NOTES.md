@@ -1,7 +1,7 @@
 # Notes
 
 ## Open questions
-- Should a new name also show in the price lists of today and earlier days? The ticket on names says that both price-list routes show it, but those items are final, and rule 15 says that they never change. The rule is kept, so customers see a corrected name from the next midnight. To show it at once, rule 15 would have to leave names out, and the web shop would have to read today's list again.
+None.
 
 ## What must always hold
 1. No former price is approved without the number of days at that price that the rule in force requires. Only the compliance officer changes that rule.

@@ -1,4 +1,5 @@
 # Reviews
+The owner has since had gaps 1, 2, 10, 11 and 17 mended, and has settled gap 4 as the service behaves. The others stay as they are.
 
 ## 2027-01-08, at 65b26a7
 **No bug found.** Day 0 is today, and a coat has sold at 100.00 for 200 days.
