@@ -87,14 +87,6 @@ pub fn common_periods(a: Calendar, b: Calendar, days: Span) -> List<Span> {
 
   var spans = List<Span>(), from = days.from
   while from <= days.through {
-    invariant every day: Day {
-      if days.from <= day < from {
-        any span in spans {
-          span.has(day) and a.is_alike(span.from, day) and b.is_alike(span.from, day)
-        }
-      }
-    }
-
     through = b.unchanged_through(from, a.unchanged_through(from, days.through))
     prove every day: Day {
       if from <= day <= through { a.is_alike(from, day) and b.is_alike(from, day) }

@@ -240,6 +240,7 @@ proof fn shows_figures(state: State, item: Item, day: Day) {
     and item.shelf.saving?.was == figures.shelf_was
     and item.with_coupons?.saving?.was == figures.with_coupons_was
 
+  // Each tag shows the lowest former price that it may use.
   shows_lowest(state, item.sku, day, item.shelf, false)
   if item.with_coupons is some(tag) { shows_lowest(state, item.sku, day, tag, true) }
 }
@@ -247,11 +248,6 @@ proof fn shows_figures(state: State, item: Item, day: Day) {
 proof fn shows_lowest(state: State, sku: Text, day: Day, tag: Tag, takes_coupons: Bool) {
   require has_true_saving(state, sku, day, tag, takes_coupons)
   claim tag.saving?.was == state.lowest_former_price(sku, day, takes_coupons)
-
-  prove every id: Text {
-    deal_of(state, id, sku, day, takes_coupons)?.former_price
-      == state.former_price_of(id, sku, day, takes_coupons)
-  }
 }
 
 // Rule 18, for every product and day. rules.stet proves the first condition of every write that's
