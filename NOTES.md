@@ -61,3 +61,4 @@ None.
 - A sale with a lower former price changes the `was` on another sale's days.
 - UTC's other names, such as Etc/UTC, count as UTC when the time zone is left out. A place whose clocks merely agree with it doesn't.
 - A person's role never changes. The administrator has none, but can make an account in any role, and so has to be trusted.
+- If an earlier version of the service left several administrators, they all stay until a start adds another. `/staff` lists no administrator, whether or not it's disabled.
