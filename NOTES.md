@@ -4,29 +4,22 @@
 None.
 
 ## What must always hold
-1. No former price is approved without the number of days at that price that the rule in force requires. Only the compliance officer changes that rule.
+1. No former price is approved without the number of days at that price that the rule in force requires, or for longer than that rule allows. Only the compliance officer changes the rule.
 2. Nothing that's done later makes an approved sale's claim untrue, not even a director's override. That sale has to be replaced or canceled first.
 3. The lowest price is right to the cent, in the shop's discount order, and no allowed mix of offers beats it.
-4. No sale is approved below cost without finance's consent to that price, or with a savings claim that compliance hasn't accepted.
-5. During the holiday freeze, an approved sale is altered only by a director, whose reason is kept along with the sales that were altered.
-6. The prices of today and of earlier days are never rewritten.
-7. An amended sale never runs on the same day as an earlier version of itself.
-8. A regular price is set only by finance, or in a freeze by a director, whose reason is kept.
+4. No sale is approved with a savings claim that compliance hasn't accepted. None is approved below cost unless finance accepted a price that low, at a cost at least that high.
+5. In a freeze, only a director's override stops an approved sale, or changes a price or the `was` on its tags. The reason is kept, along with the sales that were altered.
+6. The prices of today and of earlier days are never rewritten, and nothing else in a final item of the price list changes either.
+7. An amended sale never runs on the same day as an earlier version of itself, and the earlier one never loses its link to the amendment that took over.
+8. A regular price is set only by finance, or in a freeze by a director's override. That keeps the reason, and all the product's prices that were still to come, from before it and from after it.
 9. No change or omission of the time zone reopens a day that has begun.
 10. While a freeze is on, no frozen day from today onward is freed unless the director's reason is kept.
-11. No former price is approved for longer than the rule in force allows.
-12. An amended sale never loses its link to the amendment that took over from it.
-13. A tag never shows a former price that wasn't approved for that product and day, or a larger saving than the customer gets.
-14. A tag's steps are an allowed mix in the shop's order, and come to its price to the cent.
-15. A final item of the price list never changes.
-16. A storefront account never sees a cost, or a price or a sale before its first day.
-17. Only finance changes a product's name.
-18. A new name never changes a price, a step, a saving or an approval.
-19. A web shop that reads one day's full list, and then `changed=true` on each later day, has every item right, but for products added that same day.
-20. A start that adds an administrator disables every earlier one, and ends their sessions. It changes no other account.
-21. In a freeze, only a director's override changes the price or the `was` on an approved sale's tags.
-22. No sale is approved below cost unless finance accepted a price that low, at a cost at least that high.
-23. An override of a product's regular prices keeps all those that were still to come, from before it and from after it.
+11. A tag never shows a former price that wasn't approved for that product and day, or a larger saving than the customer gets.
+12. A tag's steps are an allowed mix in the shop's order, and come to its price to the cent.
+13. A storefront account never sees a cost, or a price or a sale before its first day.
+14. Only finance changes a product's name, and a new name never changes a price, a step, a saving or an approval.
+15. A web shop that reads one day's full list, and then `changed=true` on each later day, has every item right, but for products added that same day.
+16. A start that adds an administrator disables every earlier one, and ends their sessions. It changes no other account.
 
 ## Other rules
 - Every change to prices starts tomorrow at the earliest. A canceled sale still has today.

@@ -96,7 +96,7 @@ pub spec fn has_consent(state: State, sale: Sale, sku: Text, day: Day) -> Bool {
       and cost >= product.cost)
 }
 
-// Rule 22 takes this as well as `has_consent`. The costs that are kept with finance's review are
+// Rule 4 takes this as well as `has_consent`. The costs that are kept with finance's review are
 // those of the write that made it.
 pub spec fn keeps_reviewed_costs(before: State, after: State) -> Bool {
   every id: Text {
@@ -136,7 +136,7 @@ pub spec fn keeps_margins(before: State, after: State, today: Day, user_id: Text
   }
 }
 
-// Rules 5 and 21. `user_id` is whoever makes the write.
+// Rule 5. `user_id` is whoever makes the write.
 pub spec fn keeps_freeze(before: State, after: State, today: Day, user_id: Text) -> Bool {
   every id: Text {
     if is_frozen(before, today) and alters(before, after, id) {
@@ -200,7 +200,7 @@ pub spec fn keeps_price_setters(before: State, after: State, today: Day, user_id
   }
 }
 
-// Rule 23. With rule 8, no planned price is lost unseen.
+// The rest of rule 8, so that no planned price is lost unseen.
 pub spec fn keeps_replaced_prices(before: State, after: State, today: Day) -> Bool {
   every key: Text {
     if before.overrides.row(key) is none and after.overrides.row(key) is some(override) {
@@ -237,7 +237,7 @@ pub spec fn keeps_frozen_days(before: State, after: State, today: Day, user_id: 
   }
 }
 
-// Rule 11. From then on the sale can only lose days, as `keeps_sale` says.
+// Rule 1's limit on length. Once approved, a sale can only lose days, as `keeps_sale` says.
 pub spec fn keeps_claims_short(before: State, after: State) -> Bool {
   every id: Text {
     if before.sales.row(id)?.approval() is none
@@ -288,7 +288,7 @@ pub spec fn keeps_record(before: State, after: State, today: Day) -> Bool {
     and every id: Text { keeps_sale(before, after, id, today) }
 }
 
-// Rule 15 takes this as well as `keeps_record`, as tag_laws.stet shows.
+// For final items, rule 6 takes this as well as `keeps_record`, as tag_laws.stet shows.
 pub spec fn keeps_labels(before: State, after: State, today: Day) -> Bool {
   (every sku: Text {
     every day: Day {
@@ -304,7 +304,7 @@ pub spec fn keeps_labels(before: State, after: State, today: Day) -> Bool {
     }
 }
 
-// Rule 18. tag_laws.stet shows what this means for the tags.
+// Rule 14. tag_laws.stet shows what this means for the tags.
 pub spec fn keeps_all_but_names(before: State, after: State) -> Bool {
   if renames(before, after) {
     after.policy == before.policy

@@ -26,7 +26,7 @@ spec fn is_true_tag(
     and has_true_saving(state, sku, day, tag, takes_coupons)
 }
 
-// Rule 14.
+// Rule 12.
 spec fn has_true_steps(
   state: State,
   sku: Text,
@@ -46,7 +46,7 @@ spec fn has_true_steps(
     }
 }
 
-// Rule 13. No former price that the tag may use is passed over, unless for a more modest one.
+// Rule 11. No former price that the tag may use is passed over, unless for a more modest one.
 spec fn has_true_saving(state: State, sku: Text, day: Day, tag: Tag, takes_coupons: Bool) -> Bool {
   (if tag.saving is some(saving) {
     deal_of(state, saving.sale, sku, day, takes_coupons)?.former_price == saving.was
@@ -178,7 +178,7 @@ proof fn prices_agree(calendar: Calendar, day: Day, deals: List<Deal>) {
     == offers.filter(offer => offer.kind is :markdown)
 }
 
-// Rule 15. rules.stet proves the first two conditions of every write that's saved.
+// Rule 6. rules.stet proves the first two conditions of every write that's saved.
 pub proof fn final_item_stays(before: State, after: State, sku: Text, day: Day, today: Day) {
   require promises.keeps_record(before, after, today), promises.keeps_labels(before, after, today)
   require day <= today, before.products.row(sku) is not none
@@ -214,7 +214,7 @@ proof fn same_facts(
   same_members_sorted(was.deals, now.deals, (a, b) => a.sale < b.sale)
 }
 
-// Rule 21. rules.stet proves that in a freeze, only a director's override alters a sale.
+// Rule 5. rules.stet proves that in a freeze, only a director's override alters a sale.
 pub proof fn unaltered_sale_keeps_tags(before: State, after: State, id: Text, sku: Text, day: Day) {
   require not promises.alters(before, after, id), before.offer_of(id, sku, day) is not none
   claim if item_on(before, sku, day) returns some(first) {
@@ -250,7 +250,7 @@ proof fn shows_lowest(state: State, sku: Text, day: Day, tag: Tag, takes_coupons
   claim tag.saving?.was == state.lowest_former_price(sku, day, takes_coupons)
 }
 
-// Rule 18, for every product and day. rules.stet proves the first condition of every write that's
+// Rule 14, for every product and day. rules.stet proves the first condition of every write that's
 // saved.
 pub proof fn renaming_keeps_tags(before: State, after: State, sku: Text, day: Day) {
   require promises.keeps_all_but_names(before, after), promises.renames(before, after)
