@@ -1,5 +1,5 @@
 // What a storefront account may see and do.
-import server/scenarios { kill, start, wait }
+import server/scenarios { day, kill, move_clock, start, wait }
 import ./scenes {
   Shop, accept, coupons_first_from, date, hire, is_refused, log_in, markdown, new_person,
   new_product, open_web_shop, price_from, with_server, with_server_in,
@@ -103,5 +103,20 @@ test "the storefront can change its password and log out, and can be disabled" {
     expect listed.text_at("staff.0.role") == "storefront"
     expect log_in("admin").delete("/staff/{listed.text_at("staff.0.id")}").status() == 204
     expect again.get("/price-list").status() == 401
+  })
+}
+
+test "a login lasts 30 days however much it's used, and so does the storefront's" {
+  with_server(() => {
+    clients = [hire("web", "storefront"), hire("bo", "buyer"), log_in("admin")]
+    for pause in [15 * day, 15 * day - 1m] {
+      move_clock(pause)
+      start([])
+      for client in clients { expect client.get("/price-list").status() == 200 }
+    }
+
+    move_clock(2m)
+    for client in clients { expect client.get("/price-list").status() == 401 }
+    expect log_in("web").get("/price-list").status() == 200
   })
 }

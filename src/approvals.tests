@@ -1,8 +1,8 @@
 import json
 import server/scenarios { day, kill, start, wait }
 import ./scenes {
-  Proposal, coupons_first_from, hire, is_refused, new_product, open_shop, price_from, raw,
-  with_server,
+  Proposal, coupons_first_from, date, hire, is_refused, markdown, new_product, open_shop,
+  open_web_shop, price_from, raw, with_server,
 }
 
 with scenarios
@@ -281,5 +281,43 @@ test "products whose SKUs share a hash don't share their sales" {
     })
 
     expect lowest == ["80.00", "64.00"]
+  })
+}
+
+test "a withdrawn or rejected sale has no check, and one that will never run has an empty one" {
+  with_server(() => {
+    shop = open_web_shop()
+    proposal = markdown("20%", 2, 9)
+    (withdrawn, rejected) = (shop.propose(proposal), shop.propose(proposal))
+    buyer_id = shop.buyer.get("/staff").text_at("staff.0.id")
+    expect shop.buyer.post("{withdrawn}/withdraw", "").text_at("withdrawn.by") == buyer_id
+    expect shop.finance.post("{rejected}/finance-review", `{"verdict":"reject"}`).status() == 200
+    for sale in [withdrawn, rejected] {
+      expect is_refused(shop.buyer.get("{sale}/check"), 409, "not_pending")
+    }
+
+    canceled = shop.run(proposal)
+    expect shop.cancel(canceled).status() == 200
+    found = shop.buyer.get("{canceled}/check")
+    expect found.status() == 200
+    expect found.json_at("obstacles") == "[]" and found.json_at("products") == "[]"
+  })
+}
+
+test "an amendment can move a sale to another group" {
+  with_server(() => {
+    shop = open_web_shop()
+    hat = new_product("hat", since: date(-200)).replace(":60", ":10")
+    expect shop.finance.post("/products", hat).status() == 201
+    expect shop.buyer.put("/groups/hats", `{"skus":["hat"]}`).status() == 204
+    original = shop.run(markdown("20%", 1, 9))
+    wait(day)
+    _ = shop.run(Proposal { ..markdown("30%", 5, 9), group: "hats", replaces: original })
+
+    for (at, prices) in [(4, ["80.00", "100.00"]), (5, ["100.00", "70.00"])] {
+      for i, sku in ["coat", "hat"] {
+        expect shop.buyer.get("/price-list/{sku}?on={date(at)}").json_at("shelf.price") == prices[i]
+      }
+    }
   })
 }

@@ -1,6 +1,6 @@
 import server/scenarios { day, kill, start, wait }
 import ./scenes {
-  Proposal, Shop, date, is_refused, open_shop, open_web_shop, price_from, with_server,
+  Proposal, Shop, date, is_refused, markdown, open_shop, open_web_shop, price_from, with_server,
 }
 
 with scenarios
@@ -164,5 +164,23 @@ test "an override lifts the freeze and nothing else" {
 
     expect is_refused(shop.director.post("{deep}/approve", override), 409, "needs_finance")
     expect shop.buyer.get("/overrides").int_at("items.size") == 0
+  })
+}
+
+test "a reason has up to 2,000 characters, and is kept once if its request is repeated" {
+  with_server(() => {
+    shop = open_web_shop()
+    path = "{shop.run(markdown("20%", 1, 9))}/cancel"
+    expect shop.freeze([(0, 30)]).status() == 204
+    too_long = json.object().put("override", "é".repeat(2_001)).finish()
+    expect shop.director.post(path, too_long).status() == 400
+
+    (director, reason) = (shop.director.with_header("idempotency-key", "once"), "é".repeat(2_000))
+    longest = json.object().put("override", reason).finish()
+    (first, second) = (director.post(path, longest), director.post(path, longest))
+    expect first.status() == 200 and second.status() == 200 and second.body == first.body
+
+    kept = shop.buyer.get("/overrides")
+    expect kept.int_at("items.size") == 1 and kept.text_at("items.0.reason") == reason
   })
 }

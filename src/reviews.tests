@@ -1,6 +1,7 @@
 import server/scenarios { Reply, start }
 import ./scenes {
-  Proposal, Shop, accept, date, is_refused, markdown, new_product, open_shop, with_server,
+  Proposal, Shop, accept, date, is_refused, log_in, markdown, new_product, open_shop, open_web_shop,
+  with_server,
 }
 
 with scenarios
@@ -143,6 +144,54 @@ test "a rejection is final" {
       expect rejected.text_at("status") == "rejected" and rejected.contains("Too deep")
       expect is_refused(reviewer.post("{sale}/{review}", accept), 409, "not_pending")
       expect is_refused(shop.approve(sale), 409, "not_pending")
+    }
+  })
+}
+
+test "a review still stands after its reviewer has left" {
+  with_server(() => {
+    (shop, admin) = (open_shop(since: date(-200)), log_in("admin"))
+    sale = shop.propose(markdown("50%", 1, 9, was: "100"))
+    expect shop.finance.post("{sale}/finance-review", down_to("50")).status() == 200
+    reviewed = shop.compliance.post("{sale}/compliance-review", accept)
+    for review in ["finance_review", "compliance_review"] {
+      expect admin.delete("/staff/{reviewed.text_at("{review}.stamp.by")}").status() == 204
+    }
+
+    expect shop.approve(sale).status() == 200
+    item = shop.buyer.get("/price-list/coat?on={date(3)}")
+    expect ["price", "saving.was", "saving.percent"].map(field => item.json_at("shelf.{field}"))
+      == ["50.00", "100.00", "50"]
+  })
+}
+
+test "a sale shows a floor that doesn't count, until a review without one takes it away" {
+  with_server(() => {
+    shop = open_shop(since: date(-200))
+    sale = shop.propose(markdown("50%", 1, 9))
+    expect shop.finance.post("{sale}/finance-review", down_to("50")).status() == 200
+
+    expect shop.set_cost("coat", "70").status() == 200
+    expect shop.obstacles_to(sale) == `["needs_finance"]`
+    expect shop.buyer.get(sale).json_at("floors") == `{"coat":50.00}`
+    expect shop.set_cost("coat", "60").status() == 200 and shop.obstacles_to(sale) == "[]"
+
+    expect shop.finance.post("{sale}/finance-review", accept).status() == 200
+    expect shop.buyer.get(sale).json_at("floors") == `{}`
+    expect shop.obstacles_to(sale) == `["needs_finance"]`
+  })
+}
+
+test "a review's note has up to 2,000 characters" {
+  with_server(() => {
+    shop = open_web_shop()
+    _ = shop.run(markdown("20%", 1, 9))
+    expect shop.freeze([(0, 30)]).status() == 204
+    sale = shop.propose(markdown("20%", 20, 21))
+    for (length, status) in [(2_001, 400), (2_000, 200)] {
+      review = json.object().put("verdict", "accept").put("note", "é".repeat(length)).finish()
+      expect shop.finance.post("{sale}/finance-review", review).status() == status
+      expect shop.compliance.post("{sale}/compliance-review", review).status() == status
     }
   })
 }

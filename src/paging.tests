@@ -1,0 +1,37 @@
+import server/scenarios { TestClient }
+import ./scenes { date, hire_everyone, new_product, price_from, with_server }
+
+with scenarios
+
+// Returns this field of each item, a page of two at a time.
+fn pages_of(client: TestClient, path: Str, field: Str) -> List<List<Text>> {
+  var pages = List<List<Text>>(), cursor = ""
+  loop {
+    page = client.get("{path}?limit=2&cursor={cursor}")
+    pages.push(List.filled_by(page.int_at("items.size"), at => page.text_at("items.{at}.{field}")))
+    if page.json_at("next") == "null" { return pages }
+    cursor = page.text_at("next")
+  }
+}
+
+test "products and groups are listed by name, and overrides in the order that they were made" {
+  with_server(() => {
+    shop = hire_everyone()
+    for sku in ["vest", "belt", "hat"] {
+      product = new_product(sku, since: date(-200)).replace(":60", ":10")
+      expect shop.finance.post("/products", product).status() == 201
+      expect shop.buyer.put("/groups/{sku}s", "\{\"skus\":[\"{sku}\"]}").status() == 204
+    }
+
+    expect pages_of(shop.buyer, "/products", "sku") == [["belt", "hat"], ["vest"]]
+    expect pages_of(shop.buyer, "/groups", "name") == [["belts", "hats"], ["vests"]]
+
+    expect shop.freeze([(0, 0)]).status() == 204
+    for reason in ["c", "a", "b"] {
+      raise = price_from(date(5), "110").replace("]}", "],\"override\":\"{reason}\"}")
+      expect shop.director.put("/products/hat/prices", raise).status() == 200
+    }
+
+    expect pages_of(shop.buyer, "/overrides", "reason") == [["c", "a"], ["b"]]
+  })
+}
