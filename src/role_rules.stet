@@ -23,7 +23,7 @@ pub fn guard_roles(before: State, after: State, edit tx: Tx) {
   proved require kept_costs_by_finance
 
   names_by_finance = products.all_changes(before.products, (_, was, now) => {
-    is_finance or (was?.original_name == now?.original_name and was?.new_names == now?.new_names)
+    is_finance or (was is some(earlier) and now?.has_names_of(earlier) == true)
   })
 
   kept_names_by_finance = tx.keeps_rule("only finance changes a product's name", names_by_finance)
@@ -46,9 +46,11 @@ pub fn guard_roles(before: State, after: State, edit tx: Tx) {
   proved require kept_rule_by_compliance
 
   reviews_by_role = sales.all_changes(before.sales, (_, was, now) => {
-    keeps_finance = was?.finance_review == now?.finance_review
-      and (was is none
-        or (was?.floors == now?.floors and was?.reviewed_costs == now?.reviewed_costs))
+    keeps_finance = match was {
+      some(earlier) => now?.has_finance_review_of(earlier) == true
+      none => now?.finance_review is none
+    }
+
     (is_finance or keeps_finance)
       and (is_compliance or was?.compliance_review == now?.compliance_review)
   })

@@ -4,7 +4,7 @@ import settings
 import zone
 import ./days { Dated, Span }
 import ./pricing { Offer, Percent, Price, usual_order }
-import ./sale { Review, Stop, Terms }
+import ./sale { Approval, Review, Sale, Stop, Terms }
 import ./state { FreezeChange, Override, PriceChange, Product, Role, Subject }
 import ./former_prices { ClaimRule, usual_rule }
 
@@ -538,7 +538,7 @@ test "a renaming changes nothing but names" {
   is_renamed = each(false, true)
 
   // The rules on roles would refuse some of these first, so this asks the one rule alone.
-  var after = copy before, tx = saved_state.fake_tx("finance", Moment.epoch())
+  var after = copy before
   if is_renamed { name_coat(edit after, 1) }
   match part {
     "price" => add_price(edit after, 20, 99)
@@ -547,8 +547,7 @@ test "a renaming changes nothing but names" {
     else => after.policy.claim_rule = lenient
   }
 
-  guard_renaming(before, after, edit tx)
-  expect (tx.broken_rule is not none) == is_renamed
+  expect product_rules.renaming_changes_only_names(before, after) != is_renamed
 }
 
 test "finance can't slip a new price in with a new name" {

@@ -50,6 +50,10 @@ pub fn Product.name_on(self, day: Day) -> Name { value_on(@new_names, day) else 
 
 pub fn Product.latest_name(self) -> Name { @new_names.last()?.value else @original_name }
 
+pub fn Product.has_names_of(self, other: Product) -> Bool {
+  @original_name == other.original_name and @new_names == other.new_names
+}
+
 // Today's item is final, so the name starts tomorrow, in place of any other that was given today.
 pub fn Product.rename(edit self, name: Name, today: Day) {
   claim @latest_name() == name
