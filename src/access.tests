@@ -2,7 +2,7 @@
 import server/scenarios { day, kill, move_clock, start, wait }
 import ./scenes {
   Shop, accept, coupons_first_from, date, hire, is_refused, log_in, markdown, new_person,
-  new_product, open_web_shop, price_from, with_server, with_server_in,
+  new_prices, new_product, open_web_shop, with_server, with_server_in,
 }
 
 with scenarios
@@ -63,7 +63,7 @@ test "the storefront is refused everything else, whether or not it exists" {
         web.post("/products", new_product(sku)),
         web.put("/products/{sku}/name", `{"name":"Parka"}`),
         web.put("/products/{sku}/cost", `{"cost":1}`),
-        web.put("/products/{sku}/prices", price_from(date(1), "1")),
+        web.put("/products/{sku}/prices", new_prices([(date(1), "1")])),
         web.get("/groups/{sku}s"),
         web.put("/groups/{sku}s", "\{\"skus\":[\"{sku}\"]}"),
       ]

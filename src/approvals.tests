@@ -1,8 +1,8 @@
 import json
 import server/scenarios { day, kill, start, wait }
 import ./scenes {
-  Proposal, coupons_first_from, date, hire, is_refused, markdown, new_product, open_shop,
-  open_web_shop, price_from, raw, with_server,
+  Proposal, coupons_first_from, date, hire, is_refused, markdown, new_prices, new_product,
+  open_shop, open_web_shop, raw, with_server,
 }
 
 with scenarios
@@ -50,7 +50,7 @@ test "a sale's products have to have a price, then and afterward" {
     expect is_refused(shop.approve(shop.propose(Proposal {})), 409, "no_regular_price")
 
     _ = shop.run(Proposal { from: "2027-03-11" })
-    later_launch = shop.finance.put("/products/coat/prices", price_from("2027-03-12", "100"))
+    later_launch = shop.finance.put("/products/coat/prices", new_prices([("2027-03-12", "100")]))
     expect is_refused(later_launch, 409, "no_regular_price")
   })
 }
@@ -253,13 +253,13 @@ test "a claim can be made for the last date that there is, and is then protected
 
     for (date, price) in [("9999-12-31", "125"), ("9999-10-29", "99")] {
       expect is_refused(
-        shop.finance.put(path, price_from(date, price)),
+        shop.finance.put(path, new_prices([(date, price)])),
         409,
         "breaks_approved_claim",
       )
     }
 
-    expect shop.finance.put(path, price_from("9999-10-30", "99")).status() == 200
+    expect shop.finance.put(path, new_prices([("9999-10-30", "99")])).status() == 200
   })
 }
 

@@ -1,7 +1,7 @@
 // How long a former price may be advertised.
 import server/scenarios { day, wait }
 import ./scenes {
-  Proposal, Shop, accept, date, is_refused, new_product, open_shop, price_from, with_server,
+  Proposal, Shop, accept, date, is_refused, new_prices, new_product, open_shop, with_server,
 }
 
 with scenarios
@@ -52,7 +52,7 @@ test "a shorter limit applies to later approvals, and doesn't reach back" {
     expect is_refused(shop.approve(pending), 409, "claim_too_long")
     _ = shop.run(Proposal { ..hats, through: date(14) })
 
-    no_saving = shop.finance.put("/products/coat/prices", price_from(date(60), "125"))
+    no_saving = shop.finance.put("/products/coat/prices", new_prices([(date(60), "125")]))
     expect is_refused(no_saving, 409, "breaks_approved_claim")
   })
 }

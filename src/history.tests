@@ -8,7 +8,8 @@ import server/scenarios { Reply, day, kill, start, wait }
 import ./books { Booked, Books, Rule, Untruth, Ware }
 import ./pricing { Discount, Kind, Money, Offer, Step, usual_order }
 import ./scenes {
-  Proposal, Shop, accept, date, is_refused, new_product, open_shop, raw, spans, with_server,
+  Proposal, Shop, accept, date, is_refused, new_prices, new_product, open_shop, raw, spans,
+  with_server,
 }
 
 type Group = coats | hats | both
@@ -371,10 +372,8 @@ fn History.reprice(edit self, change: Repricing, asker: Asker) {
   }
 
   client = if asker is :usual_person { @shop.finance } else { @shop.director }
-  body = json.object()
-    .put("regular_prices", [Change { from: date(first), value: change.dollars }])
-    .put("override", @override_from(asker))
-  reply = client.put("/products/{sku}/prices", body.finish())
+  body = new_prices([(date(first), "{change.dollars}")], @override_from(asker))
+  reply = client.put("/products/{sku}/prices", body)
   @settle("set_prices", sku, next, reasons, reply, is_override: asker is :overriding_director)
   if not reasons.obstacles.is_empty() { return }
 

@@ -1,5 +1,5 @@
 import server/scenarios { day, wait }
-import ./scenes { Proposal, is_refused, open_shop, price_from, with_server }
+import ./scenes { Proposal, is_refused, new_prices, open_shop, with_server }
 
 with scenarios
 
@@ -30,12 +30,12 @@ test "a regular price can't take away a claim's days, or its saving" {
     (shop, path) = (open_shop(since: "2027-03-02"), "/products/coat/prices")
     _ = shop.run(april)
     wait(day)
-    too_early = shop.finance.put(path, price_from("2027-03-29", "99"))
+    too_early = shop.finance.put(path, new_prices([("2027-03-29", "99")]))
     expect is_refused(too_early, 409, "breaks_approved_claim")
 
-    too_high = shop.finance.put(path, price_from("2027-04-07", "125"))
+    too_high = shop.finance.put(path, new_prices([("2027-04-07", "125")]))
     expect too_high.json_at("broken_claims.0.is_saving") == "false"
-    expect shop.finance.put(path, price_from("2027-03-30", "99")).status() == 200
+    expect shop.finance.put(path, new_prices([("2027-03-30", "99")])).status() == 200
   })
 }
 

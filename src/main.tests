@@ -3,8 +3,8 @@ import server/access_test { Customer }
 import server/request_search
 import server/scenarios { anonymous, kill, start }
 import ./scenes {
-  Proposal, Shop, accept, coupons_first_from, hire, is_refused, log_in, new_person, new_product,
-  open_shop, price_from, with_server,
+  Proposal, Shop, accept, coupons_first_from, hire, is_refused, log_in, new_person, new_prices,
+  new_product, open_shop, with_server,
 }
 
 with scenarios
@@ -73,7 +73,7 @@ test "of a claim and a price that would make it untrue, just one goes ahead" {
       if i == 0 {
         shop.approve(sale)
       } else {
-        shop.finance.put("/products/coat/prices", price_from("2027-03-09", "99"))
+        shop.finance.put("/products/coat/prices", new_prices([("2027-03-09", "99")]))
       }
     }))
 
@@ -164,7 +164,7 @@ fn set_up_team(name: Str) -> Customer {
   _ = shop.finance.post("/products", new_product(name, since: "2027-02-08"))
   expect shop.rename(name, "Parka").status() == 200
   _ = shop.finance.put("/products/{name}/cost", `{"cost":70}`)
-  _ = shop.finance.put("/products/{name}/prices", price_from("2027-04-01", "90"))
+  _ = shop.finance.put("/products/{name}/prices", new_prices([("2027-04-01", "90")]))
   _ = shop.buyer.put("/groups/{name}", "\{\"skus\":[\"{name}\"]}")
   _ = shop.director.put("/policy/discount-orders", coupons_first_from("2027-05-01"))
   _ = shop.compliance.put(
@@ -192,7 +192,7 @@ fn set_up_team(name: Str) -> Customer {
     "/policy/freezes",
     `{"freezes":[{"from":"2027-03-01","through":"2027-03-02"}]}`,
   )
-  misprint = `{"regular_prices":[{"from":"2027-03-16","value":101}],"override":"A misprint"}`
+  misprint = new_prices([("2027-03-16", "101")], "A misprint")
   expect shop.director.put("/products/{name}/prices", misprint).status() == 200
   expect shop.director.post("{coupon}/cancel", `{"override":"A misprint"}`).status() == 200
   expect shop.freeze([(2, 11)], "The holiday has moved").status() == 204

@@ -5,7 +5,7 @@
 // - hats for days 1 to 9, and an amendment of that, which a director canceled by an override
 // Its accounts were made just for this, and the scenes hire their own staff.
 import server/scenarios { checkpoint, start }
-import ./scenes { date, hire_everyone, is_refused, price_from, with_server_in }
+import ./scenes { date, hire_everyone, is_refused, new_prices, with_server_in }
 
 with scenarios
 
@@ -26,8 +26,8 @@ test "an old claim that's longer than `longest_days` stays valid and protected" 
     expect found.json_at("obstacles") == "[]"
       and found.json_at("products.0.savings_claim.holds") == "true"
 
-    expect shop.finance.put(path, price_from(date(200), "110")).status() == 200
-    no_saving = shop.finance.put(path, price_from(date(200), "130"))
+    expect shop.finance.put(path, new_prices([(date(200), "110")])).status() == 200
+    no_saving = shop.finance.put(path, new_prices([(date(200), "130")]))
     expect is_refused(no_saving, 409, "breaks_approved_claim")
     expect shop.director.post("{sale}/cancel", "\{}").status() == 200
   })

@@ -1,6 +1,7 @@
 import server/scenarios { day, kill, start, wait }
 import ./scenes {
-  Proposal, Shop, date, is_refused, markdown, open_shop, open_web_shop, price_from, with_server,
+  Proposal, Shop, date, dated_prices, is_refused, markdown, new_prices, open_shop, open_web_shop,
+  raw, with_server,
 }
 
 with scenarios
@@ -15,8 +16,6 @@ fn frozen_shop(proposal: Proposal = Proposal {}) -> (Shop, Text) {
   expect shop.director.put("/policy/freezes", freezes).status() == 204
   (shop, sale)
 }
-
-fn overriding(prices: Str) -> Text { prices.replace(`]}`, `],"override":"A misprint"}`) }
 
 test "in the freeze, canceling takes a director and a reason, which is kept" {
   with_server(() => {
@@ -61,7 +60,8 @@ test "in the freeze, neither a replacement nor a second sale gets around the ove
 test "in the freeze, what leaves approved sales' prices alone needs no override" {
   with_server(() => {
     (shop, _) = frozen_shop()
-    expect shop.finance.put("/products/coat/prices", price_from("2027-03-17", "90")).status() == 200
+    expect shop.finance.put("/products/coat/prices", new_prices([("2027-03-17", "90")])).status()
+      == 200
     _ = shop.run(Proposal { from: "2027-03-17", through: "2027-03-20" })
     _ = shop.run(Proposal { discount: `{"percent_off":5}`, stacks: false })
     expect shop.buyer.get("/overrides").int_at("items.size") == 0
@@ -71,24 +71,28 @@ test "in the freeze, what leaves approved sales' prices alone needs no override"
 test "in the freeze, only a director moves the regular price under a sale, and not below cost" {
   with_server(() => {
     (shop, _) = frozen_shop()
-    (path, cut) = ("/products/coat/prices", price_from("2027-03-16", "75"))
+    (path, cut) = ("/products/coat/prices", new_prices([("2027-03-16", "75")]))
+    cut_with_reason = new_prices([("2027-03-16", "75")], "A misprint")
     expect is_refused(shop.finance.put(path, cut), 409, "needs_override")
-    expect shop.finance.put(path, overriding(cut)).status() == 403
+    expect shop.finance.put(path, cut_with_reason).status() == 403
     expect shop.director.put(path, cut).status() == 403
-    too_deep = overriding(price_from("2027-03-16", "74.99"))
+    null_reason = `{"regular_prices":[],"override":null}`
+    expect shop.director.put(path, null_reason).status() == 403
+    expect shop.finance.put(path, null_reason).status() == 200
+    too_deep = new_prices([("2027-03-16", "74.99")], "A misprint")
     expect is_refused(shop.director.put(path, too_deep), 409, "needs_finance")
-    expect shop.director.put(path, overriding(cut)).status() == 200
+    expect shop.director.put(path, cut_with_reason).status() == 200
     expect shop.lowest_on("2027-03-16") == "60.00"
 
     wait(2 * day)
-    expect shop.director.put(path, overriding(cut)).status() == 403
+    expect shop.director.put(path, cut_with_reason).status() == 403
   })
 }
 
 test "a director's change of a regular price is on record, even if it alters no sale" {
   with_server(() => {
     (shop, _) = frozen_shop()
-    after_the_sale = overriding(price_from("2027-03-17", "61"))
+    after_the_sale = new_prices([("2027-03-17", "61")], "A misprint")
     expect shop.director.put("/products/coat/prices", after_the_sale).status() == 200
 
     kept = shop.finance.get("/overrides")
@@ -98,34 +102,33 @@ test "a director's change of a regular price is on record, even if it alters no 
   })
 }
 
-// Returns the JSON for these pairs of a day and a price.
-fn schedule(prices: [(Int, Str)]) -> Text {
-  "[{prices.map(((at, price)) => "\{\"from\":\"{date(at)}\",\"value\":{price}}").join(",")}]"
+fn price_change(before: [(Text, Text)], after: [(Text, Text)]) -> Text {
+  "\{\"before\":{dated_prices(before)},\"after\":{dated_prices(after)}}"
 }
-
-fn prices_body(schedule: Str) -> Text { "\{\"regular_prices\":{schedule}}" }
 
 test "an override of regular prices keeps those from before and after, so finance can put them back" {
   with_server(() => {
     (shop, path) = (open_web_shop(), "/products/coat/prices")
-    (planned, cut) = (schedule([(30, "130.00"), (60, "140.00")]), schedule([(200, "11.00")]))
-    expect shop.finance.put(path, prices_body(planned)).status() == 200
+    planned: List<(Text, Text)> = [(date(30), "130.00"), (date(60), "140.00")]
+    cut: List<(Text, Text)> = [(date(200), "11.00")]
+    expect shop.finance.put(path, new_prices(planned)).status() == 200
     listed = shop.finance.get("/products/coat").body
     expect shop.freeze([(0, 0)]).status() == 204
-    for sent in [cut, schedule([])] {
-      expect shop.director.put(path, overriding(prices_body(sent))).status() == 200
+    for sent in [cut, []] {
+      expect shop.director.put(path, new_prices(sent, "A misprint")).status() == 200
     }
 
     kept = shop.finance.get("/overrides")
     expect kept.int_at("items.size") == 2
     expect [0, 1].all(at => kept.json_at("items.{at}.subject") == `{"set_prices":"coat"}`)
-    expect kept.json_at("items.0.regular_prices") == "\{\"before\":{planned},\"after\":{cut}}"
-    expect kept.json_at("items.1.regular_prices") == "\{\"before\":{cut},\"after\":[]}"
+    expect kept.json_at("items.0.regular_prices") == price_change(planned, cut)
+    expect kept.json_at("items.1.regular_prices") == price_change(cut, [])
 
     kill()
     start([])
     expect shop.finance.get("/overrides").body == kept.body
-    undoing = prices_body(kept.json_at("items.0.regular_prices.before"))
+    before = raw(kept.json_at("items.0.regular_prices.before"))
+    undoing = json.object().put("regular_prices", before).finish()
     expect shop.finance.put(path, undoing).status() == 200
     expect shop.finance.get("/products/coat").body == listed
   })
@@ -134,15 +137,15 @@ test "an override of regular prices keeps those from before and after, so financ
 test "an override's lists leave out a price that starts on its own day, and are kept if they agree" {
   with_server(() => {
     (shop, path) = (open_web_shop(), "/products/coat/prices")
-    expect shop.finance.put(path, prices_body(schedule([(1, "90"), (2, "80")]))).status() == 200
+    expect shop.finance.put(path, new_prices([(date(1), "90"), (date(2), "80")])).status() == 200
     wait(day)
     expect shop.freeze([(1, 1)]).status() == 204
-    rest = schedule([(2, "80.00")])
-    expect shop.director.put(path, overriding(prices_body(rest))).status() == 200
+    rest: List<(Text, Text)> = [(date(2), "80.00")]
+    expect shop.director.put(path, new_prices(rest, "A misprint")).status() == 200
 
     wait(3 * day)
     expect shop.finance.get("/overrides").json_at("items.0.regular_prices")
-      == "\{\"before\":{rest},\"after\":{rest}}"
+      == price_change(rest, rest)
   })
 }
 

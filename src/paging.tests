@@ -1,5 +1,5 @@
 import server/scenarios { TestClient }
-import ./scenes { date, hire_everyone, new_product, price_from, with_server }
+import ./scenes { date, hire_everyone, new_prices, new_product, with_server }
 
 with scenarios
 
@@ -28,7 +28,7 @@ test "products and groups are listed by name, and overrides in the order that th
 
     expect shop.freeze([(0, 0)]).status() == 204
     for reason in ["c", "a", "b"] {
-      raise = price_from(date(5), "110").replace("]}", "],\"override\":\"{reason}\"}")
+      raise = new_prices([(date(5), "110")], reason)
       expect shop.director.put("/products/hat/prices", raise).status() == 200
     }
 

@@ -1,6 +1,6 @@
 import server/scenarios { day, wait }
 import ./scenes {
-  hire, hire_everyone, is_refused, new_product, open_shop, price_from, Proposal, with_server,
+  Proposal, hire, hire_everyone, is_refused, new_prices, new_product, open_shop, with_server,
   with_server_in,
 }
 
@@ -15,7 +15,8 @@ test "finance keeps the catalog, and a buyer only reads it" {
     expect shop.finance.post("/products", new_product("a/b")).status() == 400
 
     expect shop.buyer.put("/products/coat/cost", `{"cost":1}`).status() == 403
-    expect shop.buyer.put("/products/coat/prices", price_from("2027-04-01", "1")).status() == 403
+    expect shop.buyer.put("/products/coat/prices", new_prices([("2027-04-01", "1")])).status()
+      == 403
     expect shop.finance.put("/products/coat/cost", `{"cost":61.555}`).status() == 400
     expect shop.finance.put("/products/coat/cost", `{"cost":61.5}`).status() == 200
     expect shop.buyer.get("/products/coat").json_at("cost") == "61.50"
@@ -27,13 +28,13 @@ test "new prices replace the scheduled ones, and leave today and the past alone"
   with_server(() => {
     finance = hire("fay", "finance")
     _ = finance.post("/products", new_product("coat", since: "2027-02-01"))
-    today = finance.put("/products/coat/prices", price_from("2027-03-01", "90"))
+    today = finance.put("/products/coat/prices", new_prices([("2027-03-01", "90")]))
     expect is_refused(today, 409, "starts_too_soon")
 
-    expect finance.put("/products/coat/prices", price_from("2027-03-02", "90")).status() == 200
+    expect finance.put("/products/coat/prices", new_prices([("2027-03-02", "90")])).status() == 200
     wait(day)
-    expect finance.put("/products/coat/prices", price_from("2027-03-10", "80")).status() == 200
-    expect finance.put("/products/coat/prices", price_from("2027-03-20", "70")).status() == 200
+    expect finance.put("/products/coat/prices", new_prices([("2027-03-10", "80")])).status() == 200
+    expect finance.put("/products/coat/prices", new_prices([("2027-03-20", "70")])).status() == 200
 
     calendar = finance.get("/products/coat/calendar?from=2027-01-01&through=9999-12-31")
     expect calendar.int_at("periods.size") == 3
@@ -50,7 +51,7 @@ test "today is the shop's own" {
   with_server_in("Pacific/Honolulu", () => {
     finance = hire("fay", "finance")
     _ = finance.post("/products", new_product("coat"))
-    expect finance.put("/products/coat/prices", price_from("2027-03-01", "90")).status() == 200
+    expect finance.put("/products/coat/prices", new_prices([("2027-03-01", "90")])).status() == 200
   })
 }
 
@@ -60,7 +61,7 @@ test "finance is shown the days that its own change puts below cost" {
     _ = shop.run(Proposal {})
     expect shop.finance.put("/products/coat/cost", `{"cost":80}`).json_at("below_cost") == "[]"
 
-    cut = shop.finance.put("/products/coat/prices", price_from("2027-03-12", "99"))
+    cut = shop.finance.put("/products/coat/prices", new_prices([("2027-03-12", "99")]))
     expect cut.int_at("below_cost.size") == 1 and cut.text_at("below_cost.0.from") == "2027-03-12"
     dearer = shop.finance.put("/products/coat/cost", `{"cost":80.01}`)
     expect dearer.text_at("below_cost.0.from") == "2027-03-10"

@@ -2,7 +2,7 @@
 import tasks
 import server/scenarios { day, kill, start, wait }
 import ./scenes {
-  Shop, date, hire, is_refused, log_in, markdown, new_product, open_web_shop, price_from,
+  Shop, date, hire, is_refused, log_in, markdown, new_prices, new_product, open_web_shop,
   with_server, with_server_in,
 }
 
@@ -164,7 +164,7 @@ test "of two names that are sent at once one wins, and a new price and cost aren
   with_server(() => {
     (shop, names) = (misspelled_shop(), ["Wool coat", "Parka"])
     replies = simulate(only: [], () => tasks.map_index(4, i => match i {
-      2 => shop.finance.put("/products/coat/prices", price_from(date(1), "90"))
+      2 => shop.finance.put("/products/coat/prices", new_prices([(date(1), "90")]))
       3 => shop.finance.put("/products/coat/cost", `{"cost":20}`)
       else => shop.rename("coat", names[i])
     }))

@@ -55,8 +55,20 @@ pub fn new_product(sku: Str, since: Str = "2026-01-01") -> Text {
     .replace("SINCE", since)
 }
 
-pub fn price_from(date: Str, price: Str) -> Text {
-  `{"regular_prices":[{"from":"DATE","value":PRICE}]}`.replace("DATE", date).replace("PRICE", price)
+// Returns the JSON for these pairs of a first date and a regular price.
+pub fn dated_prices(prices: [(Text, Text)]) -> Text {
+  objects = prices.map(((from, price)) => {
+    json.object().put("from", from).put("value", raw(price)).finish()
+  })
+
+  "[{objects.join(",")}]"
+}
+
+data NewPrices is Json { regular_prices: json.RawJson, override: Text? }
+
+// Returns the body of a request that sets these regular prices.
+pub fn new_prices(prices: [(Text, Text)], override: Text? = none) -> Text {
+  json.encode(NewPrices { regular_prices: raw(dated_prices(prices)), override })
 }
 
 pub fn is_refused(reply: Reply, status: Int, code: Str) -> Bool {

@@ -1,7 +1,7 @@
 import server/scenarios { Reply, day, kill, start, wait }
 import ./scenes {
-  Proposal, Shop, accept, coupons_first_from, date, markdown, new_product, open_web_shop,
-  price_from, with_server,
+  Proposal, Shop, accept, coupons_first_from, date, markdown, new_prices, new_product,
+  open_web_shop, with_server,
 }
 
 with scenarios
@@ -115,7 +115,7 @@ test "today's item outlasts a cancellation, a new price and a restart" {
     wait(day)
     before = shop.coat_on(1).body
     expect shop.cancel(sale).status() == 200
-    expect shop.finance.put("/products/coat/prices", price_from(date(2), "200")).status() == 200
+    expect shop.finance.put("/products/coat/prices", new_prices([(date(2), "200")])).status() == 200
     expect shop.coat_on(1).body == before
 
     kill()

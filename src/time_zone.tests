@@ -2,7 +2,7 @@ import server/scenarios {
   checkpoint, move_clock, power_loss, program_is_running, send_sigterm, set_disk_fault, start,
   stored_rows,
 }
-import ./scenes { is_refused, log_in, open_shop, price_from, with_server_in }
+import ./scenes { is_refused, log_in, new_prices, open_shop, with_server_in }
 
 with scenarios
 
@@ -34,7 +34,7 @@ test "a restart where it's still yesterday is refused, and so is one with no zon
     }
 
     expect refusal_to_start_in(east) is none
-    repricing = shop.finance.put("/products/coat/prices", price_from("2027-03-01", "50"))
+    repricing = shop.finance.put("/products/coat/prices", new_prices([("2027-03-01", "50")]))
     expect is_refused(repricing, 409, "starts_too_soon")
     expect shop.lowest_on("2027-03-01") == "100.00"
   })

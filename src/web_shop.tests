@@ -1,6 +1,6 @@
 // A web shop keeps its own copy of the price list, while the staff add products and change prices.
 import server/scenarios { TestClient, day, start, wait }
-import ./scenes { Shop, date, hire, hire_everyone, markdown, new_product, price_from, with_server }
+import ./scenes { Shop, date, hire, hire_everyone, markdown, new_prices, new_product, with_server }
 
 with scenarios
 
@@ -30,8 +30,8 @@ fn Staff.carry_out(edit self, chore: Chore) {
       expect reply.status() == if @added_on.has(sku.name) { 409 } else { 201 }
       _ = @added_on.get_or_insert(sku.name, @today)
     }
-    :reprice(sku, lead) =>
-      _ = @shop.finance.put("/products/{sku}/prices", price_from(date(@today + lead), "9{@today}"))
+    :reprice(sku, lead) => _ =
+      @shop.finance.put("/products/{sku}/prices", new_prices([(date(@today + lead), "9{@today}")]))
     :rename(sku) => _ = @shop.rename(sku.name, "Name {@today}")
     :sell(sku, lead) => {
       if not @added_on.has(sku.name) { return }
