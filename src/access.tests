@@ -1,16 +1,16 @@
 // What a storefront account may see and do.
 import server/scenarios { day, kill, move_clock, start, wait }
 import ./scenes {
-  Shop, accept, coupons_first_from, date, hire, is_refused, log_in, markdown, new_person,
-  new_prices, new_product, open_web_shop, with_server, with_server_in,
+  Shop, accept, coupons_first_from, date, hire, is_refused, log_in, low_cost, markdown, new_person,
+  new_prices, new_product, open_shop, sold_since, with_server, with_server_in,
 }
 
 with scenarios
 
 test "the storefront reads today and earlier days, and employees any day" {
   with_server(() => {
-    (shop, web) = (open_web_shop(), hire("web", "storefront"))
-    expect shop.finance.post("/products", new_product("hat", since: date(2))).status() == 201
+    (shop, web) = (open_shop(low_cost()), hire("web", "storefront"))
+    shop.stock("hat", sold_since(date(2)))
     for query in ["limit=1", "on={date(0)}", "on={date(-1)}"] {
       list = web.get("/price-list?{query}")
       expect list.int_at("items.size") == 1 and list.text_at("items.0.sku") == "coat"
@@ -35,7 +35,7 @@ test "the storefront reads today and earlier days, and employees any day" {
 
 test "the storefront first sees a sale at the shop's midnight" {
   with_server_in("America/New_York", () => {
-    (shop, web) = (open_web_shop(), hire("web", "storefront"))
+    (shop, web) = (open_shop(low_cost()), hire("web", "storefront"))
     _ = shop.run(markdown("20%", 1, 5, was: "100"))
     wait(19h + 55m)  // It's 23:55 there, and the next day in UTC.
     expect web.get("/price-list/coat").json_at("shelf") == `{"price":100.00,"steps":[]}`
@@ -48,7 +48,7 @@ test "the storefront first sees a sale at the shop's midnight" {
 
 test "the storefront is refused everything else, whether or not it exists" {
   with_server(() => {
-    (shop, web) = (open_web_shop(), hire("web", "storefront"))
+    (shop, web) = (open_shop(low_cost()), hire("web", "storefront"))
     (sale, person) = (shop.propose(markdown("20%", 1, 5)), shop.buyer.get("/staff"))
     kill()
     start([])

@@ -1,8 +1,8 @@
 import json
 import server/scenarios { day, kill, start, wait }
 import ./scenes {
-  Proposal, coupons_first_from, date, hire, is_refused, markdown, new_prices, new_product,
-  open_shop, open_web_shop, raw, with_server,
+  Proposal, coupons_first_from, date, hire, is_refused, low_cost, markdown, new_prices, open_shop,
+  raw, sold_since, with_server,
 }
 
 with scenarios
@@ -46,7 +46,7 @@ test "a sale can't be approved once its first day has come" {
 
 test "a sale's products have to have a price, then and afterward" {
   with_server(() => {
-    shop = open_shop(since: "2027-03-11")
+    shop = open_shop(sold_since("2027-03-11"))
     expect is_refused(shop.approve(shop.propose(Proposal {})), 409, "no_regular_price")
 
     _ = shop.run(Proposal { from: "2027-03-11" })
@@ -57,7 +57,7 @@ test "a sale's products have to have a price, then and afterward" {
 
 test "a former price is refused if it's a day short" {
   with_server(() => {
-    shop = open_shop(since: "2027-02-11")
+    shop = open_shop(sold_since("2027-02-11"))
     refused = shop.approve(shop.propose(Proposal { former_prices: `{"coat":100}` }))
     expect is_refused(refused, 409, "unsupported_claim")
     expect refused.int_at("check.products.0.savings_claim.days_charged") == 27
@@ -244,7 +244,7 @@ test "a sale is found on each of its days, however far off its end is" {
 
 test "a claim can be made for the last date that there is, and is then protected" {
   with_server(() => {
-    (shop, path) = (open_shop(since: "0001-01-01"), "/products/coat/prices")
+    (shop, path) = (open_shop(sold_since("0001-01-01")), "/products/coat/prices")
     _ = shop.run(Proposal {
       from: "9999-12-31",
       through: "9999-12-31",
@@ -267,9 +267,7 @@ test "products whose SKUs share a hash don't share their sales" {
   with_server(() => {
     shop = open_shop()
     twins = ["costarring", "liquid"]
-    for sku in twins {
-      expect shop.finance.post("/products", new_product(sku)).status() == 201
-    }
+    for sku in twins { shop.stock(sku) }
 
     expect shop.buyer.put("/groups/one", `{"skus":["liquid"]}`).status() == 204
     expect shop.buyer.put("/groups/both", `{"skus":["liquid","costarring"]}`).status() == 204
@@ -286,7 +284,7 @@ test "products whose SKUs share a hash don't share their sales" {
 
 test "a withdrawn or rejected sale has no check, and one that will never run has an empty one" {
   with_server(() => {
-    shop = open_web_shop()
+    shop = open_shop(low_cost())
     proposal = markdown("20%", 2, 9)
     (withdrawn, rejected) = (shop.propose(proposal), shop.propose(proposal))
     buyer_id = shop.buyer.get("/staff").text_at("staff.0.id")
@@ -306,10 +304,8 @@ test "a withdrawn or rejected sale has no check, and one that will never run has
 
 test "an amendment can move a sale to another group" {
   with_server(() => {
-    shop = open_web_shop()
-    hat = new_product("hat", since: date(-200)).replace(":60", ":10")
-    expect shop.finance.post("/products", hat).status() == 201
-    expect shop.buyer.put("/groups/hats", `{"skus":["hat"]}`).status() == 204
+    shop = open_shop(low_cost())
+    shop.stock("hat", low_cost())
     original = shop.run(markdown("20%", 1, 9))
     wait(day)
     _ = shop.run(Proposal { ..markdown("30%", 5, 9), group: "hats", replaces: original })

@@ -1,8 +1,6 @@
 // How long a former price may be advertised.
 import server/scenarios { day, wait }
-import ./scenes {
-  Proposal, Shop, accept, date, is_refused, new_prices, new_product, open_shop, with_server,
-}
+import ./scenes { Proposal, Shop, accept, date, is_refused, new_prices, open_shop, with_server }
 
 with scenarios
 
@@ -14,7 +12,7 @@ fn was_100(first: Int, last: Int) -> Proposal {
 // The shop has a second product like its coat, which is alone in the group "hats".
 fn shop_with_hats() -> Shop {
   shop = open_shop()
-  expect shop.finance.post("/products", new_product("hat")).status() == 201
+  shop.stock("hat")
   expect shop.buyer.put("/groups/hats", `{"skus":["hat"]}`).status() == 204
   shop
 }

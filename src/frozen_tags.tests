@@ -1,7 +1,9 @@
 // In a freeze, the `was` on an approved sale's tags is held as its prices are.
 import json
 import server/scenarios
-import ./scenes { Proposal, Shop, accept, date, hire_everyone, is_refused, markdown, with_server }
+import ./scenes {
+  Article, Proposal, Shop, accept, date, is_refused, low_cost, markdown, open_shop, with_server,
+}
 
 with scenarios
 
@@ -10,13 +12,7 @@ const override = `{"override":"A fairer comparison"}`
 // The coat sold at 90.00 from day -200, and at 100.00 from day -40, so either can be a former
 // price. Returns the shop, frozen for days 0 to 30, and the path of its approved sale.
 fn frozen_shop(first: Proposal) -> (Shop, Text) {
-  shop = hire_everyone()
-  prices = `[{"from":"EARLIER","value":90},{"from":"LATER","value":100}]`
-    .replace("EARLIER", date(-200))
-    .replace("LATER", date(-40))
-  coat = `{"sku":"coat","name":"Coat","cost":10,"regular_prices":PRICES}`.replace("PRICES", prices)
-  expect shop.finance.post("/products", coat).status() == 201
-  expect shop.buyer.put("/groups/coats", `{"skus":["coat"]}`).status() == 204
+  shop = open_shop(Article { ..low_cost(), prices: [(date(-200), "90"), (date(-40), "100")] })
   sale = shop.run(first)
   expect shop.freeze([(0, 30)]).status() == 204
   (shop, sale)

@@ -8,8 +8,7 @@ import server/scenarios { Reply, day, kill, start, wait }
 import ./books { Booked, Books, Rule, Untruth, Ware }
 import ./pricing { Discount, Kind, Money, Offer, Step, usual_order }
 import ./scenes {
-  Proposal, Shop, accept, date, is_refused, new_prices, new_product, open_shop, raw, spans,
-  with_server,
+  Proposal, Shop, accept, date, is_refused, new_prices, open_shop, raw, spans, with_server,
 }
 
 type Group = coats | hats | both
@@ -497,7 +496,7 @@ fn History.compare_price_lists(edit self) {
 
 fn start_history() -> History {
   shop = open_shop()
-  expect shop.finance.post("/products", new_product("hat")).status() == 201
+  shop.stock("hat")
   for group in Group.all {
     members = json.object().put("skus", skus_in(group)).finish()
     expect shop.buyer.put("/groups/{group}", members).status() == 204

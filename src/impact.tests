@@ -1,5 +1,5 @@
 import server/scenarios { day, wait }
-import ./scenes { Proposal, is_refused, new_prices, open_shop, with_server }
+import ./scenes { Proposal, is_refused, new_prices, open_shop, sold_since, with_server }
 
 with scenarios
 
@@ -8,7 +8,7 @@ const april = Proposal { from: "2027-04-01", through: "2027-04-07", former_price
 
 test "an earlier sale may use up a later claim's spare days, and no more" {
   with_server(() => {
-    shop = open_shop(since: "2027-03-02")
+    shop = open_shop(sold_since("2027-03-02"))
     later = shop.run(april)
     _ = shop.run(Proposal { from: "2027-03-10", through: "2027-03-11" })
 
@@ -27,7 +27,7 @@ test "an earlier sale may use up a later claim's spare days, and no more" {
 
 test "a regular price can't take away a claim's days, or its saving" {
   with_server(() => {
-    (shop, path) = (open_shop(since: "2027-03-02"), "/products/coat/prices")
+    (shop, path) = (open_shop(sold_since("2027-03-02")), "/products/coat/prices")
     _ = shop.run(april)
     wait(day)
     too_early = shop.finance.put(path, new_prices([("2027-03-29", "99")]))
@@ -41,7 +41,7 @@ test "a regular price can't take away a claim's days, or its saving" {
 
 test "a claim is held to the rule that it was approved under" {
   with_server(() => {
-    shop = open_shop(since: "2027-03-02")
+    shop = open_shop(sold_since("2027-03-02"))
     later = shop.run(april)
     lenient = `{"days_required":1,"lookback_days":90,"coupon_days_count":true}`
     expect shop.compliance.put("/policy/former-prices", lenient).status() == 204

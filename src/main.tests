@@ -4,7 +4,7 @@ import server/request_search
 import server/scenarios { anonymous, kill, start }
 import ./scenes {
   Proposal, Shop, accept, coupons_first_from, hire, is_refused, log_in, new_person, new_prices,
-  new_product, open_shop, with_server,
+  new_product, open_shop, sold_since, with_server,
 }
 
 with scenarios
@@ -46,7 +46,7 @@ test "a new password replaces the one that the administrator chose" {
 test "of two sales that can't both run, just one is approved, however their requests interleave" {
   with_server(() => {
     // Each leaves the April claim its 28 days, but together they don't.
-    shop = open_shop(since: "2027-03-02")
+    shop = open_shop(sold_since("2027-03-02"))
     _ = shop.run(Proposal {
       from: "2027-04-01",
       through: "2027-04-07",
@@ -65,7 +65,7 @@ test "of two sales that can't both run, just one is approved, however their requ
 
 test "of a claim and a price that would make it untrue, just one goes ahead" {
   with_server(() => {
-    shop = open_shop(since: "2027-02-10")  // That's just the 28 days.
+    shop = open_shop(sold_since("2027-02-10"))  // That's just the 28 days.
     sale = shop.propose(Proposal { former_prices: `{"coat":100}` })
     expect shop.compliance.post("{sale}/compliance-review", accept).status() == 200
 
@@ -161,7 +161,7 @@ fn set_up_team(name: Str) -> Customer {
     director: hire("{name}-director", "director"),
   }
 
-  _ = shop.finance.post("/products", new_product(name, since: "2027-02-08"))
+  _ = shop.finance.post("/products", new_product(name, sold_since("2027-02-08")))
   expect shop.rename(name, "Parka").status() == 200
   _ = shop.finance.put("/products/{name}/cost", `{"cost":70}`)
   _ = shop.finance.put("/products/{name}/prices", new_prices([("2027-04-01", "90")]))

@@ -1,7 +1,7 @@
 import server/scenarios { day, kill, start, wait }
 import ./scenes {
-  Proposal, Shop, date, dated_prices, is_refused, markdown, new_prices, open_shop, open_web_shop,
-  raw, with_server,
+  Proposal, Shop, date, dated_prices, is_refused, low_cost, markdown, new_prices, open_shop, raw,
+  with_server,
 }
 
 with scenarios
@@ -108,7 +108,7 @@ fn price_change(before: [(Text, Text)], after: [(Text, Text)]) -> Text {
 
 test "an override of regular prices keeps those from before and after, so finance can put them back" {
   with_server(() => {
-    (shop, path) = (open_web_shop(), "/products/coat/prices")
+    (shop, path) = (open_shop(low_cost()), "/products/coat/prices")
     planned: List<(Text, Text)> = [(date(30), "130.00"), (date(60), "140.00")]
     cut: List<(Text, Text)> = [(date(200), "11.00")]
     expect shop.finance.put(path, new_prices(planned)).status() == 200
@@ -136,7 +136,7 @@ test "an override of regular prices keeps those from before and after, so financ
 
 test "an override's lists leave out a price that starts on its own day, and are kept if they agree" {
   with_server(() => {
-    (shop, path) = (open_web_shop(), "/products/coat/prices")
+    (shop, path) = (open_shop(low_cost()), "/products/coat/prices")
     expect shop.finance.put(path, new_prices([(date(1), "90"), (date(2), "80")])).status() == 200
     wait(day)
     expect shop.freeze([(1, 1)]).status() == 204
@@ -172,7 +172,7 @@ test "an override lifts the freeze and nothing else" {
 
 test "a reason has up to 2,000 characters, and is kept once if its request is repeated" {
   with_server(() => {
-    shop = open_web_shop()
+    shop = open_shop(low_cost())
     path = "{shop.run(markdown("20%", 1, 9))}/cancel"
     expect shop.freeze([(0, 30)]).status() == 204
     too_long = json.object().put("override", "é".repeat(2_001)).finish()

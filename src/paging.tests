@@ -1,5 +1,5 @@
 import server/scenarios { TestClient }
-import ./scenes { date, hire_everyone, new_prices, new_product, with_server }
+import ./scenes { date, hire_everyone, low_cost, new_prices, with_server }
 
 with scenarios
 
@@ -17,11 +17,7 @@ fn pages_of(client: TestClient, path: Str, field: Str) -> List<List<Text>> {
 test "products and groups are listed by name, and overrides in the order that they were made" {
   with_server(() => {
     shop = hire_everyone()
-    for sku in ["vest", "belt", "hat"] {
-      product = new_product(sku, since: date(-200)).replace(":60", ":10")
-      expect shop.finance.post("/products", product).status() == 201
-      expect shop.buyer.put("/groups/{sku}s", "\{\"skus\":[\"{sku}\"]}").status() == 204
-    }
+    for sku in ["vest", "belt", "hat"] { shop.stock(sku, low_cost()) }
 
     expect pages_of(shop.buyer, "/products", "sku") == [["belt", "hat"], ["vest"]]
     expect pages_of(shop.buyer, "/groups", "name") == [["belts", "hats"], ["vests"]]

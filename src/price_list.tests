@@ -1,7 +1,8 @@
 import tasks
 import server/scenarios { Reply, checkpoint, day, kill, move_clock, set_disk_fault, start, wait }
 import ./scenes {
-  Shop, date, hire, hire_everyone, markdown, new_product, open_web_shop, with_server,
+  Shop, date, hire, hire_everyone, low_cost, markdown, new_product, open_shop, sold_since,
+  with_server,
 }
 
 with scenarios
@@ -30,7 +31,7 @@ fn Shop.changes_of(self, sku: Str) -> List<Int> {
 
 test "a list is for today unless it's given a day, and is final until tomorrow" {
   with_server(() => {
-    buyer = open_web_shop().buyer
+    buyer = open_shop(low_cost()).buyer
     expect buyer.get("/price-list").body
       == """
         \{"on":"2027-03-01","final":true,"items":[
@@ -50,9 +51,9 @@ test "a list is for today unless it's given a day, and is final until tomorrow" 
 
 test "pages are in SKU order, and leave out a product until its first price" {
   with_server(() => {
-    shop = open_web_shop()
+    shop = open_shop(low_cost())
     for (sku, first) in [("vest", -1), ("hat", 2), ("belt", 0), ("wrap", 2)] {
-      expect shop.finance.post("/products", new_product(sku, since: date(first))).status() == 201
+      shop.stock(sku, sold_since(date(first)))
     }
 
     expect shop.pages("limit=1") == [["belt"], ["coat"], ["vest"]]
@@ -67,7 +68,7 @@ test "a product is listed as changed on the day after it's added, if it has an i
   with_server(() => {
     (shop, web) = (hire_everyone(), hire("web", "storefront"))
     for (sku, first) in [("hat", -200), ("scarf", 0), ("sock", 1), ("belt", 3)] {
-      expect shop.finance.post("/products", new_product(sku, since: date(first))).status() == 201
+      shop.stock(sku, sold_since(date(first)))
     }
 
     expected: List<List<Text>> = [["scarf"], ["hat", "scarf", "sock"], [], ["belt"], []]
@@ -82,7 +83,7 @@ test "a product is listed as changed on the day after it's added, if it has an i
 
 test "an item has changed when its price moves or its saving ends" {
   with_server(() => {
-    shop = open_web_shop()
+    shop = open_shop(low_cost())
     _ = shop.run(markdown("19.99", 1, 20, was: "100"))
     _ = shop.run(markdown("50%", 10, 25))
     expect shop.changes_of("coat") == [1, 10, 21, 26]
@@ -91,7 +92,7 @@ test "an item has changed when its price moves or its saving ends" {
 
 test "an item has changed when another sale makes the same price, and not for one that loses" {
   with_server(() => {
-    shop = open_web_shop()
+    shop = open_shop(low_cost())
     for (off, first, last) in [("20%", 1, 5), ("20%", 6, 9), ("10%", 3, 7)] {
       _ = shop.run(markdown(off, first, last))
     }
@@ -106,7 +107,7 @@ fn move_clock_to_midnight(less: Duration) {
 
 test "a write that's still being saved at midnight doesn't change an item that was final" {
   with_server(() => {
-    (shop, web) = (open_web_shop(), hire("web", "storefront"))
+    (shop, web) = (open_shop(low_cost()), hire("web", "storefront"))
     sale = shop.run(markdown("20%", 1, 5, was: "100"))
     paths = ["/price-list", "/price-list/coat"]
     move_clock_to_midnight(less: 1s)
@@ -129,7 +130,7 @@ test "a write that's still being saved at midnight doesn't change an item that w
 
 test "nor does a new name that's still being saved at midnight" {
   with_server(() => {
-    shop = open_web_shop()
+    shop = open_shop(low_cost())
     move_clock_to_midnight(less: 1s)
     set_disk_fault(:slow(5s))
     (renamed, item) = tasks.all(
@@ -166,7 +167,7 @@ test "a product that's still being saved at midnight is among the new day's chan
 
 test "only a day's first reader waits for a write" {
   with_server(() => {
-    shop = open_web_shop()
+    shop = open_shop(low_cost())
     expect shop.buyer.get("/price-list").status() == 200
     set_disk_fault(:slow(5s))
     _ = tasks.all(
@@ -182,7 +183,7 @@ test "only a day's first reader waits for a write" {
 
 test "a new day's list can be read on a full disk, and isn't kept for an idempotency key" {
   with_server(() => {
-    shop = open_web_shop()
+    shop = open_shop(low_cost())
     keyed = shop.buyer.with_header("idempotency-key", "same")
     expect keyed.get("/price-list").text_at("on") == date(0)
 
@@ -195,7 +196,7 @@ test "a new day's list can be read on a full disk, and isn't kept for an idempot
 
 test "whatever fails around midnight, a final item stays as it was read" {
   with_server(() => {
-    shop = open_web_shop()
+    shop = open_shop(low_cost())
     sale = shop.run(markdown("20%", 1, 5, was: "100"))
     move_clock_to_midnight(less: 5ms)
 

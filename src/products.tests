@@ -1,7 +1,7 @@
 import server/scenarios { day, wait }
 import ./scenes {
-  Proposal, hire, hire_everyone, is_refused, new_prices, new_product, open_shop, with_server,
-  with_server_in,
+  Proposal, hire, hire_everyone, is_refused, new_prices, new_product, open_shop, sold_since,
+  with_server, with_server_in,
 }
 
 with scenarios
@@ -27,7 +27,7 @@ test "finance keeps the catalog, and a buyer only reads it" {
 test "new prices replace the scheduled ones, and leave today and the past alone" {
   with_server(() => {
     finance = hire("fay", "finance")
-    _ = finance.post("/products", new_product("coat", since: "2027-02-01"))
+    _ = finance.post("/products", new_product("coat", sold_since("2027-02-01")))
     today = finance.put("/products/coat/prices", new_prices([("2027-03-01", "90")]))
     expect is_refused(today, 409, "starts_too_soon")
 

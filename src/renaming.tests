@@ -2,13 +2,13 @@
 import tasks
 import server/scenarios { day, kill, start, wait }
 import ./scenes {
-  Shop, date, hire, is_refused, log_in, markdown, new_prices, new_product, open_web_shop,
-  with_server, with_server_in,
+  Article, Shop, date, hire, is_refused, log_in, low_cost, markdown, new_prices, open_shop,
+  sold_since, with_server, with_server_in,
 }
 
 with scenarios
 
-fn misspelled_shop() -> Shop { open_web_shop(name: "Wool caot") }
+fn misspelled_shop() -> Shop { open_shop(Article { ..low_cost(), name: "Wool caot" }) }
 
 fn Shop.catalog_name(self) -> Text {
   name = @buyer.get("/products/coat").text_at("name")
@@ -71,7 +71,7 @@ test "the last name wins, and two products may share it" {
     for sent in ["Coat", name, name] { expect shop.rename("coat", sent).status() == 200 }
     expect shop.catalog_name() == name and shop.name_on(3) == name
 
-    expect shop.finance.post("/products", new_product("hat", since: date(2))).status() == 201
+    shop.stock("hat", sold_since(date(2)))
     expect shop.rename("hat", name).status() == 200
     list = shop.buyer.get("/price-list?on={date(3)}")
     expect [0, 1].map(at => list.text_at("items.{at}.sku")) == ["coat", "hat"]

@@ -1,7 +1,7 @@
 import server/scenarios { Reply, start }
 import ./scenes {
-  Proposal, Shop, accept, date, is_refused, log_in, markdown, new_product, open_shop, open_web_shop,
-  with_server,
+  Article, Proposal, Shop, accept, date, is_refused, log_in, low_cost, markdown, open_shop,
+  sold_since, with_server,
 }
 
 with scenarios
@@ -53,7 +53,7 @@ fn Shop.obstacles_to(self, sale: Str) -> Text { @buyer.get("{sale}/check").json_
 test "finance's consent doesn't cover a higher cost than the one that it saw" {
   with_server(() => {
     shop = open_shop()
-    expect shop.finance.post("/products", new_product("hat").replace(":60", ":10")).status() == 201
+    shop.stock("hat", Article { cost: "10" })
     expect shop.buyer.put("/groups/coats", `{"skus":["coat","hat"]}`).status() == 204
     sale = shop.propose(markdown("50%", 1, 9))
     expect shop.finance.post("{sale}/finance-review", down_to("50")).status() == 200
@@ -109,7 +109,7 @@ test "two offers that are each above cost need finance if they stack to below it
 
 test "a savings claim waits for the compliance officer" {
   with_server(() => {
-    shop = open_shop(since: "2027-02-10")  // That's just the 28 days.
+    shop = open_shop(sold_since("2027-02-10"))  // That's just the 28 days.
     sale = shop.propose(was_100)
     for other in [shop.buyer, shop.finance, shop.director] {
       expect other.post("{sale}/compliance-review", accept).status() == 403
@@ -123,7 +123,7 @@ test "a savings claim waits for the compliance officer" {
 
 test "nobody can accept a former price that lacks its days when the sale is approved" {
   with_server(() => {
-    shop = open_shop(since: "2027-02-10")
+    shop = open_shop(sold_since("2027-02-10"))
     sale = shop.propose(was_100)
     _ = shop.compliance.post("{sale}/compliance-review", accept)
     _ = shop.run(Proposal { from: "2027-03-09", through: "2027-03-09" })
@@ -150,7 +150,7 @@ test "a rejection is final" {
 
 test "a review still stands after its reviewer has left" {
   with_server(() => {
-    (shop, admin) = (open_shop(since: date(-200)), log_in("admin"))
+    (shop, admin) = (open_shop(sold_since(date(-200))), log_in("admin"))
     sale = shop.propose(markdown("50%", 1, 9, was: "100"))
     expect shop.finance.post("{sale}/finance-review", down_to("50")).status() == 200
     reviewed = shop.compliance.post("{sale}/compliance-review", accept)
@@ -167,7 +167,7 @@ test "a review still stands after its reviewer has left" {
 
 test "a sale shows a floor that doesn't count, until a review without one takes it away" {
   with_server(() => {
-    shop = open_shop(since: date(-200))
+    shop = open_shop(sold_since(date(-200)))
     sale = shop.propose(markdown("50%", 1, 9))
     expect shop.finance.post("{sale}/finance-review", down_to("50")).status() == 200
 
@@ -184,7 +184,7 @@ test "a sale shows a floor that doesn't count, until a review without one takes 
 
 test "a review's note has up to 2,000 characters" {
   with_server(() => {
-    shop = open_web_shop()
+    shop = open_shop(low_cost())
     _ = shop.run(markdown("20%", 1, 9))
     expect shop.freeze([(0, 30)]).status() == 204
     sale = shop.propose(markdown("20%", 20, 21))

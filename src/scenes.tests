@@ -48,11 +48,25 @@ pub fn hire_everyone() -> Shop {
   }
 }
 
-// A product that costs the shop 60.00, and has sold for 100.00 since this date.
-pub fn new_product(sku: Str, since: Str = "2026-01-01") -> Text {
-  `{"sku":"SKU","name":"Thing","cost":60,"regular_prices":[{"from":"SINCE","value":100}]}`
-    .replace("SKU", sku)
-    .replace("SINCE", since)
+// A product as finance adds it. `cost` is what it costs the shop.
+pub data Article {
+  name: Text = "Thing",
+  cost: Text = "60",
+  prices: List<(Text, Text)> = [("2026-01-01", "100")],
+}
+
+pub fn sold_since(date: Str) -> Article { Article { prices: [(date, "100")] } }
+
+// This one can be marked down deeply without finance's review.
+pub fn low_cost() -> Article { Article { ..sold_since(date(-200)), cost: "10" } }
+
+pub fn new_product(sku: Str, article: Article = Article {}) -> Text {
+  json.object()
+    .put("sku", sku)
+    .put("name", article.name)
+    .put("cost", raw(article.cost))
+    .put("regular_prices", raw(dated_prices(article.prices)))
+    .finish()
 }
 
 // Returns the JSON for these pairs of a first date and a regular price.
@@ -83,11 +97,16 @@ pub fn coupons_first_from(date: Str) -> Text {
 }
 
 // A shop with one product, "coat", which is alone in the group "coats".
-pub fn open_shop(since: Str = "2026-01-01") -> Shop {
+pub fn open_shop(coat: Article = Article {}) -> Shop {
   shop = hire_everyone()
-  expect shop.finance.post("/products", new_product("coat", since)).status() == 201
-  expect shop.buyer.put("/groups/coats", `{"skus":["coat"]}`).status() == 204
+  shop.stock("coat", coat)
   shop
+}
+
+// Adds a product, alone in a group that's named for it, as "hats" is for "hat".
+pub fn Shop.stock(self, sku: Str, article: Article = Article {}) {
+  expect @finance.post("/products", new_product(sku, article)).status() == 201
+  expect @buyer.put("/groups/{sku}s", "\{\"skus\":[\"{sku}\"]}").status() == 204
 }
 
 // `discount` and `former_prices` are JSON.
@@ -170,18 +189,6 @@ pub fn Shop.limit_claims_to(self, longest_days: Int) -> Reply {
     .put("coupon_days_count", false)
     .put("longest_days", longest_days)
   @compliance.put("/policy/former-prices", rule.finish())
-}
-
-// The same shop, but its coat costs it just 10.00, and has sold at this price for 200 days.
-pub fn open_web_shop(price: Str = "100", name: Str = "Thing") -> Shop {
-  shop = hire_everyone()
-  coat = new_product("coat", since: date(-200))
-    .replace(":60", ":10")
-    .replace(":100", ":{price}")
-    .replace("Thing", name)
-  expect shop.finance.post("/products", coat).status() == 201
-  expect shop.buyer.put("/groups/coats", `{"skus":["coat"]}`).status() == 204
-  shop
 }
 
 // A markdown of coats that doesn't stack. `off` is such as "20%" or "5.00", and `was` is a price.

@@ -1,7 +1,7 @@
 import server/scenarios { Reply, day, kill, start, wait }
 import ./scenes {
-  Proposal, Shop, accept, coupons_first_from, date, markdown, new_prices, new_product,
-  open_web_shop, with_server,
+  Article, Proposal, Shop, accept, coupons_first_from, date, low_cost, markdown, new_prices,
+  open_shop, with_server,
 }
 
 with scenarios
@@ -33,7 +33,7 @@ fn Shop.tags_on(self, at: Int) -> Text {
 
 test "an item has a tag for the shelf, and one with coupons if that's lower" {
   with_server(() => {
-    shop = open_web_shop("99.99")
+    shop = open_shop(Article { ..low_cost(), prices: [(date(-200), "99.99")] })
     _ = shop.run(markdown("20%", 1, 10, was: "99.99").stacking())
     _ = shop.run(markdown("5.00", 3, 5).as_coupon().stacking())
     _ = shop.run(markdown("10%", 3, 5).as_coupon().stacking())
@@ -60,7 +60,7 @@ test "an item has a tag for the shelf, and one with coupons if that's lower" {
 
 test "a former price counts even if another offer makes the price, but only on its own days" {
   with_server(() => {
-    shop = open_web_shop()
+    shop = open_shop(low_cost())
     _ = shop.run(markdown("19.99", 1, 20, was: "100"))
     _ = shop.run(markdown("50%", 10, 25))
     expect shop.tags_on(9) == "80.01 (#1 to 80.01) was 100.00 in #1, save 19.99 or 19%"
@@ -71,7 +71,7 @@ test "a former price counts even if another offer makes the price, but only on i
 
 test "of several former prices, the lowest is used" {
   with_server(() => {
-    shop = open_web_shop()
+    shop = open_shop(low_cost())
     _ = shop.run(markdown("20%", 1, 40, was: "100"))
     _ = shop.run(markdown("40%", 35, 45, was: "80"))
     expect shop.tags_on(34) == "80.00 (#1 to 80.00) was 100.00 in #1, save 20.00 or 20%"
@@ -81,7 +81,7 @@ test "of several former prices, the lowest is used" {
 
 test "a coupon's former price is never on the shelf, and a pending sale's is nowhere" {
   with_server(() => {
-    shop = open_web_shop()
+    shop = open_shop(low_cost())
     _ = shop.run(markdown("25%", 1, 10, was: "100").as_coupon())
     _ = shop.run(markdown("30%", 6, 10))
     pending = shop.propose(markdown("40%", 1, 10, was: "100"))
@@ -93,7 +93,7 @@ test "a coupon's former price is never on the shelf, and a pending sale's is now
 
 test "ties go to an offer that doesn't stack and to the first proposed, and idle steps are left out" {
   with_server(() => {
-    shop = open_web_shop()
+    shop = open_shop(low_cost())
     for _ in 0..2 { _ = shop.run(markdown("10%", 1, 4).stacking()) }
     for off in ["19.00", "19%"] { _ = shop.run(markdown(off, 3, 4)) }
     for off in ["100%", "5.00"] {
@@ -110,7 +110,7 @@ test "ties go to an offer that doesn't stack and to the first proposed, and idle
 
 test "today's item outlasts a cancellation, a new price and a restart" {
   with_server(() => {
-    shop = open_web_shop()
+    shop = open_shop(low_cost())
     sale = shop.run(markdown("20%", 1, 21, was: "100"))
     wait(day)
     before = shop.coat_on(1).body
@@ -128,7 +128,7 @@ test "today's item outlasts a cancellation, a new price and a restart" {
 
 test "a tie goes by the order of proposal, whichever sale is approved or ends first" {
   with_server(() => {
-    shop = open_web_shop()
+    shop = open_shop(low_cost())
     first = shop.propose(markdown("10%", 1, 9, was: "100").stacking())
     second = shop.run(markdown("10%", 1, 5, was: "100").stacking())
     expect shop.compliance.post("{first}/compliance-review", accept).status() == 200
@@ -142,7 +142,7 @@ test "a tie goes by the order of proposal, whichever sale is approved or ends fi
 
 test "a replaced sale's former price counts through its last day" {
   with_server(() => {
-    shop = open_web_shop()
+    shop = open_shop(low_cost())
     original = shop.run(markdown("20%", 1, 20, was: "100"))
     wait(day)
     _ = shop.run(Proposal { ..markdown("30%", 5, 20), replaces: original })
@@ -153,8 +153,8 @@ test "a replaced sale's former price counts through its last day" {
 
 test "a tag follows its own day's discount order, and shows no other product's former price" {
   with_server(() => {
-    shop = open_web_shop()
-    expect shop.finance.post("/products", new_product("hat")).status() == 201
+    shop = open_shop(low_cost())
+    shop.stock("hat")
     expect shop.buyer.put("/groups/coats", `{"skus":["hat","coat"]}`).status() == 204
     expect shop.director.put("/policy/discount-orders", coupons_first_from(date(2))).status() == 204
     _ = shop.run(Proposal { ..markdown("20%", 1, 2).stacking(), former_prices: `{"hat":100}` })
@@ -166,7 +166,7 @@ test "a tag follows its own day's discount order, and shows no other product's f
 
 test "an item needs a real date, and a product with a price on it" {
   with_server(() => {
-    buyer = open_web_shop().buyer
+    buyer = open_shop(low_cost()).buyer
     for (path, status) in [
       ("coat?on=9999-12-31", 200),
       ("coat?on=0000-01-01", 404),

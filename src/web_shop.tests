@@ -1,6 +1,8 @@
 // A web shop keeps its own copy of the price list, while the staff add products and change prices.
 import server/scenarios { TestClient, day, start, wait }
-import ./scenes { Shop, date, hire, hire_everyone, markdown, new_prices, new_product, with_server }
+import ./scenes {
+  Shop, date, hire, hire_everyone, markdown, new_prices, new_product, sold_since, with_server,
+}
 
 with scenarios
 
@@ -26,7 +28,8 @@ data Staff { shop: Shop, today: Int = 0, added_on: Map<Text, Int> = Map() }
 fn Staff.carry_out(edit self, chore: Chore) {
   match chore {
     :add(sku, offset) => {
-      reply = @shop.finance.post("/products", new_product(sku.name, since: date(@today + offset)))
+      reply =
+        @shop.finance.post("/products", new_product(sku.name, sold_since(date(@today + offset))))
       expect reply.status() == if @added_on.has(sku.name) { 409 } else { 201 }
       _ = @added_on.get_or_insert(sku.name, @today)
     }
