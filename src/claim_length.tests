@@ -17,20 +17,11 @@ fn shop_with_hats() -> Shop {
   shop
 }
 
-// Returns the new sale's path.
-fn Shop.reviewed(self, proposal: Proposal) -> Text {
-  sale = @propose(proposal)
-  expect @compliance.post("{sale}/compliance-review", accept).status() == 200
-  sale
-}
-
-fn Shop.obstacles_to(self, sale: Str) -> Text { @buyer.get("{sale}/check").json_at("obstacles") }
-
 test "a former price lasts 60 days at most, and a sale without one has no limit" {
   with_server(() => {
     shop = shop_with_hats()
     for proposal in [was_100(1, 61), Proposal { ..was_100(1, 1), through: "9999-12-31" }] {
-      sale = shop.reviewed(proposal)
+      sale = shop.propose_reviewed(proposal)
       expect shop.obstacles_to(sale) == `["claim_too_long"]`
       expect is_refused(shop.approve(sale), 409, "claim_too_long")
     }
@@ -44,7 +35,7 @@ test "a shorter limit applies to later approvals, and doesn't reach back" {
   with_server(() => {
     shop = shop_with_hats()
     hats = Proposal { ..was_100(1, 15), group: "hats", former_prices: `{"hat":100}` }
-    (approved, pending) = (shop.run(was_100(1, 60)), shop.reviewed(hats))
+    (approved, pending) = (shop.run(was_100(1, 60)), shop.propose_reviewed(hats))
     expect shop.limit_claims_to(14).status() == 204
     expect shop.obstacles_to(approved) == "[]"
     expect is_refused(shop.approve(pending), 409, "claim_too_long")
@@ -61,7 +52,7 @@ test "an amendment is measured alone, by the rule in force when it's approved" {
     original = shop.run(was_100(1, 60))
     wait(day)
     expect shop.limit_claims_to(14).status() == 204
-    too_long = shop.reviewed(Proposal { ..was_100(30, 44), replaces: original })
+    too_long = shop.propose_reviewed(Proposal { ..was_100(30, 44), replaces: original })
     expect shop.obstacles_to(too_long) == `["claim_too_long"]`
     _ = shop.run(Proposal { ..was_100(30, 43), replaces: original })
   })
@@ -73,7 +64,7 @@ test "no review or override lifts the limit, which is listed after `unsupported_
     _ = shop.run(Proposal { discount: `{"amount_off":1}` })
     expect shop.freeze([(0, 30)]).status() == 204
 
-    sale = shop.reviewed(was_100(1, 61))
+    sale = shop.propose_reviewed(was_100(1, 61))
     expect shop.finance.post("{sale}/finance-review", accept).status() == 200
     overridden = shop.director.post("{sale}/approve", `{"override":"It's selling well"}`)
     expect is_refused(overridden, 409, "claim_too_long")

@@ -2,7 +2,7 @@
 import json
 import server/scenarios
 import ./scenes {
-  Article, Proposal, Shop, accept, date, is_refused, low_cost, markdown, open_shop, with_server,
+  Article, Proposal, Shop, date, is_refused, low_cost, markdown, open_shop, with_server,
 }
 
 with scenarios
@@ -16,17 +16,6 @@ fn frozen_shop(first: Proposal) -> (Shop, Text) {
   sale = shop.run(first)
   expect shop.freeze([(0, 30)]).status() == 204
   (shop, sale)
-}
-
-fn Shop.propose_reviewed(self, proposal: Proposal) -> Text {
-  sale = @propose(proposal)
-  expect @compliance.post("{sale}/compliance-review", accept).status() == 200
-  sale
-}
-
-fn Shop.shelf_on(self, at: Int) -> List<Text> {
-  item = @buyer.get("/price-list/coat?on={date(at)}")
-  ["price", "saving.was", "saving.percent"].map(field => item.json_at("shelf.{field}"))
 }
 
 // Returns the JSON for a list of these sales' ids.

@@ -276,7 +276,7 @@ fn History.propose(self, wish: Wish, first: Int, replaces: Text?) -> Text {
 }
 
 fn History.set_cost(edit self, sku: Str, dollars: Int) {
-  expect @shop.finance.put("/products/{sku}/cost", "\{\"cost\":{dollars}}").status() == 200
+  expect @shop.set_cost(sku, "{dollars}").status() == 200
   @books.wares[sku].cost = dollars * 100
 }
 

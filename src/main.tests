@@ -3,8 +3,8 @@ import server/access_test { Customer }
 import server/request_search
 import server/scenarios { anonymous, kill, start }
 import ./scenes {
-  Proposal, Shop, accept, coupons_first_from, hire, is_refused, log_in, new_person, new_prices,
-  new_product, open_shop, sold_since, with_server,
+  Proposal, Shop, coupons_first_from, hire, is_refused, log_in, new_person, new_prices, new_product,
+  open_shop, sold_since, with_server,
 }
 
 with scenarios
@@ -66,8 +66,7 @@ test "of two sales that can't both run, just one is approved, however their requ
 test "of a claim and a price that would make it untrue, just one goes ahead" {
   with_server(() => {
     shop = open_shop(sold_since("2027-02-10"))  // That's just the 28 days.
-    sale = shop.propose(Proposal { former_prices: `{"coat":100}` })
-    expect shop.compliance.post("{sale}/compliance-review", accept).status() == 200
+    sale = shop.propose_reviewed(Proposal { former_prices: `{"coat":100}` })
 
     replies = simulate(only: [], () => tasks.map_index(2, i => {
       if i == 0 {

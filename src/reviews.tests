@@ -1,7 +1,7 @@
 import server/scenarios { Reply, start }
 import ./scenes {
-  Article, Proposal, Shop, accept, date, is_refused, log_in, low_cost, markdown, open_shop,
-  sold_since, with_server,
+  Article, Proposal, accept, date, is_refused, log_in, low_cost, markdown, open_shop, sold_since,
+  with_server,
 }
 
 with scenarios
@@ -43,12 +43,6 @@ test "finance's consent doesn't cover a lower price that another sale brings abo
     expect shop.approve(sale).json_at("check.below_cost") == `{"coat":49.00}`
   })
 }
-
-fn Shop.set_cost(self, sku: Str, cost: Str) -> Reply {
-  @finance.put("/products/{sku}/cost", "\{\"cost\":{cost}}")
-}
-
-fn Shop.obstacles_to(self, sale: Str) -> Text { @buyer.get("{sale}/check").json_at("obstacles") }
 
 test "finance's consent doesn't cover a higher cost than the one that it saw" {
   with_server(() => {
@@ -159,9 +153,7 @@ test "a review still stands after its reviewer has left" {
     }
 
     expect shop.approve(sale).status() == 200
-    item = shop.buyer.get("/price-list/coat?on={date(3)}")
-    expect ["price", "saving.was", "saving.percent"].map(field => item.json_at("shelf.{field}"))
-      == ["50.00", "100.00", "50"]
+    expect shop.shelf_on(3) == ["50.00", "100.00", "50"]
   })
 }
 

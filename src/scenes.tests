@@ -150,12 +150,26 @@ pub fn Shop.cancel(self, sale: Str) -> Reply { @buyer.post("{sale}/cancel", "\{}
 
 pub const accept = `{"verdict":"accept"}`
 
-// Proposes a sale and has it approved, with any claims accepted, and returns its path.
-pub fn Shop.run(self, proposal: Proposal) -> Text {
+// Proposes a sale and has compliance accept it, and returns its path.
+pub fn Shop.propose_reviewed(self, proposal: Proposal) -> Text {
   sale = @propose(proposal)
   expect @compliance.post("{sale}/compliance-review", accept).status() == 200
+  sale
+}
+
+// The same, and then has it approved.
+pub fn Shop.run(self, proposal: Proposal) -> Text {
+  sale = @propose_reviewed(proposal)
   expect @approve(sale).status() == 200
   sale
+}
+
+pub fn Shop.obstacles_to(self, sale: Str) -> Text {
+  @buyer.get("{sale}/check").json_at("obstacles")
+}
+
+pub fn Shop.set_cost(self, sku: Str, cost: Str) -> Reply {
+  @finance.put("/products/{sku}/cost", "\{\"cost\":{cost}}")
 }
 
 pub fn Shop.rename(self, sku: Str, name: Str) -> Reply {
@@ -164,6 +178,12 @@ pub fn Shop.rename(self, sku: Str, name: Str) -> Reply {
 
 pub fn Shop.lowest_on(self, date: Str) -> Text {
   @buyer.get("/products/coat/calendar?from={date}&through={date}").json_at("periods.0.lowest_price")
+}
+
+// Returns the price, the `was` and the percentage that are on the coat's shelf tag.
+pub fn Shop.shelf_on(self, at: Int) -> List<Text> {
+  item = @buyer.get("/price-list/coat?on={date(at)}")
+  ["price", "saving.was", "saving.percent"].map(field => item.json_at("shelf.{field}"))
 }
 
 // Returns the JSON for these pairs of a first and a last day.

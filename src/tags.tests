@@ -84,8 +84,7 @@ test "a coupon's former price is never on the shelf, and a pending sale's is now
     shop = open_shop(low_cost())
     _ = shop.run(markdown("25%", 1, 10, was: "100").as_coupon())
     _ = shop.run(markdown("30%", 6, 10))
-    pending = shop.propose(markdown("40%", 1, 10, was: "100"))
-    expect shop.compliance.post("{pending}/compliance-review", accept).status() == 200
+    pending = shop.propose_reviewed(markdown("40%", 1, 10, was: "100"))
     expect shop.tags_on(1) == "100.00 () | 75.00 (#1 to 75.00) was 100.00 in #1, save 25.00 or 25%"
     expect shop.tags_on(6) == "70.00 (#2 to 70.00)"
   })
