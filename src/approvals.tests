@@ -12,12 +12,13 @@ const ten_off = Proposal {
   discount: `{"amount_off":10}`,
   from: "2027-03-16",
   through: "2027-03-20",
+  stacks: true,
 }
 
 test "a sale is on the calendar once it's approved, and stacks with others" {
   with_server(() => {
     shop = open_shop()
-    (markdown, coupon) = (shop.propose(Proposal {}), shop.propose(ten_off))
+    (markdown, coupon) = (shop.propose(Proposal { stacks: true }), shop.propose(ten_off))
     expect shop.lowest_on("2027-03-16") == "100.00"
     expect shop.finance.post("{markdown}/approve", "\{}").status() == 403
     expect shop.approve(markdown).text_at("status") == "approved"
@@ -77,7 +78,7 @@ test "a price at cost needs no review, and a cent below does" {
 test "the discount order can't change under an approved sale that stacks" {
   with_server(() => {
     (shop, path) = (open_shop(), "/policy/discount-orders")
-    _ = shop.run(Proposal {})
+    _ = shop.run(Proposal { stacks: true })
     expect is_refused(
       shop.director.put(path, coupons_first_from("2027-03-02")),
       409,
@@ -91,7 +92,7 @@ test "the discount order can't change under an approved sale that stacks" {
     expect shop.director.put(path, coupons_first_from("2027-03-17")).status() == 204
 
     _ = shop.run(ten_off)
-    _ = shop.run(Proposal { from: "2027-03-17", through: "2027-03-17" })
+    _ = shop.run(Proposal { from: "2027-03-17", through: "2027-03-17", stacks: true })
     expect shop.lowest_on("2027-03-16") == "70.00" and shop.lowest_on("2027-03-17") == "72.00"
     expect is_refused(shop.director.put(path, `{"discount_orders":[]}`), 409, "order_in_use")
   })
@@ -100,8 +101,12 @@ test "the discount order can't change under an approved sale that stacks" {
 test "a canceled sale keeps the days that it has had, and no others" {
   with_server(() => {
     shop = open_shop()
-    (begun, coming) = (shop.run(Proposal { from: "2027-03-02" }), shop.run(ten_off))
-    expect is_refused(shop.cancel(shop.propose(Proposal {})), 409, "nothing_to_cancel")
+    (begun, coming) = (shop.run(Proposal { from: "2027-03-02", stacks: true }), shop.run(ten_off))
+    expect is_refused(
+      shop.cancel(shop.propose(Proposal { stacks: true })),
+      409,
+      "nothing_to_cancel",
+    )
     wait(2 * day)
     expect is_refused(hire("al", "buyer").post("{begun}/cancel", "\{}"), 403, "not_your_sale")
     expect shop.cancel(begun).text_at("stopped.last_day") == "2027-03-03"
@@ -116,9 +121,9 @@ test "a canceled sale keeps the days that it has had, and no others" {
 test "a replacement takes over from a sale that has begun, and doesn't stack with it" {
   with_server(() => {
     shop = open_shop()
-    first = shop.run(Proposal { from: "2027-03-02" })
+    first = shop.run(Proposal { from: "2027-03-02", stacks: true })
     wait(day)
-    deeper = Proposal { discount: `{"percent_off":30}`, replaces: first }
+    deeper = Proposal { discount: `{"percent_off":30}`, replaces: first, stacks: true }
     expect is_refused(hire("al", "buyer").post("/sales", deeper.body()), 403, "not_your_sale")
 
     (second, rival) = (shop.propose(deeper), shop.propose(deeper))
@@ -134,11 +139,15 @@ test "a second amendment that starts sooner takes over from the original too" {
   with_server(() => {
     shop = open_shop()
     expect shop.finance.put("/products/coat/cost", `{"cost":40}`).status() == 200
-    first = shop.run(Proposal { from: "2027-03-02" })
+    first = shop.run(Proposal { from: "2027-03-02", stacks: true })
     wait(day)
-    second = shop.run(Proposal { discount: `{"percent_off":25}`, replaces: first })
-    third =
-      shop.run(Proposal { discount: `{"percent_off":30}`, from: "2027-03-05", replaces: second })
+    second = shop.run(Proposal { discount: `{"percent_off":25}`, replaces: first, stacks: true })
+    third = shop.run(Proposal {
+      discount: `{"percent_off":30}`,
+      from: "2027-03-05",
+      replaces: second,
+      stacks: true,
+    })
 
     lowest = ["04", "05", "09", "10"].map(date => shop.lowest_on("2027-03-{date}"))
     expect lowest == ["80.00", "70.00", "70.00", "70.00"]
@@ -149,13 +158,14 @@ test "a second amendment that starts sooner takes over from the original too" {
 test "a sale that's amended and then canceled keeps its link to the amendment" {
   with_server(() => {
     shop = open_shop()
-    original = shop.run(Proposal { from: "2027-03-02", through: "2027-03-22" })
+    original = shop.run(Proposal { from: "2027-03-02", through: "2027-03-22", stacks: true })
     wait(day)
     amendment = shop.run(Proposal {
       discount: `{"percent_off":30}`,
       from: "2027-03-12",
       through: "2027-03-22",
       replaces: original,
+      stacks: true,
     })
 
     wait(1h)
@@ -197,7 +207,12 @@ test "however a sale is amended, each day has just the version that was last mea
       today += version.pause
       first = today + 1 + version.lead
       last = first + 2 + version.extra_days
-      sale = shop.run(Proposal { from: march(first), through: march(last), replaces: latest })
+      sale = shop.run(Proposal {
+        from: march(first),
+        through: march(last),
+        replaces: latest,
+        stacks: true,
+      })
 
       // A version that hadn't begun never runs.
       begun = meant.filter_map((date, path) => if date <= today { copy path } else { none })
@@ -217,12 +232,13 @@ test "however a sale is amended, each day has just the version that was last mea
 test "a sale that's replaced before it begins never runs, unless its replacement is refused" {
   with_server(() => {
     shop = open_shop()
-    first = shop.run(Proposal {})
-    too_deep = shop.propose(Proposal { discount: `{"percent_off":90}`, replaces: first })
+    first = shop.run(Proposal { stacks: true })
+    too_deep =
+      shop.propose(Proposal { discount: `{"percent_off":90}`, replaces: first, stacks: true })
     expect is_refused(shop.approve(too_deep), 409, "needs_finance")
     expect shop.lowest_on("2027-03-10") == "80.00"
 
-    _ = shop.run(Proposal { from: "2027-03-12", replaces: first })
+    _ = shop.run(Proposal { from: "2027-03-12", replaces: first, stacks: true })
     expect shop.lowest_on("2027-03-10") == "100.00" and shop.lowest_on("2027-03-12") == "80.00"
   })
 }
@@ -232,7 +248,12 @@ test "a sale is found on each of its days, however far off its end is" {
     shop = open_shop()
 
     ends = ["9999-12-31", "2031-01-01", "2027-12-18", "2027-12-17", "2027-03-16"]
-    sales = ends.map(through => shop.run(Proposal { discount: `{"amount_off":1}`, through }))
+    sales = ends.map(through => shop.run(Proposal {
+      discount: `{"amount_off":1}`,
+      through,
+      stacks: true,
+    }))
+
     expect ends.map(date => shop.lowest_on(date)) == ["99.00", "98.00", "97.00", "96.00", "95.00"]
 
     first_day = shop.buyer.get("/products/coat/calendar?from=2027-03-10&through=2027-03-10")
@@ -271,7 +292,7 @@ test "products whose SKUs share a hash don't share their sales" {
 
     expect shop.buyer.put("/groups/one", `{"skus":["liquid"]}`).status() == 204
     expect shop.buyer.put("/groups/both", `{"skus":["liquid","costarring"]}`).status() == 204
-    for group in ["one", "both"] { _ = shop.run(Proposal { group }) }
+    for group in ["one", "both"] { _ = shop.run(Proposal { group, stacks: true }) }
 
     lowest = twins.map(sku => {
       shop.buyer.get("/products/{sku}/calendar?from=2027-03-10&through=2027-03-10")

@@ -6,7 +6,7 @@ with scenarios
 
 // A fifth off coats, which says that they were 100.00.
 fn was_100(first: Int, last: Int) -> Proposal {
-  Proposal { from: date(first), through: date(last), former_prices: `{"coat":100}` }
+  Proposal { from: date(first), through: date(last), former_prices: `{"coat":100}`, stacks: true }
 }
 
 // The shop has a second product like its coat, which is alone in the group "hats".
@@ -61,7 +61,7 @@ test "an amendment is measured alone, by the rule in force when it's approved" {
 test "no review or override lifts the limit, which is listed after `unsupported_claim`" {
   with_server(() => {
     shop = open_shop()
-    _ = shop.run(Proposal { discount: `{"amount_off":1}` })
+    _ = shop.run(Proposal { discount: `{"amount_off":1}`, stacks: true })
     expect shop.freeze([(0, 30)]).status() == 204
 
     sale = shop.propose_reviewed(was_100(1, 61))

@@ -9,19 +9,24 @@ const april = Proposal { from: "2027-04-01", through: "2027-04-07", former_price
 test "an earlier sale may use up a later claim's spare days, and no more" {
   with_server(() => {
     shop = open_shop(sold_since("2027-03-02"))
-    later = shop.run(april)
-    _ = shop.run(Proposal { from: "2027-03-10", through: "2027-03-11" })
+    later = shop.run(april.stacking())
+    _ = shop.run(Proposal { from: "2027-03-10", through: "2027-03-11", stacks: true })
 
     for kind in ["markdown", "coupon"] {
-      refused =
-        shop.approve(shop.propose(Proposal { kind, from: "2027-03-31", through: "2027-03-31" }))
+      refused = shop.approve(shop.propose(Proposal {
+        kind,
+        from: "2027-03-31",
+        through: "2027-03-31",
+        stacks: true,
+      }))
+
       expect is_refused(refused, 409, "breaks_approved_claim")
       expect later.ends_with(refused.text_at("check.broken_claims.0.sale"))
       expect refused.int_at("check.broken_claims.0.days_charged") == 27
     }
 
     expect shop.lowest_on("2027-03-31") == "100.00"
-    _ = shop.run(Proposal { from: "2027-04-01", through: "2027-04-30" })
+    _ = shop.run(Proposal { from: "2027-04-01", through: "2027-04-30", stacks: true })
   })
 }
 
@@ -53,12 +58,18 @@ test "a claim is held to the rule that it was approved under" {
 test "a markdown can't be canceled while a later claim relies on its price" {
   with_server(() => {
     shop = open_shop()
-    earlier = shop.run(Proposal { from: "2027-03-02", through: "2027-03-31" })
+    earlier = shop.run(Proposal { from: "2027-03-02", through: "2027-03-31", stacks: true })
     later =
       shop.run(Proposal { ..april, discount: `{"percent_off":30}`, former_prices: `{"coat":80}` })
     expect is_refused(shop.cancel(earlier), 409, "breaks_approved_claim")
 
-    shorter = Proposal { from: "2027-03-05", through: "2027-03-31", replaces: earlier }
+    shorter = Proposal {
+      from: "2027-03-05",
+      through: "2027-03-31",
+      replaces: earlier,
+      stacks: true,
+    }
+
     expect is_refused(shop.approve(shop.propose(shorter)), 409, "breaks_approved_claim")
     expect shop.cancel(later).status() == 200 and shop.cancel(earlier).status() == 200
   })

@@ -136,8 +136,9 @@ test "a freeze that two requests lift at once is on record once, whatever a buye
 test "whatever fails, a replacement happens whole or not at all, and a retry is safe" {
   with_server(() => {
     shop = open_shop()
-    first = shop.run(Proposal {})
-    second = shop.propose(Proposal { discount: `{"percent_off":30}`, replaces: first })
+    first = shop.run(Proposal { stacks: true })
+    second =
+      shop.propose(Proposal { discount: `{"percent_off":30}`, replaces: first, stacks: true })
     buyer = shop.buyer.with_header("idempotency-key", "once")
     reply = simulate(() => buyer.post("{second}/approve", "\{}"))
 
@@ -171,21 +172,16 @@ fn set_up_team(name: Str) -> Customer {
     `{"days_required":28,"lookback_days":60,"coupon_days_count":false,"longest_days":30}`,
   )
 
-  claiming = shop.run(Proposal { group: name, former_prices: "\{\"{name}\":100}" })
-  coupon = shop.propose(Proposal { group: name, kind: "coupon" })
+  claiming = shop.run(Proposal { group: name, former_prices: "\{\"{name}\":100}", stacks: true })
+  coupon = shop.propose(Proposal { group: name, kind: "coupon", stacks: true })
   _ = shop.finance.post(
     "{coupon}/finance-review",
     "\{\"verdict\":\"accept\",\"floors\":\{\"{name}\":64}}",
   )
   expect shop.approve(coupon).status() == 200
-  _ = shop.propose(Proposal {
-    group: name,
-    discount: `{"amount_off":5}`,
-    stacks: false,
-    replaces: claiming,
-  })
+  _ = shop.propose(Proposal { group: name, discount: `{"amount_off":5}`, replaces: claiming })
 
-  _ = shop.buyer.post("{shop.propose(Proposal { group: name })}/withdraw", "")
+  _ = shop.buyer.post("{shop.propose(Proposal { group: name, stacks: true })}/withdraw", "")
 
   _ = shop.director.put(
     "/policy/freezes",

@@ -9,7 +9,7 @@ with scenarios
 const override = `{"override":"The supplier recalled it"}`
 
 // Returns a shop that's frozen today and tomorrow, and the path of its approved sale.
-fn frozen_shop(proposal: Proposal = Proposal {}) -> (Shop, Text) {
+fn frozen_shop(proposal: Proposal = Proposal { stacks: true }) -> (Shop, Text) {
   shop = open_shop()
   sale = shop.run(proposal)
   freezes = `{"freezes":[{"from":"2027-03-01","through":"2027-03-02"}]}`
@@ -45,8 +45,14 @@ test "the freeze lasts through its last day" {
 test "in the freeze, neither a replacement nor a second sale gets around the override" {
   with_server(() => {
     (shop, sale) = frozen_shop()
-    coupon = Proposal { kind: "coupon", discount: `{"amount_off":1}`, from: "2027-03-16" }
-    for proposal in [coupon, Proposal { replaces: sale }] {
+    coupon = Proposal {
+      kind: "coupon",
+      discount: `{"amount_off":1}`,
+      from: "2027-03-16",
+      stacks: true,
+    }
+
+    for proposal in [coupon, Proposal { replaces: sale, stacks: true }] {
       second = shop.propose(proposal)
       expect sale.ends_with(shop.buyer.get("{second}/check").text_at("frozen_sales.0"))
       expect is_refused(shop.approve(second), 409, "needs_override")
@@ -62,8 +68,8 @@ test "in the freeze, what leaves approved sales' prices alone needs no override"
     (shop, _) = frozen_shop()
     expect shop.finance.put("/products/coat/prices", new_prices([("2027-03-17", "90")])).status()
       == 200
-    _ = shop.run(Proposal { from: "2027-03-17", through: "2027-03-20" })
-    _ = shop.run(Proposal { discount: `{"percent_off":5}`, stacks: false })
+    _ = shop.run(Proposal { from: "2027-03-17", through: "2027-03-20", stacks: true })
+    _ = shop.run(Proposal { discount: `{"percent_off":5}` })
     expect shop.buyer.get("/overrides").int_at("items.size") == 0
   })
 }
@@ -155,14 +161,16 @@ test "an override lifts the freeze and nothing else" {
       from: "2027-06-01",
       through: "2027-06-07",
       former_prices: `{"coat":100}`,
+      stacks: true,
     })
 
-    long = shop.propose(Proposal { through: "2027-06-01" })
+    long = shop.propose(Proposal { through: "2027-06-01", stacks: true })
     expect is_refused(shop.director.post("{long}/approve", override), 409, "breaks_approved_claim")
     deep = shop.propose(Proposal {
       from: "2027-06-01",
       through: "2027-06-01",
       discount: `{"percent_off":50}`,
+      stacks: true,
     })
 
     expect is_refused(shop.director.post("{deep}/approve", override), 409, "needs_finance")

@@ -37,9 +37,9 @@ test "a price below cost waits until finance accepts one that low" {
 test "finance's consent doesn't cover a lower price that another sale brings about" {
   with_server(() => {
     shop = open_shop()
-    sale = shop.propose(half_price)
+    sale = shop.propose(half_price.stacking())
     _ = shop.finance.post("{sale}/finance-review", down_to("50"))
-    _ = shop.run(Proposal { kind: "coupon", discount: `{"amount_off":1}` })
+    _ = shop.run(Proposal { kind: "coupon", discount: `{"amount_off":1}`, stacks: true })
     expect shop.approve(sale).json_at("check.below_cost") == `{"coat":49.00}`
   })
 }
@@ -94,8 +94,8 @@ test "only finance's latest review counts, even if an earlier one saw a higher c
 test "two offers that are each above cost need finance if they stack to below it" {
   with_server(() => {
     shop = open_shop()
-    _ = shop.run(Proposal {})
-    coupon = Proposal { kind: "coupon", discount: `{"percent_off":30}` }
+    _ = shop.run(Proposal { stacks: true })
+    coupon = Proposal { kind: "coupon", discount: `{"percent_off":30}`, stacks: true }
     expect is_refused(shop.approve(shop.propose(coupon)), 409, "needs_finance")
     _ = shop.run(Proposal { ..coupon, stacks: false })
   })

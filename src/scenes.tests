@@ -109,17 +109,32 @@ pub fn Shop.stock(self, sku: Str, article: Article = Article {}) {
   expect @buyer.put("/groups/{sku}s", "\{\"skus\":[\"{sku}\"]}").status() == 204
 }
 
-// `discount` and `former_prices` are JSON.
+// `discount` and `former_prices` are JSON. As in a request, an offer stacks only if it says so.
 pub data Proposal {
   group: Text = "coats",
   kind: Text = "markdown",
   discount: Text = `{"percent_off":20}`,
-  stacks: Bool = true,
+  stacks: Bool = false,
   from: Text = "2027-03-10",
   through: Text = "2027-03-16",
   former_prices: Text = "\{}",
   replaces: Text? = none,  // a sale's path
 }
+
+// A short way to write a Proposal. `off` is such as "20%" or "5.00", and `was` is a price.
+pub fn markdown(off: Str, first: Int, last: Int, was: Text? = none) -> Proposal {
+  unit = if off.ends_with("%") { "percent_off" } else { "amount_off" }
+  Proposal {
+    discount: "\{\"{unit}\":{off.trim_suffix("%")}}",
+    from: date(first),
+    through: date(last),
+    former_prices: if was is some(price) { "\{\"coat\":{price}}" } else { "\{}" },
+  }
+}
+
+pub fn Proposal.as_coupon(self) -> Proposal { Proposal { ..self, kind: "coupon" } }
+
+pub fn Proposal.stacking(self) -> Proposal { Proposal { ..self, stacks: true } }
 
 pub fn Proposal.body(self) -> Text {
   json.object()
@@ -210,19 +225,3 @@ pub fn Shop.limit_claims_to(self, longest_days: Int) -> Reply {
     .put("longest_days", longest_days)
   @compliance.put("/policy/former-prices", rule.finish())
 }
-
-// A markdown of coats that doesn't stack. `off` is such as "20%" or "5.00", and `was` is a price.
-pub fn markdown(off: Str, first: Int, last: Int, was: Text? = none) -> Proposal {
-  unit = if off.ends_with("%") { "percent_off" } else { "amount_off" }
-  Proposal {
-    discount: "\{\"{unit}\":{off.trim_suffix("%")}}",
-    stacks: false,
-    from: date(first),
-    through: date(last),
-    former_prices: if was is some(price) { "\{\"coat\":{price}}" } else { "\{}" },
-  }
-}
-
-pub fn Proposal.as_coupon(self) -> Proposal { Proposal { ..self, kind: "coupon" } }
-
-pub fn Proposal.stacking(self) -> Proposal { Proposal { ..self, stacks: true } }
