@@ -1,15 +1,15 @@
-// Opens the data in old_data/, which was saved by a build that kept no time zone and had no
-// `longest_days`. A coat and a hat each cost 40.00, and have sold at 100.00 since day -200. The
-// rule asks for 30 days of 90. Its sales are each a fifth off:
+// Opens data from the version of the service that kept no time zone and had no `longest_days`. A
+// coat and a hat each cost 40.00, and have sold at 100.00 since day -200. The rule asks for 30 days
+// of 90. Its sales are each a fifth off:
 // - coats for days 40 to 400, with a former price of 100.00
 // - hats for days 1 to 9, and an amendment of that, which a director canceled by an override
 // Its accounts were made just for this, and the scenes hire their own staff.
 import server/scenarios { checkpoint, start }
-import ./scenes { date, hire_everyone, is_refused, new_prices, with_server_in }
+import /src/scenes { date, hire_everyone, is_refused, new_prices, with_server_in }
 
 with scenarios
 
-const journal: [u8] = embed "old_data/state.1"
+const journal: [u8] = embed "before_time_zones.journal"
 
 fn with_old_data(time_zone: Str, scene: fn()) {
   with_server_in(time_zone, files: [("data/state.1", journal)], scene)

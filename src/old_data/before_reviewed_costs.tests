@@ -1,4 +1,5 @@
-// Opens old_data/later_state.0, which a build that had the price list saved on day 0. It has:
+// Opens data from the version of the service that had the price list, but kept no costs with
+// finance's review, no day of adding and no prices with an override. It was saved on day 0, with:
 // - a coat that costs 60.00, has sold at 100.00 since day -200, and was added that day
 // - a pending 50% markdown for days 2 to 9 and an approved one for days 20 to 29, each with an
 //   accepted floor of 50.00
@@ -6,18 +7,18 @@
 // - the administrators "first" and "admin", and a "buyer", a "finance" and a "director", whose
 //   passwords were made just for this
 import server/scenarios { start }
-import ./scenes { date, is_refused, log_in, with_server_in }
+import /src/scenes { date, is_refused, log_in, with_server_in }
 
 with scenarios
 
-const journal: [u8] = embed "old_data/later_state.0"
+const journal: [u8] = embed "before_reviewed_costs.journal"
 
-fn with_later_data(scene: fn()) {
+fn with_old_data(scene: fn()) {
   with_server_in("UTC", files: [("data/state.0", journal)], scene)
 }
 
 test "a product that an earlier build added is listed as changed only when its item differs" {
-  with_later_data(() => {
+  with_old_data(() => {
     buyer = log_in("buyer")
     expect [0, 1, 2].map(at => {
       buyer.get("/price-list?on={date(at)}&changed=true").int_at("items.size")
@@ -28,7 +29,7 @@ test "a product that an earlier build added is listed as changed only when its i
 }
 
 test "the administrators that an earlier build added stay, until a start adds another" {
-  with_later_data(() => {
+  with_old_data(() => {
     (admins, buyer) = ([log_in("first"), log_in("admin")], log_in("buyer"))
     expect admins.all(admin => admin.get("/staff").status() == 200)
 
@@ -43,7 +44,7 @@ fn sale_with_status(status: Str) -> Text {
 }
 
 test "a pending sale's floors from an earlier build don't count, so finance gives them again" {
-  with_later_data(() => {
+  with_old_data(() => {
     (buyer, sale) = (log_in("buyer"), sale_with_status("pending"))
     expect buyer.get("{sale}/check").json_at("obstacles") == `["needs_finance"]`
     expect is_refused(buyer.post("{sale}/approve", "\{}"), 409, "needs_finance")
@@ -55,7 +56,7 @@ test "a pending sale's floors from an earlier build don't count, so finance give
 }
 
 test "a sale that an earlier build approved below cost stays approved, and can be canceled" {
-  with_later_data(() => {
+  with_old_data(() => {
     (buyer, sale) = (log_in("buyer"), sale_with_status("approved"))
     expect buyer.get(sale).json_at("floors") == `{"coat":50.00}`
     expect buyer.get("{sale}/check").json_at("obstacles") == "[]"
@@ -65,7 +66,7 @@ test "a sale that an earlier build approved below cost stays approved, and can b
 }
 
 test "an override of regular prices that an earlier build kept reads just as it did" {
-  with_later_data(() => {
+  with_old_data(() => {
     expect log_in("buyer").get("/overrides").json_at("items")
       == """
         [\{"stamp":\{"by":"m0668a13e099e28fd5a028e12c9bac080","at":"2027-03-01T09:00:00.209Z"},
