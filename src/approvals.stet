@@ -6,7 +6,7 @@ import server/verbs { Verbs }
 import ./access { Employee }
 import ./assessment { Assessment, assess, reassess }
 import ./days { Day, day_at }
-import ./obstacles { Obstacle }
+import ./obstacles { Harm, Obstacle }
 import ./overrides
 import ./sale { Approval, Stamp, Stop }
 import ./sale_view { SaleView }
@@ -101,7 +101,10 @@ fn cancel(caller: SignedIn<Text>, request: Request, id: Str, sent: Decision) -> 
     before = copy state
     sale.cancel(actor.stamp(), actor.today)
     state.sales.put(id, sale)
-    done = http.json_of(200, SaleView(id, sale))
-    obstacles.unless_harmful(before, edit state, edit tx, actor, :cancel(id), done)
+    harm = Harm(before, state, actor.today)
+    if harm.refusal(has_override: actor.override is not none) is some(refusal) { return refusal }
+
+    overrides.record(edit state, edit tx, actor, :cancel(id), harm.frozen_sales)
+    http.json_of(200, SaleView(id, sale))
   })
 }

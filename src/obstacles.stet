@@ -1,11 +1,9 @@
 // The reasons for refusing a change to prices, and the 409 that gives them.
 import json { Json }
 import server/http { Response }
-import server/saved_state { Tx }
-import ./access { Actor }
+import ./days { Day }
 import ./impact { BrokenClaim }
-import ./overrides
-import ./state { PriceChange, State, Subject }
+import ./state { State }
 
 pub table Obstacle      | message: Str {
   starts_too_soon       | "A sale has to be approved before its first day."
@@ -38,24 +36,23 @@ pub fn Obstacle.refuse(
   }))
 }
 
-// Ends a change that may bear on approved sales. It returns the 409 that discards the change if
-// that would harm one, and otherwise records any override and returns `done`.
-pub fn unless_harmful(
-  before: State,
-  edit after: State,
-  edit tx: Tx,
-  actor: Actor,
-  subject: Subject,
-  take done: Response,
-  take regular_prices: PriceChange? = none,
-) -> Response {
-  broken = impact.broken_claims(before, after, actor.today)
-  frozen = impact.frozen_sales(before, after, actor.today)
-  if not broken.is_empty() { return Obstacle.breaks_approved_claim.refuse(broken, frozen) }
-  if not frozen.is_empty() and actor.override is none {
-    return Obstacle.needs_override.refuse(broken, frozen)
-  }
+// What a cancellation or a new regular price does to approved sales.
+pub data Harm { broken_claims: List<BrokenClaim>, frozen_sales: List<Text> }
 
-  overrides.record(edit after, edit tx, actor, subject, frozen, regular_prices)
-  done
+pub fn Harm.new(before: State, after: State, today: Day) -> Harm {
+  Harm {
+    broken_claims: impact.broken_claims(before, after, today),
+    frozen_sales: impact.frozen_sales(before, after, today),
+  }
+}
+
+// Returns the 409 that discards the change, unless it may go ahead.
+pub fn Harm.refusal(self, has_override: Bool) -> Response? {
+  if not @broken_claims.is_empty() {
+    Obstacle.breaks_approved_claim.refuse(@broken_claims, @frozen_sales)
+  } else if not @frozen_sales.is_empty() and not has_override {
+    Obstacle.needs_override.refuse(@broken_claims, @frozen_sales)
+  } else {
+    none
+  }
 }

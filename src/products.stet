@@ -7,7 +7,8 @@ import ./access { Employee }
 import ./calendar { Calendar }
 import ./days { Day, Span, days_after, last_date, planned, rescheduled, value_on }
 import ./impact
-import ./obstacles { Obstacle }
+import ./obstacles { Harm, Obstacle }
+import ./overrides
 import ./paging { Page, Wanted }
 import ./pricing { Price }
 import ./state { Code, database, Name, PriceChange, Product, Reason, RegularPrices, State }
@@ -157,7 +158,10 @@ fn set_prices(caller: SignedIn<Text>, request: Request, sku: Str, new: NewPrices
       return Obstacle.needs_finance.refuse()
     }
 
-    done = reply_with_losses(state, sku, actor.today)
-    obstacles.unless_harmful(before, edit state, edit tx, actor, :set_prices(sku), done, change)
+    harm = Harm(before, state, actor.today)
+    if harm.refusal(has_override: actor.override is not none) is some(refusal) { return refusal }
+
+    overrides.record(edit state, edit tx, actor, :set_prices(sku), harm.frozen_sales, change)
+    reply_with_losses(state, sku, actor.today)
   })
 }
