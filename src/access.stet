@@ -4,8 +4,9 @@ import server/http { SignedIn }
 import server/saved_state { Tx }
 import server/verbs
 import ./days { Day, day_at }
+import ./override { Reason }
 import ./sale { Stamp }
-import ./state { database, Reason, Role, State }
+import ./state { database, Role, State }
 
 // The caller of a route that isn't for the storefront. The administrator is one too.
 pub check Employee { pub readonly id: Text }

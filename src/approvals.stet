@@ -7,10 +7,11 @@ import ./access { Employee }
 import ./assessment { Assessment, assess, reassess }
 import ./days { Day, day_at }
 import ./obstacles { Harm, Obstacle }
+import ./override { Reason }
 import ./overrides
 import ./sale { Approval, Stamp, Stop }
 import ./sale_view { SaleView }
-import ./state { database, Reason, State }
+import ./state { database, State }
 
 pub fn add_routes(edit router: http.Router<Text>) {
   // These work out the calendar of every product in a sale.

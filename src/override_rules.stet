@@ -3,9 +3,10 @@
 // sales that it alters during a freeze.
 import ./days { Day, planned }
 import ./impact
+import ./override { Override }
 import ./promises
 import ./sale { Stamp }
-import ./state { is_one_write, Override, State }
+import ./state { is_one_write, State }
 
 pub fn keeps_old_overrides(before: State, after: State) -> Bool {
   claim if result and is_one_write(before, after) { promises.keeps_overrides(before, after) }
@@ -82,7 +83,7 @@ pub fn covers_new_prices(
   after.products.all_changes(before.products, (sku, was, now) => {
     was?.regular_prices == now?.regular_prices
       or (may_override and added.any(override => {
-        override.stamp.by == user_id and override.subject == :set_prices(sku)
+        override.stamp.by == user_id and override.subject is :set_prices(named, _) and named == sku
       }))
   })
 }
@@ -120,8 +121,8 @@ pub fn lists_replaced_prices(added: [Override], before: State, after: State, tod
 fn has_true_prices(override: Override, before: State, after: State, today: Day) -> Bool {
   claim if result { promises.lists_prices(override, before, after, today) }
 
-  :set_prices(sku) = override.subject else return override.regular_prices is none
-  override.regular_prices is some(change)
+  :set_prices(sku, prices) = override.subject else return true
+  prices is some(change)
     and before.products.get(sku) is some(was)
     and change.before == planned(was.regular_prices, today)
     and change.after == planned(after.product(sku).regular_prices, today)

@@ -6,7 +6,7 @@ import ./scenes {
 
 with scenarios
 
-const override = `{"override":"The supplier recalled it"}`
+const with_reason = `{"override":"The supplier recalled it"}`
 
 // Returns a shop that's frozen today and tomorrow, and the path of its approved sale.
 fn frozen_shop(proposal: Proposal = Proposal { stacks: true }) -> (Shop, Text) {
@@ -21,10 +21,10 @@ test "in the freeze, canceling takes a director and a reason, which is kept" {
   with_server(() => {
     (shop, sale) = frozen_shop()
     expect is_refused(shop.cancel(sale), 409, "needs_override")
-    expect is_refused(shop.buyer.post("{sale}/cancel", override), 403, "wrong_role")
+    expect is_refused(shop.buyer.post("{sale}/cancel", with_reason), 403, "wrong_role")
     expect is_refused(shop.director.post("{sale}/cancel", "\{}"), 409, "needs_override")
     expect shop.director.post("{sale}/cancel", `{"override":" "}`).status() == 400
-    expect shop.director.post("{sale}/cancel", override).text_at("status") == "canceled"
+    expect shop.director.post("{sale}/cancel", with_reason).text_at("status") == "canceled"
 
     kept = shop.compliance.get("/overrides")
     expect kept.int_at("items.size") == 1 and sale.ends_with(kept.text_at("items.0.subject.cancel"))
@@ -56,7 +56,7 @@ test "in the freeze, neither a replacement nor a second sale gets around the ove
       second = shop.propose(proposal)
       expect sale.ends_with(shop.buyer.get("{second}/check").text_at("frozen_sales.0"))
       expect is_refused(shop.approve(second), 409, "needs_override")
-      expect shop.director.post("{second}/approve", override).status() == 200
+      expect shop.director.post("{second}/approve", with_reason).status() == 200
     }
 
     expect shop.buyer.get("/overrides").int_at("items.size") == 2
@@ -165,7 +165,11 @@ test "an override lifts the freeze and nothing else" {
     })
 
     long = shop.propose(Proposal { through: "2027-06-01", stacks: true })
-    expect is_refused(shop.director.post("{long}/approve", override), 409, "breaks_approved_claim")
+    expect is_refused(
+      shop.director.post("{long}/approve", with_reason),
+      409,
+      "breaks_approved_claim",
+    )
     deep = shop.propose(Proposal {
       from: "2027-06-01",
       through: "2027-06-01",
@@ -173,7 +177,7 @@ test "an override lifts the freeze and nothing else" {
       stacks: true,
     })
 
-    expect is_refused(shop.director.post("{deep}/approve", override), 409, "needs_finance")
+    expect is_refused(shop.director.post("{deep}/approve", with_reason), 409, "needs_finance")
     expect shop.buyer.get("/overrides").int_at("items.size") == 0
   })
 }

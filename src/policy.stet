@@ -7,9 +7,10 @@ import ./access { Employee }
 import ./calendar { order_on }
 import ./days { Day, Span, day_at, rescheduled }
 import ./former_prices { ClaimRule, DayCount }
+import ./override { FreezeChange, Reason }
 import ./overrides
 import ./pricing { DiscountOrder }
-import ./state { database, DiscountOrders, FreezeChange, Reason }
+import ./state { database, DiscountOrders }
 
 pub fn add_routes(edit router: http.Router<Text>) {
   router.read("GET /policy", show)

@@ -8,10 +8,11 @@ import ./calendar { Calendar }
 import ./days { Day, Span, days_after, last_date, planned, rescheduled, value_on }
 import ./impact
 import ./obstacles { Harm, Obstacle }
+import ./override { PriceChange, Reason }
 import ./overrides
 import ./paging { Page, Wanted }
 import ./pricing { Price }
-import ./state { Code, database, Name, PriceChange, Product, Reason, RegularPrices, State }
+import ./state { Code, database, Name, Product, RegularPrices, State }
 
 pub fn add_routes(edit router: http.Router<Text>) {
   router.write("POST /products", add)
@@ -161,7 +162,7 @@ fn set_prices(caller: SignedIn<Text>, request: Request, sku: Str, new: NewPrices
     harm = Harm(before, state, actor.today)
     if harm.refusal(has_override: actor.override is not none) is some(refusal) { return refusal }
 
-    overrides.record(edit state, edit tx, actor, :set_prices(sku), harm.frozen_sales, change)
+    overrides.record(edit state, edit tx, actor, :set_prices(sku, change), harm.frozen_sales)
     reply_with_losses(state, sku, actor.today)
   })
 }

@@ -4,9 +4,10 @@
 import ./calendar { order_on }
 import ./days { Day, last_date }
 import ./former_prices { ClaimRule }
+import ./override { Override }
 import ./pricing { Kind, Price }
 import ./sale { Sale }
-import ./state { Override, State }
+import ./state { State }
 
 // Rules 1 and 2. A sale that isn't approved claims nothing, so this covers its approval too.
 pub spec fn keeps_claims(before: State, after: State) -> Bool {
@@ -194,7 +195,8 @@ pub spec fn keeps_price_setters(before: State, after: State, today: Day, user_id
         before.overrides.row(key) is none
           and after.overrides.row(key) is some(override)
           and override.stamp.by == user_id
-          and override.subject == :set_prices(sku)
+          and override.subject is :set_prices(named, _)
+          and named == sku
       }
     }
   }
@@ -210,8 +212,8 @@ pub spec fn keeps_replaced_prices(before: State, after: State, today: Day) -> Bo
 }
 
 pub spec fn lists_prices(override: Override, before: State, after: State, today: Day) -> Bool {
-  :set_prices(sku) = override.subject else return override.regular_prices is none
-  override.regular_prices is some(change)
+  :set_prices(sku, prices) = override.subject else return true
+  prices is some(change)
     and before.products.row(sku) is some(was)
     and after.products.row(sku) is some(now)
     and change.before == was.regular_prices.filter(price => today < price.from)

@@ -3,9 +3,10 @@
 import settings
 import zone
 import ./days { Dated, Span }
+import ./override { FreezeChange, Override, PriceChange, Subject }
 import ./pricing { Offer, Percent, Price, usual_order }
 import ./sale { Approval, Review, Sale, Stop, Terms }
-import ./state { FreezeChange, Override, PriceChange, Product, Role, Subject }
+import ./state { Product, Role }
 import ./former_prices { ClaimRule, usual_rule }
 
 const stamp = Stamp { by: "buyer", at: Moment.epoch() }
@@ -244,8 +245,7 @@ fn broken_by_repricing(override: Override) -> Text {
     add_price(edit state, 14, 99)
     state.overrides.put("1", Override {
       ..override,
-      subject: :set_prices("coat"),
-      regular_prices: first_plan(state),
+      subject: :set_prices("coat", first_plan(state)),
     })
   })
 }
@@ -273,8 +273,7 @@ test "a regular price takes finance, or a director's override of that product in
     if named != "" {
       state.overrides.put("1", Override {
         ..override_by(role.name, []),
-        subject: :set_prices(named),
-        regular_prices: first_plan(state),
+        subject: :set_prices(named, first_plan(state)),
       })
     }
   })
@@ -307,21 +306,12 @@ test "an override of regular prices has just those that were to come, from befor
       override = override_by("director", [])
       state.overrides.put("1", Override {
         ..override,
-        subject: :set_prices("coat"),
-        regular_prices,
+        subject: :set_prices("coat", regular_prices),
       })
     })
 
     expect if regular_prices == honest { broken == "" } else { broken.contains("before and after") }
   }
-
-  expect broken_by("director", before, state => {
-    stop(edit state, 0)
-    state.overrides.put("1", Override {
-      ..override_by("director", ["running"]),
-      regular_prices: honest,
-    })
-  }).contains("before and after")
 }
 
 test "freeing a frozen day takes an override that has both lists of freezes" {
@@ -333,7 +323,7 @@ test "freeing a frozen day takes an override that has both lists of freezes" {
     Subject.set_freezes(honest),
     :set_freezes(FreezeChange { ..honest, before: [] }),
     :set_freezes(FreezeChange { ..honest, after: was }),
-    :set_prices("coat"),
+    :set_prices("coat", none),
   ] {
     broken = broken_by("director", frozen, state => {
       state.policy.freezes = later

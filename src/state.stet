@@ -3,8 +3,6 @@
 part state_laws
 
 import error
-import json { Json }
-import unicode
 import server/saved_state { Tx }
 import server/store
 import ./calendar { Calendar, Figures, Prices, Run, order_on, prices_with, same_offers_same_prices }
@@ -12,6 +10,7 @@ import ./days {
   Dated, Day, Span, day_at, history, in_force, is_in_order, last_date, loses_a_day, value_on,
 }
 import ./former_prices { ClaimRule, usual_rule }
+import ./override { Override }
 import ./pricing { DiscountOrder, Offer, Price }
 import ./role_rules
 import ./rules
@@ -86,28 +85,6 @@ pub fn Policy.is_frozen(self, today: Day) -> Bool { @freezes.any(freeze => freez
 // Whether today is frozen, and these freezes would free it or a later day.
 pub fn Policy.is_lifted_by(self, freezes: [Span], today: Day) -> Bool {
   @is_frozen(today) and loses_a_day(@freezes, freezes, today)
-}
-
-pub type Reason = Text
-  where not unicode.trim(it).is_empty() and it.char_count() <= 2_000,
-    "must be a reason of up to 2,000 characters"
-
-pub data FreezeChange is Json { before: List<Span>, after: List<Span> }
-
-// What an override was for, with the sale's id, the product's SKU or both lists of freezes.
-pub type Subject = approve(Text) | cancel(Text) | set_prices(Text) | set_freezes(FreezeChange)
-pub Subject is Json
-
-// A product's regular prices that start after the day of an override.
-pub data PriceChange is Json { before: List<Dated<Price>>, after: List<Dated<Price>> }
-
-// `regular_prices` is for `set_prices` alone. An earlier version of the service didn't keep it.
-pub data Override {
-  stamp: Stamp,
-  reason: Reason,
-  subject: Subject,
-  altered_sales: List<Text>,
-  regular_prices: PriceChange? = none,
 }
 
 const places_per_day = 1 << 10    // more than a group has products
