@@ -1,14 +1,16 @@
 // The rules for what an approval needs, which rules.stet holds every write to.
+import ./broken_claims
 import ./days { Day }
 import ./impact
 import ./promises
 import ./sale { Sale }
 import ./state { is_one_write, State }
+import ./table_changes { changed_keys }
 
 pub fn has_needed_reviews(before: State, after: State) -> Bool {
   claim if result and is_one_write(before, after) { promises.keeps_reviews(before, after) }
 
-  impact.changed_keys(before.sales, after.sales).all(id => {
+  changed_keys(before.sales, after.sales).all(id => {
     sale = after.sale(id)
     before.sales.get(id)?.approval() is not none
       or sale.stage is not :approved(_)
@@ -36,7 +38,7 @@ fn is_price_accepted(after: State, sale: Sale, sku: Text) -> Bool {
 pub fn keeps_reviewed_costs(before: State, after: State) -> Bool {
   claim if result and is_one_write(before, after) { promises.keeps_reviewed_costs(before, after) }
 
-  impact.changed_keys(before.sales, after.sales).all(id => {
+  changed_keys(before.sales, after.sales).all(id => {
     sale = after.sale(id)
     (before.sales.get(id) is some(was) and was.has_finance_review_of(sale))
       or has_current_costs(after, sale)
@@ -62,7 +64,7 @@ pub fn keeps_claims_true(before: State, after: State, today: Day) -> Bool {
     promises.keeps_claims(before, after)
   }
 
-  impact.broken_claims(before, after, today).is_empty()
+  broken_claims.find(before, after, today).is_empty()
 }
 
 pub fn keeps_claims_short(before: State, after: State) -> Bool {

@@ -1,8 +1,9 @@
 // What a sale would do if it were approved today, and what stands in its way.
 import json { Json }
+import ./broken_claims { BrokenClaim }
 import ./calendar { Calendar }
 import ./days { Day, Span }
-import ./impact { BrokenClaim }
+import ./impact
 import ./obstacles { Obstacle }
 import ./pricing { Price }
 import ./sale { Sale }
@@ -48,21 +49,21 @@ pub fn assess(
   sale = after.sale(id)
   products = check_products(after, sale)
   below_cost = prices_below_cost(products)
-  broken_claims = impact.broken_claims(before, after, today).filter(broken => broken.sale != id)
+  broken = broken_claims.find(before, after, today).filter(entry => entry.sale != id)
   frozen_sales = impact.frozen_sales(before, after, today)
   obstacles = Obstacle.all.filter(obstacle => match obstacle {
     :starts_too_soon => sale.terms.days.from <= today
     :no_regular_price => products.any(product => product.lowest is none)
     :unsupported_claim => products.any(product => product.savings_claim?.holds == false)
     :claim_too_long => sale.terms.claims_too_long(before.policy.claim_rule)
-    :breaks_approved_claim => not broken_claims.is_empty()
+    :breaks_approved_claim => not broken.is_empty()
     :needs_compliance => sale.needs_compliance()
     :needs_finance =>
       below_cost.any((sku, price) => not sale.finance_accepts(sku, price, after.cost_of(sku)))
     :needs_override => not frozen_sales.is_empty() and not has_override
   })
 
-  Assessment { obstacles, below_cost, broken_claims, frozen_sales, products }
+  Assessment { obstacles, below_cost, broken_claims: broken, frozen_sales, products }
 }
 
 // Nothing stands in the way of a sale that's already approved, so this just has today's figures.

@@ -2,116 +2,13 @@
 // sale, a cancellation and a new regular price alike.
 part impact_laws
 
-import json { Json }
-import server/store
 import ./calendar { Calendar, Figures, common_periods }
 import ./days { Day, Span, days_after, last_date }
-import ./former_prices { Claim }
 import ./pricing { Price }
-import ./promises { is_honest, keeps_record }
+import ./promises { keeps_record }
 import ./sale { Terms }
 import ./state { is_one_write, same_day, same_figures, State }
-import ./timeline { Timeline }
-
-pub data BrokenClaim is Json {
-  sale: Text,
-  sku: Text,
-  former_price: Price,
-  days_charged: Int,
-  days_required: Int,
-  is_saving: Bool,
-}
-
-// Returns the approved claims that the change bears on, and that don't hold after it.
-pub fn broken_claims(before: State, after: State, today: Day) -> List<BrokenClaim> {
-  claim if result.is_empty() and is_orderly(before, after, today) {
-    promises.keeps_claims(before, after)
-  }
-
-  // Nothing is refused for a claim that's true.
-  claim every entry in result { not is_honest(after, entry.sale, entry.sku) }
-
-  var broken = List<BrokenClaim>()
-  changed = changed_days(before, after, today)
-  for sku, days in changed {
-    invariant every done: Text {
-      if broken.is_empty() and not _rest.has(done) and changed.get(done) is some(span) {
-        supports_all(after, done, span)
-      }
-    }
-
-    broken.append(broken_during(after, sku, days))
-  }
-
-  prove every id: Text {
-    every sku: Text {
-      if broken.is_empty() and is_orderly(before, after, today) and is_honest(before, id, sku) {
-        is_honest(after, id, sku)
-      }
-    }
-  } by {
-    claim_survives(before, after, today, id, sku, changed.get(sku))
-  }
-
-  broken
-}
-
-fn broken_during(state: State, sku: Text, days: Span) -> List<BrokenClaim> {
-  claim if result.is_empty() { supports_all(state, sku, days) }
-  claim every entry in result { not is_honest(state, entry.sale, entry.sku) }
-
-  claims = claims_touching(state, sku, days)
-  var examined = (claims.first() else return []).1.days_examined()
-  for (_, advertised) in claims { examined = examined.joined(advertised.days_examined()) }
-  prove every entry in claims { entry.1.is_within(examined) }
-
-  timeline = Timeline(state.calendar(sku, examined), examined)
-  var broken = List<BrokenClaim>()
-  for at, (sale, advertised) in claims {
-    invariant if broken.is_empty() {
-      every i in 0..at { supports(state, sku, claims[i].1) }
-    }
-
-    evidence = advertised.examine(timeline)
-    proof calendar_decides(state, sku, advertised, timeline.calendar, examined)
-    if evidence.holds { continue }
-    broken.push(BrokenClaim {
-      sale,
-      sku,
-      former_price: advertised.former_price,
-      days_charged: evidence.days_charged,
-      days_required: advertised.rule.days_required,
-      is_saving: evidence.is_saving,
-    })
-  }
-
-  broken
-}
-
-// Returns each approved claim about this product that depends on one of these days, with its sale.
-fn claims_touching(state: State, sku: Str, days: Span) -> List<(Text, Claim)> {
-  claim every entry in result { claim_of(state, entry.0, sku) == entry.1 }
-  claim every id: Text {
-    if claim_of(state, id, sku) is some(advertised) and advertised.depends_on(days) {
-      result.has((id, advertised))
-    }
-  }
-
-  var claims = List<(Text, Claim)>()
-  ids = state.sales_of(sku, days.from)
-  for at, id in ids {
-    invariant every i in 0..at {
-      if claim_of(state, ids[i], sku) is some(earlier) and earlier.depends_on(days) {
-        claims.has((ids[i], earlier))
-      }
-    }
-
-    some(some(advertised)) = state.sales.read(id, sale => sale.claim_for(sku)) else continue
-    if advertised.days_examined().overlaps(days) { claims.push((id, advertised)) }
-  }
-
-  claims
-}
+import ./table_changes { changed_keys }
 
 // Returns the approved sales that the change alters during a freeze. One is altered if it's
 // stopped, or if a price or a `was` on one of its products' tags changes on one of its days.
@@ -257,21 +154,9 @@ fn was_on(state: State, sku: Text, calendar: Calendar, day: Day, takes_coupons: 
   lowest
 }
 
-// Whether the change lowers the product's lowest price on some day, and leaves it below cost.
-pub fn deepens_loss(before: State, after: State, sku: Str, today: Day) -> Bool {
-  claim result or promises.adds_no_loss(before, after, sku, today)
-
-  (days, cost) = (days_after(today), after.product(sku).cost)
-  (calendar, next) = (before.calendar(sku, days), after.calendar(sku, days))
-  common_periods(calendar, next, days).any(span => {
-    next.prices_on(span.from) is some(now)
-      and now.lowest < min(cost, calendar.prices_on(span.from)?.lowest else cost)
-  })
-}
-
 // Returns, by SKU, a span that has every day whose prices may differ. It can leave out today and
 // the past, and the discount order, because other rules keep those from changing under a sale.
-fn changed_days(before: State, after: State, today: Day) -> Map<Text, Span> {
+pub fn changed_days(before: State, after: State, today: Day) -> Map<Text, Span> {
   claim every sku: Text {
     every day: Day {
       if is_orderly(before, after, today) and not covers(result.get(sku), day) {
@@ -339,27 +224,4 @@ fn widen(edit spans: Map<Text, Span>, terms: Terms, days: Span) {
 
     spans[sku] = days.joined(spans.get(sku) else days)
   }
-}
-
-// Returns the key of each row that the write added, edited or removed.
-pub inline fn changed_keys<V: Copy + Owned + Equal, By: store.Indexes<Text, V>>(
-  before: store.Table<Text, V, store.InMemory, By>,
-  after: store.Table<Text, V, store.InMemory, By>,
-) -> List<Text> {
-  claim every key: Text {
-    if after.has_same_origin(before) and not result.has(key) { after.row(key) == before.row(key) }
-  }
-
-  var keys = Set<Text>()
-  _ = after.all_changes(before, (key, _, _) => {
-    _ = keys.add(key)
-    true
-  })
-
-  // A proof knows what `all_changes` returns, but not which calls it makes.
-  if not after.all_changes(before, (key, _, _) => keys.has(key)) {
-    panic("all_changes visits every change")
-  }
-
-  keys.keys()
 }

@@ -1,8 +1,9 @@
 // The reasons for refusing a change to prices, and the 409 that gives them.
 import json { Json }
 import server/http { Response }
+import ./broken_claims { BrokenClaim }
 import ./days { Day }
-import ./impact { BrokenClaim }
+import ./impact
 import ./state { State }
 
 pub table Obstacle      | message: Str {
@@ -41,7 +42,7 @@ pub data Harm { broken_claims: List<BrokenClaim>, frozen_sales: List<Text> }
 
 pub fn Harm.new(before: State, after: State, today: Day) -> Harm {
   Harm {
-    broken_claims: impact.broken_claims(before, after, today),
+    broken_claims: broken_claims.find(before, after, today),
     frozen_sales: impact.frozen_sales(before, after, today),
   }
 }

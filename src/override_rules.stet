@@ -7,6 +7,7 @@ import ./override { Override }
 import ./promises
 import ./sale { Stamp }
 import ./state { is_one_write, State }
+import ./table_changes { changed_keys }
 
 pub fn keeps_old_overrides(before: State, after: State) -> Bool {
   claim if result and is_one_write(before, after) { promises.keeps_overrides(before, after) }
@@ -17,7 +18,7 @@ pub fn keeps_old_overrides(before: State, after: State) -> Bool {
 pub fn new_overrides(before: State, after: State) -> List<Override> {
   claim if is_one_write(before, after) { are_new(result, before, after) }
 
-  impact.changed_keys(before.overrides, after.overrides).filter_map(key => {
+  changed_keys(before.overrides, after.overrides).filter_map(key => {
     if before.overrides.has(key) { none } else { after.overrides.get(key) }
   })
 }

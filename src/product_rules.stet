@@ -1,8 +1,9 @@
 // The rules for products, which rules.stet holds every write to.
 import ./days { Day, has_same_past }
-import ./impact
+import ./losses
 import ./promises
 import ./state { is_one_write, State }
+import ./table_changes { changed_keys }
 
 pub fn keeps_past_prices(before: State, after: State, today: Day) -> Bool {
   claim every sku: Text {
@@ -43,8 +44,8 @@ pub fn leaves_losses_to_finance(before: State, after: State, today: Day, user_id
   }
 
   before.roles.get(user_id) == :finance
-    or impact.changed_keys(before.products, after.products).all(sku => {
-      not before.products.has(sku) or not impact.deepens_loss(before, after, sku, today)
+    or changed_keys(before.products, after.products).all(sku => {
+      not before.products.has(sku) or not losses.deepens_loss(before, after, sku, today)
     })
 }
 

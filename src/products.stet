@@ -6,7 +6,7 @@ import server/verbs { Verbs }
 import ./access { Employee }
 import ./calendar { Calendar }
 import ./days { Day, Span, days_after, last_date, planned, rescheduled, value_on }
-import ./impact
+import ./losses
 import ./obstacles { Harm, Obstacle }
 import ./override { PriceChange, Reason }
 import ./overrides
@@ -155,7 +155,7 @@ fn set_prices(caller: SignedIn<Text>, request: Request, sku: Str, new: NewPrices
       return Obstacle.no_regular_price.refuse()
     }
 
-    if actor.role is not :finance and impact.deepens_loss(before, state, sku, actor.today) {
+    if actor.role is not :finance and losses.deepens_loss(before, state, sku, actor.today) {
       return Obstacle.needs_finance.refuse()
     }
 
