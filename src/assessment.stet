@@ -3,7 +3,7 @@ import json { Json }
 import ./broken_claims { BrokenClaim }
 import ./calendar { Calendar }
 import ./days { Day, Span }
-import ./impact
+import ./frozen_tags
 import ./obstacles { Obstacle }
 import ./pricing { Price }
 import ./sale { Sale }
@@ -50,7 +50,7 @@ pub fn assess(
   products = check_products(after, sale)
   below_cost = prices_below_cost(products)
   broken = broken_claims.find(before, after, today).filter(entry => entry.sale != id)
-  frozen_sales = impact.frozen_sales(before, after, today)
+  frozen_sales = frozen_tags.frozen_sales(before, after, today)
   obstacles = Obstacle.all.filter(obstacle => match obstacle {
     :starts_too_soon => sale.terms.days.from <= today
     :no_regular_price => products.any(product => product.lowest is none)

@@ -14,9 +14,6 @@ pub data Calendar {
 // `shelf` is what everyone pays, after markdowns. `lowest` takes coupons too.
 pub data Prices { regular: Price, shelf: Price, lowest: Price }
 
-// A day's prices, and the `was` on each of its tags. They're what a freeze holds still.
-pub data Figures { prices: Prices, shelf_was: Price?, with_coupons_was: Price? }
-
 // Days in a row on which nothing changes. It has no prices if the product isn't being sold yet.
 pub data Period { days: Span, prices: Prices? }
 

@@ -35,21 +35,3 @@ proof fn untouched_day(before: State, after: State, today: Day, sku: Text, day: 
 
   if day > today and before.products.row(sku) is not none { same_day(before, after, sku, day) }
 }
-
-spec fn moves_during(before: State, after: State, id: Text, sku: Text, days: Span) -> Bool {
-  any day: Day {
-    days.has(day) and promises.retags(before, after, id, sku, day)
-  }
-}
-
-spec fn is_calendar_for(state: State, sku: Text, calendar: Calendar, day: Day) -> Bool {
-  state.has_runs(sku, day, calendar.runs) and calendar.prices_on(day) == state.prices_on(sku, day)
-}
-
-proof fn alike_figures(state: State, sku: Text, calendar: Calendar, a: Day, b: Day) {
-  require is_calendar_for(state, sku, calendar, a), is_calendar_for(state, sku, calendar, b)
-  require calendar.is_alike(a, b)
-  claim state.figures_on(sku, a) == state.figures_on(sku, b)
-
-  same_figures(state, a, state, b, sku)
-}

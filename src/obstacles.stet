@@ -3,7 +3,7 @@ import json { Json }
 import server/http { Response }
 import ./broken_claims { BrokenClaim }
 import ./days { Day }
-import ./impact
+import ./frozen_tags
 import ./state { State }
 
 pub table Obstacle      | message: Str {
@@ -43,7 +43,7 @@ pub data Harm { broken_claims: List<BrokenClaim>, frozen_sales: List<Text> }
 pub fn Harm.new(before: State, after: State, today: Day) -> Harm {
   Harm {
     broken_claims: broken_claims.find(before, after, today),
-    frozen_sales: impact.frozen_sales(before, after, today),
+    frozen_sales: frozen_tags.frozen_sales(before, after, today),
   }
 }
 

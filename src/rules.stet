@@ -4,7 +4,7 @@
 import server/saved_state { Tx }
 import ./approval_rules
 import ./days { Day, day_in_zone, has_same_past }
-import ./impact
+import ./frozen_tags
 import ./override_rules
 import ./product_rules
 import ./promises
@@ -122,7 +122,7 @@ pub fn guard_all(before: State, after: State, edit tx: Tx, today: Day) {
   )
 
   added = override_rules.new_overrides(before, after)
-  frozen = impact.frozen_sales(before, after, today)
+  frozen = frozen_tags.frozen_sales(before, after, today)
   stamp = Stamp { by: tx.user_id, at: tx.now }
   tx.guard_rule(
     "in a freeze, only a director's override alters an approved sale",

@@ -5,7 +5,7 @@ part state_laws
 import error
 import server/saved_state { Tx }
 import server/store
-import ./calendar { Calendar, Figures, Prices, Run, order_on, prices_with, same_offers_same_prices }
+import ./calendar { Calendar, Prices, Run, order_on, prices_with, same_offers_same_prices }
 import ./days {
   Dated, Day, Span, day_at, history, in_force, is_in_order, last_date, loses_a_day, value_on,
 }
@@ -15,6 +15,7 @@ import ./pricing { DiscountOrder, Offer, Price }
 import ./role_rules
 import ./rules
 import ./sale { Sale, Stamp }
+import ./tags { Figures }
 
 // The member role of the administrator, who manages accounts and has no part in sales.
 pub const admin_level = 1

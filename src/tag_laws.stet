@@ -234,6 +234,18 @@ pub proof fn unaltered_sale_keeps_tags(before: State, after: State, id: Text, sk
   if item_on(after, sku, day) is some(second) { shows_figures(after, second, day) }
 }
 
+pub spec fn is_calendar_for(state: State, sku: Text, calendar: Calendar, day: Day) -> Bool {
+  state.has_runs(sku, day, calendar.runs) and calendar.prices_on(day) == state.prices_on(sku, day)
+}
+
+pub proof fn alike_figures(state: State, sku: Text, calendar: Calendar, a: Day, b: Day) {
+  require is_calendar_for(state, sku, calendar, a), is_calendar_for(state, sku, calendar, b)
+  require calendar.is_alike(a, b)
+  claim state.figures_on(sku, a) == state.figures_on(sku, b)
+
+  same_figures(state, a, state, b, sku)
+}
+
 proof fn shows_figures(state: State, item: Item, day: Day) {
   require is_true_item(state, item, day)
   claim state.figures_on(item.sku, day) is some(figures)

@@ -7,7 +7,7 @@ import ./days { Day, Span }
 import ./price_steps { Deal, PriceStep, adds_up, is_in_turn, is_mix_of, steps_to_lowest }
 import ./pricing { DiscountOrder, Price, lowest_price }
 import ./promises
-import ./state { same_day, State }
+import ./state { same_day, same_figures, State }
 
 pub data Saving is Json { was: Price, amount: Price, percent: Int, sale: Text }
 pub data Tag is Json { price: Price, steps: List<PriceStep>, saving: Saving? }
@@ -101,7 +101,7 @@ fn tag_for(price: Price, regular: Price, deals: [Deal], order: DiscountOrder) ->
   Tag { price, steps: steps_to_lowest(regular, deals, order), saving: saving_at(price, deals) }
 }
 
-// Of several former prices, the lowest promises the least.
+// Of several former prices, the lowest promises the least. `was_on` has to choose the same one.
 fn saving_at(price: Price, deals: [Deal]) -> Saving? {
   claim is_saving_of(result, price, deals)
 
@@ -112,4 +112,52 @@ fn saving_at(price: Price, deals: [Deal]) -> Saving? {
 
   amount = was - price
   Saving { was, amount, percent: 100 * amount.units / was.units, sale }
+}
+
+// A day's prices, and the `was` on each of its tags. They're what a freeze holds still.
+pub data Figures { prices: Prices, shelf_was: Price?, with_coupons_was: Price? }
+
+// The former prices come from the stored sales. A calendar has none, since looking them up would
+// slow every approval down.
+pub fn figures_on(state: State, sku: Text, calendar: Calendar, day: Day) -> Figures? {
+  claim if is_calendar_for(state, sku, calendar, day) { result == state.figures_on(sku, day) }
+
+  prices = try calendar.prices_on(day)
+  Figures {
+    prices,
+    shelf_was: was_on(state, sku, calendar, day, takes_coupons: false),
+    with_coupons_was: if prices.lowest < prices.shelf {
+      was_on(state, sku, calendar, day, takes_coupons: true)
+    } else {
+      none
+    },
+  }
+}
+
+// This is the `was` that `saving_at` puts on the tag, as `shows_figures` proves. A freeze can't ask
+// that function, since a write that's about to be refused may leave a tag with no saving to show.
+fn was_on(state: State, sku: Text, calendar: Calendar, day: Day, takes_coupons: Bool) -> Price? {
+  claim if state.has_runs(sku, day, calendar.runs) {
+    result == state.lowest_former_price(sku, day, takes_coupons)
+  }
+
+  var lowest: Price? = none
+  for at, run in calendar.runs {
+    invariant if state.has_runs(sku, day, calendar.runs) {
+      (lowest is none
+          or any id: Text { state.former_price_of(id, sku, day, takes_coupons) == lowest })
+        and every i in 0..at {
+          if state.former_price_of(calendar.runs[i].sale, sku, day, takes_coupons) is some(other) {
+            lowest is some(price) and price <= other
+          }
+        }
+    }
+
+    if not run.days.has(day) or (run.offer.kind is :coupon and not takes_coupons) { continue }
+    some(some(price)) =
+      state.sales.read(run.sale, sale => sale.terms.former_prices.get(sku)) else continue
+    lowest = min(price, lowest else price)
+  }
+
+  lowest
 }
