@@ -90,7 +90,7 @@ fn check_products(state: State, sale: Sale) -> List<ProductCheck> {
 
     ProductCheck {
       sku,
-      cost: state.product(sku).cost,
+      cost: state.cost_of(sku),
       lowest: lowest_during(calendar, days),
       savings_claim,
     }

@@ -8,7 +8,7 @@ import ./state { State }
 pub fn deepens_loss(before: State, after: State, sku: Str, today: Day) -> Bool {
   claim result or promises.adds_no_loss(before, after, sku, today)
 
-  (days, cost) = (days_after(today), after.product(sku).cost)
+  (days, cost) = (days_after(today), after.cost_of(sku))
   (calendar, next) = (before.calendar(sku, days), after.calendar(sku, days))
   common_periods(calendar, next, days).any(span => {
     next.prices_on(span.from) is some(now)

@@ -118,7 +118,7 @@ data Losses is Json { below_cost: List<PeriodView> }
 // A new cost or regular price can put an approved sale below cost. That isn't refused, since it's
 // finance's own decision, but the reply shows it.
 fn reply_with_losses(state: State, sku: Str, today: Day) -> Response {
-  (days, cost) = (Span { from: today, through: last_date }, state.product(sku).cost)
+  (days, cost) = (Span { from: today, through: last_date }, state.cost_of(sku))
   below_cost =
     period_views(state.calendar(sku, days), days).filter(period => period.lowest_price < cost)
   http.json_of(200, Losses { below_cost })
