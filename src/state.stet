@@ -6,9 +6,7 @@ import error
 import server/saved_state { Tx }
 import server/store
 import ./calendar { Calendar, Prices, Run, order_on, prices_with, same_offers_same_prices }
-import ./days {
-  Dated, Day, Span, day_at, history, in_force, is_in_order, last_date, loses_a_day, value_on,
-}
+import ./days { Dated, Day, Span, day_at, in_force, is_in_order, last_date, loses_a_day, value_on }
 import ./former_prices { ClaimRule, usual_rule }
 import ./override { Override }
 import ./pricing { DiscountOrder, Offer, Price }
@@ -34,7 +32,9 @@ pub type Name = Text where 1 <= it.char_count() <= 200
 
 pub type RegularPrices = List<Dated<Price>> where is_in_order(it), "must be in order, one to a day"
 
-pub type NewNames = List<Dated<Name>> where is_in_order(it), "must be in order, one to a day"
+// This spells out `is_in_order`, so that the compiler sees that `rename` needn't check the list.
+pub type NewNames = List<Dated<Name>>
+  where every i in 1..it.size { it[i - 1].from < it[i].from }, "must be in order, one to a day"
 
 // Names are dated, so that a new one doesn't change the items that are already final.
 pub data Product {
@@ -62,10 +62,15 @@ pub fn Product.rename(edit self, name: Name, today: Day) {
     @name_on(day) == if day > today { name } else { (old self).name_on(day) }
   }
 
-  @new_names = history(@new_names, today)
-  if name != @latest_name() {
-    @new_names = @new_names + [Dated { from: today + 1, value: name }]
+  while @new_names.last() is some(latest) and latest.from > today {
+    invariant every day: Day {
+      if day <= today { @name_on(day) == (old self).name_on(day) }
+    }
+
+    _ = @new_names.pop()
   }
+
+  if name != @latest_name() { @new_names.push(Dated { from: today + 1, value: name }) }
 }
 
 // A sale is checked in one change, which other writers wait for, so a group can't be huge.
