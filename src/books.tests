@@ -1,4 +1,4 @@
-// A model of the shop that keeps every day's prices, and judges a change by looking at all of them.
+// A model of the shop that judges a change by looking at every day's prices.
 // Money is in cents, and days count from the scene's first.
 import json { Json }
 import ./model
@@ -13,9 +13,18 @@ pub data Rule is Json {
   longest_days: Int,
 }
 
-// `regular` and `names` have an entry for each day from 0. Earlier days all had a "Thing" at
-// 100.00.
-pub data Ware { cost: Int, regular: List<Int>, names: List<Text> }
+// At first it's a "Thing" at 100.00. `prices` has the first day and the amount of each regular
+// price since then, in order, and `names` has an entry for each day from 0.
+pub data Ware { cost: Int, prices: List<(Int, Int)> = [], names: List<Text> }
+
+fn Ware.regular_on(self, at: Int) -> Int {
+  var regular = 10_000
+  for (first, cents) in @prices {
+    if first <= at { regular = cents }
+  }
+
+  regular
+}
 
 // An approved sale. `formers` has the prices that it advertises, by SKU.
 pub data Booked {
@@ -41,10 +50,24 @@ pub data Books {
   is_frozen: Bool = false,
 }
 
+// Returns the product's regular prices that start after today.
+pub fn Books.plan_for(self, sku: Str) -> List<(Int, Int)> {
+  @wares[sku].prices.filter(((first, _)) => first > @today)
+}
+
+// Returns the books with this one price in place of the product's plan.
+pub fn Books.with_price(self, sku: Str, first: Int, cents: Int) -> Books {
+  var next = copy self
+  edit prices = next.wares[sku].prices
+  prices.retain(((from, _)) => from <= @today)
+  prices.push((first, cents))
+  next
+}
+
 // Returns the regular, shelf and lowest prices.
 pub fn Books.on(self, sku: Str, at: Int) -> (Int, Int, Int) {
   if at < 0 { return (10_000, 10_000, 10_000) }
-  regular = @wares[sku].regular[at]
+  regular = @wares[sku].regular_on(at)
   offers = @sales
     .filter(sale => sale.skus.has(sku) and sale.first <= at <= sale.last)
     .map(sale => sale.offer)

@@ -165,6 +165,10 @@ Change<T: Json> is Json
 
 data Plans is Json { before: List<Change<Money>>, after: List<Change<Money>> }
 
+fn dated(plan: [(Int, Int)]) -> List<Change<Money>> {
+  plan.map(((first, cents)) => Change { from: date(first), value: Money.units(cents) })
+}
+
 data Overridden is Json {
   reason: Text,
   subject: Map<Text, json.RawJson>,
@@ -173,15 +177,13 @@ data Overridden is Json {
 }
 
 // `outcomes` has each way that an action has ended so far, such as "cancel needs_override".
-// `first_lists` has each day's price list, as it was read when that day began. `repricings` has the
-// first day and the dollars of each product's latest regular price, by SKU.
+// `first_lists` has each day's price list, as it was read when that day began.
 data History {
   shop: Shop,
   books: Books,
   overrides: List<Overridden> = [],
   outcomes: Set<Text> = Set(),
   first_lists: List<Text> = [],
-  repricings: Map<Text, (Int, Int)> = Map(),
 }
 
 // Each override has its own reason.
@@ -197,7 +199,8 @@ fn History.decide(self, asker: Asker, action: Str, id: Str) -> Reply {
 }
 
 // Expects the server to have decided as the model does, and makes the change if it's allowed.
-// `subject` is a sale's id or a SKU. `is_override` says that it's one even if it alters no sale.
+// `subject` is a sale's id or a SKU. `plans` is for a director's regular prices, which are an
+// override even if they alter no sale.
 fn History.settle(
   edit self,
   action: Str,
@@ -205,7 +208,7 @@ fn History.settle(
   take next: Books,
   reasons: Reasons,
   reply: Reply,
-  is_override: Bool = false,
+  take plans: Plans? = none,
 ) {
   if reasons.obstacles.first() is some(first) {
     _ = @outcomes.add("{action} {first}")
@@ -224,17 +227,25 @@ fn History.settle(
   _ = @outcomes.add(
     "{action} {if reasons.frozen_sales.is_empty() { "done" } else { "overridden" }}"
   )
-  if is_override or not reasons.frozen_sales.is_empty() {
-    @expect_override(action, json.quote(subject), reasons.frozen_sales)
+  if plans?.before.is_empty() == false { _ = @outcomes.add("{action} replaced_plan") }
+  if plans is not none or not reasons.frozen_sales.is_empty() {
+    @expect_override(action, json.quote(subject), reasons.frozen_sales, plans)
   }
 }
 
 // `subject` is JSON.
-fn History.expect_override(edit self, action: Str, subject: Str, altered_sales: [Text] = []) {
+fn History.expect_override(
+  edit self,
+  action: Str,
+  subject: Str,
+  altered_sales: [Text] = [],
+  take regular_prices: Plans? = none,
+) {
   @overrides.push(Overridden {
     reason: @reason(),
     subject: Map.of_pairs([(Text(action), raw(subject))]),
     altered_sales,
+    regular_prices,
   })
 }
 
@@ -354,14 +365,8 @@ fn History.cancel(edit self, i: Int, asker: Asker) {
 }
 
 fn History.reprice(edit self, change: Repricing, asker: Asker) {
-  (sku, today) = (change.sku, @books.today)
-  first = today + 1 + change.lead
-  var next = copy @books
-  edit regular = next.wares[sku].regular
-  for at in (today + 1)..day_count {
-    regular[at] = if at < first { regular[today] } else { change.dollars * 100 }
-  }
-
+  (sku, first) = (change.sku, @books.today + 1 + change.lead)
+  next = @books.with_price(sku, first, change.dollars * 100)
   reasons = if asker is :director or (asker is :overriding_director and not @books.is_frozen) {
     Reasons { obstacles: ["wrong_role"] }
   } else if asker is :overriding_director and @books.loses_more(next, sku) {
@@ -372,22 +377,13 @@ fn History.reprice(edit self, change: Repricing, asker: Asker) {
 
   client = if asker is :usual_person { @shop.finance } else { @shop.director }
   body = new_prices([(date(first), "{change.dollars}")], @override_from(asker))
-  reply = client.put("/products/{sku}/prices", body)
-  @settle("set_prices", sku, next, reasons, reply, is_override: asker is :overriding_director)
-  if not reasons.obstacles.is_empty() { return }
-
-  before = @plan_for(sku)
-  @repricings[sku] = (first, change.dollars)
-  if asker is :overriding_director {
-    @overrides[@overrides.size - 1].regular_prices = Plans { before, after: @plan_for(sku) }
-    if not before.is_empty() { _ = @outcomes.add("set_prices replaced_plan") }
+  plans = if asker is :overriding_director {
+    Plans { before: dated(@books.plan_for(sku)), after: dated(next.plan_for(sku)) }
+  } else {
+    none
   }
-}
 
-// Returns the product's regular prices that start after today.
-fn History.plan_for(self, sku: Str) -> List<Change<Money>> {
-  (first, dollars) = @repricings.get(sku) else return []
-  if first > @books.today { [Change { from: date(first), value: Money(dollars) }] } else { [] }
+  @settle("set_prices", sku, next, reasons, client.put("/products/{sku}/prices", body), plans)
 }
 
 fn History.set_order(edit self, lead: Int, order: [Step]) {
@@ -502,11 +498,7 @@ fn start_history() -> History {
     expect shop.buyer.put("/groups/{group}", members).status() == 204
   }
 
-  ware = Ware {
-    cost: 6_000,
-    regular: List.filled(day_count, 10_000),
-    names: List.filled(day_count, Text("Thing")),
-  }
+  ware = Ware { cost: 6_000, names: List.filled(day_count, Text("Thing")) }
 
   rule = Rule { days_required: 3, lookback_days: 4, coupon_days_count: false, longest_days: 5 }
   var history = History {
