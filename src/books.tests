@@ -36,6 +36,7 @@ pub data Booked {
   formers: Map<Text, Int>,
   rule: Rule,
   original: Text,  // the id of its first version
+  replaces: Text?,
   status: Text = "approved",
   replaced_by: Text? = none,
 }
@@ -61,6 +62,33 @@ pub fn Books.with_price(self, sku: Str, first: Int, cents: Int) -> Books {
   edit prices = next.wares[sku].prices
   prices.retain(((from, _)) => from <= @today)
   prices.push((first, cents))
+  next
+}
+
+// Returns the sale at this place, if there's one and it can still be amended.
+pub fn Books.amendable(self, i: Int?) -> Booked? {
+  sale = try @sales.get(try i)
+  if sale.status == "approved" and sale.last > @today { sale } else { none }
+}
+
+// Returns the books with this sale approved, and its earlier versions ended.
+pub fn Books.with_sale(self, sale: Booked) -> Books {
+  var next = copy self
+  for edit version in next.sales {
+    is_in_the_way = version.original == sale.original and version.last >= sale.first
+    if version.id == sale.replaces or is_in_the_way {
+      version.last = if version.first <= @today {
+        min(version.last, sale.first - 1)
+      } else {
+        @today
+      }
+
+      version.status = "replaced"
+      version.replaced_by = sale.id
+    }
+  }
+
+  next.sales.push(sale)
   next
 }
 

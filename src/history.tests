@@ -260,30 +260,88 @@ fn History.harm_in(self, next: Books, asker: Asker) -> Reasons {
   Reasons { obstacles, broken_claims, frozen_sales }
 }
 
-// Returns the new sale's id. If finance is asked, it accepts 50.00 and no less.
-fn History.propose(self, wish: Wish, first: Int, replaces: Text?) -> Text {
+// Returns the sale as it would be booked.
+fn History.propose(self, wish: Wish) -> Booked {
+  first = @books.today + 1 + wish.lead
+  last = first + wish.length
+  earlier = @books.amendable(wish.replaces)
   id = @shop.send(Proposal {
     group: wish.group.name,
     kind: wish.offer.kind.name,
     discount: json.encode(wish.offer.discount),
     stacks: wish.offer.stacks,
     from: date(first),
-    through: date(first + wish.length),
+    through: date(last),
     former_prices: json.encode(in_money(wish.was)),
-    replaces,
+    replaces: earlier?.id,
   }).text_at("id")
 
+  Booked {
+    id,
+    skus: skus_in(wish.group),
+    offer: wish.offer,
+    first,
+    last,
+    formers: wish.was,
+    rule: @books.rule,
+    original: earlier?.original else id,
+    replaces: earlier?.id,
+  }
+}
+
+// If finance is asked, it accepts this many cents and no less.
+const floor = 5_000
+
+// Who has accepted a sale, and what its products cost at the time.
+data Reviews { by_compliance: Bool, by_finance: Bool, costs: Map<Text, Int> }
+
+fn History.ask_reviewers(self, sale: Booked, wish: Wish) -> Reviews {
   if wish.asks_compliance {
-    expect @shop.compliance.post("/sales/{id}/compliance-review", accept).status() == 200
+    expect @shop.compliance.post("/sales/{sale.id}/compliance-review", accept).status() == 200
   }
 
   if wish.asks_finance {
-    floors = Map.of(skus_in(wish.group), sku => (copy sku, 50))
+    floors = Map.of(sale.skus, sku => (copy sku, Money.units(floor)))
     review = json.object().put("verdict", "accept").put("floors", floors).finish()
-    expect @shop.finance.post("/sales/{id}/finance-review", review).status() == 200
+    expect @shop.finance.post("/sales/{sale.id}/finance-review", review).status() == 200
   }
 
-  id
+  Reviews {
+    by_compliance: wish.asks_compliance,
+    by_finance: wish.asks_finance,
+    costs: Map.of(sale.skus, sku => (copy sku, @books.wares[sku].cost)),
+  }
+}
+
+// What an approval is refused for. `next` has the sale in it.
+fn History.judge(edit self, sale: Booked, reviews: Reviews, next: Books, asker: Asker) -> Reasons {
+  (untruths, frozen_sales) = (next.untruths(), @books.frozen_sales(next))
+  broken_claims = untruths.filter(untruth => untruth.sale != sale.id)
+  has_claims = not sale.formers.is_empty()
+  losses = next.below_cost(sale)
+  lacks_floor = losses.any((_, cents) => cents < floor or not reviews.by_finance)
+  costs_more = losses.any((sku, _) => next.wares[sku].cost > reviews.costs[sku])
+  if costs_more and not lacks_floor { _ = @outcomes.add("approve higher_cost") }
+  obstacles = those_met([
+    ("unsupported_claim", untruths.any(untruth => untruth.sale == sale.id)),
+    ("claim_too_long", has_claims and sale.last - sale.first + 1 > sale.rule.longest_days),
+    ("breaks_approved_claim", not broken_claims.is_empty()),
+    ("needs_compliance", has_claims and not reviews.by_compliance),
+    ("needs_finance", lacks_floor or costs_more),
+    ("needs_override", not frozen_sales.is_empty() and asker is not :overriding_director),
+  ])
+
+  Reasons { obstacles, broken_claims, frozen_sales, below_cost: in_money(losses) }
+}
+
+fn History.approve(edit self, sale: Booked, reviews: Reviews, asker: Asker) {
+  next = @books.with_sale(sale)
+  reasons = @judge(sale, reviews, next, asker)
+  if asker is not :overriding_director {
+    expect reasons_in(@shop.buyer.get("/sales/{sale.id}/check").body) == reasons
+  }
+
+  @settle("approve", sale.id, next, reasons, @decide(asker, "approve", sale.id))
 }
 
 fn History.set_cost(edit self, sku: Str, dollars: Int) {
@@ -292,63 +350,10 @@ fn History.set_cost(edit self, sku: Str, dollars: Int) {
 }
 
 fn History.sell(edit self, wish: Wish, asker: Asker) {
-  today = @books.today
-  first = today + 1 + wish.lead
-  var replaces: Text? = none, original: Text? = none
-  if wish.replaces is some(i)
-      and @books.sales.get(i) is some(earlier)
-      and earlier.status == "approved"
-      and earlier.last > today {
-    replaces = earlier.id
-    original = earlier.original
-  }
-
-  id = @propose(wish, first, replaces)
-  reviewed = copy @books.wares
+  sale = @propose(wish)
+  reviews = @ask_reviewers(sale, wish)
   for (sku, dollars) in wish.new_costs { @set_cost(sku, dollars) }
-
-  var next = copy @books
-  for edit version in next.sales {
-    if version.id == replaces or (version.original == original and version.last >= first) {
-      version.last = if version.first <= today { min(version.last, first - 1) } else { today }
-      version.status = "replaced"
-      version.replaced_by = id
-    }
-  }
-
-  sale = Booked {
-    id,
-    skus: skus_in(wish.group),
-    offer: wish.offer,
-    first,
-    last: first + wish.length,
-    formers: wish.was,
-    rule: @books.rule,
-    original: original else id,
-  }
-
-  next.sales.push(sale)
-  (untruths, frozen_sales) = (next.untruths(), @books.frozen_sales(next))
-  broken_claims = untruths.filter(untruth => untruth.sale != sale.id)
-  losses = next.below_cost(sale)
-  lacks_floor = losses.any((_, cents) => cents < 5_000 or not wish.asks_finance)
-  costs_more = losses.any((sku, _) => next.wares[sku].cost > reviewed[sku].cost)
-  if costs_more and not lacks_floor { _ = @outcomes.add("approve higher_cost") }
-  obstacles = those_met([
-    ("unsupported_claim", untruths.any(untruth => untruth.sale == sale.id)),
-    ("claim_too_long", not wish.was.is_empty() and wish.length + 1 > @books.rule.longest_days),
-    ("breaks_approved_claim", not broken_claims.is_empty()),
-    ("needs_compliance", not wish.was.is_empty() and not wish.asks_compliance),
-    ("needs_finance", lacks_floor or costs_more),
-    ("needs_override", not frozen_sales.is_empty() and asker is not :overriding_director),
-  ])
-
-  reasons = Reasons { obstacles, broken_claims, frozen_sales, below_cost: in_money(losses) }
-  if asker is not :overriding_director {
-    expect reasons_in(@shop.buyer.get("/sales/{sale.id}/check").body) == reasons
-  }
-
-  @settle("approve", sale.id, next, reasons, @decide(asker, "approve", sale.id))
+  @approve(sale, reviews, asker)
 }
 
 fn History.cancel(edit self, i: Int, asker: Asker) {
