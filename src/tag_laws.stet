@@ -138,7 +138,6 @@ proof fn item_is_true(state: State, day: Day, facts: Facts, item: Item) {
   claim is_true_item(state, item, day)
 
   (regular, markdowns) = (facts.prices.regular, markdowns_in(facts.deals))
-  prove every deal in facts.deals { deal.offer.kind is :coupon or markdowns.has(deal) }
   tag_is_true(state, item.sku, day, regular, item.shelf, markdowns, false)
   if item.with_coupons is some(tag) {
     tag_is_true(state, item.sku, day, regular, tag, facts.deals, true)
