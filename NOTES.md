@@ -22,36 +22,33 @@ None.
 16. A start that adds an administrator disables every earlier one, and ends their sessions. It changes no other account.
 
 ## Other rules
-- Every change to prices starts tomorrow at the earliest. A canceled sale still has today.
+These are the ones that neither SPEC.md nor README.md gives.
+
+### Discounts
 - The discount order is percent markdowns, amount markdowns, percent coupons, amount coupons, until a director states another.
-- Offers that stack can all be used together. One that doesn't is used alone.
-- Each percentage is rounded to the nearest cent as it's applied, with half a cent going to the customer. Within a step of the discount order, the larger discount goes first. An amount comes off each item, and stops at zero.
-- Only a price in `former_prices` makes a savings claim. A sale's name is a label for staff, so a sale without a former price skips compliance, whatever it's called.
-- A former price needs 28 days, which needn't be in a row, out of the 90 before the sale starts. The compliance officer can change both numbers.
-- A day on which a coupon lowered the price doesn't count as a day at the former price, unless the policy says that it does. A day out of stock counts, since the service knows nothing about stock.
+- Each percentage is rounded to the nearest cent as it's applied, with half a cent going to the customer. An amount comes off each item, and stops at zero.
+
+### Former prices
 - The price that's charged on a day is the shelf price: the regular price after markdowns. So a marked-down price can be a former price, and a coupon's can't.
-- Days that are still to come count toward a claim, as they're planned. They're then protected.
-- A claim also needs a price below the former one on every day of its sale, without coupons if it's a markdown.
-- A claim is held to the rule that was in force when it was approved. A stricter rule doesn't reach back.
-- A pending sale has no effect on prices, and reserves nothing. It keeps the products that its group had when it was proposed.
-- A sale's terms can't be edited. A replacement needs its own reviews. If the old sale has begun, it runs until the new one begins, and otherwise it never runs. If a replacement is itself replaced by one that starts sooner, the original ends sooner too. The old sale never gets days back, so if its replacement is canceled or put off, those days have no sale.
-- A sale that's replaced, and then canceled while it's still running, shows as canceled, with the cancellation's stamp and last day. It keeps its `replaced_by`, and the amendment goes on. One whose link an earlier version of the service dropped still lacks it.
-- Finance reviews a sale if any day's lowest price, with all other approved offers, is below cost. A price equal to cost needs no review.
-- A floor that a higher cost has set aside counts again if the cost comes back down. A sale shows its `floors` whether or not they count.
-- Finance's own change of a cost or a regular price may put an approved sale below cost. The reply lists those days. A director's may not lower a price to below cost.
-- Either reviewer can reject any pending sale, for good. A review still stands after its reviewer has left.
-- The discount order can't be changed for a day on which an approved sale stacks.
+- The days at a former price needn't be in a row. A day on which a coupon lowered the price doesn't count, unless the policy says that it does. A day out of stock counts, since the service knows nothing about stock.
+- A markdown has to beat its former price without any coupon.
+- A claim is held to the rule that was in force when it was approved, whatever the rule is now.
+
+### Sales and reviews
+- A pending sale reserves nothing. A sale keeps the products that its group had when it was proposed.
+- Either reviewer can reject any pending sale. A later review replaces that reviewer's earlier one, floors and all, and a review still stands after its reviewer has left.
+- A sale shows its `floors` whether or not they count.
+- An amendment needs its own reviews, and may be for another group. If the old sale has begun, it runs until the new one begins, and otherwise it never runs. If an amendment is itself replaced by one that starts sooner, the original ends sooner too. The old sale never gets days back, so if its amendment is canceled or put off, those days have no sale.
+- A canceled sale still has today. One that's replaced, and then canceled while it's still running, shows as canceled, with the cancellation's stamp and last day. Its amendment goes on.
+
+### The freeze
 - A freeze applies while today is in it, to every approved sale, whatever the sale's dates. An override lifts the freeze and no other check.
-- In a freeze, an approved sale is altered by canceling or replacing it, and also by any other sale or regular price that moves the price of one of its products on one of its days, or adds, removes or changes the `was` on either tag. A change only to a tag's `steps`, or to its saving's `sale`, alters nothing.
-- In a freeze, a director may also set a regular price that alters no approved sale, with a reason that's kept.
-- Past prices can be given only when a product is added, and are taken on trust.
-- So a product that's added with past prices joins the lists of those days, though they're final. No item that was on them changes.
-- A product that an earlier version of the service added has no day of adding, so `changed=true` lists it only when its item differs from the day before.
-- A new name is in the catalog at once, and in the price list from tomorrow. Today and earlier days keep the name that they had, for good, so a name that's replaced on the day it was given is never on a tag.
-- A new name is a change to an item, so `changed=true` lists the product on the first day that has it.
+- A director's regular price is an override even if it alters no approved sale.
+
+### The price list and the time zone
 - An empty `on=` is a bad date, and doesn't mean today.
 - A price list's `next` never gives away a product that has no regular price that day.
-- A sale with a lower former price changes the `was` on another sale's days.
 - UTC's other names, such as Etc/UTC, count as UTC when the time zone is left out. A place whose clocks merely agree with it doesn't.
-- A person's role never changes. The administrator has none, but can make an account in any role, and so has to be trusted.
-- If an earlier version of the service left several administrators, they all stay until a start adds another. `/staff` lists no administrator, whether or not it's disabled.
+
+### Accounts
+- An administrator has no role, and `/staff` doesn't list one, whether or not it's disabled.
