@@ -2,7 +2,6 @@
 // holds every write to them. `added` is the write's `new_overrides`, and `frozen` has the approved
 // sales that it alters during a freeze.
 import ./days { Day, planned }
-import ./impact
 import ./override { Override }
 import ./promises
 import ./sale { Stamp }

@@ -4,7 +4,7 @@ import settings
 import zone
 import ./days { Dated, Span }
 import ./override { FreezeChange, Override, PriceChange, Subject }
-import ./pricing { Offer, Percent, Price, usual_order }
+import ./pricing { Offer, Price, usual_order }
 import ./sale { Approval, Review, Sale, Stop, Terms }
 import ./state { Product, Role }
 import ./former_prices { ClaimRule, usual_rule }
