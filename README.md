@@ -146,7 +146,7 @@ The zone is kept with the data. The service won't start if the date is at that m
 A start keeps its zone even if it then fails, as when its port is in use. If that zone was a mistake, the right one is refused for as long as its date is the earlier of the two.
 
 ## Data from earlier versions
-The service opens the data of every earlier version. Back it up before you upgrade, since an earlier version may refuse it afterward.
+The service opens the data of every earlier version. Back it up before you upgrade, since an earlier version may refuse it afterward. The first start after an upgrade needs room on the disk.
 
 - Data with no time zone takes that of its next start, so give the right one then.
 - A floor that was saved without its product's cost doesn't count, so finance has to give it again for a pending sale.
